@@ -1,0 +1,39 @@
+# Notes
+
+## Open questions
+The brief leaves these open. Each says what the app does today.
+
+- **May the sawyer recut part of a grain-matched set?** No. The set comes from one sheet, so it's marked recut all at once.
+- **May the foreman mark parts recut when the sawyer is away?** No, since the brief says "only the sawyer". The foreman can make someone else a sawyer, and a shop may have several.
+- **Can a wrong "recut" be undone?** No. The sawyer is asked first, and after a slip anyone can report the part again.
+- **Inches or millimeters?** Millimeters.
+
+## Rules that must always hold
+
+| Who | May |
+|-|-|
+| A visitor | Sign in, and see nothing else. Nobody joins without the foreman's invitation |
+| Everyone in the shop | See every kitchen, the recut summary, the spray list and the log. Report a spoiled part, and withdraw their own report |
+| A bench hand or a finisher | Just that |
+| The sawyer | Also mark parts recut |
+| The foreman | Also withdraw anyone's report, set up kitchens, load the samples, invite people, give roles and see email addresses |
+
+1. A part is owed only once, however many people report it or its neighbors.
+2. Spoiling one front of a grain-matched set calls back the whole set, and nothing else.
+3. Withdrawing a report releases only the parts that no other open report needs.
+4. Only its author or the foreman may withdraw a report.
+5. Only the sawyer marks parts recut, and only parts that are owed.
+6. Spoiling a replacement starts a new entry. The old one is kept, and never changes again.
+7. Nobody reports, withdraws or recuts in someone else's name, and nobody rewrites a report.
+8. Only the foreman changes kitchens, cabinets and sets.
+9. A front is in one set at most, and a set isn't made or undone while any of its fronts is owed.
+10. A cabinet that the log mentions is never changed or removed.
+
+## Other rules that you'd notice
+- An entry is one trip to the saw, for one part or one whole set. Later reports on those parts join it while it's owed.
+- When an entry's last open report is withdrawn, it's closed as released. A later report starts a new entry.
+- A report can't be withdrawn once its parts have been recut.
+- If a part is recut while someone is writing a report on it, that report is stopped once, so that a good replacement isn't called back by mistake.
+- A report whose cause is "Something else" needs a note.
+- A cut size gives the length along the grain first.
+- Only doors and drawer fronts are sprayed, so only those are on the finisher's list.
