@@ -25,3 +25,8 @@ pub fn Finish.summary(self) -> Text {
   grain = if @fronts.has_grain { ", {@grain.label.lower_ascii()}" } else { "" }
   "{@fronts.label}{grain} · {@carcass.label} carcasses"
 }
+
+// A kind of sheet. The saw is set up once for each, and the thickness is in millimeters.
+pub data Stock { material: Material, thickness: Int }
+
+pub fn Stock.label(self) -> Text { "{@material.label}, {@thickness} mm" }

@@ -1,0 +1,40 @@
+// The panels that a cabinet is made of. All lengths are in millimeters.
+import ./materials { Stock }
+
+// A part's number is the one in its balloon on the drawing. A cabinet's first part is 1.
+pub data PartId { cabinet_id: Text, number: Int }
+
+pub type Kind =
+  | door
+  | drawer_front
+  | left_side
+  | right_side
+  | top
+  | bottom
+  | back
+  | shelf
+  | drawer_left
+  | drawer_right
+  | drawer_back
+  | drawer_bottom
+
+// The space that a part fills. Seen from the front, x runs right from the cabinet's left side, y up
+// from its bottom, and z toward you from its back.
+pub data Block { x: Int, y: Int, z: Int, width: Int, height: Int, depth: Int }
+
+// The length runs along the grain.
+pub data CutSize { length: Int, width: Int }
+
+pub fn CutSize.label(self) -> Text { "{@length} × {@width}" }
+
+pub data Part {
+  name: Text,
+  kind: Kind,
+  block: Block,
+  stock: Stock,
+  size: CutSize,
+  drawer: Int? = none,  // which drawer it belongs to, where the top one is 0
+}
+
+// Fronts are what the finisher sprays, and what can be grain-matched.
+pub fn Part.is_front(self) -> Bool { @kind is :door | :drawer_front }
