@@ -2,19 +2,19 @@
 
 // Where a cabinet stands, and how high it may be there.
 pub table Row | lowest: Int | highest: Int | usual_height: Int | usual_depth: Int {
-  base | 600 | 900 | 720 | 560
-  wall | 350 | 1_100 | 720 | 320
-  tall | 1_800 | 2_400 | 2_040 | 560
+  base        | 600         | 900          | 720               | 560
+  wall        | 350         | 1_100        | 720               | 320
+  tall        | 1_800       | 2_400        | 2_040             | 560
 }
 
-pub table Design | label: Str | row: Row | shelves: Int {
-  three_drawers | "Three-drawer base" | :base | 0
-  two_drawers | "Pan-drawer base" | :base | 0
-  drawer_and_door | "Drawer-and-door base" | :base | 1
-  door_base | "Door base" | :base | 1
-  sink_base | "Sink base" | :base | 0
-  wall_cabinet | "Wall cabinet" | :wall | 2
-  pantry | "Tall pantry" | :tall | 4
+pub table Design  | label: Str             | row: Row | shelves: Int {
+  three_drawers   | "Three-drawer base"    | :base    | 0
+  two_drawers     | "Pan-drawer base"      | :base    | 0
+  drawer_and_door | "Drawer-and-door base" | :base    | 1
+  door_base       | "Door base"            | :base    | 1
+  sink_base       | "Sink base"            | :base    | 0
+  wall_cabinet    | "Wall cabinet"         | :wall    | 2
+  pantry          | "Tall pantry"          | :tall    | 4
 }
 
 pub type Width = Int where 300 <= it <= 1_200, "Enter a width from 300 to 1,200 mm."

@@ -2,6 +2,7 @@
 // its log, so only changes are limited. A mutation passes `tx.role`, which is what the rules see.
 import calls
 import ./roles { Role }
+import ./state { Cabinet, Kitchen, State }
 
 pub type Action = set_up_kitchens
 
@@ -14,4 +15,12 @@ table refusal(action: Action) -> Str { :set_up_kitchens => "Only the foreman can
 
 pub fn permit(rank: Int, action: Action) {
   if not may(roles.with_rank(rank), action) { fail calls.forbidden(refusal(action)) }
+}
+
+pub fn kitchen(db: State, id: Str) -> Kitchen {
+  db.kitchens.get(id) else fail calls.not_found("There's no such kitchen.")
+}
+
+pub fn cabinet(db: State, id: Str) -> Cabinet {
+  db.cabinets.get(id) else fail calls.not_found("That cabinet has been removed.")
 }

@@ -1,9 +1,11 @@
 import server/access_test { Customer }
 import server/scenarios { anonymous }
 import server/two_worlds
+import ../share/designs { Plan }
 import ./account { joined, signed_in }
 import ./main { play }
 import ./people { invited }
+import ./setup { drawers, walnut }
 
 // This fails if a visitor or someone who has left can use an export, or if a role can use one that
 // isn't for it. It finds each export by itself. Everyone in the shop works on the same kitchens and
@@ -23,12 +25,15 @@ test "only the foreman can tell what someone's email address is" with scenarios 
   set_time_limit(5m)
   two_worlds.run(play, worlds => {
     (foreman, (bo, _)) = (signed_in("foreman"), invited("bo"))
+    kitchen = foreman.send(Server.setup.add_kitchen("Elm Road", walnut))
     _ = worlds.secretly_either(
       owner: foreman,
       outsiders: [bo, anonymous()],
       () => foreman.post_call(Server.people.invite("Ann", "ann@example.com", :bench_hand)),
       () => foreman.post_call(Server.people.invite("Ann", "amy@example.com", :bench_hand)),
     )
+
+    expect bo.send(Server.setup.add_cabinet(kitchen, "B1", drawers)) fails _
   })
 }
 
@@ -39,6 +44,9 @@ fn set_up_users(name: Str) -> Customer {
   expect signed_out.post("/_calls/sign_out", "").status() == 204
   ((sawyer, _), (leaver, leaver_id)) =
     (invited("saw-{name}", :sawyer), invited("left-{name}", :foreman))
+  kitchen = foreman.send(Server.setup.add_kitchen("{name} kitchen", walnut))
+  _ = foreman.send(Server.setup.add_cabinet(kitchen, "B1", drawers))
+  _ = foreman.send(Server.setup.add_cabinet(kitchen, "T1", Plan.usual(:pantry, 600)))
   Customer {
     people: [user],
     staff: [copy foreman],

@@ -1,10 +1,18 @@
-// How the foreman sets up kitchens.
+// How the foreman sets up kitchens and their cabinets.
+import calls { Edit }
+import unicode
 import server/backend { Tx }
+import ../share/cut_list
+import ../share/designs { Plan }
 import ../share/materials { Finish }
 import ./access
-import ./state { Kitchen, State }
+import ./state { Cabinet, Kitchen, State }
 
 pub type KitchenName = state.KitchenName
+pub type CabinetCode = state.CabinetCode
+
+// A kitchen's cabinets are all sent and drawn at once.
+const max_cabinets = 60
 
 export mutation add_kitchen(
   edit db: State,
@@ -16,4 +24,65 @@ export mutation add_kitchen(
   id = tx.new_id()
   db.kitchens.insert(id, Kitchen { name, finish })
   id
+}
+
+export mutation rename_kitchen(
+  edit db: State,
+  edit tx: Tx,
+  id: Text,
+  name: Edit<KitchenName>,
+) -> KitchenName {
+  access.permit(tx.role, :set_up_kitchens)
+  var kitchen = access.kitchen(db, id)
+  kitchen.name = name.over(kitchen.name)
+  db.kitchens.put(id, kitchen)
+  kitchen.name
+}
+
+export mutation set_delivered(edit db: State, edit tx: Tx, id: Text, is_delivered: Bool) {
+  access.permit(tx.role, :set_up_kitchens)
+  db.kitchens.put(id, Kitchen { ..access.kitchen(db, id), is_delivered })
+}
+
+export mutation add_cabinet(
+  edit db: State,
+  edit tx: Tx,
+  kitchen_id: Text,
+  code: CabinetCode,
+  plan: Plan,
+) -> Text {
+  access.permit(tx.role, :set_up_kitchens)
+  kitchen = access.kitchen(db, kitchen_id)
+  check_room_for(db, kitchen_id, code, plan)
+  id = tx.new_id()
+  db.cabinets.insert(id, Cabinet {
+    kitchen_id,
+    code,
+    plan,
+    parts: cut_list.parts_of(plan, kitchen.finish),
+  })
+
+  id
+}
+
+fn check_room_for(db: State, kitchen_id: Str, code: Str, plan: Plan) {
+  if db.cabinets.count_by(it => it.kitchen, kitchen_id) >= max_cabinets {
+    fail calls.invalid("A kitchen holds {max_cabinets} cabinets. Add the rest as a second kitchen.")
+  }
+
+  if db.cabinets.find(it => it.code, (kitchen_id, unicode.name_key(code))) is not none {
+    fail calls.invalid("This kitchen already has a cabinet {code}.", field: "code")
+  }
+
+  if not plan.suits_its_row() {
+    row = plan.design.row
+    reason = "A {row.name} cabinet is {row.lowest} to {row.highest} mm high."
+    fail calls.invalid(reason, field: "height")
+  }
+}
+
+// A cabinet never changes, so its id says all that the foreman saw of it.
+export mutation remove_cabinet(edit db: State, edit tx: Tx, id: Text) {
+  access.permit(tx.role, :set_up_kitchens)
+  db.cabinets.remove(id)
 }

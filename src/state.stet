@@ -1,9 +1,12 @@
 // What the server saves, and the rules that it follows. Rows are held in memory, and each change is
 // synced to a log on disk before the reply is sent.
+import unicode
 import server/members
 import server/saved_state
 import server/store
+import ../share/designs { Plan }
 import ../share/materials { Finish }
+import ../share/parts { Part, PartId }
 import ./roles { Role }
 
 // A form shows the message that follows each `where`.
@@ -13,16 +16,37 @@ pub type UserName = Text
 pub type KitchenName = Text
   where not it.is_blank() and it.char_count() <= 60, "Enter a name of up to 60 characters."
 
-pub data Kitchen { name: KitchenName, finish: Finish }
+pub type CabinetCode = Text
+  where not it.is_blank() and it.char_count() <= 6, "Enter a short code, such as B3."
+
+pub data Kitchen { name: KitchenName, finish: Finish, is_delivered: Bool = false }
+
+// The parts are saved, so that a later change to a design can't alter what was built.
+pub data Cabinet { kitchen_id: Text, code: CabinetCode, plan: Plan, parts: List<Part> }
+
+pub data CabinetIndexes { kitchen: store.Index<Text>, code: store.Index<(Text, Text)> }
+
+pub CabinetIndexes is store.Indexes<Text, Cabinet> {
+  fn add_keys(edit self, _id: Text, cabinet: Cabinet) {
+    @kitchen.add(cabinet.kitchen_id)
+    @code.add_unique((cabinet.kitchen_id, unicode.name_key(cabinet.code)))
+  }
+}
 
 // Everyone in the shop may see all of these rows, so none is private.
 pub type State {
   // By user id. Show these to others, and not email addresses.
   pub names: store.Table<Text, UserName> = store.Table(),
   pub kitchens: store.Table<Text, Kitchen> = store.Table(),  // by id
+  pub cabinets: store.Table<Text, Cabinet, store.InMemory, CabinetIndexes> = store.Table(),
 }
 
 pub State is store.Tables
+
+pub fn State.part(self, id: PartId) -> Part? {
+  cabinet = try @cabinets.get(id.cabinet_id)
+  if 1 <= id.number <= cabinet.parts.size { cabinet.parts[id.number - 1] } else { none }
+}
 
 pub const database = saved_state.Database<State>.new()
 
@@ -43,13 +67,14 @@ pub State is saved_state.Stored {
   // This runs after every change, whichever mutation made it. If a rule is broken, nothing is
   // saved. Each `proved require` has `stet prove` show that no mutation breaks its rule.
   fn rules(before: State, after: State, edit tx: saved_state.Tx) {
-    State { names, kitchens } = after
+    State { names, kitchens, cabinets } = after
     is_foreman = tx.role == Role.foreman.rank()
 
     only_own_name = names.all_changes(before.names, (member_id, _, _) => member_id == tx.user_id)
     tx.guard_rule("only the foreman sets someone else's name", only_own_name or is_foreman)
 
     is_set_up_alike = kitchens.all_changes(before.kitchens, (_, _, _) => false)
+      and cabinets.all_changes(before.cabinets, (_, _, _) => false)
     kept_setup = tx.keeps_rule("only the foreman sets up kitchens", is_foreman or is_set_up_alike)
     proved require kept_setup
   }

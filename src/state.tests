@@ -1,11 +1,18 @@
 // These tests break each rule on purpose. The mutations never do, so nothing else would notice if a
 // rule were weakened or removed.
+import ../share/cut_list
 
 const finish = Finish { fronts: :walnut, grain: :upright, carcass: :birch_ply }
+
+fn drawer_base(code: CabinetCode) -> Cabinet {
+  plan = Plan.usual(:three_drawers, 600)
+  Cabinet { kitchen_id: "elm", code, plan, parts: cut_list.parts_of(plan, finish) }
+}
 
 fn sample_state() -> State {
   var sample = State {}
   sample.kitchens.insert("elm", Kitchen { name: "Elm Road", finish })
+  sample.cabinets.insert("b1", drawer_base("B1"))
   sample
 }
 
@@ -27,4 +34,5 @@ test "only the foreman sets someone else's name" (role: Role) {
 test "only the foreman sets up kitchens" (role: Role) {
   renamed = Kitchen { name: "Oak Lane", finish }
   expect is_allowed(role, db => db.kitchens.put(each("elm", "oak"), renamed)) == (role is :foreman)
+  expect is_allowed(role, db => db.cabinets.put("b9", drawer_base("B9"))) == (role is :foreman)
 }

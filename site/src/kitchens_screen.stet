@@ -7,7 +7,7 @@ import ./layout { Empty, Shell }
 
 view KitchensScreen() at "/kitchens" in Shell {
   live me = await Server.account.me()
-  live all = await Server.kitchens.list()
+  live floor = await Server.kitchens.floor()
   var is_adding = false
 
   <title>"Kitchens"</title>
@@ -17,10 +17,10 @@ view KitchensScreen() at "/kitchens" in Shell {
       <button on.click={@is_adding = true}><Icon name={icons.plus}/>"Add a kitchen"</button>
     }
   </header>
-  if @all.is_empty() {
+  if @floor.in_progress.is_empty() {
     <Empty title="No kitchens yet"><p>"They'll be here once the foreman has added them."</p></Empty>
   }
-  for kitchen in @all { <KitchenCard kitchen={kitchen}/> }
+  for kitchen in @floor.in_progress { <KitchenCard kitchen={kitchen}/> }
   if @is_adding { <NewKitchenDialog on.close={@is_adding = false}/> }
 }
 
