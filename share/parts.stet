@@ -4,6 +4,9 @@ import ./materials { Stock }
 // A part's number is the one in its balloon on the drawing. A cabinet's first part is 1.
 pub data PartId { cabinet_id: Text, number: Int }
 
+// An index of the store takes a tuple for its key, and not a record.
+pub fn PartId.as_key(self) -> (Text, Int) { (@cabinet_id, @number) }
+
 pub type Kind =
   | door
   | drawer_front

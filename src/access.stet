@@ -1,6 +1,7 @@
 // Who may do what. Everyone who is signed in works in the shop, and may see all of its kitchens and
 // its log, so only changes are limited. A mutation passes `tx.role`, which is what the rules see.
 import calls
+import ../share/parts { Part, PartId }
 import ./roles { Role }
 import ./state { Cabinet, Kitchen, State }
 
@@ -23,4 +24,9 @@ pub fn kitchen(db: State, id: Str) -> Kitchen {
 
 pub fn cabinet(db: State, id: Str) -> Cabinet {
   db.cabinets.get(id) else fail calls.not_found("That cabinet has been removed.")
+}
+
+pub fn part(db: State, id: PartId) -> Part {
+  _ = cabinet(db, id.cabinet_id)
+  db.part(id) else fail calls.not_found("That cabinet has no such part.")
 }

@@ -5,6 +5,7 @@ import ../share/designs { Plan }
 import ./account { joined, signed_in }
 import ./main { play }
 import ./people { invited }
+import ./samples
 import ./setup { drawers, walnut }
 
 // This fails if a visitor or someone who has left can use an export, or if a role can use one that
@@ -34,6 +35,7 @@ test "only the foreman can tell what someone's email address is" with scenarios 
     )
 
     expect bo.send(Server.setup.add_cabinet(kitchen, "B1", drawers)) fails _
+    expect bo.send(Server.samples.load()) fails _
   })
 }
 
@@ -56,4 +58,4 @@ fn set_up_users(name: Str) -> Customer {
   }
 }
 
-const only_for_foreman = "/_calls/people/* /_calls/setup/*"
+const only_for_foreman = "/_calls/people/* /_calls/setup/* /_calls/grain_sets/* /_calls/samples/*"

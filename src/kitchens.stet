@@ -9,12 +9,15 @@ import ./state { Cabinet, Kitchen, State }
 pub data PartView { key id: PartId, part: Part }
 pub data CabinetView { key id: Text, code: Text, plan: Plan, parts: List<PartView> }
 
+pub data SetView { key id: Text, part_ids: List<PartId> }
+
 pub data KitchenView {
   key id: Text,
   name: Text,
   finish: Finish,
   is_delivered: Bool,
   cabinets: List<CabinetView>,  // in the order they were added, which is left to right
+  sets: List<SetView>,
 }
 
 pub data KitchenLink { key id: Text, name: Text }
@@ -44,7 +47,10 @@ fn kitchen_view(db: State, id: Str, kitchen: Kitchen) -> KitchenView {
   Kitchen { name, finish, is_delivered } = kitchen
   rows = db.cabinets.all_with_key(it => it.kitchen, id).to_list()
   cabinets = rows.map(((cabinet_id, cabinet)) => cabinet_view(cabinet_id, cabinet))
-  KitchenView { id, name, finish, is_delivered, cabinets }
+  sets = db.sets
+    .all_with_key(it => it.kitchen, id)
+    .map(row => SetView { id: row.key(), part_ids: row.value().part_ids })
+  KitchenView { id, name, finish, is_delivered, cabinets, sets }
 }
 
 fn cabinet_view(id: Str, cabinet: Cabinet) -> CabinetView {

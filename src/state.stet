@@ -33,12 +33,32 @@ pub CabinetIndexes is store.Indexes<Text, Cabinet> {
   }
 }
 
+// Fronts that are cut in this order from one sheet, so that the grain runs across them.
+pub data GrainSet { kitchen_id: Text, part_ids: List<PartId> }
+
+pub data SetIndexes {
+  kitchen: store.Index<Text>,
+  cabinet: store.Index<Text>,
+  part: store.Index<(Text, Int)>,
+}
+
+pub SetIndexes is store.Indexes<Text, GrainSet> {
+  fn add_keys(edit self, _id: Text, set: GrainSet) {
+    @kitchen.add(set.kitchen_id)
+    for id in set.part_ids {
+      @cabinet.add(id.cabinet_id)
+      @part.add_unique(id.as_key())  // The store refuses to put a front in a second set.
+    }
+  }
+}
+
 // Everyone in the shop may see all of these rows, so none is private.
 pub type State {
   // By user id. Show these to others, and not email addresses.
   pub names: store.Table<Text, UserName> = store.Table(),
   pub kitchens: store.Table<Text, Kitchen> = store.Table(),  // by id
   pub cabinets: store.Table<Text, Cabinet, store.InMemory, CabinetIndexes> = store.Table(),
+  pub sets: store.Table<Text, GrainSet, store.InMemory, SetIndexes> = store.Table(),
 }
 
 pub State is store.Tables
@@ -47,6 +67,8 @@ pub fn State.part(self, id: PartId) -> Part? {
   cabinet = try @cabinets.get(id.cabinet_id)
   if 1 <= id.number <= cabinet.parts.size { cabinet.parts[id.number - 1] } else { none }
 }
+
+pub fn State.set_of(self, id: PartId) -> GrainSet? { @sets.find(it => it.part, id.as_key())?.1 }
 
 pub const database = saved_state.Database<State>.new()
 
@@ -67,7 +89,7 @@ pub State is saved_state.Stored {
   // This runs after every change, whichever mutation made it. If a rule is broken, nothing is
   // saved. Each `proved require` has `stet prove` show that no mutation breaks its rule.
   fn rules(before: State, after: State, edit tx: saved_state.Tx) {
-    State { names, kitchens, cabinets } = after
+    State { names, kitchens, cabinets, sets } = after
     is_foreman = tx.role == Role.foreman.rank()
 
     only_own_name = names.all_changes(before.names, (member_id, _, _) => member_id == tx.user_id)
@@ -75,6 +97,7 @@ pub State is saved_state.Stored {
 
     is_set_up_alike = kitchens.all_changes(before.kitchens, (_, _, _) => false)
       and cabinets.all_changes(before.cabinets, (_, _, _) => false)
+      and sets.all_changes(before.sets, (_, _, _) => false)
     kept_setup = tx.keeps_rule("only the foreman sets up kitchens", is_foreman or is_set_up_alike)
     proved require kept_setup
   }

@@ -9,10 +9,13 @@ fn drawer_base(code: CabinetCode) -> Cabinet {
   Cabinet { kitchen_id: "elm", code, plan, parts: cut_list.parts_of(plan, finish) }
 }
 
+fn b1(number: Int) -> PartId { PartId { cabinet_id: "b1", number } }
+
 fn sample_state() -> State {
   var sample = State {}
   sample.kitchens.insert("elm", Kitchen { name: "Elm Road", finish })
   sample.cabinets.insert("b1", drawer_base("B1"))
+  sample.sets.insert("stack", GrainSet { kitchen_id: "elm", part_ids: [b1(1), b1(2), b1(3)] })
   sample
 }
 
@@ -35,4 +38,5 @@ test "only the foreman sets up kitchens" (role: Role) {
   renamed = Kitchen { name: "Oak Lane", finish }
   expect is_allowed(role, db => db.kitchens.put(each("elm", "oak"), renamed)) == (role is :foreman)
   expect is_allowed(role, db => db.cabinets.put("b9", drawer_base("B9"))) == (role is :foreman)
+  expect is_allowed(role, db => db.sets.remove("stack")) == (role is :foreman)
 }

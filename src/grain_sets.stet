@@ -1,0 +1,37 @@
+// How the foreman says which fronts are cut in sequence from one sheet.
+import calls
+import server/backend { Tx }
+import ../share/parts { PartId }
+import ./access
+import ./state { GrainSet, State }
+
+// The fronts are given in the order that they're cut.
+export mutation add(edit db: State, edit tx: Tx, part_ids: List<PartId>) {
+  access.permit(tx.role, :set_up_kitchens)
+  if part_ids.size < 2 or Set.of(part_ids).size < part_ids.size {
+    fail calls.invalid("Choose two or more different fronts.")
+  }
+
+  kitchen_id = access.cabinet(db, part_ids[0].cabinet_id).kitchen_id
+  for id in part_ids { check_can_match(db, kitchen_id, id) }
+  db.sets.insert(tx.new_id(), GrainSet { kitchen_id, part_ids })
+}
+
+// A kitchen's fronts are all of one material, so any of them can share a sheet.
+fn check_can_match(db: State, kitchen_id: Str, id: PartId) {
+  (cabinet, part) = (access.cabinet(db, id.cabinet_id), access.part(db, id))
+  label = "{cabinet.code} {part.name.lower_ascii()}"
+  if cabinet.kitchen_id != kitchen_id { fail calls.invalid("{label} is in another kitchen.") }
+  if not part.is_front() {
+    fail calls.invalid("{label} isn't a door or a drawer front.")
+  }
+
+  if not part.stock.material.has_grain { fail calls.invalid("{label} has no grain to match.") }
+  if db.set_of(id) is not none { fail calls.invalid("{label} is already in a set.") }
+}
+
+// A set never changes, so its id says all that the foreman saw of it.
+export mutation remove(edit db: State, edit tx: Tx, id: Text) {
+  access.permit(tx.role, :set_up_kitchens)
+  db.sets.remove(id)
+}

@@ -1,0 +1,51 @@
+import server/scenarios
+import ./main { play }
+import ./samples { cabinet_in, open_shop, part_in, Shop }
+import ./kitchens
+import ./setup
+
+test "a set is of two or more fronts with grain, from one kitchen and from no other set"
+    with scenarios {
+  play(() => {
+    Shop { foreman, alder, harbor, mill, .. } = open_shop()
+    door = part_in(alder, "W1 Door")
+    mistakes: List<(List<PartId>, Text)> = [
+      ([], "Choose two or more different fronts."),
+      ([door], "Choose two or more different fronts."),
+      ([door, door], "Choose two or more different fronts."),
+      ([door, part_in(harbor, "B3 Left door")], "B3 left door is in another kitchen."),
+      ([door, part_in(alder, "W1 Back")], "W1 back isn't a door or a drawer front."),
+      ([door, part_in(alder, "B1 Door")], "B1 door is already in a set."),
+      ([door, PartId { ..door, number: 0 }], "That cabinet has no such part."),
+      ([part_in(mill, "W1 Door"), part_in(mill, "W3 Door")], "W1 door has no grain to match."),
+    ]
+
+    for (fronts, reason) in mistakes {
+      expect foreman.send(Server.grain_sets.add(fronts)) fails e and e.message == reason
+    }
+
+    foreman.send(Server.grain_sets.add([part_in(alder, "W2 Door"), door]))
+    sets = foreman.send(Server.kitchens.one(alder.id)).sets
+    expect sets.size == 5 and sets[4].part_ids == [part_in(alder, "W2 Door"), door]
+  })
+}
+
+test "only the foreman makes or undoes a set" with scenarios {
+  play(() => {
+    Shop { sam, alder, .. } = open_shop()
+    doors = [part_in(alder, "W1 Door"), part_in(alder, "W2 Door")]
+    expect sam.send(Server.grain_sets.add(doors)) fails e and e.kind is :forbidden
+    expect sam.send(Server.grain_sets.remove(alder.sets[0].id)) fails e and e.kind is :forbidden
+  })
+}
+
+test "a cabinet isn't removed until its fronts are out of their sets" with scenarios {
+  play(() => {
+    Shop { foreman, alder, .. } = open_shop()
+    removal = Server.setup.remove_cabinet(cabinet_in(alder, "T1"))
+    expect foreman.send(removal) fails e and e.message.contains("grain-matched set")
+    foreman.send(Server.grain_sets.remove(alder.sets[0].id))
+    foreman.send(removal)
+    expect foreman.send(Server.kitchens.one(alder.id)).cabinets.size == 8
+  })
+}
