@@ -2,10 +2,13 @@ import server/access_test { Customer }
 import server/scenarios { anonymous }
 import server/two_worlds
 import ../share/designs { Plan }
+import ../share/parts { PartId }
 import ./account { joined, signed_in }
 import ./main { play }
 import ./people { invited }
+import ./reports { spoil }
 import ./samples
+import ./saw
 import ./setup { drawers, walnut }
 
 // This fails if a visitor or someone who has left can use an export, or if a role can use one that
@@ -17,6 +20,7 @@ test "each route is only for those who may use it" with scenarios {
     :shared("/_calls/account/join"),
     :shared("/_calls/reset/*"),
     :shared("/_calls/kitchens/*"),
+    :shared("/_calls/reports/add"),
   ])
 }
 
@@ -47,13 +51,19 @@ fn set_up_users(name: Str) -> Customer {
   ((sawyer, _), (leaver, leaver_id)) =
     (invited("saw-{name}", :sawyer), invited("left-{name}", :foreman))
   kitchen = foreman.send(Server.setup.add_kitchen("{name} kitchen", walnut))
-  _ = foreman.send(Server.setup.add_cabinet(kitchen, "B1", drawers))
+  cabinet_id = foreman.send(Server.setup.add_cabinet(kitchen, "B1", drawers))
+  entries = [1, 2, 3, 4, 5].map(number => spoil(user, PartId { cabinet_id, number }).number)
+  sawyer.send(Server.saw.mark_recut(entries[..2]))
   _ = foreman.send(Server.setup.add_cabinet(kitchen, "T1", Plan.usual(:pantry, 600)))
   Customer {
     people: [user],
-    staff: [copy foreman],
-    staff_only: [only_for_foreman],
-    refused: [(signed_out, "/_calls/account/me"), (sawyer, only_for_foreman)],
+    staff: [copy foreman, copy sawyer],
+    staff_only: [only_for_foreman, "/_calls/saw/mark_recut"],
+    refused: [
+      (signed_out, "/_calls/account/me"),
+      (sawyer, only_for_foreman),
+      (copy foreman, "/_calls/saw/mark_recut"),
+    ],
     leavers: [(leaver, foreman.new_call(Server.people.set_disabled(leaver_id, true)))],
   }
 }

@@ -14,6 +14,7 @@ export mutation add(edit db: State, edit tx: Tx, part_ids: List<PartId>) {
 
   kitchen_id = access.cabinet(db, part_ids[0].cabinet_id).kitchen_id
   for id in part_ids { check_can_match(db, kitchen_id, id) }
+  check_none_owed(db, part_ids)
   db.sets.insert(tx.new_id(), GrainSet { kitchen_id, part_ids })
 }
 
@@ -33,5 +34,14 @@ fn check_can_match(db: State, kitchen_id: Str, id: PartId) {
 // A set never changes, so its id says all that the foreman saw of it.
 export mutation remove(edit db: State, edit tx: Tx, id: Text) {
   access.permit(tx.role, :set_up_kitchens)
+  set = db.sets.get(id) else return
+  check_none_owed(db, set.part_ids)
   db.sets.remove(id)
+}
+
+// Otherwise the sawyer would have an entry for something other than the whole set.
+fn check_none_owed(db: State, part_ids: [PartId]) {
+  if db.owes_any(part_ids) {
+    fail calls.invalid("One of these fronts is waiting to be recut. Change its set after that.")
+  }
 }

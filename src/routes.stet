@@ -6,8 +6,10 @@ import ./account_mail
 import ./grain_sets
 import ./kitchens
 import ./people
+import ./reports
 import ./reset
 import ./samples
+import ./saw
 import ./setup
 import ./state { database }
 
@@ -24,8 +26,10 @@ pub fn add(edit router: backend.Router) {
   grain_sets.add_routes(edit router)
   kitchens.add_routes(edit router)
   people.add_routes(edit router)
+  reports.add_routes(edit router)
   reset.add_routes(edit router)
   samples.add_routes(edit router)
+  saw.add_routes(edit router)
   setup.add_routes(edit router)
   backend.add_sign_out(edit router, database)
   router.background(() => account_mail.send_codes(database))

@@ -84,6 +84,10 @@ fn check_room_for(db: State, kitchen_id: Str, code: Str, plan: Plan) {
 // A cabinet never changes, so its id says all that the foreman saw of it.
 export mutation remove_cabinet(edit db: State, edit tx: Tx, id: Text) {
   access.permit(tx.role, :set_up_kitchens)
+  if db.is_in_log(id) {
+    fail calls.invalid("This cabinet is in the log, so it has to be kept.")
+  }
+
   if db.sets.count_by(it => it.cabinet, id) > 0 {
     fail calls.invalid("This cabinet has fronts in a grain-matched set. Undo the set first.")
   }

@@ -7,7 +7,9 @@ import server/store
 import ../share/designs { Plan }
 import ../share/materials { Finish }
 import ../share/parts { Part, PartId }
+import ./entry { Entry, Signature }
 import ./roles { Role }
+import ./rules
 
 // A form shows the message that follows each `where`.
 pub type UserName = Text
@@ -52,6 +54,34 @@ pub SetIndexes is store.Indexes<Text, GrainSet> {
   }
 }
 
+pub data EntryIndexes {
+  owed_part: store.Index<(Text, Int)>,
+  recut_part: store.Index<(Text, Int)>,
+  cabinet: store.Index<Text>,
+  is_owed: store.Index<Int>,
+  closed: store.Index<Moment>,
+}
+
+pub EntryIndexes is store.Indexes<Int, Entry> {
+  fn add_keys(edit self, number: Int, entry: Entry) {
+    claim every key: (Text, Int) {
+      @owed_part.has(key)
+        == ((old @owed_part).has(key)
+          or (entry.is_owed() and entry.part_ids.any(id => id.as_key() == key)))
+    }
+
+    if entry.closed_at() is some(at) { @closed.add(at) } else { @is_owed.add(number) }
+    for id in entry.part_ids {
+      @cabinet.add(id.cabinet_id)
+      match entry.status() {
+        :owed => @owed_part.add_unique(id.as_key())  // The store refuses to owe a part twice.
+        :recut => @recut_part.add(id.as_key())
+        :released => {}
+      }
+    }
+  }
+}
+
 // Everyone in the shop may see all of these rows, so none is private.
 pub type State {
   // By user id. Show these to others, and not email addresses.
@@ -59,6 +89,9 @@ pub type State {
   pub kitchens: store.Table<Text, Kitchen> = store.Table(),  // by id
   pub cabinets: store.Table<Text, Cabinet, store.InMemory, CabinetIndexes> = store.Table(),
   pub sets: store.Table<Text, GrainSet, store.InMemory, SetIndexes> = store.Table(),
+
+  // By number, counting from 1.
+  pub entries: store.Table<Int, Entry, store.InMemory, EntryIndexes> = store.Table(),
 }
 
 pub State is store.Tables
@@ -69,6 +102,25 @@ pub fn State.part(self, id: PartId) -> Part? {
 }
 
 pub fn State.set_of(self, id: PartId) -> GrainSet? { @sets.find(it => it.part, id.as_key())?.1 }
+
+// The parts to recut if this one is spoiled, in the order that they're cut.
+pub fn State.called_back_with(self, id: PartId) -> List<PartId> { @set_of(id)?.part_ids else [id] }
+
+pub fn State.owed_entry(self, id: PartId) -> (Int, Entry)? {
+  @entries.find(it => it.owed_part, id.as_key())
+}
+
+pub fn State.owes_any(self, part_ids: [PartId]) -> Bool {
+  part_ids.any(id => @entries.count_by(it => it.owed_part, id.as_key()) > 0)
+}
+
+pub fn State.times_recut(self, id: PartId) -> Int {
+  @entries.count_by(it => it.recut_part, id.as_key())
+}
+
+pub fn State.is_in_log(self, cabinet_id: Str) -> Bool {
+  @entries.count_by(it => it.cabinet, cabinet_id) > 0
+}
 
 pub const database = saved_state.Database<State>.new()
 
@@ -89,16 +141,59 @@ pub State is saved_state.Stored {
   // This runs after every change, whichever mutation made it. If a rule is broken, nothing is
   // saved. Each `proved require` has `stet prove` show that no mutation breaks its rule.
   fn rules(before: State, after: State, edit tx: saved_state.Tx) {
-    State { names, kitchens, cabinets, sets } = after
-    is_foreman = tx.role == Role.foreman.rank()
+    State { names, kitchens, cabinets, sets, entries } = after
+    (is_foreman, is_sawyer) = (tx.role == Role.foreman.rank(), tx.role == Role.sawyer.rank())
+    signature = Signature { user_id: tx.user_id, at: tx.now }
 
     only_own_name = names.all_changes(before.names, (member_id, _, _) => member_id == tx.user_id)
     tx.guard_rule("only the foreman sets someone else's name", only_own_name or is_foreman)
 
-    is_set_up_alike = kitchens.all_changes(before.kitchens, (_, _, _) => false)
+    same_setup = kitchens.all_changes(before.kitchens, (_, _, _) => false)
       and cabinets.all_changes(before.cabinets, (_, _, _) => false)
       and sets.all_changes(before.sets, (_, _, _) => false)
-    kept_setup = tx.keeps_rule("only the foreman sets up kitchens", is_foreman or is_set_up_alike)
+    kept_setup = tx.keeps_rule("only the foreman sets up kitchens", is_foreman or same_setup)
     proved require kept_setup
+
+    idle_sets = sets.all_old_rows(before.sets, set => not before.owes_any(set.part_ids))
+      and sets.all_new_values(before.sets, set => set.part_ids, ids => not before.owes_any(ids))
+    kept_sets = tx.keeps_rule("a set doesn't change while its fronts are owed", idle_sets)
+    proved require kept_sets
+
+    unlogged =
+      cabinets.all_changes(before.cabinets, (id, was, _) => was is none or not after.is_in_log(id))
+    kept_cabinets = tx.keeps_rule("a cabinet in the log never changes", unlogged)
+    proved require kept_cabinets
+
+    whole_sets = entries.all_changes(
+      before.entries,
+      (_, was, now) => rules.starts_with_whole_set(after, was, now),
+    )
+    kept_whole_sets = tx.keeps_rule("a new entry is for the spoiled part's whole set", whole_sets)
+    proved require kept_whole_sets
+
+    same_history =
+      entries.all_changes(before.entries, (_, was, now) => rules.keeps_history(was, now))
+    kept_history = tx.keeps_rule("an old entry is kept as it was", same_history)
+    proved require kept_history
+
+    honest =
+      entries.all_changes(before.entries, (_, was, now) => rules.keeps_reports(was, now, signature))
+    kept_reports = tx.keeps_rule("nobody forges or rewrites a report", honest)
+    proved require kept_reports
+
+    only_own = entries.all_changes(
+      before.entries,
+      (_, was, now) => rules.withdraws_only_own(was, now, tx.user_id),
+    )
+    kept_withdrawals =
+      tx.keeps_rule("only its author or the foreman withdraws a report", only_own or is_foreman)
+    proved require kept_withdrawals
+
+    by_sawyer = entries.all_changes(before.entries, (_, was, now) => {
+      now?.recut == was?.recut or (is_sawyer and was is not none and now?.recut == signature)
+    })
+
+    kept_recuts = tx.keeps_rule("only the sawyer marks parts recut", by_sawyer)
+    proved require kept_recuts
   }
 }

@@ -1,6 +1,7 @@
 // These tests break each rule on purpose. The mutations never do, so nothing else would notice if a
-// rule were weakened or removed.
+// rule were weakened or removed. Each person's id is their role's name.
 import ../share/cut_list
+import ./entry { Report }
 
 const finish = Finish { fronts: :walnut, grain: :upright, carcass: :birch_ply }
 
@@ -9,24 +10,42 @@ fn drawer_base(code: CabinetCode) -> Cabinet {
   Cabinet { kitchen_id: "elm", code, plan, parts: cut_list.parts_of(plan, finish) }
 }
 
-fn b1(number: Int) -> PartId { PartId { cabinet_id: "b1", number } }
+fn part(cabinet_id: Str, number: Int) -> PartId { PartId { cabinet_id, number } }
 
+fn stack(cabinet_id: Str) -> List<PartId> { [1, 2, 3].map(number => part(cabinet_id, number)) }
+
+fn signed(role: Role) -> Signature { Signature { user_id: role.name, at: Moment.epoch() } }
+
+fn report_by(role: Role, part_id: PartId) -> Report {
+  Report { part_id, cause: :chipped, note: "", made: signed(role) }
+}
+
+const owed = Entry { part_ids: stack("b1"), reports: [report_by(:bench_hand, part("b1", 2))] }
+
+// Both cabinets have a set of three fronts. B1's has been recut once, and is owed again.
 fn sample_state() -> State {
   var sample = State {}
   sample.kitchens.insert("elm", Kitchen { name: "Elm Road", finish })
-  sample.cabinets.insert("b1", drawer_base("B1"))
-  sample.sets.insert("stack", GrainSet { kitchen_id: "elm", part_ids: [b1(1), b1(2), b1(3)] })
+  for id in ["b1", "b2"] {
+    sample.cabinets.insert(id, drawer_base(id))
+    sample.sets.insert(id, GrainSet { kitchen_id: "elm", part_ids: stack(id) })
+  }
+
+  sample.entries.insert(1, Entry { ..owed, recut: signed(:sawyer) })
+  sample.entries.insert(2, owed)
   sample
 }
 
-// Returns whether the rules let someone make this edit to the sample. Their id is their role's
-// name.
 fn is_allowed(role: Role, make_edit: fn(edit State)) -> Bool {
   before = sample_state()
   var after = copy before, tx = saved_state.fake_tx(role.name, Moment.epoch(), role.rank())
   make_edit(edit after)
   saved_state.run_rules(before, after, edit tx)
   tx.broken_rule is none
+}
+
+fn may_save(role: Role, number: Int, entry: Entry) -> Bool {
+  is_allowed(role, db => db.entries.put(number, entry))
 }
 
 test "only the foreman sets someone else's name" (role: Role) {
@@ -38,5 +57,74 @@ test "only the foreman sets up kitchens" (role: Role) {
   renamed = Kitchen { name: "Oak Lane", finish }
   expect is_allowed(role, db => db.kitchens.put(each("elm", "oak"), renamed)) == (role is :foreman)
   expect is_allowed(role, db => db.cabinets.put("b9", drawer_base("B9"))) == (role is :foreman)
-  expect is_allowed(role, db => db.sets.remove("stack")) == (role is :foreman)
+  expect is_allowed(role, db => db.sets.remove("b2")) == (role is :foreman)
+}
+
+test "a set doesn't change while its fronts are owed" {
+  expect not is_allowed(:foreman, db => db.sets.remove("b1"))
+  shorter = GrainSet { kitchen_id: "elm", part_ids: [part("b1", 1), part("b1", 2)] }
+  expect not is_allowed(:foreman, db => db.sets.put("b1", shorter))
+}
+
+test "a cabinet in the log never changes" {
+  expect is_allowed(:foreman, db => db.cabinets.remove("b2"))
+  expect not is_allowed(:foreman, db => db.cabinets.remove("b1"))
+  expect not is_allowed(:foreman, db => db.cabinets.put("b1", drawer_base("B9")))
+}
+
+test "a new entry is for the spoiled part's whole set, and nothing else" {
+  (front, side) = (part("b2", 1), part("b2", 4))
+  expect may_save(:finisher, 3, Entry {
+    part_ids: stack("b2"),
+    reports: [report_by(:finisher, front)],
+  })
+
+  expect may_save(:finisher, 3, Entry { part_ids: [side], reports: [report_by(:finisher, side)] })
+  expect not may_save(:finisher, 3, Entry {
+    part_ids: [front],
+    reports: [report_by(:finisher, front)],
+  })
+
+  expect not may_save(:finisher, 3, Entry {
+    part_ids: [side, front],
+    reports: [report_by(:finisher, side)],
+  })
+
+  expect not may_save(:finisher, 3, Entry { part_ids: stack("b2"), reports: [] })
+}
+
+test "a part is owed only once" {
+  db = sample_state()
+  expect db.entries.has_conflict(3, Entry { ..owed, part_ids: [part("b1", each(1, 2, 3))] })
+  expect not db.entries.has_conflict(3, Entry { ..owed, part_ids: stack("b2") })
+}
+
+test "an old entry is kept as it was" (role: Role) {
+  expect not is_allowed(role, db => db.entries.remove(each(1, 2)))
+  expect not may_save(role, 2, Entry { ..owed, part_ids: [part("b1", 2)] })
+  reports = owed.reports + [report_by(role, part("b1", 1))]
+  expect may_save(role, 2, Entry { ..owed, reports })
+  expect not may_save(role, 1, Entry { ..owed, reports, recut: signed(:sawyer) })
+}
+
+test "nobody forges or rewrites a report" {
+  first = owed.reports[0]
+  tampered: List<List<Report>> = [
+    [],
+    [Report { ..first, cause: :missing }],
+    [Report { ..first, withdrawn: signed(:bench_hand) }],
+    [first, report_by(:finisher, first.part_id)],
+  ]
+
+  for reports in tampered { expect not may_save(:foreman, 2, Entry { ..owed, reports }) }
+}
+
+test "only its author or the foreman withdraws a report" (role: Role) {
+  reports = [Report { ..owed.reports[0], withdrawn: signed(role) }]
+  expect may_save(role, 2, Entry { ..owed, reports }) == (role is :bench_hand | :foreman)
+}
+
+test "only the sawyer marks parts recut, in their own name" (role: Role) {
+  expect may_save(role, 2, Entry { ..owed, recut: signed(role) }) == (role is :sawyer)
+  expect not may_save(:sawyer, 2, Entry { ..owed, recut: signed(:foreman) })
 }

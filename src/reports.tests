@@ -1,0 +1,122 @@
+import server/scenarios { TestClient }
+import ./main { play }
+import ./samples { cabinet_in, open_shop, part_in, Shop }
+import ./saw
+import ./grain_sets
+import ./setup
+
+// Reports a part that has been recut this many times.
+pub fn spoil(
+  hand: TestClient,
+  part_id: PartId,
+  cause: Cause = :chipped,
+  note: Str = "",
+  times_recut: Int = 0,
+) -> Receipt {
+  hand.send(Server.reports.add(Seen.of(Piece { part_id, times_recut }), cause, note))
+}
+
+test "reports on a part or its neighbors join one entry, for the whole set" with scenarios {
+  play(() => {
+    Shop { bo, fay, alder, .. } = open_shop()
+    joined = Receipt { number: 1, part_count: 3, was_owed: true }
+    expect spoil(bo, part_in(alder, "B2 Middle drawer front"))
+      == Receipt { ..joined, was_owed: false }
+    expect spoil(fay, part_in(alder, "B2 Middle drawer front")) == joined
+    expect spoil(fay, part_in(alder, "B2 Top drawer front")) == joined
+    expect spoil(bo, part_in(alder, "B2 Left side"))
+      == Receipt { number: 2, part_count: 1, was_owed: false }
+  })
+}
+
+test "only its author or the foreman withdraws a report, and the last one releases the parts"
+    with scenarios {
+  play(() => {
+    Shop { foreman, bo, fay, sam, alder, .. } = open_shop()
+    _ = spoil(bo, part_in(alder, "B2 Top drawer front"))
+    _ = spoil(fay, part_in(alder, "B2 Bottom drawer front"))
+    for other in [copy fay, copy sam] {
+      expect other.send(Server.reports.withdraw(1, 0)) fails e
+        and e.message == "Only its author or the foreman can withdraw a report."
+    }
+
+    expect not bo.send(Server.reports.withdraw(1, 0))
+    expect bo.send(Server.reports.withdraw(1, 0)) fails e
+      and e.message == "That report has already been withdrawn."
+    expect foreman.send(Server.reports.withdraw(1, 1))
+    expect sam.send(Server.saw.mark_recut([1])) fails e
+      and e.message == "Entry 1 has been withdrawn, so nothing was marked."
+    expect spoil(bo, part_in(alder, "B2 Top drawer front")).number == 2
+  })
+}
+
+test "only the sawyer marks parts recut, and a spoiled replacement starts a new entry"
+    with scenarios {
+  play(() => {
+    Shop { foreman, bo, fay, sam, alder, .. } = open_shop()
+    (top, bottom) =
+      (part_in(alder, "B4 Top drawer front"), part_in(alder, "B4 Bottom drawer front"))
+    _ = spoil(bo, top)
+    for other in [copy bo, fay, foreman] {
+      expect other.send(Server.saw.mark_recut([1])) fails e
+        and e.message == "Only the sawyer can mark parts recut."
+    }
+
+    sam.send(Server.saw.mark_recut([1]))
+    expect bo.send(Server.reports.withdraw(1, 0)) fails e and e.message.contains("too late")
+
+    // The first report is about the old piece, which is already in the scrap bin.
+    expect spoil(bo, bottom) fails e and e.message.starts_with("This part has just been recut.")
+    expect spoil(bo, bottom, times_recut: 1)
+      == Receipt { number: 2, part_count: 2, was_owed: false }
+
+    // A list that's out of date marks nothing, not even its entries that are still owed.
+    expect sam.send(Server.saw.mark_recut([2, 1])) fails e
+      and e.message == "Entry 1 has already been recut, so nothing was marked."
+    sam.send(Server.saw.mark_recut([2]))
+  })
+}
+
+test "a call about nothing is refused in words" with scenarios {
+  play(() => {
+    Shop { bo, sam, alder, .. } = open_shop()
+    door = part_in(alder, "W1 Door")
+    expect spoil(bo, door, :other, " ") fails e and e.message == "Say what happened."
+    for number in [0, 99, Int.min_value()] {
+      expect spoil(bo, PartId { ..door, number }) fails e
+        and e.message == "That cabinet has no such part."
+    }
+
+    expect spoil(bo, PartId { ..door, cabinet_id: "gone" }) fails e
+      and e.message == "That cabinet has been removed."
+    expect spoil(bo, door, :other, "Dropped it").number == 1
+    for position in [-1, 1] {
+      expect bo.send(Server.reports.withdraw(1, position)) fails e
+        and e.message == "There's no such report."
+    }
+
+    expect sam.send(Server.saw.mark_recut([2])) fails e
+      and e.message == "There's no entry 2 in the log."
+  })
+}
+
+test "the foreman can't change a set that's owed, or remove a cabinet that's in the log"
+    with scenarios {
+  play(() => {
+    Shop { foreman, bo, sam, alder, .. } = open_shop()
+    doors = [part_in(alder, "W1 Door"), part_in(alder, "W2 Door")]
+    _ = spoil(bo, doors[1])
+    _ = spoil(bo, part_in(alder, "T1 Upper door"))
+    changes = [Server.grain_sets.add(doors), Server.grain_sets.remove(alder.sets[0].id)]
+    for change in changes {
+      expect foreman.send(change) fails e and e.message.contains("waiting to be recut")
+    }
+
+    sam.send(Server.saw.mark_recut([1, 2]))
+    for change in changes { foreman.send(change) }
+    expect foreman.send(Server.setup.remove_cabinet(cabinet_in(alder, "T1"))) fails e
+      and e.message == "This cabinet is in the log, so it has to be kept."
+    expect spoil(bo, doors[0]).part_count == 2
+    expect spoil(bo, part_in(alder, "T1 Lower door"), times_recut: 1).part_count == 1
+  })
+}

@@ -1,0 +1,48 @@
+// What `State.rules` asks of each row that changes. These are written apart from the mutations on
+// purpose, so that one slip can't change both. `was` is the row before the change, or none if it's
+// new, and `now` is the row after it, or none if it's been removed.
+import ./entry { Entry, Report, Signature }
+import ./state { State }
+
+pub fn starts_with_whole_set(db: State, was: Entry?, now: Entry?) -> Bool {
+  added = now else return true
+  was is not none
+    or (added.reports is [first] and added.part_ids == db.called_back_with(first.part_id))
+}
+
+// No entry is removed or changes its parts, and one that's recut or released isn't touched at all.
+pub fn keeps_history(was: Entry?, now: Entry?) -> Bool {
+  earlier = was else return true
+  earlier.is_owed() and now?.part_ids == earlier.part_ids
+}
+
+// A report is made in its author's own name. After that, all that can happen to it is a withdrawal.
+pub fn keeps_reports(was: Entry?, now: Entry?, signature: Signature) -> Bool {
+  (earlier, later) = (reports_in(was), reports_in(now))
+  if later.size < earlier.size { return false }
+  for i, report in later {
+    is_honest = if i < earlier.size {
+      report == earlier[i]
+        or (earlier[i].stands() and report == Report { ..earlier[i], withdrawn: signature })
+    } else {
+      report.made == signature and report.stands()
+    }
+
+    if not is_honest { return false }
+  }
+
+  true
+}
+
+pub fn withdraws_only_own(was: Entry?, now: Entry?, user_id: Str) -> Bool {
+  (earlier, later) = (reports_in(was), reports_in(now))
+  for i in 0..min(earlier.size, later.size) {
+    if later[i].withdrawn != earlier[i].withdrawn and earlier[i].made.user_id != user_id {
+      return false
+    }
+  }
+
+  true
+}
+
+fn reports_in(entry: Entry?) -> List<Report> { entry?.reports else [] }
