@@ -53,8 +53,9 @@ fn set_up_users(name: Str) -> Customer {
   kitchen = foreman.send(Server.setup.add_kitchen("{name} kitchen", walnut))
   cabinet_id = foreman.send(Server.setup.add_cabinet(kitchen, "B1", drawers))
   entries = [1, 2, 3, 4, 5].map(number => spoil(user, PartId { cabinet_id, number }).number)
-  sawyer.send(Server.saw.mark_recut(entries[..2]))
   _ = foreman.send(Server.setup.add_cabinet(kitchen, "T1", Plan.usual(:pantry, 600)))
+  sawyer.send(Server.saw.mark_recut(entries[..2]))
+  _ = user.send(Server.reports.withdraw(entries[2], 0))
   Customer {
     people: [user],
     staff: [copy foreman, copy sawyer],

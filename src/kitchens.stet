@@ -6,8 +6,24 @@ import ../share/parts { Part, PartId }
 import ./access
 import ./state { Cabinet, Kitchen, State }
 
-pub data PartView { key id: PartId, part: Part }
-pub data CabinetView { key id: Text, code: Text, plan: Plan, parts: List<PartView> }
+// A part that's called back is in good shape, but is owed with a spoiled neighbor.
+pub type Condition = sound | spoiled | called_back
+
+pub data PartView {
+  key id: PartId,
+  part: Part,
+  condition: Condition,
+  is_matched: Bool,
+  times_recut: Int,
+}
+
+pub data CabinetView {
+  key id: Text,
+  code: Text,
+  plan: Plan,
+  fronts: List<PartView>,
+  owed_count: Int,
+}
 
 pub data SetView { key id: Text, part_ids: List<PartId> }
 
@@ -22,13 +38,15 @@ pub data KitchenView {
 
 pub data KitchenLink { key id: Text, name: Text }
 
-// Delivered kitchens pile up, so they're only named, with the newest first.
+// Delivered kitchens pile up, so they're only named, with the newest first. One that's owed a
+// part, as after damage on site, is in progress again.
 pub data Floor { in_progress: List<KitchenView> = [], delivered: List<KitchenLink> = [] }
 
 export query floor(_user: User, db: State) -> Floor {
   var all = Floor {}
+  waiting = waiting_kitchens(db)
   for (id, kitchen) in db.kitchens.all().to_list() {
-    if kitchen.is_delivered {
+    if kitchen.is_delivered and not waiting.has(id) {
       all.delivered.push(KitchenLink { id, name: kitchen.name })
     } else {
       all.in_progress.push(kitchen_view(db, id, kitchen))
@@ -39,6 +57,11 @@ export query floor(_user: User, db: State) -> Floor {
   all
 }
 
+fn waiting_kitchens(db: State) -> Set<Text> {
+  owed = db.entries.all_by(it => it.is_owed).values()
+  Set.of(owed.map(entry => access.cabinet(db, entry.part_ids[0].cabinet_id).kitchen_id))
+}
+
 export query one(_user: User, db: State, id: Text) -> KitchenView {
   kitchen_view(db, id, access.kitchen(db, id))
 }
@@ -46,17 +69,38 @@ export query one(_user: User, db: State, id: Text) -> KitchenView {
 fn kitchen_view(db: State, id: Str, kitchen: Kitchen) -> KitchenView {
   Kitchen { name, finish, is_delivered } = kitchen
   rows = db.cabinets.all_with_key(it => it.kitchen, id).to_list()
-  cabinets = rows.map(((cabinet_id, cabinet)) => cabinet_view(cabinet_id, cabinet))
+  cabinets = rows.map(((cabinet_id, cabinet)) => cabinet_view(db, cabinet_id, cabinet))
   sets = db.sets
     .all_with_key(it => it.kitchen, id)
     .map(row => SetView { id: row.key(), part_ids: row.value().part_ids })
   KitchenView { id, name, finish, is_delivered, cabinets, sets }
 }
 
-fn cabinet_view(id: Str, cabinet: Cabinet) -> CabinetView {
-  shown = List.filled_by(cabinet.parts.size, i => {
-    PartView { id: PartId { cabinet_id: id, number: i + 1 }, part: cabinet.parts[i] }
-  })
+fn cabinet_view(db: State, id: Str, cabinet: Cabinet) -> CabinetView {
+  all = part_views(db, id, cabinet)
+  CabinetView {
+    id,
+    code: cabinet.code,
+    plan: cabinet.plan,
+    fronts: all.filter(shown => shown.part.is_front()),
+    owed_count: all.count(shown => shown.condition is not :sound),
+  }
+}
 
-  CabinetView { id, code: cabinet.code, plan: cabinet.plan, parts: shown }
+fn part_views(db: State, cabinet_id: Str, cabinet: Cabinet) -> List<PartView> {
+  List.filled_by(cabinet.parts.size, i => {
+    id = PartId { cabinet_id, number: i + 1 }
+    PartView {
+      id,
+      part: cabinet.parts[i],
+      condition: condition_of(db, id),
+      is_matched: db.set_of(id) is not none,
+      times_recut: db.times_recut(id),
+    }
+  })
+}
+
+fn condition_of(db: State, id: PartId) -> Condition {
+  (_, owed) = db.owed_entry(id) else return :sound
+  if owed.has_spoiled(id) { :spoiled } else { :called_back }
 }

@@ -1,5 +1,6 @@
 // Most scenes start from the sample kitchens, by `open_shop`.
 import server/scenarios { TestClient }
+import ../share/cut_list
 import ./account { signed_in }
 import ./kitchens { KitchenView }
 import ./main { play }
@@ -31,8 +32,10 @@ pub fn cabinet_in(kitchen: KitchenView, code: Str) -> Text {
 // Finds a part by a label such as "B2 Top drawer front".
 pub fn part_in(kitchen: KitchenView, label: Str) -> PartId {
   for cabinet in kitchen.cabinets {
-    for shown in cabinet.parts {
-      if "{cabinet.code} {shown.part.name}" == label { return shown.id }
+    for i, part in cut_list.parts_of(cabinet.plan, kitchen.finish) {
+      if "{cabinet.code} {part.name}" == label {
+        return PartId { cabinet_id: cabinet.id, number: i + 1 }
+      }
     }
   }
 

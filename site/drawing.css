@@ -1,0 +1,48 @@
+/* The drawings are ink on paper, even in dark mode. */
+.plate {
+  --ink: #26221c;
+  --thread: #1d4f7c;
+  margin: 0;
+  padding: 1rem;
+  color: var(--ink);
+  background: #fcfaf3;
+  border: 1px solid #b9b09c;
+  border-radius: var(--radius);
+}
+.plate .scroller { overflow-x: auto }
+.plate figcaption { margin-top: .5rem; font-size: .875rem; color: #5d5647 }
+
+.piece { --wood: #f1e6cd; --mark: var(--ink) }
+.piece.white_oak { --wood: #e6cd9f }
+.piece.walnut { --wood: #b59473 }
+.piece.cherry { --wood: #d9a583 }
+.piece.mdf { --wood: #cfd9cf }
+.piece.birch_ply { --wood: #f6edd7 }
+.piece.melamine { --wood: #fff }
+.piece.spoiled { --wood: #f0968a; --mark: #a3190b }
+.piece.called_back { --wood: #ffd75e; --mark: #855400 }
+
+.face, .edge, .grain, .strike, .thread, .knot, .outline, .plinth, .counter, .leader {
+  vector-effect: non-scaling-stroke;
+  stroke-linejoin: round;
+}
+.face { fill: var(--wood); stroke: var(--mark); stroke-width: 1.2 }
+.edge { fill: color-mix(in srgb, var(--wood) 72%, #4a3b22); stroke: var(--mark); stroke-width: .8 }
+.grain { fill: none; stroke: #4a2f10; stroke-opacity: .26; stroke-width: .8 }
+.strike { stroke: var(--mark); stroke-width: 1.8 }
+.thread, .knot { fill: none; stroke: var(--thread); stroke-linecap: round; pointer-events: none }
+.thread { stroke-width: 2; stroke-dasharray: 5 4 }
+.knot { stroke-width: 8 }
+
+.legend { display: flex; flex-wrap: wrap; gap: .25rem 1.25rem; margin: 0; padding: 0; list-style: none }
+.legend li { display: flex; align-items: center; gap: .4rem; margin: 0 }
+.legend svg { width: 1.5rem }
+
+.elevation { display: block; width: 100%; max-height: var(--elevation-height, 30rem) }
+.elevation text { font: 600 100px var(--font-sans); text-anchor: middle; dominant-baseline: central; fill: var(--ink) }
+.elevation .plinth { fill: #d8d2c2; stroke: var(--ink); stroke-width: .8 }
+.elevation .counter { fill: var(--ink); stroke: var(--ink) }
+.elevation .outline { fill: transparent; stroke: var(--ink); stroke-width: 1.5 }
+.elevation .cabinet { outline: none; text-decoration: none }
+.elevation .cabinet:is(:hover, :focus-visible) .outline { fill: #1d4f7c26; stroke: var(--thread); stroke-width: 3 }
+.elevation .waiting text { fill: #a3190b; font-weight: 800 }

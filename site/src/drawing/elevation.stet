@@ -1,0 +1,125 @@
+// A kitchen seen from the front. Each cabinet leads to its exploded drawing.
+import ../../../share/materials { Finish }
+import ../../../share/parts { PartId }
+import ../../../src/kitchens { CabinetView, PartView, SetView }
+import ./front_face { GrainLines, Strike }
+import ./wall { Rect }
+
+const margin = 60
+const label_room = 170
+const counter_thickness = 34
+
+// `overlay` is drawn on top, and is given the place of each front.
+pub view Elevation(
+  label: Str,
+  cabinets: [CabinetView],
+  sets: [SetView],
+  finish: Finish,
+  overlay: view(Map<PartId, Rect>) = view(_faces) {},
+) {
+  live places = wall.lay_out(cabinets.map(cabinet => cabinet.plan))
+  live faces = faces_of(cabinets, @places)
+  live frame = frame_of(@places)
+
+  <svg
+    class="elevation"
+    role="group"
+    aria-label={label}
+    viewBox="{@frame.x} {@frame.y} {@frame.width} {@frame.height}"
+    style.min-width="{@frame.width / 12}px"
+  >
+    for i, cabinet in cabinets {
+      <CabinetFront cabinet={cabinet} place={@places[i]} finish={finish}/>
+    }
+    for set in sets {
+      <Thread centers={set.part_ids.filter_map(id => @faces.get(id)?.center())}/>
+    }
+    overlay(@faces)
+  </svg>
+}
+
+fn faces_of(cabinets: [CabinetView], places: [Rect]) -> Map<PartId, Rect> {
+  var faces = Map<PartId, Rect>()
+  for i, cabinet in cabinets {
+    for front in cabinet.fronts { faces[front.id] = wall.face_of(front.part.block, places[i]) }
+  }
+
+  faces
+}
+
+fn frame_of(places: [Rect]) -> Rect {
+  top = (places.map(place => place.y).min() else 0) - margin
+  bottom = (places.map(place => place.bottom()).max() else 0) + wall.toe_kick + label_room
+  right = (places.map(place => place.right()).max() else 0) + margin
+  Rect { x: -margin, y: top, width: right + margin, height: bottom - top }
+}
+
+view CabinetFront(cabinet: CabinetView, place: Rect, finish: Finish) {
+  live row = cabinet.plan.design.row
+  live label_y = place.bottom() + (if @row is :wall { 80 } else { wall.toe_kick + 85 })
+
+  // Without the <g>, the link would be HTML's and not SVG's, and nothing in it would be drawn.
+  <g>
+    <a
+      href="/cabinets/{cabinet.id}"
+      class="cabinet"
+      class.waiting={cabinet.owed_count > 0}
+      aria-label={spoken(cabinet)}
+    >
+      if @row is not :wall {
+        <rect
+          class="plinth"
+          x={place.x}
+          y={place.bottom()}
+          width={place.width}
+          height={wall.toe_kick}
+        />
+      }
+      if @row is :base {
+        <rect
+          class="counter"
+          x={place.x}
+          y={place.y - counter_thickness}
+          width={place.width}
+          height={counter_thickness}
+        />
+      }
+      for front in cabinet.fronts {
+        <Front front={front} face={wall.face_of(front.part.block, place)} finish={finish}/>
+      }
+      <rect class="outline" x={place.x} y={place.y} width={place.width} height={place.height}/>
+      <text x={place.center().0} y={@label_y}>
+        if cabinet.owed_count > 0 {
+          "{cabinet.code} · {cabinet.owed_count}"
+        } else {
+          {cabinet.code}
+        }
+      </text>
+    </a>
+  </g>
+}
+
+fn spoken(cabinet: CabinetView) -> Text {
+  if cabinet.owed_count == 0 { return "Cabinet {cabinet.code}" }
+  "Cabinet {cabinet.code}, waiting on {cabinet.owed_count.with_noun("part", "parts")}"
+}
+
+view Front(front: PartView, face: Rect, finish: Finish) {
+  <g class="piece {finish.fronts.name} {front.condition.name}">
+    <rect class="face" x={face.x} y={face.y} width={face.width} height={face.height}/>
+    if finish.fronts.has_grain {
+      <GrainLines
+        face={face}
+        grain={finish.grain}
+        patch={if front.is_matched { 0 } else { face.x - face.y }}
+      />
+    }
+    <Strike face={face} condition={front.condition}/>
+  </g>
+}
+
+// Ties a set's fronts together, in the order that they're cut.
+pub view Thread(centers: [(Int, Int)]) {
+  <polyline class="thread" points={centers.map(((x, y)) => "{x},{y}").join(" ")}/>
+  <path class="knot" d={centers.map(((x, y)) => "M{x} {y}h0").join("")}/>
+}

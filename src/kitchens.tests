@@ -1,0 +1,50 @@
+import test_tabs { becomes_true, css }
+import server/scenarios
+import ./account { signed_in }
+import ./main { play }
+import ./reports { spoil }
+import ./samples { open_shop, part_in, Shop }
+import ./setup
+import ./saw
+
+test "the foreman loads the samples from the empty floor" with scenarios, test_tabs {
+  play(() => {
+    tab = signed_in("foreman").open_tab("/")
+    tab.click("Load the sample kitchens")
+    expect tab.texts(css(".kitchen h2")) == ["Alder Street", "Harbor Loft", "Mill Cottage"]
+    expect tab.count(css(".elevation .cabinet")) == 23 and tab.count(css(".elevation .thread")) == 8
+    expect not tab.is_visible("Load the sample kitchens")
+  })
+}
+
+test "the floor marks each spoiled front, its set, and the cabinets that wait"
+    with scenarios, test_tabs {
+  play(() => {
+    Shop { bo, fay, alder, harbor, .. } = open_shop()
+    tab = fay.open_tab("/kitchens")
+    _ = spoil(bo, part_in(harbor, "W2 Left door"))
+    _ = spoil(bo, part_in(harbor, "W2 Back"))
+    _ = spoil(bo, part_in(alder, "B3 Left door"))
+    expect becomes_true(
+      15s,
+      () => tab.texts(css(".kitchen .badge")) == ["1 part owed", "5 parts owed"],
+    )
+    expect tab.texts(css(".waiting text")) == ["B3 · 1", "W1 · 1", "W2 · 3", "W3 · 1"]
+    expect tab.count(css(".elevation .spoiled")) == 2
+      and tab.count(css(".elevation .called_back")) == 3
+  })
+}
+
+test "a delivered kitchen is put away, except while it's owed a part" with scenarios, test_tabs {
+  play(() => {
+    Shop { foreman, bo, sam, harbor, .. } = open_shop()
+    foreman.send(Server.setup.set_delivered(harbor.id, true))
+    tab = bo.open_tab("/kitchens")
+    expect tab.texts(css(".kitchen h2")) == ["Alder Street", "Mill Cottage"]
+    expect tab.texts(css(".delivered a")) == ["Harbor Loft"]
+    _ = spoil(bo, part_in(harbor, "T1 Shelf 2"))
+    expect becomes_true(15s, () => tab.count(css(".kitchen")) == 3)
+    sam.send(Server.saw.mark_recut([1]))
+    expect becomes_true(15s, () => tab.count(css(".kitchen")) == 2)
+  })
+}
