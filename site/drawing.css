@@ -46,3 +46,23 @@
 .elevation .cabinet { outline: none; text-decoration: none }
 .elevation .cabinet:is(:hover, :focus-visible) .outline { fill: #1d4f7c26; stroke: var(--thread); stroke-width: 3 }
 .elevation .waiting text { fill: #a3190b; font-weight: 800 }
+
+.exploded { display: block; width: 100%; max-height: min(70dvh, 42rem); user-select: none }
+.face[data-side=top] { fill: color-mix(in srgb, var(--wood) 70%, #fff) }
+.face[data-side=right] { fill: color-mix(in srgb, var(--wood) 88%, #8a6d3b) }
+.exploded .piece { cursor: pointer }
+.exploded .assembly { stroke: #8a8270; stroke-width: .7; stroke-dasharray: 9 3 2 3; vector-effect: non-scaling-stroke }
+.exploded .piece:hover .face { fill: color-mix(in srgb, var(--wood) 75%, #5aa2e6) }
+.exploded .companion .face { stroke: var(--thread); stroke-width: 3; stroke-dasharray: 7 4 }
+.exploded .chosen :is(.face, .edge) { stroke: var(--thread); stroke-width: 3.5; stroke-dasharray: none }
+.exploded .chosen.sound .face { fill: #a9cdf0 }
+
+.balloon { outline: none }
+.balloon.sound { --wood: #fff }
+.balloon .leader { stroke: var(--ink); stroke-width: .9; pointer-events: none }
+.balloon .anchor { fill: var(--ink); pointer-events: none }
+.balloon .ring { fill: var(--wood); stroke: var(--mark); stroke-width: 1.3; vector-effect: non-scaling-stroke }
+.balloon text { fill: var(--ink); font-weight: 700; text-anchor: middle; dominant-baseline: central }
+.balloon:is(:hover, :focus-visible) .ring { stroke: var(--thread); stroke-width: 4 }
+.balloon[aria-pressed=true] .ring { fill: var(--thread); stroke: var(--thread) }
+.balloon[aria-pressed=true] text { fill: #fff }

@@ -66,6 +66,18 @@ export query one(_user: User, db: State, id: Text) -> KitchenView {
   kitchen_view(db, id, access.kitchen(db, id))
 }
 
+// A cabinet with all of its parts, and the kitchen that its sets may reach into.
+pub data CabinetPlate { kitchen: KitchenView, cabinet: CabinetView, parts: List<PartView> }
+
+export query cabinet(_user: User, db: State, id: Text) -> CabinetPlate {
+  saved = access.cabinet(db, id)
+  CabinetPlate {
+    kitchen: kitchen_view(db, saved.kitchen_id, access.kitchen(db, saved.kitchen_id)),
+    cabinet: cabinet_view(db, id, saved),
+    parts: part_views(db, id, saved),
+  }
+}
+
 fn kitchen_view(db: State, id: Str, kitchen: Kitchen) -> KitchenView {
   Kitchen { name, finish, is_delivered } = kitchen
   rows = db.cabinets.all_with_key(it => it.kitchen, id).to_list()

@@ -3,7 +3,7 @@ import server/scenarios
 import ./account { signed_in }
 import ./main { play }
 import ./reports { spoil }
-import ./samples { open_shop, part_in, Shop }
+import ./samples { cabinet_in, open_shop, part_in, Shop }
 import ./setup
 import ./saw
 
@@ -46,5 +46,39 @@ test "a delivered kitchen is put away, except while it's owed a part" with scena
     expect becomes_true(15s, () => tab.count(css(".kitchen")) == 3)
     sam.send(Server.saw.mark_recut([1]))
     expect becomes_true(15s, () => tab.count(css(".kitchen")) == 2)
+  })
+}
+
+test "a cabinet's drawing and key show each part's state" with scenarios, test_tabs {
+  play(() => {
+    Shop { bo, sam, alder, .. } = open_shop()
+    _ = spoil(bo, part_in(alder, "B1 Shelf"))
+    sam.send(Server.saw.mark_recut([1]))
+    _ = spoil(bo, part_in(alder, "B1 Door"))
+    tab = bo.open_tab("/kitchens")
+    tab.click("Cabinet B1, waiting on 2 parts")
+    expect tab.texts(css("h1")) == ["B1 · Drawer-and-door base"]
+    expect tab.texts(css(".balloon.spoiled")) == ["2"]
+      and tab.texts(css(".balloon.called_back")) == ["1"]
+    expect tab.count(css(".balloon")) == 13 and tab.count(css(".parts-key tbody tr")) == 13
+    expect tab.texts(css(".parts-key tbody tr:has(.badge) td")) == [
+      "1", "Drawer front", "176 × 446", "White oak veneer, 19 mm", "Called back",
+      "2", "Door", "536 × 446", "White oak veneer, 19 mm", "Spoiled",
+      "9", "Shelf", "534 × 412", "Birch plywood, 18 mm", "Recut",
+    ]
+  })
+}
+
+test "a part is chosen by its shape, its balloon or its line in the key" with scenarios, test_tabs {
+  play(() => {
+    Shop { bo, alder, .. } = open_shop()
+    tab = bo.open_tab("/cabinets/{cabinet_in(alder, "B2")}")
+    chosen = css(".balloon[aria-pressed=true]")
+    tab.click(css("[data-part='3']"))
+    expect tab.texts(chosen) == ["3"] and tab.count(css(".companion")) == 3
+    tab.press_in("7. Back", "enter")
+    expect tab.texts(chosen) == ["7"] and tab.count(css(".companion")) == 0
+    tab.click("Front rail")
+    expect tab.texts(chosen) == ["8"] and tab.address().ends_with("?part=8")
   })
 }

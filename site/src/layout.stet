@@ -33,7 +33,7 @@ pub view Shell(children: view()) in Layout {
     <header>
       <a class="brand" href="/"><Icon name={icons.pencil_ruler}/>"Remake Log"</a>
       <nav>
-        <a href="/kitchens" aria-current={current_in(["kitchens"])}>
+        <a href="/kitchens" aria-current={current_in(["kitchens", "cabinets"])}>
           <Icon name={icons.layout_panel_left}/>
           "Kitchens"
         </a>

@@ -35,7 +35,12 @@ const toward_eye = Vector { ..behind(Point { x: -z_step.x, y: -z_step.y }), z: 1
 
 pub fn Solid.of(block: Block, shift: Vector) -> Solid {
   low = Vector { x: F64(block.x) + shift.x, y: F64(block.y) + shift.y, z: F64(block.z) + shift.z }
-  high = Vector { x: low.x + F64(block.width), y: low.y + F64(block.height), z: low.z + F64(block.depth) }
+  high = Vector {
+    x: low.x + F64(block.width),
+    y: low.y + F64(block.height),
+    z: low.z + F64(block.depth),
+  }
+
   Solid { low, high }
 }
 
