@@ -3,7 +3,8 @@
 pub table Cause  | label: Str {
   chipped        | "Chipped edge"
   scratched      | "Scratch or dent"
-  wrong_size     | "Cut to the wrong size"
+  wrong_size     | "Wrong size"
+  wrong_grain    | "Grain the wrong way"
   misdrilled     | "Drilled wrong"
   sanded_through | "Sanded through"
   finish_flaw    | "Flaw in the finish"

@@ -41,3 +41,6 @@ pub data Part {
 
 // Fronts are what the finisher sprays, and what can be grain-matched.
 pub fn Part.is_front(self) -> Bool { @kind is :door | :drawer_front }
+
+// What a part is called across the shop, as in "B2 top drawer front".
+pub fn label(cabinet_code: Str, name: Str) -> Text { "{cabinet_code} {name.lower_ascii()}" }

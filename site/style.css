@@ -1,5 +1,6 @@
 @import "stet/look";
 @import "./drawing.css";
+@import "./bench.css";
 
 /* Drafting ink on warm paper. Red and amber are kept for parts that have to be recut. */
 @palette { color: #24557f; gray: warm }
@@ -16,18 +17,6 @@
 .kitchens { display: grid; gap: 2rem 1.5rem; grid-template-columns: repeat(auto-fill, minmax(min(100%, 28rem), 1fr)) }
 .kitchen { --elevation-height: 20rem; --gap: .6rem; min-width: 0 }
 .kitchen h2 a { color: inherit }
-
-.neighbors { display: flex; flex-wrap: wrap; gap: .3rem }
-.neighbors a { min-width: 2.6rem; padding: .45rem .5rem; text-align: center; font-weight: 600; color: inherit; text-decoration: none; border: 1px solid var(--border); border-radius: var(--radius) }
-.neighbors a:hover { background: var(--muted) }
-.neighbors a.waiting { box-shadow: inset 0 -3px var(--destructive) }
-.neighbors a[aria-current] { color: var(--primary-foreground); background: var(--primary) }
-
-.bench { display: grid; gap: 1.5rem; align-items: start; grid-template-columns: minmax(0, 1fr) }
-@media (min-width: 60rem) {
-  .bench { grid-template-columns: minmax(0, 1fr) 23rem }
-  .bench > * { grid-column: 1 }
-}
 
 .sign-in { width: 100%; max-width: 24rem; margin-inline: auto }
 .signed-out { visibility: hidden }

@@ -24,8 +24,12 @@ pub fn permit(rank: Int, action: Action) {
   if not may(roles.with_rank(rank), action) { fail calls.forbidden(refusal(action)) }
 }
 
+pub fn may_withdraw(user_id: Str, rank: Int, report: Report) -> Bool {
+  report.made.user_id == user_id or may(roles.with_rank(rank), :withdraw_any_report)
+}
+
 pub fn permit_withdrawal(user_id: Str, rank: Int, report: Report) {
-  if report.made.user_id != user_id { permit(rank, :withdraw_any_report) }
+  if not may_withdraw(user_id, rank, report) { fail calls.forbidden(refusal(:withdraw_any_report)) }
 }
 
 pub fn kitchen(db: State, id: Str) -> Kitchen {

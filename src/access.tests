@@ -20,6 +20,7 @@ test "each route is only for those who may use it" with scenarios {
     :shared("/_calls/account/join"),
     :shared("/_calls/reset/*"),
     :shared("/_calls/kitchens/*"),
+    :shared("/_calls/log/*"),
     :shared("/_calls/reports/add"),
   ])
 }

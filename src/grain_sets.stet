@@ -21,7 +21,7 @@ export mutation add(edit db: State, edit tx: Tx, part_ids: List<PartId>) {
 // A kitchen's fronts are all of one material, so any of them can share a sheet.
 fn check_can_match(db: State, kitchen_id: Str, id: PartId) {
   (cabinet, part) = (access.cabinet(db, id.cabinet_id), access.part(db, id))
-  label = "{cabinet.code} {part.name.lower_ascii()}"
+  label = parts.label(cabinet.code, part.name)
   if cabinet.kitchen_id != kitchen_id { fail calls.invalid("{label} is in another kitchen.") }
   if not part.is_front() {
     fail calls.invalid("{label} isn't a door or a drawer front.")

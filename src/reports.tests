@@ -1,9 +1,11 @@
+import test_tabs { becomes_true, css, wait }
 import server/scenarios { TestClient }
 import ./main { play }
 import ./samples { cabinet_in, open_shop, part_in, Shop }
 import ./saw
 import ./grain_sets
 import ./setup
+import ./log
 
 // Reports a part that has been recut this many times.
 pub fn spoil(
@@ -118,5 +120,99 @@ test "the foreman can't change a set that's owed, or remove a cabinet that's in 
       and e.message == "This cabinet is in the log, so it has to be kept."
     expect spoil(bo, doors[0]).part_count == 2
     expect spoil(bo, part_in(alder, "T1 Lower door"), times_recut: 1).part_count == 1
+  })
+}
+
+// ## Through the page
+
+test "a bench hand is told what a front takes with it, and reports it" with scenarios, test_tabs {
+  play(() => {
+    Shop { bo, harbor, .. } = open_shop()
+    tab = bo.open_tab("/cabinets/{cabinet_in(harbor, "B2")}")
+    tab.click("1. Top drawer front")
+    expect tab.texts(css(".notice"))
+      == ["Grain-matched. Reporting it also calls back B1 top drawer front and B3 false front."]
+    tab.click("Something else")
+    tab.click("Report it spoiled")
+    expect tab.is_visible("Say what happened.")
+    tab.type("Note", "Fell off the cart")
+    tab.click("Report it spoiled")
+
+    expect tab.is_visible("Reported. All 3 fronts of its set are on the saw's list as entry 1.")
+    expect tab.texts(css(".entry-parts a"))
+      == ["B1 top drawer front", "B2 top drawer front", "B3 false front"]
+    expect tab.texts(css(".entry-parts small")) == ["called back", "spoiled", "called back"]
+    expect tab.texts(css(".reports p"))
+      == ["Something else · B2 top drawer front", "“Fell off the cart”"]
+    expect tab.texts(css(".neighbors .waiting")) == ["B1", "B2", "B3"]
+
+    tab.click("7. Back")
+    expect tab.count(css(".notice")) == 0 and tab.value("Note") == ""
+    tab.click("Report it spoiled")  // It isn't sent without a cause.
+    expect bo.send(Server.log.for_cabinet(cabinet_in(harbor, "B2"))).size == 1
+  })
+}
+
+test "the page offers a withdrawal only to those who may, and says what it did"
+    with scenarios, test_tabs {
+  play(() => {
+    Shop { foreman, bo, fay, sam, alder, .. } = open_shop()
+    _ = spoil(bo, part_in(alder, "B4 Top drawer front"))
+    _ = spoil(fay, part_in(alder, "B4 Bottom drawer front"), :finish_flaw)
+    address = "/cabinets/{cabinet_in(alder, "B4")}"
+    (bench, office, buttons) =
+      (bo.open_tab(address), foreman.open_tab(address), css(".reports button"))
+    expect (bench.count(buttons), office.count(buttons), sam.open_tab(address).count(buttons))
+      == (1, 2, 0)
+
+    bench.click("Withdraw Bo's report on B4 top drawer front")
+    bench.click("Withdraw it")
+    expect bench.is_visible("Withdrawn. Another report still needs those parts recut.")
+    expect bench.texts(css(".entry-parts small")) == ["called back", "spoiled"]
+      and bench.count(buttons) == 0
+
+    office.click("Withdraw Fay's report on B4 bottom drawer front")
+    office.click("Withdraw it")
+    expect office.is_visible("Withdrawn. 2 parts are off the saw's list.")
+    expect becomes_true(15s, () => bench.texts(css(".entry .badge")) == ["Released"])
+    expect bench.has_text(css(".reports"), "Withdrawn by Foreman")
+    expect bench.count(css(".exploded :is(.spoiled, .called_back)")) == 0
+  })
+}
+
+test "a report that's overtaken by a recut doesn't call back the replacement"
+    with scenarios, test_tabs {
+  play(() => {
+    Shop { bo, fay, sam, alder, .. } = open_shop()
+    _ = spoil(fay, part_in(alder, "W1 Door"))
+    tab = bo.open_tab("/cabinets/{cabinet_in(alder, "W1")}?part=1")
+    expect tab.has_text(css(".notice"), "The saw already owes this part, in entry 1.")
+    tab.click("Chipped edge")
+    tab.set_network(:late_request(2s))
+    tab.click("Report it spoiled")
+    sam.send(Server.saw.mark_recut([1]))
+    wait(3s)
+    tab.set_network(:ok)
+    wait(15s)
+    expect tab.has_text(css("form"), "This part has just been recut.")
+    expect tab.has_text(css(".notice"), "Recut by Sam")
+    expect bo.send(Server.log.for_cabinet(cabinet_in(alder, "W1"))).size == 1
+
+    // Bo looks at the replacement, and it's chipped too.
+    tab.click("Report it spoiled")
+    expect tab.texts(css(".entry h3")) == ["Entry 2", "Entry 1"]
+    expect tab.texts(css(".entry .badge")) == ["Owed", "Recut"]
+  })
+}
+
+test "a report is saved once, whatever the network does" with scenarios, test_tabs {
+  play(() => {
+    Shop { bo, alder, .. } = open_shop()
+    tab = bo.open_tab("/cabinets/{cabinet_in(alder, "W1")}?part=1")
+    tab.click("Chipped edge")
+    tab.set_network(each(:lost_request(1), :lost_reply(1), :repeat(5s)))
+    tab.click("Report it spoiled")
+    wait(45s)
+    expect tab.count(css(".entry")) == 1 and tab.count(css(".reports li")) == 1
   })
 }

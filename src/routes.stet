@@ -5,6 +5,7 @@ import ./account
 import ./account_mail
 import ./grain_sets
 import ./kitchens
+import ./log
 import ./people
 import ./reports
 import ./reset
@@ -25,6 +26,7 @@ pub fn add(edit router: backend.Router) {
   account.add_routes(edit router)
   grain_sets.add_routes(edit router)
   kitchens.add_routes(edit router)
+  log.add_routes(edit router)
   people.add_routes(edit router)
   reports.add_routes(edit router)
   reset.add_routes(edit router)

@@ -1,13 +1,18 @@
 // One cabinet, drawn as a plate in a workshop manual.
 import extra/zoomable { Zoomable }
 import ../../src/kitchens { CabinetPlate }
+import ../../src/log
 import ./drawing/exploded_view { ExplodedView }
+import ./entry_card { EntryCard }
 import ./layout { Shell }
+import ./part_panel { PartPanel }
 import ./parts_key { PartsKey }
 
 // `part` is the number of the part that's been tapped.
 view CabinetScreen(id: Text, edit part: Int? = none) at "/cabinets/{id}" in Shell {
   live plate = await Server.kitchens.cabinet(id)
+  live entries = await Server.log.for_cabinet(id)
+  live chosen = @plate.parts.first_where(shown => shown.id.number == @part)
   live cabinet = @plate.cabinet
 
   <title>"{@cabinet.code}, {@plate.kitchen.name}"</title>
@@ -45,6 +50,24 @@ view CabinetScreen(id: Text, edit part: Int? = none) at "/cabinets/{id}" in Shel
         " {@cabinet.plan.design.label}, exploded. {@cabinet.plan.size_label()} mm."
       </figcaption>
     </figure>
+    <aside tabindex="-1">
+      if @chosen is some(shown) {
+        <PartPanel
+          key={shown.id}
+          shown={shown}
+          kitchen={@plate.kitchen}
+          entries={@entries}
+          on.close={@part = none}
+        />
+      } else {
+        <p class="hint">
+          <b>"Tap the spoiled part."</b> <span class="muted">
+            "Use the drawing, its number or the key below it."
+          </span>
+        </p>
+        for entry in @entries { <EntryCard entry={entry}/> }
+      }
+    </aside>
     <PartsKey shown={@plate.parts} chosen={@part} on.choose={@part = value}/>
   </div>
 }

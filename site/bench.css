@@ -1,0 +1,65 @@
+/* A cabinet's screen, and the entries that several screens show. */
+.neighbors { display: flex; flex-wrap: wrap; gap: .3rem }
+.neighbors a {
+  min-width: 2.6rem; padding: .45rem .5rem; text-align: center; font-weight: 600;
+  color: inherit; text-decoration: none; border: 1px solid var(--border); border-radius: var(--radius);
+}
+.neighbors a:hover { background: var(--muted) }
+.neighbors a.waiting { box-shadow: inset 0 -3px var(--destructive) }
+.neighbors a[aria-current] { color: var(--primary-foreground); background: var(--primary) }
+
+.bench { display: grid; gap: 1.5rem; align-items: start; grid-template-columns: minmax(0, 1fr) }
+.bench > aside { display: grid; gap: 1rem }
+.hint { display: grid; gap: .25rem; padding: 1rem; border: 1px dashed var(--input); border-radius: var(--radius) }
+
+.part-panel { --gap: .75rem; padding: 1rem; margin: 0; outline: none }
+.part-panel .heading { display: flex; gap: .75rem; align-items: start }
+.part-panel hgroup { flex: 1 }
+.part-panel hgroup p { font-size: .875rem }
+.part-panel .balloon-number {
+  display: grid; place-items: center; flex: none; width: 2.25rem; height: 2.25rem; border-radius: 50%;
+  font-weight: 700; color: var(--primary-foreground); background: var(--primary);
+}
+.part-panel form { gap: .75rem }
+.part-panel .primary { width: 100%; min-height: 3rem }
+.notice, .hint, .reports p { margin: 0 }
+.notice { padding: .6rem .75rem; font-size: .9rem; background: var(--muted); border-radius: var(--radius) }
+.notice.matched { background: light-dark(#fff1c4, #433612) }
+
+.causes { display: grid; grid-template-columns: 1fr 1fr; gap: .35rem; padding: 0; border: 0 }
+.causes label {
+  display: flex; align-items: center; gap: .45rem; min-height: 2.75rem; padding: .25rem .5rem;
+  font-size: .875rem; line-height: 1.15; border: 1px solid var(--border); border-radius: var(--radius); cursor: pointer;
+}
+.causes label:has(:checked) { border-color: var(--primary); background: color-mix(in srgb, var(--primary) 14%, transparent) }
+
+@media (min-width: 56rem) {
+  .bench { grid-template-columns: minmax(0, 1fr) 24rem; grid-template-rows: auto 1fr }
+  .bench > * { grid-column: 1 }
+  .bench > aside { grid-column: 2; grid-row: 1 / span 2 }
+  .bench > aside:has(.part-panel) { position: sticky; top: 4.25rem; max-height: calc(100dvh - 5rem); overflow-y: auto }
+}
+
+/* With no room beside the drawing, the form rises over the bottom of the screen. */
+@media (width < 56rem) {
+  .part-panel {
+    position: fixed; inset: auto 0 0; z-index: 50; max-height: 78dvh; overflow-y: auto;
+    background: var(--card); border-radius: 1rem 1rem 0 0; box-shadow: 0 -6px 30px #0005;
+  }
+  .part-panel .primary { position: sticky; bottom: 0 }
+  .neighbors { flex-wrap: nowrap; max-width: 100%; overflow-x: auto }
+  .neighbors a { flex: none }
+  .bench .plate { padding: .5rem }
+}
+
+.entry { --gap: .6rem; padding: 1rem }
+.entry-parts, .reports { display: grid; gap: .2rem; margin: 0; padding: 0; list-style: none }
+.entry-parts li { display: flex; justify-content: space-between; align-items: baseline; gap: 1rem; margin: 0 }
+.entry-parts a { color: inherit; text-decoration: none }
+.entry-parts a:hover { text-decoration: underline }
+.reports { gap: .5rem }
+.reports li { display: flex; align-items: start; gap: .5rem; margin: 0; padding-top: .5rem; font-size: .9rem; border-top: 1px solid var(--border) }
+.reports li > div { flex: 1; min-width: 0 }
+.reports small { display: block; color: var(--muted-foreground) }
+.reports .note { overflow-wrap: anywhere }
+.reports .withdrawn p { color: var(--muted-foreground); text-decoration: line-through }

@@ -1,0 +1,107 @@
+// What's known about the part that was tapped, and the form to report it.
+import calls
+import icons { Icon }
+import locale
+import widgets/toasts
+import ../../share/causes { Cause }
+import ../../share/parts
+import ../../share/parts { PartId }
+import ../../src/entry_view { EntryView }
+import ../../src/kitchens { KitchenView, PartView }
+import ../../src/reports { Piece, Receipt }
+import ./entry_card { ByWhom, ReportList }
+import ./parts_key { ConditionBadge }
+
+// `entries` are the cabinet's, with the newest first.
+pub view PartPanel(shown: PartView, kitchen: KitchenView, entries: [EntryView], on.close) {
+  live own = entries.filter(entry => entry.parts.any(part => part.id == shown.id))
+  live neighbors = neighbors_of(shown.id, kitchen)
+
+  <section
+    class="part-panel card stack"
+    tabindex="-1"
+    autofocus
+    aria-label={shown.part.name}
+    on.keydown.escape={on.close()}
+  >
+    <div class="heading">
+      <span class="balloon-number">"{shown.id.number}"</span>
+      <hgroup>
+        <h2>{shown.part.name} " " <ConditionBadge condition={shown.condition}/></h2>
+        <p>"{shown.part.size.label()} · {shown.part.stock.label()}"</p>
+      </hgroup>
+      <button class="ghost icon" aria-label="Close" on.click={on.close()}>
+        <Icon name={icons.x}/>
+      </button>
+    </div>
+    if @own.first_where(entry => entry.status is :owed) is some(owed) {
+      <p class="notice">
+        "The saw already owes this part, in entry {owed.number}. Another report won't get it cut twice."
+      </p>
+      <ReportList entry={owed}/>
+    } else {
+      if @own.filter_map(entry => entry.recut).first() is some(recut) {
+        <p class="notice">
+          "Recut by " <ByWhom act={recut}/> ". Only report it if the replacement is spoiled too."
+        </p>
+      }
+      if not @neighbors.is_empty() {
+        <p class="notice matched">
+          <b>"Grain-matched."</b> " Reporting it also calls back {locale.list(@neighbors)}."
+        </p>
+      }
+    }
+    <ReportForm shown={shown} on.sent={on.close()}/>
+  </section>
+}
+
+// The other fronts in this one's set.
+fn neighbors_of(id: PartId, kitchen: KitchenView) -> List<Text> {
+  set = kitchen.sets.first_where(it => it.part_ids.has(id)) else return []
+  set.part_ids.filter(other => other != id).map(other => front_label(kitchen, other))
+}
+
+pub fn front_label(kitchen: KitchenView, id: PartId) -> Text {
+  cabinet = kitchen.cabinets.first_where(it => it.id == id.cabinet_id) else return ""
+  parts.label(cabinet.code, cabinet.fronts.first_where(it => it.id == id)?.part.name else "")
+}
+
+view ReportForm(shown: PartView, on.sent) {
+  live decision = calls.deciding_on(Piece { part_id: shown.id, times_recut: shown.times_recut })
+
+  <form
+    key={shown.id}
+    on.submit={
+      receipt = await Server.reports.add(@decision.seen, form)
+      form.reset()
+      toasts.show(confirmation(receipt), kind: :success)
+      await on.sent()
+    }
+  >
+    <fieldset class="causes">
+      <legend>"What happened?"</legend>
+      for cause in Cause.all {
+        <label><input type="radio" name="cause" value={cause.name} required/>{cause.label}</label>
+      }
+    </fieldset>
+    <div>
+      <label>
+        "Note"
+        <textarea name="note" rows="2" placeholder="Anything the sawyer should know"></textarea>
+      </label>
+    </div>
+    <button class="primary">"Report it spoiled"</button>
+  </form>
+}
+
+fn confirmation(receipt: Receipt) -> Text {
+  if receipt.was_owed {
+    return "Added to entry {receipt.number}. It was already on the saw's list."
+  }
+
+  if receipt.part_count == 1 {
+    return "Reported. It's on the saw's list as entry {receipt.number}."
+  }
+
+  "Reported. All {receipt.part_count} fronts of its set are on the saw's list as entry {receipt.number}."
+}
