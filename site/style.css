@@ -1,6 +1,7 @@
 @import "stet/look";
 @import "./drawing.css";
 @import "./bench.css";
+@import "./saw.css";
 
 /* Drafting ink on warm paper. Red and amber are kept for parts that have to be recut. */
 @palette { color: #24557f; gray: warm }
@@ -9,6 +10,16 @@
   --radius: 6px;
   --font-size: 16px;
   --font-heading: "Iowan Old Style", Charter, "Bitstream Charter", Georgia, serif;
+}
+
+.count {
+  min-width: 1.3rem; padding: 0 .35rem; font-size: .75rem; font-weight: 700; line-height: 1.3rem; text-align: center;
+  color: #fff; background: #b42314; border-radius: 1rem;
+}
+.shell > header nav a { position: relative }
+@media (width < 40rem) {
+  .count { position: absolute; top: .15rem; inset-inline-start: calc(50% + .5rem) }
+  .shell .who { display: none }
 }
 
 .who { display: grid; text-align: start; line-height: 1.15 }

@@ -22,6 +22,8 @@ test "each route is only for those who may use it" with scenarios {
     :shared("/_calls/kitchens/*"),
     :shared("/_calls/log/*"),
     :shared("/_calls/reports/add"),
+    :shared("/_calls/saw/recut_summary"),
+    :shared("/_calls/saw/tally"),
   ])
 }
 

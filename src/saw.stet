@@ -1,16 +1,38 @@
 // The sawyer's work.
 import calls
-import server/backend { Tx }
+import server/backend { Tx, User }
 import ./access
 import ./entry { Entry, Signature }
+import ./entry_view
+import ./roles
 import ./state { State }
+import ./summary { StockGroup, WaitingCabinet }
+
+pub data Summary { groups: List<StockGroup>, waiting: List<WaitingCabinet>, may_mark: Bool }
+
+export query recut_summary(user: User, db: State) -> Summary {
+  owed = entry_view.all_owed(db, user)
+  Summary {
+    groups: summary.by_stock(owed),
+    waiting: summary.waiting_cabinets(owed),
+    may_mark: access.may(roles.with_rank(user.role), :mark_recut),
+  }
+}
+
+// How many parts are owed, and how many of those are fronts. Every screen shows these.
+pub data Tally { parts: Int, fronts: Int }
+
+export query tally(_user: User, db: State) -> Tally {
+  owed = db.entries.all_by(it => it.is_owed).values().flat_map(entry => entry.part_ids)
+  Tally { parts: owed.size, fronts: owed.count(id => access.part(db, id).is_front()) }
+}
 
 // Marks all of these entries, or none. An entry's parts never change and it's never owed twice, so
 // its number says all that the sawyer saw, and a screen that's out of date can't mark a later
 // remake.
 export mutation mark_recut(edit db: State, edit tx: Tx, numbers: List<Int>) {
   access.permit(tx.role, :mark_recut)
-  for number in numbers {
+  for number in Set.of(numbers) {
     saved = access.entry(db, number)
     match saved.status() {
       :recut => fail calls.invalid("Entry {number} has already been recut, so nothing was marked.")

@@ -3,19 +3,29 @@
 import calls { CallError }
 import router
 import site
+import ../../src/account
 import ./layout { Lobby, Shell }
 import ./account_screen
 import ./cabinet_screen
 import ./kitchens_screen
 import ./people_screen
 import ./reset_screens
+import ./saw_screen
 import ./sign_in { SignInForm }
 
 // The page's settings, which an ordinary app leaves as they are.
 const config = site.Config {}
 
+// Everyone starts at the screen that they work from.
 view Home() at "/" in Shell {
-  task go_to_work { router.replace("/kitchens") }
+  live me = await Server.account.me()
+
+  task go_to_work {
+    match @me.role {
+      :sawyer => router.replace("/saw")
+      else => router.replace("/kitchens")
+    }
+  }
 }
 
 // This takes a screen's place if there's no such address, or if a query that the screen awaits is

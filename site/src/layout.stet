@@ -6,6 +6,7 @@ import widgets/dialog
 import widgets/menus
 import widgets/toasts
 import ../../src/account { Me }
+import ../../src/saw
 import ./sign_in { SignInAgain }
 
 // Goes around every screen, including those for visitors.
@@ -26,6 +27,7 @@ pub view Lobby(children: view()) in Layout { <main class="flow narrow">children(
 // Goes around the screens that need an account, and keeps them up to date.
 pub view Shell(children: view()) in Layout {
   live me = await Server.account.me()
+  live tally = await Server.saw.tally()
 
   task live { await Server.follow_changes() }
 
@@ -36,6 +38,11 @@ pub view Shell(children: view()) in Layout {
         <a href="/kitchens" aria-current={current_in(["kitchens", "cabinets"])}>
           <Icon name={icons.layout_panel_left}/>
           "Kitchens"
+        </a>
+        <a href="/saw" aria-current={current_in(["saw"])}>
+          <Icon name={icons.scissors_line_dashed}/>
+          "Saw"
+          <Count count={@tally.parts}/>
         </a>
       </nav>
       <AccountMenu me={@me}/>
@@ -51,12 +58,16 @@ fn current_in(sections: [Str]) -> Literal? {
   if sections.any(section => router.segments().first() == section) { "page" } else { none }
 }
 
+view Count(count: Int) {
+  if count > 0 { <span class="count">"{count}"</span> }
+}
+
 view AccountMenu(me: Me) {
   <div class="row">
     <menus.Menu class="ghost" aria-label="Account">
       view label() {
         <Avatar name={me.name}/>
-        <span class="who wide-only">{me.name} <small>{me.role.label}</small></span>
+        <span class="who">{me.name} <small>{me.role.label}</small></span>
       }
       <menus.MenuLink href="/account">"Your password"</menus.MenuLink>
       if me.role is :foreman { <menus.MenuLink href="/people">"People"</menus.MenuLink> }

@@ -32,12 +32,14 @@ pub view ExplodedView(
       middle = space.project(placed.solid.at(0.5, 0.5, 0.5))
       <line class="assembly" x1={placed.home.x} y1={placed.home.y} x2={middle.x} y2={middle.y}/>
     }
+    // The balloons are the controls for a keyboard or a screen reader.
     for placed in @drawing.parts key placed.index {
       part = shown[placed.index]
       <g
         class="piece {part.part.stock.material.name} {part.condition.name}"
         class.chosen={chosen == part.id.number}
         class.companion={companions.has(part.id.number)}
+        role="presentation"
         data-part={part.id.number}
         on.click={on.choose(part.id.number)}
       >

@@ -1,0 +1,106 @@
+import test_tabs { BrowserTab, becomes_true, css, wait }
+import server/scenarios
+import ./main { play }
+import ./reports { spoil }
+import ./samples { open_shop, part_in, Shop }
+
+fn waiting(tab: BrowserTab) -> List<Text> {
+  (names, counts) =
+    (tab.texts(css(".waiting-cabinets a")), tab.texts(css(".waiting-cabinets .badge")))
+  List.filled_by(names.size, i => "{names[i]}: {counts[i]}")
+}
+
+test "the summary groups what's owed by material and thickness, and counts each part once"
+    with scenarios, test_tabs {
+  play(() => {
+    Shop { bo, fay, sam, alder, harbor, .. } = open_shop()
+    tab = sam.open_tab("/")
+    expect tab.address() == "/saw" and tab.is_visible("Nothing to recut")
+
+    _ = spoil(bo, part_in(alder, "B2 Back"))
+    _ = spoil(bo, part_in(harbor, "B2 Middle drawer front"), :scratched)
+    _ = spoil(fay, part_in(harbor, "B1 Middle drawer front"), :finish_flaw, "Fisheye")
+    _ = spoil(bo, part_in(alder, "B2 Left side"))
+    _ = spoil(bo, part_in(harbor, "W1 Top"))
+    _ = spoil(bo, part_in(alder, "W1 Door"))
+    _ = spoil(bo, part_in(alder, "W2 Door"))
+    _ = bo.send(Server.reports.withdraw(2, 0))
+    _ = bo.send(Server.reports.withdraw(5, 0))
+    sam.send(Server.saw.mark_recut([6]))
+    wait(15s)
+
+    expect tab.texts(css(".stock h2"))
+      == ["Walnut veneer, 19 mm", "Birch plywood, 18 mm", "Birch plywood, 6 mm"]
+    expect tab.texts(css(".amount"))
+      == ["2 parts · 0.37 m²", "2 parts · 0.58 m²", "1 part · 0.43 m²"]
+    expect tab.texts(css(".job")) == [
+      "Harbor Loft · Entry 2",
+      "Alder Street · Entry 3",
+      "Harbor Loft · Entry 4",
+      "Alder Street · Entry 1",
+    ]
+    expect tab.texts(css(".cuts li")) == [
+      "746 × 248 B1 middle drawer front",
+      "746 × 248 B2 middle drawer front",
+      "720 × 554 B2 left side",
+      "564 × 314 W1 top",
+      "720 × 600 B2 back",
+    ]
+    expect tab.texts(css(".ticket:has(.in-sequence) .why span"))
+      == ["Flaw in the finish: “Fisheye”"]
+    expect tab.has_text(css(".totals"), "5 parts to cut from 3 kinds of sheet.")
+    expect tab.is_visible("4 cabinets waiting") and tab.texts(css("a[href='/saw'] .count")) == ["5"]
+    expect waiting(tab) == [
+      "Alder Street B2: 2 parts",
+      "Harbor Loft B1: 1 part",
+      "Harbor Loft B2: 1 part",
+      "Harbor Loft W1: 1 part",
+    ]
+  })
+}
+
+test "the sawyer marks a set recut, and nobody else is offered that" with scenarios, test_tabs {
+  play(() => {
+    Shop { foreman, bo, sam, alder, .. } = open_shop()
+    _ = spoil(bo, part_in(alder, "B2 Top drawer front"))
+    (tab, office) = (sam.open_tab("/saw"), foreman.open_tab("/saw"))
+    expect office.count(css(".ticket")) == 1 and office.count(css(".stock button")) == 0
+    tab.click("Mark entry 1 recut")
+    expect tab.is_visible("Mark 3 parts recut?")
+    tab.click("Cancel")
+    expect tab.count(css(".ticket")) == 1
+    tab.click("Mark entry 1 recut")
+    tab.click("Yes, recut")
+    expect tab.is_visible("Nothing to recut")
+    expect becomes_true(15s, () => office.is_visible("Nothing to recut"))
+  })
+}
+
+test "marking all leaves an entry that came in while the sawyer was being asked"
+    with scenarios, test_tabs {
+  play(() => {
+    Shop { bo, sam, alder, .. } = open_shop()
+    _ = spoil(bo, part_in(alder, "B1 Left side"))
+    _ = spoil(bo, part_in(alder, "B1 Right side"))
+    tab = sam.open_tab("/saw")
+    tab.click("Mark all Birch plywood, 18 mm recut")
+    _ = spoil(bo, part_in(alder, "B1 Bottom"))
+    wait(15s)
+    tab.click("Yes, recut")
+    expect tab.texts(css(".cuts li")) == ["554 × 414 B1 bottom"]
+  })
+}
+
+test "the sawyer is told if a withdrawal gets there first" with scenarios, test_tabs {
+  play(() => {
+    Shop { bo, sam, alder, .. } = open_shop()
+    _ = spoil(bo, part_in(alder, "B1 Left side"))
+    tab = sam.open_tab("/saw")
+    tab.click("Mark entry 1 recut")
+    tab.set_network(:late_request(2s))
+    tab.click("Yes, recut")
+    _ = bo.send(Server.reports.withdraw(1, 0))
+    wait(15s)
+    expect tab.has_text(css("body"), "Entry 1 has been withdrawn, so nothing was marked.")
+  })
+}
