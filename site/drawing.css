@@ -36,9 +36,11 @@
 
 .legend { display: flex; flex-wrap: wrap; gap: .25rem 1.25rem; margin: 0; padding: 0; list-style: none }
 .legend li { display: flex; align-items: center; gap: .4rem; margin: 0 }
+.legend { font-size: .875rem }
+.legend .owed-sample { color: light-dark(#a3190b, #f0968a) }
 .legend svg { width: 1.5rem }
 
-.elevation { display: block; width: 100%; max-height: var(--elevation-height, 30rem) }
+.elevation { display: block; width: 100%; min-width: var(--least-width); max-height: var(--elevation-height, 30rem) }
 .elevation text { font: 600 100px var(--font-sans); text-anchor: middle; dominant-baseline: central; fill: var(--ink) }
 .elevation .plinth { fill: #d8d2c2; stroke: var(--ink); stroke-width: .8 }
 .elevation .counter { fill: var(--ink); stroke: var(--ink) }

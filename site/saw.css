@@ -1,12 +1,13 @@
 /* The recut summary, which is read from an arm's length away, or on paper. */
 .saw { display: grid; gap: 2rem; align-items: start; grid-template-columns: minmax(0, 1fr) }
 .stocks { display: grid; gap: 1.25rem; outline: none }
-.stock { background: var(--card); border: 1px solid var(--border); border-radius: var(--radius); overflow: hidden }
+.stock { display: block; background: var(--card); border: 1px solid var(--border); border-radius: var(--radius); overflow: hidden }
 .stock-heading { padding: .65rem 1rem; background: var(--muted) }
 .stock-heading h2 { margin: 0 }
 .swatch { width: 1.4rem; height: 1.4rem; background: var(--wood); border: 1px solid #0006; border-radius: 3px }
 
 .ticket { display: grid; gap: .6rem 1.25rem; padding: .85rem 1rem; border-top: 1px solid var(--border); break-inside: avoid }
+.stock > * { margin: 0 }
 .ticket p { margin: 0 }
 .ticket .job { margin-bottom: .25rem; font-size: .9rem; color: var(--muted-foreground) }
 .ticket .job b { color: var(--foreground) }

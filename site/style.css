@@ -2,6 +2,7 @@
 @import "./drawing.css";
 @import "./bench.css";
 @import "./saw.css";
+@import "./booth.css";
 
 /* Drafting ink on warm paper. Red and amber are kept for parts that have to be recut. */
 @palette { color: #24557f; gray: warm }

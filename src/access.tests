@@ -19,6 +19,7 @@ test "each route is only for those who may use it" with scenarios {
   access_test.run(play, set_up_users, [
     :shared("/_calls/account/join"),
     :shared("/_calls/reset/*"),
+    :shared("/_calls/booth/*"),
     :shared("/_calls/kitchens/*"),
     :shared("/_calls/log/*"),
     :shared("/_calls/reports/add"),

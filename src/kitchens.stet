@@ -88,7 +88,7 @@ fn kitchen_view(db: State, id: Str, kitchen: Kitchen) -> KitchenView {
   KitchenView { id, name, finish, is_delivered, cabinets, sets }
 }
 
-fn cabinet_view(db: State, id: Str, cabinet: Cabinet) -> CabinetView {
+pub fn cabinet_view(db: State, id: Str, cabinet: Cabinet) -> CabinetView {
   all = part_views(db, id, cabinet)
   CabinetView {
     id,

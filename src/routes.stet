@@ -3,6 +3,7 @@ import server/backend
 import server/http
 import ./account
 import ./account_mail
+import ./booth
 import ./grain_sets
 import ./kitchens
 import ./log
@@ -24,6 +25,7 @@ pub fn config() -> http.Config {
 // A file's add_routes serves its queries and mutations.
 pub fn add(edit router: backend.Router) {
   account.add_routes(edit router)
+  booth.add_routes(edit router)
   grain_sets.add_routes(edit router)
   kitchens.add_routes(edit router)
   log.add_routes(edit router)

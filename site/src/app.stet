@@ -6,6 +6,7 @@ import site
 import ../../src/account
 import ./layout { Lobby, Shell }
 import ./account_screen
+import ./booth_screen
 import ./cabinet_screen
 import ./kitchens_screen
 import ./people_screen
@@ -23,6 +24,7 @@ view Home() at "/" in Shell {
   task go_to_work {
     match @me.role {
       :sawyer => router.replace("/saw")
+      :finisher => router.replace("/booth")
       else => router.replace("/kitchens")
     }
   }

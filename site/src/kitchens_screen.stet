@@ -4,6 +4,7 @@ import ../../src/account
 import ../../src/kitchens { KitchenView }
 import ../../src/samples
 import ./drawing/elevation { Elevation }
+import ./drawing/front_face { Legend }
 import ./kitchen_forms { NewKitchenDialog }
 import ./layout { Empty, Shell }
 
@@ -22,6 +23,7 @@ view KitchensScreen() at "/kitchens" in Shell {
   if @floor.in_progress.is_empty() and @floor.delivered.is_empty() {
     <NoKitchens may_set_up={@me.may_set_up}/>
   }
+  if not @floor.in_progress.is_empty() { <Legend/> }
   <div class="kitchens">
     for kitchen in @floor.in_progress { <KitchenCard kitchen={kitchen}/> }
   </div>

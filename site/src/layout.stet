@@ -44,6 +44,11 @@ pub view Shell(children: view()) in Layout {
           "Saw"
           <Count count={@tally.parts}/>
         </a>
+        <a href="/booth" aria-current={current_in(["booth"])}>
+          <Icon name={icons.spray_can}/>
+          "Booth"
+          <Count count={@tally.fronts}/>
+        </a>
       </nav>
       <AccountMenu me={@me}/>
     </header>

@@ -115,7 +115,7 @@ view Ticket(entry: EntryView, may_mark: Bool) {
         on.click={await mark_recut([entry])}
       >
         <Icon name={icons.check}/>
-        "Recut"
+        "Mark recut"
       </button>
     }
   </div>

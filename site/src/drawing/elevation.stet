@@ -26,7 +26,7 @@ pub view Elevation(
     role="group"
     aria-label={label}
     viewBox="{@frame.x} {@frame.y} {@frame.width} {@frame.height}"
-    style.min-width="{@frame.width / 12}px"
+    style.--least-width="{@frame.width / 12}px"
   >
     for i, cabinet in cabinets {
       <CabinetFront cabinet={cabinet} place={@places[i]} finish={finish}/>
@@ -89,11 +89,8 @@ view CabinetFront(cabinet: CabinetView, place: Rect, finish: Finish) {
       }
       <rect class="outline" x={place.x} y={place.y} width={place.width} height={place.height}/>
       <text x={place.center().0} y={@label_y}>
-        if cabinet.owed_count > 0 {
-          "{cabinet.code} · {cabinet.owed_count}"
-        } else {
-          {cabinet.code}
-        }
+        {cabinet.code}
+        if cabinet.owed_count > 0 { <tspan class="owed-count">" · {cabinet.owed_count}"</tspan> }
       </text>
     </a>
   </g>

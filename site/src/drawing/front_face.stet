@@ -66,6 +66,7 @@ pub view Legend() {
       </svg>
       "Grain-matched set"
     </li>
+    <li><b class="owed-sample">"B2 · 3"</b> "Cabinet, and the parts it's owed"</li>
   </ul>
 }
 

@@ -1,0 +1,22 @@
+/* The finisher's screen. */
+.dont-spray { font-size: 1.15rem; font-weight: 600; color: var(--foreground) }
+.holds:empty { display: none }
+.holds { display: grid; gap: 1rem }
+.hold { --elevation-height: 14rem; display: grid; gap: .75rem 1.5rem; padding: 1rem }
+.hold > * { margin: 0 }
+.hold .plate { display: grid; align-content: center; padding: .5rem }
+.hold .elevation { min-width: 0 }
+.hold .owed-count { display: none }
+.hold h2 { margin: 0 0 .5rem }
+.hold h2 small { font-size: .9rem; font-weight: 400; color: var(--muted-foreground) }
+.hold .reports { align-content: start }
+.hold .reports li:first-child { padding-top: 0; border: 0 }
+
+.held-fronts { display: grid; gap: .3rem; margin: 0; padding: 0; list-style: none }
+.held-fronts li { display: grid; margin: 0; padding: .35rem .65rem; border-radius: var(--radius) }
+.held-fronts .spoiled { background: light-dark(#fbdcd7, #54201a) }
+.held-fronts .called_back { background: light-dark(#ffeaa6, #4d3c0e) }
+
+@media (min-width: 56rem) {
+  .hold { grid-template-columns: minmax(0, 5fr) minmax(0, 6fr) minmax(0, 5fr) }
+}

@@ -1,0 +1,97 @@
+// The finisher's screen: the fronts that aren't worth spraying, and those that are again.
+import locale
+import widgets/relative_time { RelativeTime }
+import ../../src/booth { Hold }
+import ../../src/entry_view { EntryPart, EntryView }
+import ../../src/kitchens { SetView }
+import ./drawing/elevation { Elevation }
+import ./entry_card { ReportList, label_of }
+import ./layout { Empty, Shell }
+
+view BoothScreen() at "/booth" in Shell {
+  live list = await Server.booth.spray_list()
+  live fronts = @list.holds.flat_map(hold => hold.entry.parts)
+
+  <title>"Spray booth"</title>
+  <header>
+    <hgroup><h1>"Spray booth"</h1><p class="dont-spray" role="status">{headline(@fronts)}</p></hgroup>
+  </header>
+  if @fronts.is_empty() {
+    <Empty title="Spray away"><p>"No door or drawer front is waiting to be recut."</p></Empty>
+  }
+  <div class="holds">
+    for hold in @list.holds key hold.entry.number { <HoldCard hold={hold}/> }
+  </div>
+  if not @list.cleared.is_empty() {
+    <section class="cleared">
+      <h2>"Cleared to spray in the last week"</h2>
+      <ul class="list">
+        for entry in @list.cleared { <ClearedRow entry={entry}/> }
+      </ul>
+    </section>
+  }
+}
+
+fn headline(fronts: [EntryPart]) -> Text {
+  if fronts.is_empty() { return "" }
+  good = fronts.count(part => not part.is_spoiled)
+  start = "Don't spray {fronts.size.with_noun("front", "fronts")}."
+  match good {
+    0 => start
+    1 => "{start} 1 of them looks fine, but is being recut with its set."
+    else => "{start} {good} of them look fine, but are being recut with their sets."
+  }
+}
+
+view HoldCard(hold: Hold) {
+  live entry = hold.entry
+  live sets = if @entry.parts.size > 1 {
+    [SetView { id: "", part_ids: @entry.parts.map(part => part.id) }]
+  } else {
+    List<SetView>()
+  }
+
+  <article class="hold card">
+    <figure class="plate light">
+      <Elevation
+        label="Where entry {@entry.number} goes"
+        cabinets={hold.cabinets}
+        sets={@sets}
+        finish={hold.finish}
+      />
+    </figure>
+    <div>
+      <h2>
+        {@entry.kitchen} " " <small>"{@entry.stock.material.label} · Entry {@entry.number}"</small>
+      </h2>
+      <ul class="held-fronts">
+        for part in @entry.parts {
+          <li class={if part.is_spoiled { "spoiled" } else { "called_back" }}>
+            <b>{label_of(part)}</b>
+            <small>
+              "{part.size.label()} · {if part.is_spoiled { "Spoiled" } else { "Looks fine, but don't spray" }}"
+            </small>
+          </li>
+        }
+      </ul>
+    </div>
+    <ReportList entry={@entry}/>
+  </article>
+}
+
+view ClearedRow(entry: EntryView) {
+  <li>
+    <div>
+      "{entry.kitchen}: {locale.list(entry.parts.map(label_of))}"
+      <small>
+        if entry.status is :recut { "Recut " } else { "Report withdrawn " }
+        if entry.closed_at is some(at) { <RelativeTime at={at} is_past={true}/> }
+      </small>
+    </div>
+    if entry.status is :recut {
+      <span class="badge success">"New from the saw"</span>
+    } else {
+      <span class="badge">"Spray after all"</span>
+    }
+  </li>
+}

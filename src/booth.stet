@@ -1,0 +1,44 @@
+// What the finisher needs to know before spraying a front.
+import server/backend { Now, User }
+import ../share/materials { Finish }
+import ../share/parts { PartId }
+import ./access
+import ./entry_view { EntryView }
+import ./kitchens { CabinetView }
+import ./state { State }
+
+// Fronts that are owed, with the cabinets that they're on, so that they can be drawn.
+pub data Hold { entry: EntryView, cabinets: List<CabinetView>, finish: Finish }
+
+// `cleared` has the fronts that were lately recut or released. Both lists have the newest first.
+pub data SprayList { holds: List<Hold>, cleared: List<EntryView> }
+
+const cleared_for = 168h  // a week
+
+export query spray_list(user: User, now: Now, db: State) -> SprayList {
+  owed = entry_view.all_owed(db, user).filter(entry => entry.is_front).reversed()
+  SprayList {
+    holds: owed.map(entry => hold(db, entry)),
+    cleared: cleared_since(db, user, now - cleared_for),
+  }
+}
+
+fn hold(db: State, entry: EntryView) -> Hold {
+  // Ids sort in the order that the cabinets were added, which is left to right.
+  ids = Set.of(entry.parts.map(part => part.id.cabinet_id)).keys().sorted()
+  cabinets = ids.map(id => kitchens.cabinet_view(db, id, access.cabinet(db, id)))
+  Hold { entry, cabinets, finish: access.kitchen(db, entry.kitchen_id).finish }
+}
+
+// A front is only listed under the last thing that happened to it, and never while it's owed again.
+fn cleared_since(db: State, user: User, since: Moment) -> List<EntryView> {
+  var cleared = List<EntryView>(), listed = Set<PartId>()
+  for (number, entry) in db.entries.all_by(it => it.closed).from(since).reversed().to_list() {
+    var shown = entry_view.shown(db, user, number, entry)
+    shown.parts.retain(part => not listed.has(part.id) and db.owed_entry(part.id) is none)
+    for part in shown.parts { listed.add(part.id) }
+    if shown.is_front and not shown.parts.is_empty() { cleared.push(shown) }
+  }
+
+  cleared
+}

@@ -1,0 +1,64 @@
+import test_tabs { becomes_true, css, wait }
+import server/scenarios
+import ./main { play }
+import ./reports { spoil }
+import ./samples { open_shop, part_in, Shop }
+import ./saw
+
+test "the finisher sees at once that two good drawer fronts aren't worth spraying"
+    with scenarios, test_tabs {
+  play(() => {
+    Shop { bo, fay, alder, .. } = open_shop()
+    tab = fay.open_tab("/")
+    expect tab.address() == "/booth" and tab.is_visible("Spray away")
+    _ = spoil(bo, part_in(alder, "B2 Back"))  // The finisher never sees a back.
+    _ = spoil(bo, part_in(alder, "B2 Middle drawer front"))
+
+    expect becomes_true(2s, () => tab.count(css(".hold")) == 1)
+    expect tab.is_visible(
+      "Don't spray 3 fronts. 2 of them look fine, but are being recut with their sets."
+    )
+    expect tab.texts(css(".held-fronts .called_back b"))
+      == ["B2 top drawer front", "B2 bottom drawer front"]
+    expect tab.texts(css(".held-fronts .spoiled b")) == ["B2 middle drawer front"]
+    expect tab.count(css(".elevation .called_back")) == 2
+      and tab.count(css(".elevation .spoiled")) == 1
+    expect tab.texts(css("nav .count")) == ["4", "3"]
+  })
+}
+
+test "fronts are cleared when they're recut or released, until they're owed again"
+    with scenarios, test_tabs {
+  play(() => {
+    Shop { bo, fay, sam, alder, .. } = open_shop()
+    for label in ["T1 Upper door", "W1 Door", "W1 Back"] { _ = spoil(bo, part_in(alder, label)) }
+    sam.send(Server.saw.mark_recut([1, 3]))
+    wait(1h)
+    _ = bo.send(Server.reports.withdraw(2, 0))
+    tab = fay.open_tab("/booth")
+    expect tab.texts(css(".cleared .badge")) == ["Spray after all", "New from the saw"]
+    expect tab.has_text(css(".cleared"), "Alder Street: T1 upper door and T1 lower door")
+
+    _ = spoil(fay, part_in(alder, "T1 Lower door"), times_recut: 1)
+    expect becomes_true(2s, () => tab.texts(css(".cleared .badge")) == ["Spray after all"])
+    sam.send(Server.saw.mark_recut([4]))
+    expect becomes_true(
+      2s,
+      () => tab.texts(css(".cleared .badge")) == ["New from the saw", "Spray after all"],
+    )
+  })
+}
+
+test "after a week, a front drops off the cleared list, but one that's owed stays held"
+    with scenarios {
+  play(() => {
+    Shop { bo, fay, sam, alder, .. } = open_shop()
+    for label in ["W1 Door", "W2 Door"] { _ = spoil(bo, part_in(alder, label)) }
+    sam.send(Server.saw.mark_recut([1]))
+    scenarios.wait(167h)
+    expect fay.send(Server.booth.spray_list()).cleared.size == 1
+    scenarios.wait(2h)
+    list = fay.send(Server.booth.spray_list())
+    expect list.cleared.is_empty() and list.holds.size == 1
+  })
+}
