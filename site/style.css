@@ -30,6 +30,12 @@
 .kitchen { --elevation-height: 20rem; --gap: .6rem; min-width: 0 }
 .kitchen h2 a { color: inherit }
 
+.recent-causes h2 { margin: 0 0 .5rem; font-size: 1rem }
+.recent-causes ol { display: grid; gap: .6rem 1.5rem; grid-template-columns: repeat(auto-fill, minmax(10rem, 1fr)); margin: 0; padding: 0; list-style: none }
+.recent-causes li { display: grid; grid-template-columns: 1fr auto; gap: .15rem; margin: 0; font-size: .9rem }
+.recent-causes .bar { grid-column: 1 / -1; height: .4rem; background: var(--primary); border-radius: 2px }
+.one-entry { max-width: 38rem }
+
 .sign-in { width: 100%; max-width: 24rem; margin-inline: auto }
 .signed-out { visibility: hidden }
 .sign-in-again { width: 26rem; border: 0; background: none; box-shadow: none }

@@ -9,6 +9,7 @@ import ./account_screen
 import ./booth_screen
 import ./cabinet_screen
 import ./kitchens_screen
+import ./log_screens
 import ./people_screen
 import ./reset_screens
 import ./saw_screen

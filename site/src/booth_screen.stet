@@ -14,7 +14,9 @@ view BoothScreen() at "/booth" in Shell {
 
   <title>"Spray booth"</title>
   <header>
-    <hgroup><h1>"Spray booth"</h1><p class="dont-spray" role="status">{headline(@fronts)}</p></hgroup>
+    <hgroup>
+      <h1>"Spray booth"</h1><p class="dont-spray" role="status">{headline(@fronts)}</p>
+    </hgroup>
   </header>
   if @fronts.is_empty() {
     <Empty title="Spray away"><p>"No door or drawer front is waiting to be recut."</p></Empty>

@@ -49,6 +49,9 @@ pub view Shell(children: view()) in Layout {
           "Booth"
           <Count count={@tally.fronts}/>
         </a>
+        <a href="/log" aria-current={current_in(["log"])}>
+          <Icon name={icons.notebook_text}/>"Log"
+        </a>
       </nav>
       <AccountMenu me={@me}/>
     </header>
