@@ -68,3 +68,8 @@
 .balloon:is(:hover, :focus-visible) .ring { stroke: var(--thread); stroke-width: 4 }
 .balloon[aria-pressed=true] .ring { fill: var(--thread); stroke: var(--thread) }
 .balloon[aria-pressed=true] text { fill: #fff }
+
+.picking .cabinet { pointer-events: none }
+.pick { fill: transparent; cursor: pointer; outline: none }
+.pick:is(:hover, :focus-visible) { fill: #5aa2e655; stroke: var(--thread); stroke-width: 10 }
+.pick[aria-checked=true] { fill: #5aa2e6aa }

@@ -30,6 +30,10 @@
 .kitchen { --elevation-height: 20rem; --gap: .6rem; min-width: 0 }
 .kitchen h2 a { color: inherit }
 
+.measures { display: grid; gap: .75rem; grid-template-columns: 1fr 1fr }
+.matching { align-items: center; margin-bottom: .75rem }
+.matching p { flex: 1 1 16rem; margin: 0; font-size: 1rem }
+
 .recent-causes h2 { margin: 0 0 .5rem; font-size: 1rem }
 .recent-causes ol { display: grid; gap: .6rem 1.5rem; grid-template-columns: repeat(auto-fill, minmax(10rem, 1fr)); margin: 0; padding: 0; list-style: none }
 .recent-causes li { display: grid; grid-template-columns: 1fr auto; gap: .15rem; margin: 0; font-size: .9rem }

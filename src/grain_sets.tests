@@ -1,3 +1,4 @@
+import test_tabs { css }
 import server/scenarios
 import ./main { play }
 import ./samples { cabinet_in, open_shop, part_in, Shop }
@@ -47,5 +48,28 @@ test "a cabinet isn't removed until its fronts are out of their sets" with scena
     foreman.send(Server.grain_sets.remove(alder.sets[0].id))
     foreman.send(removal)
     expect foreman.send(Server.kitchens.one(alder.id)).cabinets.size == 8
+  })
+}
+
+test "the foreman makes a set by tapping its fronts in order, and undoes another"
+    with scenarios, test_tabs {
+  play(() => {
+    Shop { foreman, bo, alder, .. } = open_shop()
+    tab = foreman.open_tab("/kitchens/{alder.id}")
+    tab.click("Match fronts")
+    expect tab.count(css(".pick")) == 9 and tab.is_disabled("Save the set")
+    for front in ["W3 right door", "W1 door", "W3 left door", "W1 door"] { tab.click(front) }
+    tab.click("Save the set")
+    tab.click("Undo T1 upper door → T1 lower door")
+    tab.click("Undo the set")
+
+    bench = bo.open_tab("/kitchens/{alder.id}")
+    expect bench.count(css("main button")) == 0
+    expect bench.texts(css(".sets li")) == [
+      "B1 drawer front → B1 door",
+      "B2 top drawer front → B2 middle drawer front → B2 bottom drawer front",
+      "B4 top drawer front → B4 bottom drawer front",
+      "W3 right door → W3 left door",
+    ]
   })
 }

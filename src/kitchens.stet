@@ -4,7 +4,7 @@ import ../share/designs { Plan }
 import ../share/materials { Finish }
 import ../share/parts { Part, PartId }
 import ./access
-import ./state { Cabinet, Kitchen, State }
+import ./state { Cabinet, Kitchen, KitchenName, State }
 
 // A part that's called back is in good shape, but is owed with a spoiled neighbor.
 pub type Condition = sound | spoiled | called_back
@@ -29,7 +29,7 @@ pub data SetView { key id: Text, part_ids: List<PartId> }
 
 pub data KitchenView {
   key id: Text,
-  name: Text,
+  name: KitchenName,
   finish: Finish,
   is_delivered: Bool,
   cabinets: List<CabinetView>,  // in the order they were added, which is left to right

@@ -94,3 +94,13 @@ export mutation remove_cabinet(edit db: State, edit tx: Tx, id: Text) {
 
   db.cabinets.remove(id)
 }
+
+// For a kitchen that was added by mistake. Any other is marked delivered.
+export mutation remove_kitchen(edit db: State, edit tx: Tx, id: Text) {
+  access.permit(tx.role, :set_up_kitchens)
+  if db.cabinets.count_by(it => it.kitchen, id) > 0 {
+    fail calls.invalid("This kitchen has cabinets, so it can't be removed.")
+  }
+
+  db.kitchens.remove(id)
+}

@@ -37,6 +37,7 @@ test "only the foreman can change a kitchen or its cabinets" with scenarios {
       hand.post_call(Server.setup.set_delivered(elm, true)),
       hand.post_call(Server.setup.add_cabinet(elm, "B2", drawers)),
       hand.post_call(Server.setup.remove_cabinet(b1)),
+      hand.post_call(Server.setup.remove_kitchen(elm)),
     ] {
       expect reply.status() == 403 and reply.contains("Only the foreman can set up kitchens.")
     }
@@ -65,5 +66,63 @@ test "a cabinet needs a code of its own, a height that suits it, and room" with 
     expect foreman.send(Server.setup.add_cabinet(elm, "B61", drawers)) fails e
       and e.message.starts_with("A kitchen holds 60 cabinets.")
     expect foreman.send(Server.kitchens.one(elm)).cabinets.size == 60
+  })
+}
+
+test "the foreman builds a kitchen up, renames it and marks it delivered"
+    with scenarios, test_tabs {
+  play(() => {
+    foreman = signed_in("foreman")
+    tab = foreman.open_tab("/kitchens/{foreman.send(Server.setup.add_kitchen("Elm Road", walnut))}")
+    expect tab.is_visible("No cabinets yet")
+    for design in ["sink_base", "wall_cabinet", "two_drawers"] {
+      tab.click("Add a cabinet")
+      tab.type("Design", design)
+      tab.type("Width", "800")
+      tab.click("Add cabinet")
+    }
+
+    tab.click("Remove B1")
+    tab.click("Remove it")
+    expect tab.texts(css(".cabinets a")) == ["W1 · Wall cabinet", "B2 · Pan-drawer base"]
+    expect tab.texts(css(".cabinets small")) == ["800 W × 720 H × 320 D", "800 W × 720 H × 560 D"]
+
+    tab.click("More")
+    tab.click("Rename")
+    tab.type("Name", "Oak Lane")
+    tab.click("Save")
+    tab.click("More")
+    tab.click("Mark delivered")
+    expect tab.texts(css("h1")) == ["Oak Lane Delivered"]
+  })
+}
+
+test "a cabinet's wrong size is explained, and what was typed stays" with scenarios, test_tabs {
+  play(() => {
+    foreman = signed_in("foreman")
+    tab = foreman.open_tab("/kitchens/{foreman.send(Server.setup.add_kitchen("Elm Road", walnut))}")
+    tab.click("Add a cabinet")
+    tab.type("Width", "24")
+    tab.click("Add cabinet")
+    expect tab.is_visible("Enter a width from 300 to 1,200 mm.")
+    tab.type("Width", "450")
+    tab.type("Height", "2000")
+    tab.click("Add cabinet")
+    expect tab.is_visible("A base cabinet is 600 to 900 mm high.") and tab.value("Width") == "450"
+  })
+}
+
+test "a kitchen can only be removed while it's empty" with scenarios, test_tabs {
+  play(() => {
+    foreman = signed_in("foreman")
+    elm = foreman.send(Server.setup.add_kitchen("Elm Road", walnut))
+    b1 = foreman.send(Server.setup.add_cabinet(elm, "B1", drawers))
+    expect foreman.send(Server.setup.remove_kitchen(elm)) fails e
+      and e.message == "This kitchen has cabinets, so it can't be removed."
+    foreman.send(Server.setup.remove_cabinet(b1))
+    tab = foreman.open_tab("/kitchens/{elm}")
+    tab.click("More")
+    tab.click("Remove this kitchen")
+    expect tab.address() == "/kitchens" and tab.is_visible("No kitchens yet")
   })
 }

@@ -8,6 +8,7 @@ import ./layout { Lobby, Shell }
 import ./account_screen
 import ./booth_screen
 import ./cabinet_screen
+import ./kitchen_screen
 import ./kitchens_screen
 import ./log_screens
 import ./people_screen
