@@ -43,10 +43,10 @@
 /* With no room beside the drawing, the form rises over the bottom of the screen. */
 @media (width < 56rem) {
   .part-panel {
-    position: fixed; inset: auto 0 0; z-index: 50; max-height: 78dvh; overflow-y: auto;
+    position: fixed; inset: auto 0 0; z-index: 50; max-height: 90dvh; overflow-y: auto;
     background: var(--card); border-radius: 1rem 1rem 0 0; box-shadow: 0 -6px 30px #0005;
   }
-  .part-panel .primary { position: sticky; bottom: 0 }
+  .part-panel .primary { position: sticky; bottom: 0; box-shadow: 0 .5rem 0 .75rem var(--card) }
   .neighbors { flex-wrap: nowrap; max-width: 100%; overflow-x: auto }
   .neighbors a { flex: none }
   .bench .plate { padding: .5rem }

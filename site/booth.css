@@ -17,6 +17,11 @@
 .held-fronts .spoiled { background: light-dark(#fbdcd7, #54201a) }
 .held-fronts .called_back { background: light-dark(#ffeaa6, #4d3c0e) }
 
+@media (min-width: 38rem) {
+  .hold { grid-template-columns: minmax(0, 2fr) minmax(0, 3fr) }
+  .hold .reports { grid-column: 1 / -1 }
+}
 @media (min-width: 56rem) {
+  .hold .reports { grid-column: auto }
   .hold { grid-template-columns: minmax(0, 5fr) minmax(0, 6fr) minmax(0, 5fr) }
 }

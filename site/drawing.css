@@ -1,7 +1,6 @@
 /* The drawings are ink on paper, even in dark mode. */
+:root { --ink: #26221c; --thread: #1d4f7c }
 .plate {
-  --ink: #26221c;
-  --thread: #1d4f7c;
   margin: 0;
   padding: 1rem;
   color: var(--ink);
@@ -34,14 +33,15 @@
 .thread { stroke-width: 2; stroke-dasharray: 5 4 }
 .knot { stroke-width: 8 }
 
-.legend { display: flex; flex-wrap: wrap; gap: .25rem 1.25rem; margin: 0; padding: 0; list-style: none }
+.legend { display: flex; flex-wrap: wrap; gap: .25rem 1.25rem; margin: 0; padding: 0; font-size: .875rem; list-style: none }
 .legend li { display: flex; align-items: center; gap: .4rem; margin: 0 }
-.legend { font-size: .875rem }
 .legend .owed-sample { color: light-dark(#a3190b, #f0968a) }
-.legend svg { width: 1.5rem }
+.legend svg { --thread: light-dark(#1d4f7c, #8dbdea); width: 1.5rem; overflow: visible }
+main > .legend { margin-bottom: 1.5rem }
 
 .elevation { display: block; width: 100%; min-width: var(--least-width); max-height: var(--elevation-height, 30rem) }
 .elevation text { font: 600 100px var(--font-sans); text-anchor: middle; dominant-baseline: central; fill: var(--ink) }
+.elevation tspan { dominant-baseline: central }
 .elevation .plinth { fill: #d8d2c2; stroke: var(--ink); stroke-width: .8 }
 .elevation .counter { fill: var(--ink); stroke: var(--ink) }
 .elevation .outline { fill: transparent; stroke: var(--ink); stroke-width: 1.5 }

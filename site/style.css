@@ -18,9 +18,8 @@
   color: #fff; background: #b42314; border-radius: 1rem;
 }
 .shell > header nav a { position: relative }
-@media (width < 40rem) {
+@media (width <= 48rem) {
   .count { position: absolute; top: .15rem; inset-inline-start: calc(50% + .5rem) }
-  .shell .who { display: none }
 }
 
 .who { display: grid; text-align: start; line-height: 1.15 }
@@ -34,12 +33,17 @@
 .matching { align-items: center; margin-bottom: .75rem }
 .matching p { flex: 1 1 16rem; margin: 0; font-size: 1rem }
 
+.recent-causes { margin-bottom: 1.75rem }
 .recent-causes h2 { margin: 0 0 .5rem; font-size: 1rem }
-.recent-causes ol { display: grid; gap: .6rem 1.5rem; grid-template-columns: repeat(auto-fill, minmax(10rem, 1fr)); margin: 0; padding: 0; list-style: none }
+.recent-causes ol { display: grid; gap: .6rem 1.5rem; grid-template-columns: repeat(auto-fill, minmax(10.5rem, 1fr)); margin: 0; padding: 0; list-style: none }
 .recent-causes li { display: grid; grid-template-columns: 1fr auto; gap: .15rem; margin: 0; font-size: .9rem }
 .recent-causes .bar { grid-column: 1 / -1; height: .4rem; background: var(--primary); border-radius: 2px }
 .one-entry { max-width: 38rem }
 
+.lobby { margin-inline: auto; max-width: 34rem; padding: 3rem 1rem }
+.welcome { display: flex; gap: 3rem; align-items: center; justify-content: center; min-height: 100dvh; padding: 1rem }
+.welcome .plate { flex: 0 1 36rem }
+.welcome .sign-in { margin: 0 }
 .sign-in { width: 100%; max-width: 24rem; margin-inline: auto }
 .signed-out { visibility: hidden }
 .sign-in-again { width: 26rem; border: 0; background: none; box-shadow: none }

@@ -80,5 +80,7 @@ test "a part is chosen by its shape, its balloon or its line in the key" with sc
     expect tab.texts(chosen) == ["7"] and tab.count(css(".companion")) == 0
     tab.click("Front rail")
     expect tab.texts(chosen) == ["8"] and tab.address().ends_with("?part=8")
+    tab.tap(css("[data-part='5']"))
+    expect tab.texts(chosen) == ["5"]
   })
 }

@@ -9,6 +9,7 @@ pub fn play(scene: fn()) {
   settings: [Str] = [
     "ADMIN_EMAIL=foreman@example.com",
     "ADMIN_PASSWORD=a-password",
+    "ADMIN_NAME=Flo",
     "SMTP={scenarios.mail_relay_address("smtp")}",
     "MAIL_FROM=app@example.com",
     "SITE_URL=https://app.example",

@@ -175,7 +175,7 @@ test "the page offers a withdrawal only to those who may, and says what it did"
     office.click("Withdraw it")
     expect office.is_visible("Withdrawn. 2 parts are off the saw's list.")
     expect becomes_true(15s, () => bench.texts(css(".entry .badge")) == ["Released"])
-    expect bench.has_text(css(".reports"), "Withdrawn by Foreman")
+    expect bench.has_text(css(".reports"), "Withdrawn by Flo")
     expect bench.count(css(".exploded :is(.spoiled, .called_back)")) == 0
   })
 }

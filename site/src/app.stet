@@ -4,10 +4,11 @@ import calls { CallError }
 import router
 import site
 import ../../src/account
-import ./layout { Lobby, Shell }
+import ./layout { Layout, Shell }
 import ./account_screen
 import ./booth_screen
 import ./cabinet_screen
+import ./cover { Cover }
 import ./kitchen_screen
 import ./kitchens_screen
 import ./log_screens
@@ -34,12 +35,14 @@ view Home() at "/" in Shell {
 
 // This takes a screen's place if there's no such address, or if a query that the screen awaits is
 // refused.
-view ErrorPage(error: CallError) at else in Lobby {
+view ErrorPage(error: CallError) at else in Layout {
   // If a session has just ended, the layout is already offering a sign-in.
   if error.kind is :signed_out and not Server.session_ended {
-    <SignInForm/>
+    <main class="welcome"><Cover/><SignInForm/></main>
   } else {
-    <h1>{error.message}</h1>
-    <a href="/kitchens">"Go to the kitchens"</a>
+    <div class="stack lobby">
+      <h1>{error.message}</h1>
+      <a href="/kitchens">"Go to the kitchens"</a>
+    </div>
   }
 }

@@ -22,7 +22,7 @@ pub view Layout(children: view()) {
 }
 
 // Goes around the screens that a visitor can use.
-pub view Lobby(children: view()) in Layout { <main class="flow narrow">children()</main> }
+pub view Lobby(children: view()) in Layout { <main class="flow narrow lobby">children()</main> }
 
 // Goes around the screens that need an account, and keeps them up to date.
 pub view Shell(children: view()) in Layout {

@@ -12,7 +12,7 @@ view PeopleScreen() at "/people" in Shell {
   <title>"People"</title>
   <header><h1>"People"</h1></header>
   <div class="columns">
-    <section class="wide">
+    <section>
       <h2>"In the shop"</h2>
       <ul class="list">
         for person in @everyone { <PersonRow person={person}/> }
@@ -37,7 +37,7 @@ view InvitationForm() {
         for role in Role.all { <option value={role}>{role.label}</option> }
       </select>
     </label>
-    <small class="muted">"A foreman can demote or disable any other foreman, including you."</small>
+    <p class="muted">"A foreman can demote or disable any other foreman, including you."</p>
     <button class="primary">"Invite"</button>
   </form>
 }
