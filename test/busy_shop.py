@@ -1,0 +1,98 @@
+#!/usr/bin/env python3
+"""Fills the built server with the largest kitchen and years of entries, and reads each screen."""
+import http.client
+import json
+import os
+import socket
+import subprocess
+import tempfile
+import time
+import uuid
+
+CABINETS, PARTS_EACH, RELEASED = 60, 21, 1_000
+LOGIN = {"email": "foreman@example.com", "password": "a-password"}
+cookies = {}
+
+
+def call(export, **arguments):
+    connection = http.client.HTTPConnection("127.0.0.1", int(os.environ["PORT"]), timeout=30)
+    headers = {
+        "content-type": "application/json",
+        "idempotency-key": str(uuid.uuid4()),
+        "cookie": "; ".join(f"{name}={value}" for name, value in cookies.items()),
+    }
+    connection.request("POST", f"/_calls/{export}", json.dumps(arguments), headers)
+    reply = connection.getresponse()
+    body = reply.read()
+    connection.close()
+    assert reply.status == 200, (export, reply.status, body)
+    for cookie in reply.headers.get_all("set-cookie", []):
+        name, value = cookie.split(";")[0].split("=", 1)
+        cookies[name] = value
+    return json.loads(body)
+
+
+def timed(export, **arguments):
+    start = time.monotonic()
+    result = call(export, **arguments)
+    print(f"{export}: {(time.monotonic() - start) * 1000:.0f} ms")
+    return result
+
+
+def spoil(part_id):
+    return call("reports/add", piece={"part_id": part_id, "times_recut": 0}, cause="chipped", note="")
+
+
+def fill_shop():
+    finish = {"fronts": "walnut", "grain": "across", "carcass": "birch_ply"}
+    kitchen = call("setup/add_kitchen", name="Hotel", finish=finish)
+    plan = {"design": "three_drawers", "width": 600, "height": 720, "depth": 560}
+    cabinets = [
+        call("setup/add_cabinet", kitchen_id=kitchen, code=f"B{n}", plan=plan) for n in range(CABINETS)
+    ]
+    parts = [{"cabinet_id": id, "number": n + 1} for id in cabinets for n in range(PARTS_EACH)]
+    call("grain_sets/add", part_ids=[part for part in parts if part["number"] <= 3])
+
+    singles = [part for part in parts if part["number"] > 3]
+    for part in singles[:RELEASED]:
+        call("reports/withdraw", number=spoil(part)["number"], position=0)
+    for part in parts:
+        spoil(part)
+    return cabinets
+
+
+def check_screens(cabinets):
+    owed_entries = CABINETS * (PARTS_EACH - 3) + 1
+    assert timed("saw/tally") == {"parts": CABINETS * PARTS_EACH, "fronts": CABINETS * 3}
+    summary = timed("saw/recut_summary")
+    assert sum(len(group["entries"]) for group in summary["groups"]) == owed_entries
+    assert [cabinet["part_count"] for cabinet in summary["waiting"]] == [PARTS_EACH] * CABINETS
+    assert len(timed("booth/spray_list")["holds"]) == 1
+    assert len(timed("kitchens/floor")["in_progress"][0]["cabinets"]) == CABINETS
+    assert timed("kitchens/cabinet", id=cabinets[0])["cabinet"]["owed_count"] == PARTS_EACH
+    assert timed("log/page", query={})["total"] == RELEASED + owed_entries
+    assert timed("log/page", query={"search": "hotel chipped"})["total"] == RELEASED + owed_entries
+
+
+def wait_until_serving(server):
+    for _ in range(300):
+        assert server.poll() is None, "the server stopped"
+        with socket.socket() as probe:
+            if probe.connect_ex(("127.0.0.1", int(os.environ["PORT"]))) == 0:
+                return
+        time.sleep(0.1)
+    raise TimeoutError("the server didn't start")
+
+
+with tempfile.TemporaryDirectory() as data:
+    settings = {"DATA": data, "ADMIN_EMAIL": LOGIN["email"], "ADMIN_PASSWORD": LOGIN["password"]}
+    server = subprocess.Popen(
+        [os.environ["PROGRAM"]], env=os.environ | settings, stderr=subprocess.DEVNULL
+    )
+    try:
+        wait_until_serving(server)
+        call("account/sign_in", **LOGIN)
+        check_screens(fill_shop())
+    finally:
+        server.terminate()
+        server.wait()
