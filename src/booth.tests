@@ -62,3 +62,16 @@ test "after a week, a front drops off the cleared list, but one that's owed stay
     expect list.cleared.is_empty() and list.holds.size == 1
   })
 }
+
+test "the finisher withdraws their own report from the booth" with scenarios, test_tabs {
+  play(() => {
+    Shop { fay, alder, .. } = open_shop()
+    _ = spoil(fay, part_in(alder, "W1 Door"), :finish_flaw)
+    tab = fay.open_tab("/booth")
+    expect tab.is_visible("Don't spray 1 front.")
+    tab.click("Withdraw Fay's report on W1 door")
+    tab.click("Withdraw it")
+    expect tab.is_visible("Withdrawn. 1 part is off the saw's list.")
+      and tab.is_visible("Spray away")
+  })
+}

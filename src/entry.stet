@@ -59,5 +59,10 @@ pub fn Entry.withdraw(edit self, position: Int, signature: Signature) {
   claim @is_owed() == any i in 0..@reports.size { i != position and (old @reports)[i].stands() }
   claim @part_ids == old @part_ids
 
+  // A part that someone else says is ruined never passes for a good one.
+  claim every i, report in old @reports {
+    if i != position and report.withdrawn is none { @is_owed() and @has_spoiled(report.part_id) }
+  }
+
   @reports[position].withdrawn = signature
 }

@@ -71,7 +71,7 @@ test "the sawyer marks a set recut, and nobody else is offered that" with scenar
     expect tab.count(css(".ticket")) == 1
     tab.click("Mark entry 1 recut")
     tab.click("Yes, recut")
-    expect tab.is_visible("Nothing to recut")
+    expect tab.is_visible("Nothing to recut") and tab.is_visible("3 parts marked recut.")
     expect becomes_true(15s, () => office.is_visible("Nothing to recut"))
   })
 }
