@@ -84,3 +84,21 @@ test "a part is chosen by its shape, its balloon or its line in the key" with sc
     expect tab.texts(chosen) == ["5"]
   })
 }
+
+test "the elevation crosses out the spoiled front where it really is" with scenarios, test_tabs {
+  play(() => {
+    Shop { bo, alder, .. } = open_shop()
+    _ = spoil(bo, part_in(alder, "B2 Top drawer front"))
+    tab = bo.open_tab("/kitchens/{alder.id}")
+
+    // B2 is past the 600 mm pantry and the 450 mm B1, and its top is 820 mm off the floor.
+    face = css(".elevation .spoiled > .face")
+    expect ["x", "y", "width", "height"].map(name => tab.attribute(face, name) else "")
+      == ["1052", "-818", "596", "176"]
+    expect tab.attribute(css(".elevation .thread:nth-of-type(3)"), "points")
+      == "1350,-730 1350,-514 1350,-244"
+    expect tab.count(css(".elevation .spoiled .strike")) == 2
+    expect tab.count(css(".elevation .called_back .strike")) == 2
+      and tab.count(css(".elevation .sound .strike")) == 0
+  })
+}

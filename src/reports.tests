@@ -216,3 +216,18 @@ test "a report is saved once, whatever the network does" with scenarios, test_ta
     expect tab.count(css(".entry")) == 1 and tab.count(css(".reports li")) == 1
   })
 }
+
+test "a part that has been recut twice names the latest recut" with scenarios, test_tabs {
+  play(() => {
+    Shop { bo, sam, alder, .. } = open_shop()
+    for times_recut in 0..2 {
+      receipt = spoil(bo, part_in(alder, "W1 Door"), times_recut: times_recut)
+      sam.send(Server.saw.mark_recut([receipt.number]))
+      scenarios.wait(2h + 1m)
+    }
+
+    tab = bo.open_tab("/cabinets/{cabinet_in(alder, "W1")}?part=1")
+    expect tab.has_text(css(".notice"), "Recut by Sam, 2 hours ago.")
+      and tab.is_visible("Recut 2 times")
+  })
+}

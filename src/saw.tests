@@ -104,3 +104,18 @@ test "the sawyer is told if a withdrawal gets there first" with scenarios, test_
     expect tab.has_text(css("body"), "Entry 1 has been withdrawn, so nothing was marked.")
   })
 }
+
+test "a cabinet has waited since the first report that's holding it up" with scenarios, test_tabs {
+  play(() => {
+    Shop { bo, fay, sam, alder, .. } = open_shop()
+    _ = spoil(bo, part_in(alder, "B2 Top drawer front"))
+    scenarios.wait(3h)
+    for label in ["B2 Bottom drawer front", "B2 Back", "W1 Door"] {
+      _ = spoil(fay, part_in(alder, label))
+    }
+
+    scenarios.wait(2h + 1m)
+    expect sam.open_tab("/saw").texts(css(".waiting-cabinets small"))
+      == ["Reported 5 hours ago", "Reported 2 hours ago"]
+  })
+}
