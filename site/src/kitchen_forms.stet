@@ -66,6 +66,7 @@ pub view NewCabinetDialog(kitchen: KitchenView, on.close) {
 
   <dialog.Dialog aria-label="New cabinet" on.close={on.close()}>
     <h2>"New cabinet"</h2>
+    // allow(unchecked-edit): This only adds, and its defaults are suggestions.
     <form
       on.submit={
         _ = await Server.setup.add_cabinet(kitchen.id, form)
