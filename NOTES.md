@@ -14,7 +14,7 @@ The brief leaves these open. Each says what the app does today.
 |-|-|
 | A visitor | Sign in, and see nothing else. Nobody joins without the foreman's invitation |
 | Everyone in the shop | See every kitchen, the recut summary, the spray list and the log. Report a spoiled part, and withdraw their own report |
-| A bench hand or a finisher | Just that |
+| A bench hand or a finisher | Nothing more |
 | The sawyer | Also mark parts recut |
 | The foreman | Also withdraw anyone's report, set up kitchens, load the samples, invite people, give roles and see email addresses |
 
@@ -37,3 +37,12 @@ The brief leaves these open. Each says what the app does today.
 - A report whose cause is "Something else" needs a note.
 - A cut size gives the length along the grain first.
 - Only doors and drawer fronts are sprayed, so only those are on the finisher's list.
+- A front stays on the finisher's "cleared to spray" list for a week after it's recut or released, unless it's owed again.
+- "Mark all recut" marks just the entries that the sawyer was asked about. If one of them has been withdrawn or recut meanwhile, it marks none, and says so.
+- The log's count of causes covers 30 days, leaves out withdrawn reports, and counts a cause once for each part in an entry.
+- The sawyer starts at Saw, the finisher at Booth, and everyone else at Kitchens.
+- A set is two or more fronts of one kitchen, in the order they were tapped. It may cross cabinets. Paint-grade fronts have no grain to match.
+- A kitchen holds up to 60 cabinets, each with its own code. They're drawn along one wall, in the order they were added.
+- A cabinet isn't edited, but removed and added again. Its fronts have to be out of their sets first. A kitchen's materials don't change, and only an empty kitchen can be removed.
+- A delivered kitchen is listed by name only, except while it's owed a part.
+- The samples can only be loaded into a shop with no kitchens.
