@@ -46,6 +46,10 @@ pub data SetIndexes {
 
 pub SetIndexes is store.Indexes<Text, GrainSet> {
   fn add_keys(edit self, _id: Text, set: GrainSet) {
+    claim every key: (Text, Int) {
+      @part.has(key) == ((old @part).has(key) or set.part_ids.any(id => id.as_key() == key))
+    }
+
     @kitchen.add(set.kitchen_id)
     for id in set.part_ids {
       @cabinet.add(id.cabinet_id)
@@ -68,6 +72,11 @@ pub EntryIndexes is store.Indexes<Int, Entry> {
       @owed_part.has(key)
         == ((old @owed_part).has(key)
           or (entry.is_owed() and entry.part_ids.any(id => id.as_key() == key)))
+    }
+
+    claim every key: Text {
+      @cabinet.has(key)
+        == ((old @cabinet).has(key) or entry.part_ids.any(id => id.cabinet_id == key))
     }
 
     if entry.closed_at() is some(at) { @closed.add(at) } else { @is_owed.add(number) }
@@ -101,16 +110,48 @@ pub fn State.part(self, id: PartId) -> Part? {
   if 1 <= id.number <= cabinet.parts.size { cabinet.parts[id.number - 1] } else { none }
 }
 
-pub fn State.set_of(self, id: PartId) -> GrainSet? { @sets.find(it => it.part, id.as_key())?.1 }
+// The rules and the mutations both use these lookups, so each claims what it finds in terms of the
+// rows themselves, with no index.
+
+pub fn State.set_of(self, id: PartId) -> GrainSet? {
+  claim every _, set in @sets.contents() {
+    if set.part_ids.has(id) { result == set }
+  }
+
+  claim if result is some(found) {
+    found.part_ids.has(id) and any _, set in @sets.contents() { set == found }
+  }
+
+  @sets.find(it => it.part, id.as_key())?.1
+}
 
 // The parts to recut if this one is spoiled, in the order that they're cut.
-pub fn State.called_back_with(self, id: PartId) -> List<PartId> { @set_of(id)?.part_ids else [id] }
+pub fn State.called_back_with(self, id: PartId) -> List<PartId> {
+  claim every _, set in @sets.contents() {
+    if set.part_ids.has(id) { result == set.part_ids }
+  }
+
+  claim result == [id] or any _, set in @sets.contents() { set.part_ids.has(id) }
+
+  @set_of(id)?.part_ids else [id]
+}
+
+pub spec fn State.owes(self, id: PartId) -> Bool {
+  any _, entry in @entries.contents() { entry.is_owed() and entry.part_ids.has(id) }
+}
 
 pub fn State.owed_entry(self, id: PartId) -> (Int, Entry)? {
+  claim (result is not none) == @owes(id)
+  claim if result is some((number, entry)) {
+    @entries.row(number) == entry and entry.is_owed() and entry.part_ids.has(id)
+  }
+
   @entries.find(it => it.owed_part, id.as_key())
 }
 
 pub fn State.owes_any(self, part_ids: [PartId]) -> Bool {
+  claim result == any id in part_ids { @owes(id) }
+
   part_ids.any(id => @entries.count_by(it => it.owed_part, id.as_key()) > 0)
 }
 
@@ -119,6 +160,10 @@ pub fn State.times_recut(self, id: PartId) -> Int {
 }
 
 pub fn State.is_in_log(self, cabinet_id: Str) -> Bool {
+  claim result == any _, entry in @entries.contents() {
+    any id in entry.part_ids { id.cabinet_id == cabinet_id }
+  }
+
   @entries.count_by(it => it.cabinet, cabinet_id) > 0
 }
 
