@@ -1,25 +1,49 @@
 // How the foreman says which fronts are cut in sequence from one sheet.
 import calls
 import server/backend { Tx }
+import ../share/materials { Stock }
 import ../share/parts { PartId }
 import ./access
+import ./sound
 import ./state { GrainSet, State }
 
 // The fronts are given in the order that they're cut.
 export mutation add(edit db: State, edit tx: Tx, part_ids: List<PartId>) {
+  claim if succeeds and sound.is_sound(old db) { sound.is_sound(db) }
+
   access.permit(tx.role, :set_up_kitchens)
   if part_ids.size < 2 or Set.of(part_ids).size < part_ids.size {
     fail calls.invalid("Choose two or more different fronts.")
   }
 
   kitchen_id = access.cabinet(db, part_ids[0].cabinet_id).kitchen_id
-  for id in part_ids { check_can_match(db, kitchen_id, id) }
+  stock = access.part(db, part_ids[0]).stock
+  for done, id in part_ids {
+    invariant every front in part_ids[..done] {
+      sound.is_grained_front(db, front, kitchen_id, stock)
+    }
+
+    invariant every front in part_ids[..done] {
+      every _, set in db.sets.contents() { not set.part_ids.has(front) }
+    }
+
+    check_can_match(db, kitchen_id, stock, id)
+  }
+
+  prove every i in 0..part_ids.size {
+    every j in 0..i { part_ids[i] != part_ids[j] }
+  }
+
   check_none_owed(db, part_ids)
   db.sets.insert(tx.new_id(), GrainSet { kitchen_id, part_ids })
 }
 
-// A kitchen's fronts are all of one material, so any of them can share a sheet.
-fn check_can_match(db: State, kitchen_id: Str, id: PartId) {
+// Today's designs cut all of a kitchen's fronts from one kind of sheet. But a cabinet keeps the
+// parts that it was saved with, so its fronts may differ from those of one that a later design
+// made.
+fn check_can_match(db: State, kitchen_id: Str, stock: Stock, id: PartId) {
+  claim succeeds == (sound.is_grained_front(db, id, kitchen_id, stock) and db.set_of(id) is none)
+
   (cabinet, part) = (access.cabinet(db, id.cabinet_id), access.part(db, id))
   label = parts.label(cabinet.code, part.name)
   if cabinet.kitchen_id != kitchen_id { fail calls.invalid("{label} is in another kitchen.") }
@@ -28,6 +52,10 @@ fn check_can_match(db: State, kitchen_id: Str, id: PartId) {
   }
 
   if not part.stock.material.has_grain { fail calls.invalid("{label} has no grain to match.") }
+  if part.stock != stock {
+    fail calls.invalid("{label} is cut from another kind of sheet.")
+  }
+
   if db.set_of(id) is not none { fail calls.invalid("{label} is already in a set.") }
 }
 

@@ -1,6 +1,8 @@
 import test_tabs { css }
+import server/saved_state
 import server/scenarios
 import ./main { play }
+import ./roles { Role }
 import ./samples { cabinet_in, open_shop, part_in, Shop }
 import ./kitchens
 import ./setup
@@ -72,4 +74,14 @@ test "the foreman makes a set by tapping its fronts in order, and undoes another
       "W3 right door → W3 left door",
     ]
   })
+}
+
+test "fronts that were saved with different thicknesses can't share a sheet" {
+  var db = state.sample_state(), thicker = state.drawer_base("B3")
+  thicker.parts[1].stock.thickness = 22
+  db.cabinets.insert("b3", thicker)
+  var tx = saved_state.fake_tx("flo", Moment.epoch(), Role.foreman.rank())
+  expect add(edit db, edit tx, state.stack("b3")) fails calls.CallError(e)
+    and e.message == "B3 middle drawer front is cut from another kind of sheet."
+  expect add(edit db, edit tx, [state.part("b3", 1), state.part("b3", 3)]) succeeds
 }

@@ -7,6 +7,7 @@ import ../share/parts { PartId }
 import ./access
 import ./grain_sets
 import ./setup
+import ./sound
 import ./state { CabinetCode, KitchenName, State }
 
 // Each set lists its fronts by their cabinet's code and their number in it.
@@ -85,6 +86,8 @@ export mutation load(edit db: State, edit tx: Tx) {
 }
 
 fn add(edit db: State, edit tx: Tx, sample: Sample) {
+  claim if succeeds and sound.is_sound(old db) { sound.is_sound(db) }
+
   kitchen_id = setup.add_kitchen(edit db, edit tx, sample.name, sample.finish)
   var ids = Map<Text, Text>()
   for (code, design, width) in sample.cabinets {

@@ -6,6 +6,7 @@ import ../share/cut_list
 import ../share/designs { Plan }
 import ../share/materials { Finish }
 import ./access
+import ./sound
 import ./state { Cabinet, Kitchen, State }
 
 pub type KitchenName = state.KitchenName
@@ -51,6 +52,8 @@ export mutation add_cabinet(
   code: CabinetCode,
   plan: Plan,
 ) -> Text {
+  claim if succeeds and sound.is_sound(old db) { sound.is_sound(db) }
+
   access.permit(tx.role, :set_up_kitchens)
   kitchen = access.kitchen(db, kitchen_id)
   check_room_for(db, kitchen_id, code, plan)

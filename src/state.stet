@@ -7,9 +7,11 @@ import server/store
 import ../share/designs { Plan }
 import ../share/materials { Finish }
 import ../share/parts { Part, PartId }
+import ./audit
 import ./entry { Entry, Signature }
 import ./roles { Role }
 import ./rules
+import ./sound
 
 // A form shows the message that follows each `where`.
 pub type UserName = Text
@@ -48,6 +50,10 @@ pub SetIndexes is store.Indexes<Text, GrainSet> {
   fn add_keys(edit self, _id: Text, set: GrainSet) {
     claim every key: (Text, Int) {
       @part.has(key) == ((old @part).has(key) or set.part_ids.any(id => id.as_key() == key))
+    }
+
+    claim every key: Text {
+      @cabinet.has(key) == ((old @cabinet).has(key) or set.part_ids.any(id => id.cabinet_id == key))
     }
 
     @kitchen.add(set.kitchen_id)
@@ -240,5 +246,22 @@ pub State is saved_state.Stored {
 
     kept_recuts = tx.keeps_rule("only the sawyer marks parts recut", by_sawyer)
     proved require kept_recuts
+
+    // This doesn't rest on any test at run time. Only state.tests skips it, to break rules on
+    // purpose.
+    if not tx.skips_proof {
+      proved require if sound.is_sound(before) { sound.is_sound(after) }
+    }
+  }
+
+  // When a release starts on rows that another one saved, this is given an empty `before`, and the
+  // release doesn't start unless they're sound. A change needs no such walk, since it's proved
+  // above.
+  fn invariants(before: State, after: State, edit checks: saved_state.Checks) {
+    is_audited = before.kitchens.size() > 0 or audit.is_sound(after)
+    checks.guard_rule("the saved rows agree with one another", is_audited)
+    proved require if sound.is_sound(before) and is_audited and checks.have_passed() {
+      sound.is_sound(after)
+    }
   }
 }

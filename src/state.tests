@@ -3,27 +3,27 @@
 import ../share/cut_list
 import ./entry { Report }
 
-const finish = Finish { fronts: :walnut, grain: :upright, carcass: :birch_ply }
+pub const finish = Finish { fronts: :walnut, grain: :upright, carcass: :birch_ply }
 
-fn drawer_base(code: CabinetCode) -> Cabinet {
+pub fn drawer_base(code: CabinetCode) -> Cabinet {
   plan = Plan.usual(:three_drawers, 600)
   Cabinet { kitchen_id: "elm", code, plan, parts: cut_list.parts_of(plan, finish) }
 }
 
-fn part(cabinet_id: Str, number: Int) -> PartId { PartId { cabinet_id, number } }
+pub fn part(cabinet_id: Str, number: Int) -> PartId { PartId { cabinet_id, number } }
 
-fn stack(cabinet_id: Str) -> List<PartId> { [1, 2, 3].map(number => part(cabinet_id, number)) }
+pub fn stack(cabinet_id: Str) -> List<PartId> { [1, 2, 3].map(number => part(cabinet_id, number)) }
 
-fn signed(role: Role) -> Signature { Signature { user_id: role.name, at: Moment.epoch() } }
+pub fn signed(role: Role) -> Signature { Signature { user_id: role.name, at: Moment.epoch() } }
 
-fn report_by(role: Role, part_id: PartId) -> Report {
+pub fn report_by(role: Role, part_id: PartId) -> Report {
   Report { part_id, cause: :chipped, note: "", made: signed(role) }
 }
 
-const owed = Entry { part_ids: stack("b1"), reports: [report_by(:bench_hand, part("b1", 2))] }
+pub const owed = Entry { part_ids: stack("b1"), reports: [report_by(:bench_hand, part("b1", 2))] }
 
 // Both cabinets have a set of three fronts. B1's has been recut once, and is owed again.
-fn sample_state() -> State {
+pub fn sample_state() -> State {
   var sample = State {}
   sample.kitchens.insert("elm", Kitchen { name: "Elm Road", finish })
   for id in ["b1", "b2"] {
