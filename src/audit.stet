@@ -1,13 +1,20 @@
 // Tests at run time what sound.stet defines. The proofs cover this build's changes, and this covers
 // the rows that it starts with, which another release or a backup may have supplied.
 import ../share/parts { PartId }
+import ./entry { Entry }
 import ./sound
 import ./state { GrainSet, State }
 
 pub fn is_sound(db: State) -> Bool {
   claim result == sound.is_sound(db)
 
-  cabinets_have_kitchens(db) and sets_fit_one_sheet(db) and sets_are_apart(db)
+  cabinets_have_kitchens(db)
+    and sets_fit_one_sheet(db)
+    and sets_are_apart(db)
+    and are_numbered(db)
+    and entries_are_well_formed(db)
+    and owes_whole_sets(db)
+    and owes_each_part_once(db)
 }
 
 fn cabinets_have_kitchens(db: State) -> Bool {
@@ -17,13 +24,13 @@ fn cabinets_have_kitchens(db: State) -> Bool {
 }
 
 fn sets_fit_one_sheet(db: State) -> Bool {
-  claim result == sound.sets_fit_one_sheet(db)
+  claim result == sound.sets_fit_one_sheet(db.cabinets.contents(), db.sets.contents())
 
   db.sets.all().to_list().all(((_, set)) => fits_one_sheet(db, set))
 }
 
 fn sets_are_apart(db: State) -> Bool {
-  claim result == sound.sets_are_apart(db)
+  claim result == sound.sets_are_apart(db.sets.contents())
 
   db.sets.all().to_list().all(((key, set)) => set.part_ids.all(id => is_only_in(db, id, key)))
 }
@@ -35,7 +42,7 @@ fn is_only_in(db: State, id: PartId, set_id: Str) -> Bool {
 }
 
 fn fits_one_sheet(db: State, set: GrainSet) -> Bool {
-  claim result == sound.fits_one_sheet(db, set)
+  claim result == sound.fits_one_sheet(db.cabinets.contents(), set)
 
   if set.part_ids.size < 2 or Set.of(set.part_ids).size < set.part_ids.size { return false }
   first = db.part(set.part_ids[0]) else return false
@@ -45,4 +52,72 @@ fn fits_one_sheet(db: State, set: GrainSet) -> Bool {
       and part.stock == first.stock
       and db.cabinets.get(id.cabinet_id)?.kitchen_id == set.kitchen_id
   })
+}
+
+fn are_numbered(db: State) -> Bool {
+  claim result == sound.are_numbered(db)
+
+  count = db.entries.size()
+  db.entries.all().to_list().all(((number, _)) => 1 <= number <= count)
+}
+
+fn entries_are_well_formed(db: State) -> Bool {
+  claim result == sound.entries_are_well_formed(db.cabinets.contents(), db.entries.contents())
+
+  db.entries.all()
+    .to_list()
+    .all(((_, entry)) => are_alike(db, entry.part_ids) and has_own_reports(entry))
+}
+
+fn are_alike(db: State, ids: [PartId]) -> Bool {
+  claim result == sound.are_alike(db.cabinets.contents(), ids)
+
+  if ids.is_empty() or Set.of(ids).size < ids.size { return false }
+  first = db.part(ids[0]) else return false
+  kitchen_id = db.cabinets.get(ids[0].cabinet_id)?.kitchen_id
+  ids.all(id => {
+    db.part(id) is some(part)
+      and part.stock == first.stock
+      and part.is_front() == first.is_front()
+      and db.cabinets.get(id.cabinet_id)?.kitchen_id == kitchen_id
+  })
+}
+
+fn has_own_reports(entry: Entry) -> Bool {
+  claim result == sound.has_own_reports(entry)
+
+  not entry.reports.is_empty() and entry.reports.all(report => entry.part_ids.has(report.part_id))
+}
+
+fn owes_whole_sets(db: State) -> Bool {
+  claim if sound.entries_are_well_formed(db.cabinets.contents(), db.entries.contents()) {
+    result == sound.owes_whole_sets(db.sets.contents(), db.entries.contents())
+  }
+
+  db.entries.all()
+    .to_list()
+    .all(((_, entry)) => not entry.is_owed() or is_whole(db, entry.part_ids))
+}
+
+fn is_whole(db: State, ids: [PartId]) -> Bool {
+  claim result == (ids.size >= 1 and sound.is_whole(db.sets.contents(), ids))
+
+  first = ids.first() else return false
+  db.called_back_with(first) == ids
+}
+
+fn owes_each_part_once(db: State) -> Bool {
+  claim result == sound.owes_each_part_once(db.entries.contents())
+
+  db.entries.all().to_list().all(((number, entry)) => {
+    not entry.is_owed() or entry.part_ids.all(id => is_only_owed_in(db, id, number))
+  })
+}
+
+fn is_only_owed_in(db: State, id: PartId, number: Int) -> Bool {
+  claim result == every other_number, other in db.entries.contents() {
+    other_number == number or not (other.is_owed() and other.part_ids.has(id))
+  }
+
+  db.entries.all_with_key(it => it.owed_part, id.as_key()).keys().all(other => other == number)
 }

@@ -36,7 +36,11 @@ pub fn Entry.status(self) -> Status {
   if @reports.any(report => report.stands()) { :owed } else { :released }
 }
 
-pub fn Entry.is_owed(self) -> Bool { @status() is :owed }
+pub fn Entry.is_owed(self) -> Bool {
+  claim result == (@recut is none and any report in @reports { report.withdrawn is none })
+
+  @status() is :owed
+}
 
 // Whether the part itself is ruined, and not just called back with its neighbors.
 pub fn Entry.has_spoiled(self, id: PartId) -> Bool {

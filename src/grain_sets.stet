@@ -20,7 +20,7 @@ export mutation add(edit db: State, edit tx: Tx, part_ids: List<PartId>) {
   stock = access.part(db, part_ids[0]).stock
   for done, id in part_ids {
     invariant every front in part_ids[..done] {
-      sound.is_grained_front(db, front, kitchen_id, stock)
+      sound.is_grained_front(db.cabinets.contents(), front, kitchen_id, stock)
     }
 
     invariant every front in part_ids[..done] {
@@ -42,7 +42,9 @@ export mutation add(edit db: State, edit tx: Tx, part_ids: List<PartId>) {
 // parts that it was saved with, so its fronts may differ from those of one that a later design
 // made.
 fn check_can_match(db: State, kitchen_id: Str, stock: Stock, id: PartId) {
-  claim succeeds == (sound.is_grained_front(db, id, kitchen_id, stock) and db.set_of(id) is none)
+  claim succeeds
+    == (sound.is_grained_front(db.cabinets.contents(), id, kitchen_id, stock)
+      and db.set_of(id) is none)
 
   (cabinet, part) = (access.cabinet(db, id.cabinet_id), access.part(db, id))
   label = parts.label(cabinet.code, part.name)

@@ -5,6 +5,7 @@ import ../share/causes { Cause }
 import ../share/parts { PartId }
 import ./access
 import ./entry { Entry, Report, Signature }
+import ./sound
 import ./state { State }
 
 pub type Note = entry.Note
@@ -40,6 +41,9 @@ export mutation add(
 
 // Adds the report to the entry that its part is owed in, or else starts one.
 fn file(edit db: State, report: Report) -> Receipt {
+  proved require db.part(report.part_id) is not none and report.stands()
+  claim if sound.is_sound(old db) { sound.is_sound(db) }
+
   if db.owed_entry(report.part_id) is some((number, owed)) {
     db.entries.put(number, Entry { ..owed, reports: owed.reports + [report] })
     return Receipt { number, part_count: owed.part_ids.size, was_owed: true }
@@ -53,6 +57,8 @@ fn file(edit db: State, report: Report) -> Receipt {
 
 // Returns whether that released the entry's parts.
 export mutation withdraw(edit db: State, edit tx: Tx, number: Int, position: Int) -> Bool {
+  claim if succeeds and sound.is_sound(old db) { sound.is_sound(db) }
+
   var changed = access.entry(db, number)
   report = changed.reports.get(position) else fail calls.not_found("There's no such report.")
   access.permit_withdrawal(tx.user_id, tx.role, report)

@@ -5,6 +5,7 @@ import ./access
 import ./entry { Entry, Signature }
 import ./entry_view
 import ./roles
+import ./sound
 import ./state { State }
 import ./summary { StockGroup, WaitingCabinet }
 
@@ -33,6 +34,8 @@ export query tally(_user: User, db: State) -> Tally {
 export mutation mark_recut(edit db: State, edit tx: Tx, numbers: List<Int>) {
   access.permit(tx.role, :mark_recut)
   for number in Set.of(numbers) {
+    invariant if sound.is_sound(old db) { sound.is_sound(db) }
+
     saved = access.entry(db, number)
     match saved.status() {
       :recut => fail calls.invalid("Entry {number} has already been recut, so nothing was marked.")

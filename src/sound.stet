@@ -1,14 +1,34 @@
 // What it means for the shop's rows to agree with one another. `State.rules` proves that every
-// mutation keeps `is_sound` true, so the screens' claims can rest on it.
+// mutation keeps `is_sound` true, so the screens' claims can rest on it. This reads the rows
+// themselves, and none of the indexes or lookups that the mutations use.
 import ../share/materials { Stock }
-import ../share/parts { PartId }
-import ./state { GrainSet, State }
+import ../share/parts { Part, PartId }
+import ./entry { Entry }
+import ./state { Cabinet, GrainSet, State }
 
 pub spec fn is_sound(db: State) -> Bool {
-  cabinets_have_kitchens(db) and sets_fit_one_sheet(db) and sets_are_apart(db)
+  (cabinets, sets, entries) = (db.cabinets.contents(), db.sets.contents(), db.entries.contents())
+  cabinets_have_kitchens(db)
+    and sets_fit_one_sheet(cabinets, sets)
+    and sets_are_apart(sets)
+    and are_numbered(db)
+    and entries_are_well_formed(cabinets, entries)
+    and owes_whole_sets(sets, entries)
+    and owes_each_part_once(entries)
 }
 
 pub proof fn a_new_shop_is_sound() { claim is_sound(State {}) }
+
+pub spec fn part_at(cabinets: SpecMap<Text, Cabinet>, id: PartId) -> Part? {
+  cabinet = try cabinets.get(id.cabinet_id)
+  if 1 <= id.number <= cabinet.parts.size { cabinet.parts[id.number - 1] } else { none }
+}
+
+spec fn are_different(ids: [PartId]) -> Bool {
+  every i in 0..ids.size {
+    every j in 0..i { ids[i] != ids[j] }
+  }
+}
 
 // ## Cabinets and sets
 
@@ -16,37 +36,97 @@ pub spec fn cabinets_have_kitchens(db: State) -> Bool {
   every _, cabinet in db.cabinets.contents() { db.kitchens.row(cabinet.kitchen_id) is not none }
 }
 
-pub spec fn sets_fit_one_sheet(db: State) -> Bool {
-  every _, set in db.sets.contents() { fits_one_sheet(db, set) }
+pub spec fn sets_fit_one_sheet(
+  cabinets: SpecMap<Text, Cabinet>,
+  sets: SpecMap<Text, GrainSet>,
+) -> Bool {
+  every _, set in sets { fits_one_sheet(cabinets, set) }
 }
 
 // A set is two or more different fronts, all from its kitchen and of one kind of sheet.
-pub spec fn fits_one_sheet(db: State, set: GrainSet) -> Bool {
+pub spec fn fits_one_sheet(cabinets: SpecMap<Text, Cabinet>, set: GrainSet) -> Bool {
   set.part_ids.size >= 2
     and are_different(set.part_ids)
-    and db.part(set.part_ids[0]) is some(first)
-    and every id in set.part_ids { is_grained_front(db, id, set.kitchen_id, first.stock) }
+    and part_at(cabinets, set.part_ids[0]) is some(first)
+    and every id in set.part_ids { is_grained_front(cabinets, id, set.kitchen_id, first.stock) }
 }
 
-pub spec fn is_grained_front(db: State, id: PartId, kitchen_id: Str, stock: Stock) -> Bool {
-  db.part(id) is some(part)
+pub spec fn is_grained_front(
+  cabinets: SpecMap<Text, Cabinet>,
+  id: PartId,
+  kitchen_id: Str,
+  stock: Stock,
+) -> Bool {
+  part_at(cabinets, id) is some(part)
     and part.is_front()
     and part.stock == stock
     and stock.material.has_grain
-    and db.cabinets.row(id.cabinet_id)?.kitchen_id == kitchen_id
+    and cabinets.get(id.cabinet_id)?.kitchen_id == kitchen_id
 }
 
 // A front is in one set at most.
-pub spec fn sets_are_apart(db: State) -> Bool {
-  every key, set in db.sets.contents() {
-    every other_key, other in db.sets.contents() {
+pub spec fn sets_are_apart(sets: SpecMap<Text, GrainSet>) -> Bool {
+  every key, set in sets {
+    every other_key, other in sets {
       key == other_key or every id in set.part_ids { not other.part_ids.has(id) }
     }
   }
 }
 
-spec fn are_different(ids: [PartId]) -> Bool {
-  every i in 0..ids.size {
-    every j in 0..i { ids[i] != ids[j] }
+// ## The log
+
+// The numbers run from 1 with no gaps, so the next one is always free.
+pub spec fn are_numbered(db: State) -> Bool {
+  every number, _ in db.entries.contents() { 1 <= number <= db.entries.count_in(:all) }
+}
+
+pub spec fn entries_are_well_formed(
+  cabinets: SpecMap<Text, Cabinet>,
+  entries: SpecMap<Int, Entry>,
+) -> Bool {
+  every _, entry in entries {
+    are_alike(cabinets, entry.part_ids) and has_own_reports(entry)
+  }
+}
+
+// The screens take an entry's kitchen, its sheet and whether it's sprayed from its first part.
+pub spec fn are_alike(cabinets: SpecMap<Text, Cabinet>, ids: [PartId]) -> Bool {
+  ids.size >= 1 and are_different(ids) and every id in ids { is_like(cabinets, id, ids[0]) }
+}
+
+pub spec fn is_like(cabinets: SpecMap<Text, Cabinet>, id: PartId, first_id: PartId) -> Bool {
+  part_at(cabinets, id) is some(part)
+    and part_at(cabinets, first_id) is some(first)
+    and part.stock == first.stock
+    and part.is_front() == first.is_front()
+    and cabinets.get(id.cabinet_id)?.kitchen_id == cabinets.get(first_id.cabinet_id)?.kitchen_id
+}
+
+// An entry has a report, and each one, even if it joined later, is on one of the entry's parts.
+pub spec fn has_own_reports(entry: Entry) -> Bool {
+  entry.reports.size >= 1 and every report in entry.reports { entry.part_ids.has(report.part_id) }
+}
+
+// A closed entry is left out, since its set may have been undone since.
+pub spec fn owes_whole_sets(sets: SpecMap<Text, GrainSet>, entries: SpecMap<Int, Entry>) -> Bool {
+  every _, entry in entries {
+    if entry.is_owed() { is_whole(sets, entry.part_ids) }
+  }
+}
+
+// These are one set's fronts in their order, or else a single part that's in no set.
+pub spec fn is_whole(sets: SpecMap<Text, GrainSet>, ids: [PartId]) -> Bool {
+  (any _, set in sets { set.part_ids == ids })
+    or (ids.size == 1 and every _, set in sets { not set.part_ids.has(ids[0]) })
+}
+
+// No part is in two owed entries. `are_alike` says that none is twice in one.
+pub spec fn owes_each_part_once(entries: SpecMap<Int, Entry>) -> Bool {
+  every number, entry in entries {
+    every other_number, other in entries {
+      if number != other_number and entry.is_owed() and other.is_owed() {
+        every id in entry.part_ids { not other.part_ids.has(id) }
+      }
+    }
   }
 }

@@ -112,6 +112,8 @@ pub type State {
 pub State is store.Tables
 
 pub fn State.part(self, id: PartId) -> Part? {
+  claim result == sound.part_at(@cabinets.contents(), id)
+
   cabinet = try @cabinets.get(id.cabinet_id)
   if 1 <= id.number <= cabinet.parts.size { cabinet.parts[id.number - 1] } else { none }
 }
