@@ -5,6 +5,7 @@ import ../share/causes { Cause }
 import ../share/parts { PartId }
 import ./access
 import ./entry { Entry, Report, Signature }
+import ./roles { Role }
 import ./sound
 import ./state { State }
 
@@ -23,6 +24,30 @@ export mutation add(
   cause: Cause,
   note: Note,
 ) -> Receipt {
+  spec id = piece.value.part_id
+
+  // Anyone's report on a real part is taken, unless it's about an older piece or explains nothing.
+  claim succeeds
+    == ((old db).part(id) is not none
+      and piece.value.times_recut == (old db).times_recut(id)
+      and not (cause is :other and note.is_blank()))
+
+  // It's saved as it was told, in the entry that the receipt names.
+  claim if succeeds {
+    db.entries.row(result.number) is some(saved)
+      and saved.is_owed()
+      and saved.reports.last()
+        == Report { part_id: id, cause, note, made: Signature { user_id: tx.user_id, at: tx.now } }
+      and result.was_owed == (old db).owes(id)
+  }
+
+  // It calls back the part's whole set and nothing else, and what was owed still is.
+  claim if succeeds and sound.is_sound(old db) {
+    every other: PartId {
+      db.owes(other) == ((old db).owes(other) or sound.are_cut_together(old db, id, other))
+    }
+  }
+
   part_id = piece.value.part_id
   _ = access.part(db, part_id)
   piece.check_unchanged(
@@ -57,6 +82,26 @@ fn file(edit db: State, report: Report) -> Receipt {
 
 // Returns whether that released the entry's parts.
 export mutation withdraw(edit db: State, edit tx: Tx, number: Int, position: Int) -> Bool {
+  // Its author and the foreman always may, until it's withdrawn or recut.
+  claim succeeds
+    == ((old db).entries.row(number) is some(was)
+      and was.recut is none
+      and was.reports.get(position) is some(named)
+      and named.withdrawn is none
+      and (named.made.user_id == tx.user_id or tx.role == Role.foreman.rank()))
+
+  // That report is withdrawn, and no other.
+  claim if succeeds {
+    db.entries.differs_only_at((old db).entries, number)
+      and (old db).entries.row(number) is some(was)
+      and db.entries.row(number) is some(now)
+      and now.reports.size == was.reports.size
+      and result == not now.is_owed()
+      and every i, kept in now.reports {
+        kept.stands() == (i != position and was.reports[i].stands())
+      }
+  }
+
   claim if succeeds and sound.is_sound(old db) { sound.is_sound(db) }
 
   var changed = access.entry(db, number)

@@ -4,7 +4,7 @@ import server/backend { Tx, User }
 import ./access
 import ./entry { Entry, Signature }
 import ./entry_view
-import ./roles
+import ./roles { Role }
 import ./sound
 import ./state { State }
 import ./summary { StockGroup, WaitingCabinet }
@@ -32,8 +32,18 @@ export query tally(_user: User, db: State) -> Tally {
 // its number says all that the sawyer saw, and a screen that's out of date can't mark a later
 // remake.
 export mutation mark_recut(edit db: State, edit tx: Tx, numbers: List<Int>) {
+  claim succeeds
+    == (tx.role == Role.sawyer.rank()
+      and every number in numbers { (old db).entries.row(number)?.is_owed() == true })
+
+  spec signature = Signature { user_id: (old tx).user_id, at: (old tx).now }
+  claim if succeeds { marks_just(old db, db, numbers, signature) }
+  claim if succeeds and sound.is_sound(old db) { sound.is_sound(db) }
+
   access.permit(tx.role, :mark_recut)
-  for number in Set.of(numbers) {
+  distinct = Set.of(numbers).keys()
+  for done, number in distinct {
+    invariant marks_just(old db, db, distinct[..done], signature)
     invariant if sound.is_sound(old db) { sound.is_sound(db) }
 
     saved = access.entry(db, number)
@@ -46,4 +56,19 @@ export mutation mark_recut(edit db: State, edit tx: Tx, numbers: List<Int>) {
       })
     }
   }
+}
+
+// Those entries were owed and are now recut, and nothing else has changed.
+spec fn marks_just(before: State, after: State, numbers: [Int], signature: Signature) -> Bool {
+  identical(after, State { ..before, entries: after.entries })
+    and after.entries.has_same_origin(before.entries)
+    and every number: Int {
+      if numbers.has(number) {
+        before.entries.row(number) is some(was)
+          and was.is_owed()
+          and after.entries.row(number) == Entry { ..was, recut: signature }
+      } else {
+        after.entries.row(number) == before.entries.row(number)
+      }
+    }
 }

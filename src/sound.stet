@@ -130,3 +130,27 @@ pub spec fn owes_each_part_once(entries: SpecMap<Int, Entry>) -> Bool {
     }
   }
 }
+
+// ## In the brief's words
+
+// They're the same part, or two fronts of one set.
+pub spec fn are_cut_together(db: State, id: PartId, other: PartId) -> Bool {
+  id == other
+    or any _, set in db.sets.contents() { set.part_ids.has(id) and set.part_ids.has(other) }
+}
+
+// A report is open until it's withdrawn or its entry is recut.
+pub spec fn is_needed(db: State, id: PartId) -> Bool {
+  any _, entry in db.entries.contents() {
+    entry.recut is none and any report in entry.reports {
+      report.withdrawn is none and are_cut_together(db, report.part_id, id)
+    }
+  }
+}
+
+// So a withdrawal releases just the parts that no other open report needs, and no good part is
+// recut without a report on its set.
+pub proof fn owes_just_what_open_reports_need(db: State, id: PartId) {
+  require is_sound(db)
+  claim db.owes(id) == is_needed(db, id)
+}
