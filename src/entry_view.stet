@@ -1,4 +1,6 @@
 // An entry as the screens show it, with names in place of ids.
+part proofs/entry_view
+
 import server/backend { User }
 import ../share/causes { Cause }
 import ../share/materials { Stock }
@@ -6,6 +8,7 @@ import ../share/parts { CutSize, PartId }
 import ./access
 import ./account
 import ./entry { Entry, Report, Signature, Status }
+import ./sound
 import ./state { State }
 
 // Who did something, and when.
@@ -45,6 +48,10 @@ pub data EntryView {
 }
 
 pub fn shown(db: State, user: User, number: Int, entry: Entry) -> EntryView {
+  claim if sound.is_sound(db) and db.entries.row(number) == entry {
+    succeeds and result.number == number and is_faithful(db, result)
+  }
+
   first = access.part(db, entry.part_ids[0])
   kitchen_id = access.cabinet(db, entry.part_ids[0].cabinet_id).kitchen_id
   EntryView {
@@ -64,10 +71,19 @@ pub fn shown(db: State, user: User, number: Int, entry: Entry) -> EntryView {
 
 // Every entry that's owed, with the one that has waited longest first.
 pub fn all_owed(db: State, user: User) -> List<EntryView> {
-  db.entries
-    .all_by(it => it.is_owed)
-    .to_list()
-    .map(((number, entry)) => shown(db, user, number, entry))
+  claim if sound.is_sound(db) {
+    succeeds and every view in result { is_faithful(db, view) and view.status is :owed }
+  }
+
+  claim if succeeds and sound.is_sound(db) {
+    every id: PartId {
+      db.owes(id) == any view in result { lists(view, id) }
+    }
+  }
+
+  claim if succeeds and sound.is_sound(db) { are_oldest_first(result) }
+
+  db.owed_entries().map(((number, entry)) => shown(db, user, number, entry))
 }
 
 fn entry_part(db: State, entry: Entry, id: PartId) -> EntryPart {
@@ -99,4 +115,50 @@ fn report_view(db: State, user: User, entry: Entry, position: Int) -> ReportView
 
 fn act(db: State, signature: Signature) -> Act {
   Act { by: account.name_of(db, signature.user_id), at: signature.at }
+}
+
+// ## For the screens' claims
+
+// The view has its entry's parts in their order, and what it says of them is true of each one.
+pub spec fn is_faithful(db: State, view: EntryView) -> Bool {
+  db.entries.row(view.number) is some(entry)
+    and view.status == entry.status()
+    and view.parts.size == entry.part_ids.size
+    and (every id: PartId { lists(view, id) == entry.part_ids.has(id) })
+    and every i, shown in view.parts {
+      shown.id == entry.part_ids[i]
+        and sound.part_at(db.cabinets.contents(), shown.id) is some(part)
+        and part.stock == view.stock
+        and part.size == shown.size
+        and part.is_front() == view.is_front
+        and shown.is_spoiled
+          == any report in entry.reports { report.withdrawn is none and report.part_id == shown.id }
+    }
+}
+
+pub spec fn lists(view: EntryView, id: PartId) -> Bool {
+  any part in view.parts { part.id == id }
+}
+
+// No part is on two of these views, or twice on one.
+pub spec fn repeat_no_part(views: [EntryView]) -> Bool {
+  (every view in views { has_different_parts(view) }) and every i in 0..views.size {
+    every j in 0..i { share_no_part(views[i], views[j]) }
+  }
+}
+
+spec fn has_different_parts(view: EntryView) -> Bool {
+  every i in 0..view.parts.size {
+    every j in 0..i { view.parts[i].id != view.parts[j].id }
+  }
+}
+
+spec fn share_no_part(view: EntryView, other: EntryView) -> Bool {
+  every part in view.parts { not lists(other, part.id) }
+}
+
+pub spec fn are_oldest_first(views: [EntryView]) -> Bool {
+  every i in 0..views.size {
+    every j in 0..i { views[j].number < views[i].number }
+  }
 }

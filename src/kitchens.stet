@@ -58,8 +58,8 @@ export query floor(_user: User, db: State) -> Floor {
 }
 
 fn waiting_kitchens(db: State) -> Set<Text> {
-  owed = db.entries.all_by(it => it.is_owed).values()
-  Set.of(owed.map(entry => access.cabinet(db, entry.part_ids[0].cabinet_id).kitchen_id))
+  owed = db.owed_entries()
+  Set.of(owed.map(((_, entry)) => access.cabinet(db, entry.part_ids[0].cabinet_id).kitchen_id))
 }
 
 export query one(_user: User, db: State, id: Text) -> KitchenView {

@@ -1,6 +1,7 @@
 // The sawyer's work.
 import calls
 import server/backend { Tx, User }
+import ../share/parts { PartId }
 import ./access
 import ./entry { Entry, Signature }
 import ./entry_view
@@ -12,9 +13,49 @@ import ./summary { StockGroup, WaitingCabinet }
 pub data Summary { groups: List<StockGroup>, waiting: List<WaitingCabinet>, may_mark: Bool }
 
 export query recut_summary(user: User, db: State) -> Summary {
+  claim if sound.is_sound(db) { succeeds }
+
+  // The sawyer is shown every part that's owed and no other, under its own kind of sheet.
+  claim if succeeds and sound.is_sound(db) {
+    every id: PartId {
+      db.owes(id) == any group in result.groups {
+        any entry in group.entries { entry_view.lists(entry, id) }
+      }
+    }
+  }
+
+  claim if succeeds and sound.is_sound(db) {
+    every group in result.groups {
+      every entry in group.entries {
+        entry.stock == group.stock and entry_view.is_faithful(db, entry)
+      }
+    }
+  }
+
+  // A part has one kind of sheet, so with these two it's listed only once.
+  claim if succeeds and sound.is_sound(db) {
+    every group in result.groups { entry_view.repeat_no_part(group.entries) }
+  }
+
+  claim if succeeds {
+    every i in 0..result.groups.size {
+      every j in 0..i { result.groups[i].stock != result.groups[j].stock }
+    }
+  }
+
   owed = entry_view.all_owed(db, user)
+  groups = summary.by_stock(owed)
+  prove every group in groups {
+    if sound.is_sound(db) { entry_view.repeat_no_part(group.entries) }
+  } by {
+    if sound.is_sound(db) {
+      prove entry_view.are_oldest_first(group.entries)
+      entry_view.owed_views_repeat_no_part(db, group.entries)
+    }
+  }
+
   Summary {
-    groups: summary.by_stock(owed),
+    groups,
     waiting: summary.waiting_cabinets(owed),
     may_mark: access.may(roles.with_rank(user.role), :mark_recut),
   }
@@ -24,7 +65,7 @@ export query recut_summary(user: User, db: State) -> Summary {
 pub data Tally { parts: Int, fronts: Int }
 
 export query tally(_user: User, db: State) -> Tally {
-  owed = db.entries.all_by(it => it.is_owed).values().flat_map(entry => entry.part_ids)
+  owed = db.owed_entries().flat_map(((_, entry)) => entry.part_ids)
   Tally { parts: owed.size, fronts: owed.count(id => access.part(db, id).is_front()) }
 }
 

@@ -8,7 +8,7 @@ import ../share/designs { Plan }
 import ../share/materials { Finish }
 import ../share/parts { Part, PartId }
 import ./audit
-import ./entry { Entry, Signature }
+import ./entry { Entry, Signature, Status }
 import ./roles { Role }
 import ./rules
 import ./sound
@@ -68,12 +68,12 @@ pub data EntryIndexes {
   owed_part: store.Index<(Text, Int)>,
   recut_part: store.Index<(Text, Int)>,
   cabinet: store.Index<Text>,
-  is_owed: store.Index<Int>,
+  status: store.Index<Text>,
   closed: store.Index<Moment>,
 }
 
 pub EntryIndexes is store.Indexes<Int, Entry> {
-  fn add_keys(edit self, number: Int, entry: Entry) {
+  fn add_keys(edit self, _number: Int, entry: Entry) {
     claim every key: (Text, Int) {
       @owed_part.has(key)
         == ((old @owed_part).has(key)
@@ -85,7 +85,12 @@ pub EntryIndexes is store.Indexes<Int, Entry> {
         == ((old @cabinet).has(key) or entry.part_ids.any(id => id.cabinet_id == key))
     }
 
-    if entry.closed_at() is some(at) { @closed.add(at) } else { @is_owed.add(number) }
+    claim every key: Text {
+      @status.has(key) == ((old @status).has(key) or key == entry.status().name)
+    }
+
+    @status.add(entry.status().name)
+    if entry.closed_at() is some(at) { @closed.add(at) }
     for id in entry.part_ids {
       @cabinet.add(id.cabinet_id)
       match entry.status() {
@@ -155,6 +160,22 @@ pub fn State.owed_entry(self, id: PartId) -> (Int, Entry)? {
   }
 
   @entries.find(it => it.owed_part, id.as_key())
+}
+
+// Every entry that's owed, with the one that has waited longest first.
+pub fn State.owed_entries(self) -> List<(Int, Entry)> {
+  claim every (number, entry) in result { @entries.row(number) == entry and entry.is_owed() }
+  claim every number, entry in @entries.contents() {
+    if entry.is_owed() {
+      any row in result { row.0 == number }
+    }
+  }
+
+  claim every i in 0..result.size {
+    every j in 0..i { result[j].0 < result[i].0 }
+  }
+
+  @entries.all_with_key(it => it.status, Status.owed.name).to_list()
 }
 
 pub fn State.owes_any(self, part_ids: [PartId]) -> Bool {
