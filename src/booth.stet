@@ -5,6 +5,7 @@ import ../share/parts { PartId }
 import ./access
 import ./entry_view { EntryView }
 import ./kitchens { CabinetView }
+import ./sound
 import ./state { State }
 
 // Fronts that are owed, with the cabinets that they're on, so that they can be drawn.
@@ -16,6 +17,27 @@ pub data SprayList { holds: List<Hold>, cleared: List<EntryView> }
 const cleared_for = 168h  // a week
 
 export query spray_list(user: User, now: Now, db: State) -> SprayList {
+  claim if sound.is_sound(db) { succeeds }
+
+  // The finisher is told not to spray every front that's owed, and nothing else.
+  claim if succeeds and sound.is_sound(db) {
+    every id: PartId {
+      (any hold in result.holds { entry_view.lists(hold.entry, id) })
+        == (db.owes(id) and sound.part_at(db.cabinets.contents(), id)?.is_front() == true)
+    }
+  }
+
+  claim if succeeds and sound.is_sound(db) {
+    every hold in result.holds { entry_view.is_faithful(db, hold.entry) }
+  }
+
+  // A front that's owed is never cleared.
+  claim if succeeds {
+    every entry in result.cleared {
+      every part in entry.parts { not db.owes(part.id) }
+    }
+  }
+
   owed = entry_view.all_owed(db, user).filter(entry => entry.is_front).reversed()
   SprayList {
     holds: owed.map(entry => hold(db, entry)),
@@ -24,6 +46,9 @@ export query spray_list(user: User, now: Now, db: State) -> SprayList {
 }
 
 fn hold(db: State, entry: EntryView) -> Hold {
+  claim if sound.is_sound(db) and entry_view.is_faithful(db, entry) { succeeds }
+  claim if succeeds { result.entry == entry }
+
   // Ids sort in the order that the cabinets were added, which is left to right.
   ids = Set.of(entry.parts.map(part => part.id.cabinet_id)).keys().sorted()
   cabinets = ids.map(id => kitchens.cabinet_view(db, id, access.cabinet(db, id)))
@@ -32,6 +57,13 @@ fn hold(db: State, entry: EntryView) -> Hold {
 
 // A front is only listed under the last thing that happened to it, and never while it's owed again.
 fn cleared_since(db: State, user: User, since: Moment) -> List<EntryView> {
+  claim if sound.is_sound(db) { succeeds }
+  claim if succeeds {
+    every entry in result {
+      every part in entry.parts { not db.owes(part.id) }
+    }
+  }
+
   var cleared = List<EntryView>(), listed = Set<PartId>()
   for (number, entry) in db.entries.all_by(it => it.closed).from(since).reversed().to_list() {
     var shown = entry_view.shown(db, user, number, entry)

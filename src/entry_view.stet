@@ -128,6 +128,7 @@ pub spec fn is_faithful(db: State, view: EntryView) -> Bool {
     and every i, shown in view.parts {
       shown.id == entry.part_ids[i]
         and sound.part_at(db.cabinets.contents(), shown.id) is some(part)
+        and db.cabinets.row(shown.id.cabinet_id)?.kitchen_id == view.kitchen_id
         and part.stock == view.stock
         and part.size == shown.size
         and part.is_front() == view.is_front

@@ -113,6 +113,8 @@ fn part_views(db: State, cabinet_id: Str, cabinet: Cabinet) -> List<PartView> {
 }
 
 fn condition_of(db: State, id: PartId) -> Condition {
+  claim (result is :sound) == not db.owes(id)
+
   (_, owed) = db.owed_entry(id) else return :sound
   if owed.has_spoiled(id) { :spoiled } else { :called_back }
 }

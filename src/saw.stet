@@ -43,6 +43,21 @@ export query recut_summary(user: User, db: State) -> Summary {
     }
   }
 
+  // A cabinet is waiting just while one of its parts is owed.
+  claim if succeeds and sound.is_sound(db) {
+    every id: PartId {
+      if db.owes(id) {
+        any cabinet in result.waiting { cabinet.id == id.cabinet_id }
+      }
+    }
+  }
+
+  claim if succeeds and sound.is_sound(db) {
+    every cabinet in result.waiting {
+      any id: PartId { db.owes(id) and id.cabinet_id == cabinet.id }
+    }
+  }
+
   owed = entry_view.all_owed(db, user)
   groups = summary.by_stock(owed)
   prove every group in groups {

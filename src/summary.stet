@@ -29,9 +29,38 @@ pub fn by_stock(owed: [EntryView]) -> List<StockGroup> {
 
 // The entries come oldest first, so the cabinet that has waited longest is first too.
 pub fn waiting_cabinets(owed: [EntryView]) -> List<WaitingCabinet> {
+  // A cabinet is listed once if it has a part on these entries, with how many it has.
+  claim every entry in owed {
+    every part in entry.parts {
+      any cabinet in result { cabinet.id == part.id.cabinet_id }
+    }
+  }
+
+  claim every cabinet in result {
+    any entry in owed {
+      any part in entry.parts { part.id.cabinet_id == cabinet.id }
+    }
+  }
+
+  claim every cabinet in result { cabinet.part_count == count_in(owed, cabinet.id) }
+  claim every i in 0..result.size {
+    every j in 0..i { result[i].id != result[j].id }
+  }
+
   var cabinets = Map<Text, WaitingCabinet>()
-  for entry in owed {
-    for part in entry.parts {
+  for done, entry in owed {
+    invariant every key, cabinet in cabinets { cabinet.id == key and cabinet.part_count > 0 }
+    invariant every key: Text {
+      (cabinets.get(key)?.part_count else 0) == count_in(owed[..done], key)
+    }
+
+    for at, part in entry.parts {
+      invariant every key, cabinet in cabinets { cabinet.id == key and cabinet.part_count > 0 }
+      invariant every key: Text {
+        (cabinets.get(key)?.part_count else 0)
+          == count_in(owed[..done], key) + entry.parts[..at].count(it => it.id.cabinet_id == key)
+      }
+
       id = part.id.cabinet_id
       first_seen = WaitingCabinet {
         id,
@@ -45,5 +74,26 @@ pub fn waiting_cabinets(owed: [EntryView]) -> List<WaitingCabinet> {
     }
   }
 
+  prove every key: Text {
+    (count_in(owed, key) > 0) == any entry in owed {
+      any part in entry.parts { part.id.cabinet_id == key }
+    }
+  } by {
+    counts_its_parts(owed, key)
+  }
+
   cabinets.values()
+}
+
+spec fn count_in(owed: [EntryView], cabinet_id: Str) -> Int {
+  owed.sum(entry => entry.parts.count(part => part.id.cabinet_id == cabinet_id))
+}
+
+proof fn counts_its_parts(owed: [EntryView], cabinet_id: Str) {
+  claim count_in(owed, cabinet_id) >= 0
+  claim (count_in(owed, cabinet_id) > 0) == any entry in owed {
+    any part in entry.parts { part.id.cabinet_id == cabinet_id }
+  }
+
+  if owed.size > 0 { counts_its_parts(owed[..owed.size - 1], cabinet_id) }
 }
