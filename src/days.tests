@@ -1,0 +1,361 @@
+// Plays random days in the shop against the real server and against a plain model of the brief.
+import calls { Seen }
+import random
+import server/scenarios { Reply, TestClient, kill, start, wait }
+import ../share/parts { PartId }
+import ./account { signed_in }
+import ./booth
+import ./entry { Status }
+import ./entry_view { EntryView }
+import ./grain_sets
+import ./kitchens { Condition }
+import ./log
+import ./main { play }
+import ./people
+import ./reports { Piece, spoil }
+import ./roles { Role }
+import ./samples { cabinet_in, open_shop, Shop }
+import ./saw
+
+// Parts of Harbor Loft. The tops start as one set and the middles as another.
+pub table Spot | code: Str | number: Int | is_front: Bool | sheet: Str {
+  top_1        | "B1"      | 1           | true           | "Walnut veneer, 19 mm"
+  top_2        | "B2"      | 1           | true           | "Walnut veneer, 19 mm"
+  top_3        | "B3"      | 1           | true           | "Walnut veneer, 19 mm"
+  middle_1     | "B1"      | 2           | true           | "Walnut veneer, 19 mm"
+  middle_2     | "B2"      | 2           | true           | "Walnut veneer, 19 mm"
+  left_door    | "B3"      | 2           | true           | "Walnut veneer, 19 mm"
+  right_door   | "B3"      | 3           | true           | "Walnut veneer, 19 mm"
+  side         | "B1"      | 4           | false          | "Birch plywood, 18 mm"
+  back         | "B2"      | 7           | false          | "Birch plywood, 6 mm"
+}
+
+pub fn Spot.id(self, shop: Shop) -> PartId {
+  PartId { cabinet_id: cabinet_in(shop.harbor, @code), number: @number }
+}
+
+pub table Person | called: Str {
+  bo             | "Bo"
+  fay            | "Fay"
+  sam            | "Sam"
+  foreman        | "Flo"
+}
+
+pub fn client(shop: Shop, person: Person) -> TestClient {
+  match person {
+    :bo => shop.bo
+    :fay => shop.fay
+    :sam => shop.sam
+    :foreman => shop.foreman
+  }
+}
+
+// ## The model
+
+// The model has no entries. It only knows the reports, and which of them are still open. `number`
+// and `position` are just how to name a report to the server.
+data Told { author: Person, spot: Spot, is_open: Bool, number: Int, position: Int }
+
+data Model {
+  reports: List<Told> = [],
+  sets: List<List<Spot>> = [[:top_1, :top_2, :top_3], [:middle_1, :middle_2]],
+  roles: List<Role> = [:bench_hand, :finisher, :sawyer, :foreman],  // by Person
+  recuts: Map<Spot, Int> = Map(),
+  hour: Int = 0,
+  last_closed: Map<Spot, (Int, Status)> = Map(),  // the hour, and how
+}
+
+fn Model.role(self, person: Person) -> Role { @roles[Int(person)] }
+
+fn Model.cut_with(self, spot: Spot) -> List<Spot> {
+  copy (@sets.first_where(set => set.has(spot)) else return [spot])
+}
+
+fn Model.needing(self, spot: Spot) -> List<Told> {
+  @reports.filter(told => told.is_open and @cut_with(told.spot).has(spot))
+}
+
+fn Model.is_owed(self, spot: Spot) -> Bool { not @needing(spot).is_empty() }
+
+fn Model.is_spoiled(self, spot: Spot) -> Bool { @needing(spot).any(told => told.spot == spot) }
+
+// The parts that are owed, with those that have waited longest first, and each set in its order.
+fn Model.owed(self) -> List<Spot> {
+  Spot.all.filter(spot => @is_owed(spot)).sorted_by(spot => {
+    (@needing(spot)[0].number, @cut_with(spot).find(spot) else 0)
+  })
+}
+
+fn Model.last_number(self) -> Int { @reports.map(told => told.number).max() else 0 }
+
+fn Model.close(edit self, spot: Spot, status: Status) {
+  for neighbor in @cut_with(spot) {
+    @last_closed[neighbor] = (@hour, status)
+    if status is :recut { @recuts.get_or_insert(neighbor, 0) += 1 }
+    for edit told in @reports {
+      if told.spot == neighbor { told.is_open = false }
+    }
+  }
+}
+
+// ## What people do
+
+// Anyone may try anything, and a `u8` counts back from the newest report. If the person is left
+// out, it's someone who has the right role, or else too few of those steps would go through.
+type Step =
+  | report(Person, Spot)
+  | report_old_piece(Person, Spot)
+  | withdraw(Person?, u8)
+  | recut(Person?, List<u8>)
+  | recut_all(Person?)
+  | make_set(Person?, Spot, Spot, Spot?)
+  | undo_set(Person?, Spot)
+  | give_role(Person?, Person, Role)
+  | wait_50_hours
+  | restart
+
+fn Model.position_of(self, pick: u8) -> Int { @reports.size - 1 - Int(pick) % @reports.size }
+
+fn Model.who(self, person: Person?, role: Role) -> Person {
+  person else Person.all.first_where(it => @role(it) == role) else :sam
+}
+
+fn take_step(edit shop: Shop, edit model: Model, step: Step) {
+  match step {
+    :report(author, spot) => report(shop, edit model, author, spot)
+    :report_old_piece(author, spot) => if model.recuts.get(spot) is some(count) {
+      expect spoil(client(shop, author), spot.id(shop), times_recut: count - 1) fails e
+        and e.message.starts_with("This part has just been recut.")
+    }
+    :withdraw(person, pick) => if not model.reports.is_empty() {
+      at = model.position_of(pick)
+      withdraw(shop, edit model, person else model.reports[at].author, at)
+    }
+    :recut(person, picks) => if not model.reports.is_empty() {
+      numbers = picks.map(pick => model.reports[model.position_of(pick)].number)
+      recut(shop, edit model, model.who(person, :sawyer), numbers)
+    }
+    :recut_all(person) => {
+      numbers = model.owed().map(spot => model.needing(spot)[0].number)
+      recut(shop, edit model, model.who(person, :sawyer), numbers)
+    }
+    :make_set(person, first, second, third) => {
+      spots: List<Spot> = if third is some(spot) { [first, second, spot] } else { [first, second] }
+      make_set(shop, edit model, model.who(person, :foreman), spots)
+    }
+    :undo_set(person, spot) => undo_set(shop, edit model, model.who(person, :foreman), spot)
+    :give_role(person, to, role) =>
+      give_role(shop, edit model, model.who(person, :foreman), to, role)
+    :wait_50_hours => {
+      wait(50h)
+      model.hour += 50
+
+      // A sign-in only lasts 30 days.
+      [bo, fay, sam, foreman] =
+        ["Bo", "Fay", "Sam", "foreman"].map(signed_in) else panic("four people")
+      shop = Shop { ..shop, bo, fay, sam, foreman }
+    }
+    :restart => {
+      kill()
+      start([])
+    }
+  }
+}
+
+// A 500 would mean that a mutation left it to a rule to refuse.
+fn is_taken(reply: Reply) -> Bool {
+  expect reply.status() < 500
+  reply.status() < 300
+}
+
+fn report(shop: Shop, edit model: Model, author: Person, spot: Spot) {
+  number = model.needing(spot).first()?.number else model.last_number() + 1
+  receipt = spoil(client(shop, author), spot.id(shop), times_recut: model.recuts.get(spot) else 0)
+  expect (receipt.number, receipt.part_count, receipt.was_owed)
+    == (number, model.cut_with(spot).size, model.is_owed(spot))
+  position = model.reports.count(told => told.number == number)
+  model.reports.push(Told { author, spot, is_open: true, number, position })
+}
+
+fn withdraw(shop: Shop, edit model: Model, person: Person, at: Int) {
+  told = copy model.reports[at]
+  is_allowed = told.is_open and (person == told.author or model.role(person) is :foreman)
+  expect is_taken(
+    client(shop, person).post_call(Server.reports.withdraw(told.number, told.position))
+  ) == is_allowed
+  if not is_allowed { return }
+  model.reports[at].is_open = false
+  if not model.is_owed(told.spot) { model.close(told.spot, :released) }
+}
+
+fn recut(shop: Shop, edit model: Model, person: Person, numbers: List<Int>) {
+  open = model.reports.filter(told => told.is_open)
+  is_allowed =
+    model.role(person) is :sawyer and numbers.all(number => open.any(told => told.number == number))
+  expect is_taken(client(shop, person).post_call(Server.saw.mark_recut(numbers))) == is_allowed
+  if not is_allowed { return }
+  for told in open {
+    if numbers.has(told.number) and model.is_owed(told.spot) { model.close(told.spot, :recut) }
+  }
+}
+
+fn make_set(shop: Shop, edit model: Model, person: Person, spots: List<Spot>) {
+  is_allowed = model.role(person) is :foreman
+    and Set.of(spots).size == spots.size
+    and spots.all(
+      spot => spot.is_front and model.cut_with(spot).size == 1 and not model.is_owed(spot)
+    )
+  call = Server.grain_sets.add(spots.map(spot => spot.id(shop)))
+  expect is_taken(client(shop, person).post_call(call)) == is_allowed
+  if is_allowed { model.sets.push(spots) }
+}
+
+fn undo_set(shop: Shop, edit model: Model, person: Person, spot: Spot) {
+  if model.cut_with(spot).size == 1 { return }
+  sets = shop.bo.send(Server.kitchens.one(shop.harbor.id)).sets
+  set = sets.first_where(it => it.part_ids.has(spot.id(shop))) else panic("its set is missing")
+  is_allowed = model.role(person) is :foreman and not model.is_owed(spot)
+  expect is_taken(client(shop, person).post_call(Server.grain_sets.remove(set.id))) == is_allowed
+  if is_allowed { model.sets.retain(it => not it.has(spot)) }
+}
+
+fn give_role(shop: Shop, edit model: Model, person: Person, to: Person, role: Role) {
+  everyone = client(shop, model.who(none, :foreman)).send(Server.people.list())
+  member = everyone.first_where(it => it.name == to.called) else panic("not listed")
+  is_allowed = model.role(person) is :foreman and person != to
+  expect is_taken(client(shop, person).post_call(Server.people.set_role(member.id, role)))
+    == is_allowed
+  if is_allowed { model.roles[Int(to)] = role }
+}
+
+// ## What the screens are sent
+
+fn same_items<T: Equal>(shown: [T], expected: [T]) -> Bool {
+  shown.size == expected.size and expected.all(item => shown.has(item))
+}
+
+fn check_saw(shop: Shop, model: Model) {
+  (owed, summary) = (model.owed(), shop.sam.send(Server.saw.recut_summary()))
+  sheets = [Spot.top_1.sheet, Spot.side.sheet, Spot.back.sheet].filter(
+    sheet => owed.any(spot => spot.sheet == sheet)
+  )
+  expect summary.groups.map(group => group.stock.label()) == sheets.map(sheet => Text(sheet))
+  for group in summary.groups {
+    expected = owed.filter(spot => spot.sheet == group.stock.label())
+    expect group.entries.flat_map(entry => entry.parts.map(part => (part.id, part.is_spoiled)))
+      == expected.map(spot => (spot.id(shop), model.is_spoiled(spot)))
+  }
+
+  codes = Set.of(owed.map(spot => Text(spot.code))).keys()
+  expect summary.waiting.map(it => (it.code, it.part_count))
+    == codes.map(code => (copy code, Int(owed.count(spot => spot.code == code))))
+  expect summary.may_mark == (model.role(:sam) is :sawyer)
+  tally = shop.bo.send(Server.saw.tally())
+  expect tally.parts == owed.size and tally.fronts == owed.count(spot => spot.is_front)
+}
+
+fn check_booth(shop: Shop, model: Model) {
+  (fronts, list) =
+    (Spot.all.filter(spot => spot.is_front), shop.fay.send(Server.booth.spray_list()))
+  held =
+    list.holds.reversed().flat_map(hold => hold.entry.parts.map(part => (part.id, part.is_spoiled)))
+  expect held == model.owed()
+    .filter(spot => spot.is_front)
+    .map(spot => (spot.id(shop), model.is_spoiled(spot)))
+
+  cleared = fronts.filter_map(spot => {
+    (hour, status) = try model.last_closed.get(spot)
+    if model.is_owed(spot) or model.hour - hour > 168 {
+      none
+    } else {
+      some((spot.id(shop), status))
+    }
+  })
+
+  expect same_items(
+    list.cleared.flat_map(entry => entry.parts.map(part => (part.id, entry.status))),
+    cleared,
+  )
+}
+
+fn check_drawings(shop: Shop, model: Model) {
+  cabinets = shop.bo.send(Server.kitchens.one(shop.harbor.id)).cabinets
+  for cabinet in cabinets {
+    expect cabinet.owed_count == model.owed().count(spot => spot.code == cabinet.code)
+  }
+
+  fronts = cabinets.flat_map(cabinet => cabinet.fronts)
+  for spot in Spot.all.filter(it => it.is_front) {
+    id = spot.id(shop)
+    shown = fronts.first_where(it => it.id == id) else panic("not drawn")
+    condition: Condition = if model.is_spoiled(spot) {
+      :spoiled
+    } else if model.is_owed(spot) {
+      :called_back
+    } else {
+      :sound
+    }
+
+    expect (shown.condition, shown.is_matched, shown.times_recut)
+      == (condition, model.cut_with(spot).size > 1, model.recuts.get(spot) else 0)
+  }
+}
+
+// Once an entry is closed, it has to read the same for the rest of the day.
+fn check_log(shop: Shop, model: Model, edit closed: Map<Int, EntryView>) {
+  for number in 1..=model.last_number() {
+    (entry, told) =
+      (shop.bo.send(Server.log.one(number)), model.reports.filter(it => it.number == number))
+    expect entry.reports.map(it => it.made.by) == told.map(it => Text(it.author.called))
+    expect (entry.status is :owed) == told.any(it => it.is_open)
+    expect entry.reports.map(it => it.may_withdraw)
+      == told.map(it => it.is_open and (it.author is :bo or model.role(:bo) is :foreman))
+    if entry.status is not :owed { expect closed.get_or_insert(number, entry) == entry }
+  }
+}
+
+fn play_day(steps: [Step]) {
+  play(() => {
+    var model = Model {}, closed = Map<Int, EntryView>(), shop = open_shop()
+    for step in steps {
+      take_step(edit shop, edit model, step)
+      check_saw(shop, model)
+      check_booth(shop, model)
+      check_drawings(shop, model)
+      check_log(shop, model, edit closed)
+    }
+  })
+}
+
+test "every screen shows just the parts that an open report needs, once each" (steps: List<Step>)
+    with scenarios {
+  set_time_limit(5m)
+  play_day(steps)
+}
+
+// Generated lists are mostly short, and it takes many steps to recut a set, undo it, make another
+// and spoil that.
+test "they still do after a long and busy day" (seed: u64) with scenarios {
+  set_time_limit(5m)
+  var rng = random.new(seed)
+  play_day(List.filled_by(100, _ => likely_step(edit rng)))
+}
+
+fn likely_step(edit rng: random.Rng) -> Step {
+  (person, to) = (Person.all[rng.below(4)], Person.all[rng.below(4)])
+  actor: Person? = if rng.below(4) == 0 { person } else { none }
+  spots = List.filled_by(3, _ => Spot.all[rng.below(Spot.all.size)])
+  picks = List.filled_by(3, _ => u8(rng.below(4)))
+  match rng.below(24) {
+    0..=5 => :report(person, spots[0])
+    6 => :report_old_piece(person, spots[0])
+    7..=10 => :withdraw(actor, picks[0])
+    11..=12 => :recut(actor, picks[rng.below(3)..])
+    13 => :recut_all(actor)
+    14..=17 => :make_set(actor, spots[0], spots[1], if rng.below(3) == 0 { spots[2] } else { none })
+    18..=19 => :undo_set(actor, spots[0])
+    20 => :give_role(actor, to, Role.all[rng.below(4)])
+    21..=22 => :wait_50_hours
+    else => :restart
+  }
+}
