@@ -3,7 +3,9 @@ import calls { Seen }
 import tasks
 import server/scenarios { kill, start }
 import ./days { Person, Spot, client }
+import ./grain_sets
 import ./main { play }
+import ./people { invited }
 import ./reports { Piece }
 import ./samples { open_shop, Shop }
 import ./saw
@@ -23,8 +25,8 @@ fn report_on(shop: Shop, spot: Spot) -> calls.ExportCall<reports.Receipt> {
 test "three people report three fronts of a set at once, and each front is owed once"
     with scenarios {
   play(() => {
+    shop = open_shop()
     simulate(only: [], () => {
-      shop = open_shop()
       receipts =
         tasks.map_index(3, i => client(shop, Person.all[i]).send(report_on(shop, Spot.all[i])))
       expect receipts.all(it => it.number == 1) and receipts.count(it => not it.was_owed) == 1
@@ -35,9 +37,9 @@ test "three people report three fronts of a set at once, and each front is owed 
 
 test "of a withdrawal and a recut at the same moment, exactly one goes through" with scenarios {
   play(() => {
+    shop = open_shop()
+    _ = shop.bo.send(report_on(shop, :top_1))
     simulate(only: [], () => {
-      shop = open_shop()
-      _ = shop.bo.send(report_on(shop, :top_1))
       racing = [
         shop.bo.new_call(Server.reports.withdraw(1, 0)),
         shop.sam.new_call(Server.saw.mark_recut([1])),
@@ -52,15 +54,63 @@ test "of a withdrawal and a recut at the same moment, exactly one goes through" 
 
 test "a report isn't lost when a neighbor's is withdrawn at the same moment" with scenarios {
   play(() => {
+    shop = open_shop()
+    _ = shop.bo.send(report_on(shop, :top_1))
     simulate(only: [], () => {
-      shop = open_shop()
-      _ = shop.bo.send(report_on(shop, :top_1))
       racing = [
         shop.bo.new_call(Server.reports.withdraw(1, 0)),
         shop.fay.new_call(report_on(shop, :top_3)),
       ]
       expect tasks.map_index(2, i => racing[i].send().status()) == [200, 200]
       expect owed_parts(shop).map(part => part.1) == [false, false, true]
+    })
+  })
+}
+
+test "a front that's reported as its set is undone is owed with all of the set or none of it"
+    with scenarios {
+  play(() => {
+    shop = open_shop()
+    simulate(only: [], () => {
+      racing = [
+        shop.bo.new_call(report_on(shop, :top_2)),
+        shop.foreman.new_call(Server.grain_sets.remove(shop.harbor.sets[0].id)),
+      ]
+      statuses = tasks.map_index(2, i => racing[i].send().status())
+      expect (statuses, owed_parts(shop).size) is ([200, 200], 1) | ([200, 400], 3)
+    })
+  })
+}
+
+test "a door that's reported as it's being matched is owed with all of the set or none of it"
+    with scenarios {
+  play(() => {
+    shop = open_shop()
+    doors = [Spot.left_door.id(shop), Spot.right_door.id(shop)]
+    simulate(only: [], () => {
+      racing = [
+        shop.bo.new_call(report_on(shop, :left_door)),
+        shop.foreman.new_call(Server.grain_sets.add(doors)),
+      ]
+      statuses = tasks.map_index(2, i => racing[i].send().status())
+      expect (statuses, owed_parts(shop).size) is ([200, 200], 2) | ([200, 400], 1)
+    })
+  })
+}
+
+test "two sawyers mark lists that overlap, and just one whole list is marked" with scenarios {
+  play(() => {
+    (shop, (sal, _)) = (open_shop(), invited("Sal", :sawyer))
+    for spot in [Spot.left_door, :right_door, :side] { _ = shop.bo.send(report_on(shop, spot)) }
+    simulate(only: [], () => {
+      racing = [
+        shop.sam.new_call(Server.saw.mark_recut([1, 2])),
+        sal.new_call(Server.saw.mark_recut([3, 2])),
+      ]
+      went_through = tasks.map_index(2, i => racing[i].send().status() < 300)
+      expect went_through[0] != went_through[1]
+      left: Spot = if went_through[0] { :side } else { :left_door }
+      expect owed_parts(shop) == [(left.id(shop), true)]
     })
   })
 }
