@@ -10,6 +10,7 @@ import ./reports { spoil }
 import ./samples
 import ./saw
 import ./setup { drawers, walnut }
+import ./grain_sets
 
 // This fails if a visitor or someone who has left can use an export, or if a role can use one that
 // isn't for it. It finds each export by itself. Everyone in the shop works on the same kitchens and
@@ -34,16 +35,26 @@ test "only the foreman can tell what someone's email address is" with scenarios 
   set_time_limit(5m)
   two_worlds.run(play, worlds => {
     (foreman, (bo, _)) = (signed_in("foreman"), invited("bo"))
+    ((fay, _), (sam, _)) = (invited("fay", :finisher), invited("sam", :sawyer))
     kitchen = foreman.send(Server.setup.add_kitchen("Elm Road", walnut))
+    cabinet_id = foreman.send(Server.setup.add_cabinet(kitchen, "B2", drawers))
+    fronts = [1, 2].map(number => PartId { cabinet_id, number })
+    entries = fronts.map(front => spoil(bo, front).number)
     _ = worlds.secretly_either(
       owner: foreman,
-      outsiders: [bo, anonymous()],
+      outsiders: [bo, fay, sam, anonymous()],
       () => foreman.post_call(Server.people.invite("Ann", "ann@example.com", :bench_hand)),
       () => foreman.post_call(Server.people.invite("Ann", "amy@example.com", :bench_hand)),
     )
 
-    expect bo.send(Server.setup.add_cabinet(kitchen, "B1", drawers)) fails _
-    expect bo.send(Server.samples.load()) fails _
+    for hand in [copy bo, copy fay, copy sam] {
+      expect hand.send(Server.setup.add_cabinet(kitchen, "B1", drawers)) fails _
+      expect hand.send(Server.grain_sets.add(fronts)) fails _
+      expect hand.send(Server.samples.load()) fails _
+    }
+
+    sam.send(Server.saw.mark_recut(entries[..1]))
+    expect sam.send(Server.saw.mark_recut(entries)) fails _
   })
 }
 
