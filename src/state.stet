@@ -228,6 +228,13 @@ pub State is saved_state.Stored {
     kept_setup = tx.keeps_rule("only the foreman sets up kitchens", is_foreman or same_setup)
     proved require kept_setup
 
+    same_materials = kitchens.all_changes(
+      before.kitchens,
+      (_, was, now) => was is none or now is none or now?.finish == was?.finish,
+    )
+    kept_materials = tx.keeps_rule("a kitchen's materials don't change", same_materials)
+    proved require kept_materials
+
     idle_sets = sets.all_old_rows(before.sets, set => not before.owes_any(set.part_ids))
       and sets.all_new_values(before.sets, set => set.part_ids, ids => not before.owes_any(ids))
     kept_sets = tx.keeps_rule("a set doesn't change while its fronts are owed", idle_sets)

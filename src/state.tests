@@ -60,6 +60,12 @@ test "only the foreman sets up kitchens" (role: Role) {
   expect is_allowed(role, db => db.sets.remove("b2")) == (role is :foreman)
 }
 
+test "a kitchen's materials don't change" {
+  cherry = Kitchen { name: "Elm Road", finish: Finish { ..finish, fronts: :cherry } }
+  expect is_allowed(:foreman, db => db.kitchens.put("oak", cherry))
+  expect not is_allowed(:foreman, db => db.kitchens.put("elm", cherry))
+}
+
 test "a set doesn't change while its fronts are owed" {
   expect not is_allowed(:foreman, db => db.sets.remove("b1"))
   shorter = GrainSet { kitchen_id: "elm", part_ids: [part("b1", 1), part("b1", 2)] }
