@@ -5,16 +5,21 @@ import ./entry { Entry }
 import ./sound
 import ./state { GrainSet, State }
 
-pub fn is_sound(db: State) -> Bool {
-  claim result == sound.is_sound(db)
+// The first rule that the rows break, as the server's log should name it.
+pub fn broken_rule(db: State) -> Literal? {
+  claim (result is none) == sound.is_sound(db)
 
-  cabinets_have_kitchens(db)
-    and sets_fit_one_sheet(db)
-    and sets_are_apart(db)
-    and are_numbered(db)
-    and entries_are_well_formed(db)
-    and owes_whole_sets(db)
-    and owes_each_part_once(db)
+  if not cabinets_have_kitchens(db) { return "a cabinet's kitchen exists" }
+  if not sets_fit_one_sheet(db) { return "a set's fronts exist, and can share a sheet" }
+  if not sets_are_apart(db) { return "a front is in one set at most" }
+  if not are_numbered(db) { return "the log's numbers have no gaps" }
+  if not entries_are_well_formed(db) {
+    return "an entry's parts are alike, and its reports are on them"
+  }
+
+  if not owes_whole_sets(db) { return "a set is owed whole" }
+  if not owes_each_part_once(db) { return "a part is owed only once" }
+  none
 }
 
 fn cabinets_have_kitchens(db: State) -> Bool {

@@ -11,7 +11,7 @@ fn is_sound_after(make_edit: fn(edit State)) -> Bool {
   db.cabinets.insert("b3", drawer_base("B3"))
   db.cabinets.insert("oak-b1", Cabinet { ..drawer_base("B1"), kitchen_id: "oak" })
   make_edit(edit db)
-  is_sound(db)
+  broken_rule(db) is none
 }
 
 fn set_of(part_ids: List<PartId>) -> GrainSet { GrainSet { kitchen_id: "elm", part_ids } }
@@ -102,4 +102,10 @@ test "even an old entry's parts exist, and are alike in all that's taken from it
 
 test "the log's numbers have no gaps" {
   expect not is_sound_after(db => db.entries.put(each(0, 4), entry_for([part("b3", 4)])))
+}
+
+test "the audit names the rule that's broken" {
+  var db = sample_state()
+  db.entries.put(3, owed)
+  expect broken_rule(db) == "a part is owed only once"
 }

@@ -288,9 +288,9 @@ pub State is saved_state.Stored {
   // release doesn't start unless they're sound. A change needs no such walk, since it's proved
   // above.
   fn invariants(before: State, after: State, edit checks: saved_state.Checks) {
-    is_audited = before.kitchens.size() > 0 or audit.is_sound(after)
-    checks.guard_rule("the saved rows agree with one another", is_audited)
-    proved require if sound.is_sound(before) and is_audited and checks.have_passed() {
+    broken: Literal? = if before.kitchens.size() > 0 { none } else { audit.broken_rule(after) }
+    checks.guard_rule(broken else "the saved rows are sound", broken is none)
+    proved require if sound.is_sound(before) and broken is none and checks.have_passed() {
       sound.is_sound(after)
     }
   }
