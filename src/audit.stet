@@ -37,7 +37,14 @@ fn sets_fit_one_sheet(db: State) -> Bool {
 fn sets_are_apart(db: State) -> Bool {
   claim result == sound.sets_are_apart(db.sets.contents())
 
-  db.sets.all().to_list().all(((key, set)) => set.part_ids.all(id => is_only_in(db, id, key)))
+  rows = db.sets.all().to_list()
+
+  // The walk misses no set. Saying so makes the proof quicker.
+  prove every key, set in db.sets.contents() {
+    any row in rows { row.0 == key and row.1 == set }
+  }
+
+  rows.all(((key, set)) => set.part_ids.all(id => is_only_in(db, id, key)))
 }
 
 fn is_only_in(db: State, id: PartId, set_id: Str) -> Bool {

@@ -39,8 +39,7 @@ export mutation add(edit db: State, edit tx: Tx, part_ids: List<PartId>) {
 }
 
 // Today's designs cut all of a kitchen's fronts from one kind of sheet. But a cabinet keeps the
-// parts that it was saved with, so its fronts may differ from those of one that a later design
-// made.
+// parts that it was saved with, so a later design's fronts may not match them.
 fn check_can_match(db: State, kitchen_id: Str, stock: Stock, id: PartId) {
   claim succeeds
     == (sound.is_grained_front(db.cabinets.contents(), id, kitchen_id, stock)

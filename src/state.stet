@@ -277,16 +277,14 @@ pub State is saved_state.Stored {
     kept_recuts = tx.keeps_rule("only the sawyer marks parts recut", by_sawyer)
     proved require kept_recuts
 
-    // This doesn't rest on any test at run time. Only state.tests skips it, to break rules on
-    // purpose.
+    // This rests on no test at run time. Only state.tests skips it, to break rules on purpose.
     if not tx.skips_proof {
       proved require if sound.is_sound(before) { sound.is_sound(after) }
     }
   }
 
   // When a release starts on rows that another one saved, this is given an empty `before`, and the
-  // release doesn't start unless they're sound. A change needs no such walk, since it's proved
-  // above.
+  // release doesn't start unless they're sound. A change needs no audit, since it's proved above.
   fn invariants(before: State, after: State, edit checks: saved_state.Checks) {
     broken: Literal? = if before.kitchens.size() > 0 { none } else { audit.broken_rule(after) }
     checks.guard_rule(broken else "the saved rows are sound", broken is none)

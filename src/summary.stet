@@ -55,7 +55,6 @@ pub fn waiting_cabinets(owed: [EntryView]) -> List<WaitingCabinet> {
     }
 
     for at, part in entry.parts {
-      invariant every key, cabinet in cabinets { cabinet.id == key and cabinet.part_count > 0 }
       invariant every key: Text {
         (cabinets.get(key)?.part_count else 0)
           == count_in(owed[..done], key) + entry.parts[..at].count(it => it.id.cabinet_id == key)
@@ -78,8 +77,6 @@ pub fn waiting_cabinets(owed: [EntryView]) -> List<WaitingCabinet> {
     (count_in(owed, key) > 0) == any entry in owed {
       any part in entry.parts { part.id.cabinet_id == key }
     }
-  } by {
-    counts_its_parts(owed, key)
   }
 
   cabinets.values()
@@ -87,13 +84,4 @@ pub fn waiting_cabinets(owed: [EntryView]) -> List<WaitingCabinet> {
 
 spec fn count_in(owed: [EntryView], cabinet_id: Str) -> Int {
   owed.sum(entry => entry.parts.count(part => part.id.cabinet_id == cabinet_id))
-}
-
-proof fn counts_its_parts(owed: [EntryView], cabinet_id: Str) {
-  claim count_in(owed, cabinet_id) >= 0
-  claim (count_in(owed, cabinet_id) > 0) == any entry in owed {
-    any part in entry.parts { part.id.cabinet_id == cabinet_id }
-  }
-
-  if owed.size > 0 { counts_its_parts(owed[..owed.size - 1], cabinet_id) }
 }

@@ -7,6 +7,8 @@ pub proof fn owed_views_repeat_no_part(db: State, views: [EntryView]) {
   claim repeat_no_part(views)
 
   prove every view in views { has_different_parts(view) } by { parts_differ(db, view) }
+
+  // Two views are of two owed entries, and those share no part.
   prove every i in 0..views.size {
     every j in 0..i { share_no_part(views[i], views[j]) }
   } by {
