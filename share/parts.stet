@@ -40,7 +40,12 @@ pub data Part {
 }
 
 // Fronts are what the finisher sprays, and what can be grain-matched.
-pub fn Part.is_front(self) -> Bool { @kind is :door | :drawer_front }
+pub fn Part.is_front(self) -> Bool {
+  // The finisher's list and its claims both call this, so only this claim would notice a mistake.
+  claim result == (@kind == :door or @kind == :drawer_front)
+
+  @kind is :door | :drawer_front
+}
 
 // What a part is called across the shop, as in "B2 top drawer front".
 pub fn label(cabinet_code: Str, name: Str) -> Text { "{cabinet_code} {name.lower_ascii()}" }

@@ -98,7 +98,7 @@ export mutation withdraw(edit db: State, edit tx: Tx, number: Int, position: Int
       and now.reports.size == was.reports.size
       and result == not now.is_owed()
       and every i, kept in now.reports {
-        kept.stands() == (i != position and was.reports[i].stands())
+        (kept.withdrawn is none) == (i != position and was.reports[i].withdrawn is none)
       }
   }
 
