@@ -28,6 +28,9 @@ The brief leaves these open. Each says what the app does today.
 8. Only the foreman changes kitchens, cabinets and sets.
 9. A front is in one set at most, and a set isn't made or undone while any of its fronts is owed.
 10. A cabinet that the log mentions is never changed or removed.
+11. A set's fronts exist, and share a kitchen and a kind of sheet. Every report is on one of its entry's parts.
+12. The saw's summary has every part that's owed, under its own material and thickness, and every cabinet that waits for one.
+13. A front that's owed is always on the finisher's don't-spray list, and never on the cleared one.
 
 ## Other rules that you'd notice
 - An entry is one trip to the saw, for one part or one whole set. Later reports on those parts join it while it's owed.
@@ -41,8 +44,9 @@ The brief leaves these open. Each says what the app does today.
 - "Mark all recut" marks just the entries that the sawyer was asked about. If one of them has been withdrawn or recut meanwhile, it marks none, and says so.
 - The log's count of causes covers 30 days, leaves out withdrawn reports, and counts a cause once for each part in an entry.
 - The sawyer starts at Saw, the finisher at Booth, and everyone else at Kitchens.
-- A set is two or more fronts of one kitchen, in the order they were tapped. It may cross cabinets. Paint-grade fronts have no grain to match.
+- A set is two or more fronts of one kitchen and one kind of sheet, in the order they were tapped. It may cross cabinets. Paint-grade fronts have no grain to match.
 - A kitchen holds up to 60 cabinets, each with its own code. They're drawn along one wall, in the order they were added.
 - A cabinet isn't edited, but removed and added again. Its fronts have to be out of their sets first. A kitchen's materials don't change, and only an empty kitchen can be removed.
 - A delivered kitchen is listed by name only, except while it's owed a part.
 - The samples can only be loaded into a shop with no kitchens.
+- A sign-in lasts 30 days.

@@ -22,23 +22,41 @@ Open http://127.0.0.1:8081, sign in as that foreman, and press "Load the sample 
     stet release           # writes a release of the server, with the page in it, to out/
 
 ## What's proved, and what's only tested
-**Proved for every mutation,** and also checked on every write (`State.rules` in src/state.stet):
+The proofs are about the server, from its saved rows to its replies. They take Stet's store and sign-in on trust, and say nothing of a call that panics. No mutation may skip them.
+
+**Proved of the saved rows, after every mutation** (src/sound.stet). A release also tests this on any rows that another one saved, and doesn't start if it's false (src/audit.stet).
+- A part is owed only once, and a front is in one set at most. Unique indexes check both on every write too.
+- A part is owed just while an open report is on it or on another front of its set. So a set is owed whole, and a withdrawal releases only what no other open report needs.
+- Every report is on one of its entry's parts. Those parts exist, and share a kitchen and a kind of sheet.
+- A set is two or more different fronts that exist, in one kitchen and of one kind of sheet with grain.
+
+**Proved of every mutation,** and also checked on every write (`State.rules` in src/state.stet):
 - Only the sawyer marks an entry recut, and only one that's owed.
 - Only its author or the foreman withdraws a report. Nobody reports, withdraws or recuts in another's name, and no report is rewritten or removed.
 - No entry is removed or changes its parts, and one that's recut or released never changes at all.
-- A new entry has just the parts that are looked up for the spoiled one: its set, or else itself. That the lookup finds the right set is only tested.
-- Only the foreman changes kitchens, cabinets and sets. A set doesn't change while a front of it is found to be owed, nor does a cabinet that's found in the log. Finding a cabinet there is only tested.
+- Only the foreman changes kitchens, cabinets and sets. A set doesn't change while a front of it is owed, a cabinet in the log never changes, and nor do a kitchen's materials.
 
-**Proved of one function:**
-- After a withdrawal, an entry is still owed exactly when another of its reports stands, and those reports' parts still count as spoiled (`Entry.withdraw`).
-- Grouping for the saw drops no entry, repeats none, and puts each under its own material and thickness (`by_stock`). Fetching the owed entries for it is only tested.
+**Proved to go through, and to do what was asked** (src/reports.stet and src/saw.stet):
+- A report on a real part is saved as it was told, and calls back the part's set and nothing else. It's only refused if the part has been recut since it was seen, or "Something else" has no note. Counting a part's recuts is only tested.
+- Its author or the foreman can withdraw any open report, and no other is withdrawn with it.
+- The sawyer can mark any entries that are owed, and just those are marked.
 
-**Checked on every write, and not proved:** a part is owed only once, and a front is in one set at most. Each is a unique index, so the store refuses a change that would break it.
+**Proved of what the screens are sent** (src/saw.stet and src/booth.stet):
+- The saw's summary has every part that's owed and no other, once each, under its own material and thickness. Each has its saved cut size, and says truly whether it's spoiled or only called back.
+- A cabinet is listed as waiting just while one of its parts is owed.
+- The don't-spray list has every front that's owed and nothing else, and a front that's owed is never on the cleared list. Which other fronts are cleared is only tested.
 
-**Only tested:** that what's allowed goes through, that a report joins the right entry, that visitors see nothing, the cut sizes, the drawings, and every screen. src/entry.tests plays random days against a plain model of the brief, and has people race each other and the server crash.
+**Checked on every write, and not proved:** only the foreman sets someone else's name, and a cabinet's code is its own within its kitchen.
+
+**Only tested:**
+- That the foreman's setup goes through, that visitors see nothing, and that only the foreman invites people, gives roles or learns an email address.
+- The cut sizes themselves, the order of each list, the names and times in it, the header's counts, the log and its search.
+- The drawings, and all that the page does with a reply.
+
+src/days.tests plays random days against a plain model of the brief. People report, withdraw, mark several entries at once, make and undo sets and change roles, while time passes and the server restarts. After each step it compares the saw's, the booth's, the kitchen's and the log's replies with the model. src/entry.tests has people race each other, and the server crash.
 
 ## Finding your way
-- src/ is the server. Start with entry.stet and state.stet, and then reports.stet and saw.stet. access.stet says who may do what.
+- src/ is the server. Start with entry.stet and state.stet, and then reports.stet and saw.stet. access.stet says who may do what, and sound.stet how the saved rows agree. proofs/found/ has the proofs that took a long search.
 - share/ has the materials, causes and cabinet designs, which both sides use.
 - site/ is the page, which starts in site/src/app.stet. The drawings are worked out from each cabinet's real parts, in site/src/drawing/.
 
