@@ -37,7 +37,7 @@ The proofs are about the server, from its saved rows to its replies. They take S
 - Only the foreman changes kitchens, cabinets and sets. A set doesn't change while a front of it is owed, a cabinet in the log never changes, and nor do a kitchen's materials.
 
 **Proved to go through, and to do what was asked** (src/reports.stet and src/saw.stet):
-- A report on a real part is saved as it was told, and calls back the part's set and nothing else. It's only refused if the part has been recut since it was seen, or "Something else" has no note. Counting a part's recuts is only tested.
+- A report on a real part is saved as it was told, and calls back the part's set and nothing else. It's only refused if the part has been recut since it was seen, or its note is too long, or missing from "Something else". Counting a part's recuts is only tested.
 - Its author or the foreman can withdraw any open report, and no other is withdrawn with it.
 - The sawyer can mark any entries that are owed, and just those are marked.
 

@@ -76,6 +76,18 @@ fn file(edit db: State, report: Report) -> Receipt {
 
   number = db.entries.size() + 1
   part_ids = db.called_back_with(report.part_id)
+
+  // The set is owed whole or not at all, so none of these parts is owed yet.
+  prove if sound.is_sound(db) {
+    every id in part_ids { not db.owes(id) }
+  }
+
+  // A set's fronts can share a sheet, so they can share an entry.
+  prove if sound.is_sound(db) {
+    sound.are_alike(db.cabinets.contents(), part_ids)
+      and sound.is_whole(db.sets.contents(), part_ids)
+  }
+
   db.entries.insert(number, Entry { part_ids, reports: [report] })
   Receipt { number, part_count: part_ids.size, was_owed: false }
 }
