@@ -205,6 +205,22 @@ test "a report that's overtaken by a recut doesn't call back the replacement"
   })
 }
 
+test "a report that was begun before a recut doesn't call back the new set after a reload"
+    with scenarios, test_tabs {
+  play(() => {
+    Shop { bo, fay, sam, alder, .. } = open_shop()
+    _ = spoil(fay, part_in(alder, "B2 Top drawer front"))
+    tab = bo.open_tab("/cabinets/{cabinet_in(alder, "B2")}?part=1")
+    tab.click("Chipped edge")
+    tab.type("Note", "Bottom left corner")
+    sam.send(Server.saw.mark_recut([1]))
+    tab.reload()
+    tab.click("Report it spoiled")
+    expect bo.send(Server.saw.tally()).parts == 0
+    expect tab.screen().contains("Bottom left corner")
+  })
+}
+
 test "a report is saved once, whatever the network does" with scenarios, test_tabs {
   play(() => {
     Shop { bo, alder, .. } = open_shop()
