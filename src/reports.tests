@@ -221,6 +221,51 @@ test "a report that was begun before a recut doesn't call back the new set after
   })
 }
 
+// The ways to break off a report and come back to it.
+type Interruption = none_at_all | phone_locked | offline | reload | link_and_back | closed_tab
+
+test "however it's interrupted, a report is only sent for the piece that it was begun on"
+    with scenarios, test_tabs {
+  (interruption, is_recut) = (Interruption.all[each(0..Interruption.all.size)], each(true, false))
+  play(() => {
+    Shop { bo, fay, sam, alder, .. } = open_shop()
+    (door, address) = (part_in(alder, "W1 Door"), "/cabinets/{cabinet_in(alder, "W1")}?part=1")
+    _ = spoil(fay, door)
+    var tab = bo.open_tab(address)
+    tab.click("Chipped edge")
+    tab.type("Note", "Bottom left corner")
+    match interruption {
+      :none_at_all | :reload => {}
+      :phone_locked => tab.hide()
+      :offline => tab.set_network(:offline)
+      :link_and_back => tab.click("Log")
+      :closed_tab => tab.close()
+    }
+
+    if is_recut { sam.send(Server.saw.mark_recut([1])) }
+    wait(20s)
+    match interruption {
+      :none_at_all => {}
+      :phone_locked => tab.show()
+      :offline => tab.set_network(:ok)
+      :reload => tab.reload()
+      :link_and_back => tab.back()
+      :closed_tab => tab = bo.open_tab(address)
+    }
+
+    wait(20s)
+    tab.click("Report it spoiled")
+    notes = bo.send(Server.log.for_cabinet(door.cabinet_id))
+      .map(entry => entry.reports.map(report => report.note))
+    if is_recut {
+      expect notes == [[""]]
+      expect tab.screen().contains("Bottom left corner")  // in the form, or quoted in a notice
+    } else {
+      expect notes == [["", "Bottom left corner"]]
+    }
+  })
+}
+
 test "a report is saved once, whatever the network does" with scenarios, test_tabs {
   play(() => {
     Shop { bo, alder, .. } = open_shop()
