@@ -36,7 +36,7 @@ The brief leaves these open. Each says what the app does today.
 - An entry is one trip to the saw, for one part or one whole set. Later reports on those parts join it while it's owed.
 - When an entry's last open report is withdrawn, it's closed as released. A later report starts a new entry.
 - A report can't be withdrawn once its parts have been recut.
-- If a part is recut while someone is writing a report on it, that report is stopped once, so that a good replacement isn't called back by mistake.
+- If a part is recut while someone is writing a report on it, that report is stopped once, so that a good replacement isn't called back by mistake. If they had left or reloaded the page, the form starts empty, and their note is quoted.
 - A report whose cause is "Something else" needs a note.
 - A cut size gives the length along the grain first.
 - Only doors and drawer fronts are sprayed, so only those are on the finisher's list.

@@ -66,11 +66,17 @@ pub fn front_label(kitchen: KitchenView, id: PartId) -> Text {
   parts.label(cabinet.code, cabinet.fronts.first_where(it => it.id == id)?.part.name else "")
 }
 
+fn piece_of(shown: PartView) -> Piece { Piece { part_id: shown.id, times_recut: shown.times_recut } }
+
 view ReportForm(shown: PartView, on.sent) {
-  live decision = calls.deciding_on(Piece { part_id: shown.id, times_recut: shown.times_recut })
+  live decision = calls.deciding_on(piece_of(shown))
+
+  // The decision stops a report if its part is recut while the form is open. After a reload or
+  // Back it starts over, so the key keeps what was typed from going back in for a newer piece.
+  var begun_on = piece_of(shown)
 
   <form
-    key={shown.id}
+    key={@begun_on}
     on.submit={
       receipt = await Server.reports.add(@decision.seen, form)
       form.reset()
