@@ -278,6 +278,22 @@ test "a report is saved once, whatever the network does" with scenarios, test_ta
   })
 }
 
+test "a slow report doesn't close the next part's form when it's saved" with scenarios, test_tabs {
+  play(() => {
+    Shop { bo, alder, .. } = open_shop()
+    tab = bo.open_tab("/cabinets/{cabinet_in(alder, "W1")}?part=1")
+    tab.click("Chipped edge")
+    tab.set_network(:late_request(3s))
+    tab.click("Report it spoiled")
+    tab.click("5. Back")
+    tab.click("Wrong size")
+    tab.type("Note", "10 mm short")
+    wait(20s)
+    expect tab.address().ends_with("?part=5")
+    expect tab.is_checked("Wrong size") and tab.value("Note") == "10 mm short"
+  })
+}
+
 test "a part that has been recut twice names the latest recut" with scenarios, test_tabs {
   play(() => {
     Shop { bo, sam, alder, .. } = open_shop()
