@@ -294,6 +294,33 @@ test "a slow report doesn't close the next part's form when it's saved" with sce
   })
 }
 
+test "whenever a report's answer comes, the next report is saved as it was told too"
+    with scenarios, test_tabs {
+  set_time_limit(5m)
+  play(() => {
+    Shop { bo, alder, .. } = open_shop()
+    cabinet_id = cabinet_in(alder, "W1")
+    tab = bo.open_tab("/cabinets/{cabinet_id}?part=1")
+    tab.click("Chipped edge")
+    tab.set_network(each(:ok, :late_request(5s), :late_reply(5s), :lost_request(2), :lost_reply(2)))
+    tab.click("Report it spoiled")
+    if tab.is_visible("Close") { tab.click("Close") }
+
+    (balloon, label) = each(("5. Back", "W1 back"), ("1. Door", "W1 door"))
+    tab.click(balloon)
+    tab.click("Wrong size")
+    tab.type("Note", "10 mm short")
+    wait(each(1s, 30s))
+    tab.click("Report it spoiled")
+    wait(30s)
+
+    saved = bo.send(Server.log.for_cabinet(cabinet_id)).reversed().flat_map(entry => entry.reports)
+    expect saved.map(report => "{report.part_label}, {report.cause.name}: {report.note}")
+      == ["W1 door, chipped: ", "{label}, wrong_size: 10 mm short"]
+    expect tab.count(css(".part-panel")) == 0
+  })
+}
+
 test "a part that has been recut twice names the latest recut" with scenarios, test_tabs {
   play(() => {
     Shop { bo, sam, alder, .. } = open_shop()
