@@ -66,7 +66,9 @@ pub fn front_label(kitchen: KitchenView, id: PartId) -> Text {
   parts.label(cabinet.code, cabinet.fronts.first_where(it => it.id == id)?.part.name else "")
 }
 
-fn piece_of(shown: PartView) -> Piece { Piece { part_id: shown.id, times_recut: shown.times_recut } }
+fn piece_of(shown: PartView) -> Piece {
+  Piece { part_id: shown.id, times_recut: shown.times_recut }
+}
 
 view ReportForm(shown: PartView, on.sent) {
   live decision = calls.deciding_on(piece_of(shown))
@@ -81,7 +83,7 @@ view ReportForm(shown: PartView, on.sent) {
       receipt = await Server.reports.add(@decision.seen, form)
       form.reset()
       toasts.show(confirmation(receipt), kind: :success)
-      await on.sent()
+      on.sent()  // With `await`, a late answer would close the panel of the next part.
     }
   >
     <fieldset class="causes">
