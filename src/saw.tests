@@ -59,6 +59,14 @@ test "the summary groups what's owed by material and thickness, and counts each 
   })
 }
 
+test "on a set's ticket, a note says which front it's about" with scenarios, test_tabs {
+  play(() => {
+    Shop { bo, sam, alder, .. } = open_shop()
+    _ = spoil(bo, part_in(alder, "B2 Middle drawer front"), :wrong_size, "2 mm too wide")
+    expect sam.open_tab("/saw").has_text(css(".ticket .why"), "B2 middle drawer front")
+  })
+}
+
 test "the sawyer marks a set recut, and nobody else is offered that" with scenarios, test_tabs {
   play(() => {
     Shop { foreman, bo, sam, alder, .. } = open_shop()
