@@ -2,7 +2,7 @@ import test_tabs { BrowserTab, becomes_true, css, wait }
 import server/scenarios
 import ./main { play }
 import ./reports { spoil }
-import ./samples { open_shop, part_in, Shop }
+import ./samples { cabinet_in, open_shop, part_in, Shop }
 
 fn waiting(tab: BrowserTab) -> List<Text> {
   (names, counts) =
@@ -64,6 +64,23 @@ test "on a set's ticket, a note says which front it's about" with scenarios, tes
     Shop { bo, sam, alder, .. } = open_shop()
     _ = spoil(bo, part_in(alder, "B2 Middle drawer front"), :wrong_size, "2 mm too wide")
     expect sam.open_tab("/saw").has_text(css(".ticket .why"), "B2 middle drawer front")
+  })
+}
+
+test "every screen that shows a set's reports puts each one with its own front"
+    with scenarios, test_tabs {
+  play(() => {
+    Shop { bo, sam, harbor, .. } = open_shop()
+    fronts = ["W2 Right door", "W3 Door", "W1 Door", "W2 Left door"]
+    for i, front in fronts { _ = spoil(bo, part_in(harbor, front), note: "note {i}") }
+    cabinet = "/cabinets/{cabinet_in(harbor, "W2")}"
+    tab = sam.open_tab(each("/saw", "/booth", "/log/1", cabinet, "{cabinet}?part=1"))
+    lines = tab.texts(css(":is(.why, .reports) li")).map(line => line.lower_ascii())
+    expect lines.size == fronts.size
+    for i, line in lines {
+      expect line.contains("note {i}")
+      expect fronts.filter(front => line.contains(front.lower_ascii())) == [fronts[i]]
+    }
   })
 }
 
