@@ -47,7 +47,7 @@ test "the summary groups what's owed by material and thickness, and counts each 
       "720 × 600 B2 back",
     ]
     expect tab.texts(css(".ticket:has(.in-sequence) .why span"))
-      == ["Flaw in the finish: “Fisheye”"]
+      == ["Flaw in the finish · B1 middle drawer front: “Fisheye”"]
     expect tab.has_text(css(".totals"), "5 parts to cut from 3 kinds of sheet.")
     expect tab.is_visible("4 cabinets waiting") and tab.texts(css("a[href='/saw'] .count")) == ["5"]
     expect waiting(tab) == [

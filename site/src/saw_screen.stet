@@ -102,6 +102,7 @@ view Ticket(entry: EntryView, may_mark: Bool) {
         <li>
           <span>
             {report.cause.label}
+            if @is_set { " · {report.part_label}" }
             if not report.note.is_blank() { ": “{report.note}”" }
           </span>
           <small><ByWhom act={report.made}/></small>
