@@ -55,6 +55,14 @@ test "the log keeps every entry, and can be searched and filtered" with scenario
   })
 }
 
+test "an entry is found by the name that every screen gives it" with scenarios {
+  play(() => {
+    Shop { bo, alder, .. } = open_shop()
+    for label in ["W1 Door", "W1 Back"] { _ = spoil(bo, part_in(alder, label)) }
+    expect bo.send(Server.log.page(Query { search: "Entry 2" })).rows.map(row => row.number) == [2]
+  })
+}
+
 test "the second page starts where the first one ends" with scenarios {
   play(() => {
     Shop { bo, sam, alder, .. } = open_shop()
