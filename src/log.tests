@@ -63,6 +63,25 @@ test "an entry is found by the name that every screen gives it" with scenarios {
   })
 }
 
+// The date is left out, since each browser words that in its own way.
+test "whatever a row of the log says, a search for it finds that row" with scenarios, test_tabs {
+  play(() => {
+    Shop { bo, fay, sam, alder, harbor, .. } = open_shop()
+    _ = spoil(bo, part_in(alder, "B2 Top drawer front"))
+    _ = spoil(fay, part_in(alder, "B2 Bottom drawer front"), :scratched)
+    for label in ["T1 Back", "B3 Left door"] { _ = spoil(bo, part_in(harbor, label), :missing) }
+    sam.send(Server.saw.mark_recut([2]))
+    _ = bo.send(Server.reports.withdraw(3, 0))
+    tab = bo.open_tab("/log?sort=number")
+    for number in 1..=3 {
+      cells = tab.texts(css("tbody tr:nth-child({number}) td:not(:last-child)"))
+      expect cells.size == 6
+      found = bo.send(Server.log.page(Query { search: cells.join(" ") }))
+      expect found.rows.map(row => row.number) == [number]
+    }
+  })
+}
+
 test "the second page starts where the first one ends" with scenarios {
   play(() => {
     Shop { bo, sam, alder, .. } = open_shop()
