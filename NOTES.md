@@ -42,6 +42,7 @@ The brief leaves these open. Each says what the app does today.
 - Only doors and drawer fronts are sprayed, so only those are on the finisher's list.
 - A front stays on the finisher's "cleared to spray" list for a week after it's recut or released, unless it's owed again.
 - "Mark all recut" marks just the entries that the sawyer was asked about. If one of them has been withdrawn or recut meanwhile, it marks none, and says so.
+- A search of the log finds the entries that have all its words, even inside longer ones, in their row, their parts or their reports. It leaves out dates.
 - The log's count of causes covers 30 days, leaves out withdrawn reports, and counts a cause once for each part in an entry.
 - The sawyer starts at Saw, the finisher at Booth, and everyone else at Kitchens.
 - A set is two or more fronts of one kitchen and one kind of sheet, in the order they were tapped. It may cross cabinets. Paint-grade fronts have no grain to match.

@@ -59,10 +59,14 @@ fn row_of(entry: EntryView) -> LogRow {
 
 fn listed(texts: [Text]) -> Text { Set.of(texts).keys().join(", ") }
 
+// A search covers what the entry's row says, and the parts and reports that the row leaves out.
 fn mentions(entry: EntryView, words: [Text]) -> Bool {
+  row = row_of(entry)
+  cells =
+    "Entry {row.number} {row.status.label} {row.kitchen} {row.parts} {row.causes} {row.authors}"
   labels = entry.parts.map(part => parts.label(part.cabinet_code, part.name))
   reports = entry.reports.map(report => "{report.cause.label} {report.note} {report.made.by}")
-  text = "{entry.number} {entry.kitchen} {labels.join(" ")} {reports.join(" ")}"
+  text = "{cells} {labels.join(" ")} {reports.join(" ")}"
   words.all(word => text_search.contains(text, word))
 }
 
