@@ -1,3 +1,4 @@
+import calls { Edit }
 import test_tabs { becomes_true, css }
 import server/scenarios
 import ./account { signed_in }
@@ -100,5 +101,18 @@ test "the elevation crosses out the spoiled front where it really is" with scena
     expect tab.count(css(".elevation .spoiled .strike")) == 2
     expect tab.count(css(".elevation .called_back .strike")) == 2
       and tab.count(css(".elevation .sound .strike")) == 0
+  })
+}
+
+test "a kitchen with a long name doesn't push the booth's cards off a phone"
+    with scenarios, test_tabs {
+  play(() => {
+    Shop { foreman, bo, fay, alder, .. } = open_shop()
+    name: KitchenName = "Featherstonehaugh_Cholmondeley_2027_Kitchen_and_Utility_Room"
+    _ = foreman.send(Server.setup.rename_kitchen(alder.id, Edit.of(alder.name, name)))
+    _ = spoil(bo, part_in(alder, "B2 Top drawer front"))
+    tab = fay.open_tab("/booth")
+    tab.resize(360, 800)
+    expect not tab.overflows_horizontally(css("html"))
   })
 }
