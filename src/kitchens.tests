@@ -3,6 +3,7 @@ import test_tabs { becomes_true, css }
 import server/scenarios
 import ./account { signed_in }
 import ./main { play }
+import ./people { invited }
 import ./reports { spoil }
 import ./samples { cabinet_in, open_shop, part_in, Shop }
 import ./setup
@@ -114,5 +115,46 @@ test "a kitchen with a long name doesn't push the booth's cards off a phone"
     tab = fay.open_tab("/booth")
     tab.resize(360, 800)
     expect not tab.overflows_horizontally(css("html"))
+  })
+}
+
+test "every screen fits a phone, with the longest words that people may type"
+    with scenarios, test_tabs {
+  set_time_limit(2m)
+  play(() => {
+    Shop { foreman, sam, alder, mill, .. } = open_shop()
+    name = KitchenName.of("W".repeat(60)) else panic("the longest name")
+    for kitchen in [copy alder, copy mill] {
+      _ = foreman.send(Server.setup.rename_kitchen(kitchen.id, Edit.of(kitchen.name, name)))
+    }
+
+    foreman.send(Server.setup.set_delivered(mill.id, true))
+    cabinet_id = foreman.send(Server.setup.add_cabinet(alder.id, "WWWWWW", setup.drawers))
+    (hand, _) = invited(name)
+    for number in [1, 2] {
+      _ = spoil(hand, PartId { cabinet_id, number }, note: "W".repeat(300))
+    }
+
+    sam.send(Server.saw.mark_recut([2]))
+
+    tab = foreman.open_tab("/")
+    tab.resize(360, 800)
+    cabinet = "/cabinets/{cabinet_id}"
+    screens = [
+      "/kitchens/{alder.id}",
+      cabinet,
+      "{cabinet}?part=1",
+      "/log",
+      "/log/1",
+      "/people",
+      "/kitchens",
+      "/saw",
+      "/booth",
+    ]
+    for address in screens {
+      tab.visit(address)
+      expect (address, tab.overflows_horizontally(css("html, .stock, .part-panel")))
+        == (address, false)
+    }
   })
 }
