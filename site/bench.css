@@ -61,5 +61,4 @@
 .reports li { display: flex; align-items: start; gap: .5rem; margin: 0; padding-top: .5rem; font-size: .9rem; border-top: 1px solid var(--border) }
 .reports li > div { flex: 1; min-width: 0 }
 .reports small { display: block; color: var(--muted-foreground) }
-.reports .note { overflow-wrap: anywhere }
 .reports .withdrawn p { color: var(--muted-foreground); text-decoration: line-through }

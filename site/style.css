@@ -13,6 +13,9 @@
   --font-heading: "Iowan Old Style", Charter, "Bitstream Charter", Georgia, serif;
 }
 
+/* These show names that people typed, which may be one long word. */
+hgroup, .list li > div, .delivered a, .ticket .job, .hold h2, .entry .row small, .reports, .notice { overflow-wrap: anywhere }
+
 .count {
   min-width: 1.3rem; padding: 0 .35rem; font-size: .75rem; font-weight: 700; line-height: 1.3rem; text-align: center;
   color: #fff; background: #b42314; border-radius: 1rem;
@@ -23,7 +26,11 @@
 }
 
 .who { display: grid; text-align: start; line-height: 1.15 }
+.who span { max-width: 6rem; overflow: clip visible; text-overflow: ellipsis; white-space: nowrap }
 .who small { color: var(--muted-foreground); font-weight: 400 }
+@media (width >= 64rem) {
+  .who span { max-width: 14rem }
+}
 
 .kitchens { display: grid; gap: 2rem 1.5rem; grid-template-columns: repeat(auto-fill, minmax(min(100%, 28rem), 1fr)) }
 .kitchen { --elevation-height: 20rem; --gap: .6rem; min-width: 0 }

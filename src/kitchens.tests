@@ -118,7 +118,7 @@ test "a kitchen with a long name doesn't push the booth's cards off a phone"
   })
 }
 
-test "every screen fits a phone, with the longest words that people may type"
+test "every screen fits a phone or a tablet, with the longest words that people may type"
     with scenarios, test_tabs {
   set_time_limit(2m)
   play(() => {
@@ -130,15 +130,15 @@ test "every screen fits a phone, with the longest words that people may type"
 
     foreman.send(Server.setup.set_delivered(mill.id, true))
     cabinet_id = foreman.send(Server.setup.add_cabinet(alder.id, "WWWWWW", setup.drawers))
-    (hand, _) = invited(name)
+    (deputy, _) = invited(name, :foreman)
     for number in [1, 2] {
-      _ = spoil(hand, PartId { cabinet_id, number }, note: "W".repeat(300))
+      _ = spoil(deputy, PartId { cabinet_id, number }, note: "W".repeat(300))
     }
 
     sam.send(Server.saw.mark_recut([2]))
 
-    tab = foreman.open_tab("/")
-    tab.resize(360, 800)
+    tab = deputy.open_tab("/")
+    tab.resize(each(360, 800, 1_024), 800)
     cabinet = "/cabinets/{cabinet_id}"
     screens = [
       "/kitchens/{alder.id}",

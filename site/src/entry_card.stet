@@ -84,7 +84,7 @@ view ReportRow(entry: EntryView, report: ReportView) {
         <b>{report.cause.label}</b>
         if entry.parts.size > 1 { " · {report.part_label}" }
       </p>
-      if not report.note.is_blank() { <p class="note">"“{report.note}”"</p> }
+      if not report.note.is_blank() { <p>"“{report.note}”"</p> }
       <small><ByWhom act={report.made}/></small>
       if report.withdrawn is some(withdrawal) {
         <small>"Withdrawn by " <ByWhom act={withdrawal}/></small>

@@ -75,7 +75,7 @@ view AccountMenu(me: Me) {
     <menus.Menu class="ghost" aria-label="Account">
       view label() {
         <Avatar name={me.name}/>
-        <span class="who">{me.name} <small>{me.role.label}</small></span>
+        <span class="who"><span>{me.name}</span> <small>{me.role.label}</small></span>
       }
       <menus.MenuLink href="/account">"Your password"</menus.MenuLink>
       if me.role is :foreman { <menus.MenuLink href="/people">"People"</menus.MenuLink> }
