@@ -62,7 +62,7 @@ pub fn shown(db: State, user: User, number: Int, entry: Entry) -> EntryView {
     stock: first.stock,
     is_front: first.is_front(),
     parts: entry.part_ids.map(id => entry_part(db, entry, id)),
-    reports: List.filled_by(entry.reports.size, position => report_view(db, user, entry, position)),
+    reports: report_views(db, user, entry),
     opened_at: entry.reports[0].made.at,
     closed_at: entry.closed_at(),
     recut: entry.recut.map(signature => act(db, signature)),
@@ -97,6 +97,13 @@ fn entry_part(db: State, entry: Entry, id: PartId) -> EntryPart {
   }
 }
 
+fn report_views(db: State, user: User, entry: Entry) -> List<ReportView> {
+  claim succeeds == every report in entry.reports { db.part(report.part_id) is not none }
+  claim if succeeds { repeats_reports(result, entry.reports) }
+
+  List.filled_by(entry.reports.size, position => report_view(db, user, entry, position))
+}
+
 fn report_view(db: State, user: User, entry: Entry, position: Int) -> ReportView {
   report = entry.reports[position]
   part = entry_part(db, entry, report.part_id)
@@ -123,18 +130,32 @@ fn act(db: State, signature: Signature) -> Act {
 pub spec fn is_faithful(db: State, view: EntryView) -> Bool {
   db.entries.row(view.number) is some(entry)
     and view.status == entry.status()
+    and db.kitchens.row(view.kitchen_id)?.name == view.kitchen
+    and repeats_reports(view.reports, entry.reports)
     and view.parts.size == entry.part_ids.size
     and (every id: PartId { lists(view, id) == entry.part_ids.has(id) })
     and every i, shown in view.parts {
       shown.id == entry.part_ids[i]
         and sound.part_at(db.cabinets.contents(), shown.id) is some(part)
         and db.cabinets.row(shown.id.cabinet_id)?.kitchen_id == view.kitchen_id
+        and db.cabinets.row(shown.id.cabinet_id)?.code == shown.cabinet_code
+        and part.name == shown.name
         and part.stock == view.stock
         and part.size == shown.size
         and part.is_front() == view.is_front
         and shown.is_spoiled
           == any report in entry.reports { report.withdrawn is none and report.part_id == shown.id }
     }
+}
+
+// The page withdraws a report by its position, and the sawyer acts on its cause and its note.
+spec fn repeats_reports(views: [ReportView], reports: [Report]) -> Bool {
+  views.size == reports.size and every i, view in views {
+    view.position == i
+      and view.cause == reports[i].cause
+      and view.note == reports[i].note
+      and (view.withdrawn is none) == (reports[i].withdrawn is none)
+  }
 }
 
 pub spec fn lists(view: EntryView, id: PartId) -> Bool {
