@@ -9,6 +9,15 @@ import ./state { GrainSet, State }
 
 // The fronts are given in the order that they're cut.
 export mutation add(edit db: State, edit tx: Tx, part_ids: List<PartId>) {
+  // The set is saved as it was tapped, and the others are kept.
+  claim if succeeds {
+    (any _, set in db.sets.contents() { set.part_ids == part_ids })
+      and (every key, set in (old db).sets.contents() { db.sets.row(key) == set })
+      and every key, set in db.sets.contents() {
+        set.part_ids == part_ids or (old db).sets.row(key) == set
+      }
+  }
+
   claim if succeeds and sound.is_sound(old db) { sound.is_sound(db) }
 
   access.permit(tx.role, :set_up_kitchens)
@@ -62,6 +71,10 @@ fn check_can_match(db: State, kitchen_id: Str, stock: Stock, id: PartId) {
 
 // A set never changes, so its id says all that the foreman saw of it.
 export mutation remove(edit db: State, edit tx: Tx, id: Text) {
+  claim if succeeds {
+    db.sets.row(id) is none and db.sets.differs_only_at((old db).sets, id)
+  }
+
   access.permit(tx.role, :set_up_kitchens)
   set = db.sets.get(id) else return
   check_none_owed(db, set.part_ids)
