@@ -80,6 +80,12 @@ pub EntryIndexes is store.Indexes<Int, Entry> {
           or (entry.is_owed() and entry.part_ids.any(id => id.as_key() == key)))
     }
 
+    claim every key: (Text, Int) {
+      @recut_part.has(key)
+        == ((old @recut_part).has(key)
+          or (entry.recut is not none and entry.part_ids.any(id => id.as_key() == key)))
+    }
+
     claim every key: Text {
       @cabinet.has(key)
         == ((old @cabinet).has(key) or entry.part_ids.any(id => id.cabinet_id == key))
@@ -185,6 +191,10 @@ pub fn State.owes_any(self, part_ids: [PartId]) -> Bool {
 }
 
 pub fn State.times_recut(self, id: PartId) -> Int {
+  spec recuts =
+    @entries.contents().filter((_, entry) => entry.recut is not none and entry.part_ids.has(id))
+  claim result == min(recuts.size(), 1 << 50)  // The store counts no higher.
+
   @entries.count_by(it => it.recut_part, id.as_key())
 }
 
