@@ -38,6 +38,10 @@ export query spray_list(user: User, now: Now, db: State) -> SprayList {
     }
   }
 
+  claim if succeeds and sound.is_sound(db) {
+    every entry in result.cleared { is_truly_cleared(db, entry) }
+  }
+
   owed = entry_view.all_owed(db, user).filter(entry => entry.is_front).reversed()
   SprayList {
     holds: owed.map(entry => hold(db, entry)),
@@ -64,6 +68,10 @@ fn cleared_since(db: State, user: User, since: Moment) -> List<EntryView> {
     }
   }
 
+  claim if succeeds and sound.is_sound(db) {
+    every entry in result { is_truly_cleared(db, entry) }
+  }
+
   var cleared = List<EntryView>(), listed = Set<PartId>()
   for (number, entry) in db.entries.all_by(it => it.closed).from(since).reversed().to_list() {
     var shown = entry_view.shown(db, user, number, entry)
@@ -73,4 +81,16 @@ fn cleared_since(db: State, user: User, since: Moment) -> List<EntryView> {
   }
 
   cleared
+}
+
+// The finisher is only told that a front is new from the saw if it was recut, and to spray it after
+// all if it was released.
+spec fn is_truly_cleared(db: State, view: EntryView) -> Bool {
+  db.entries.row(view.number) is some(entry)
+    and view.status == entry.status()
+    and not entry.is_owed()
+    and every part in view.parts {
+      entry.part_ids.has(part.id)
+        and sound.part_at(db.cabinets.contents(), part.id)?.is_front() == true
+    }
 }
