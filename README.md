@@ -24,7 +24,7 @@ Open http://127.0.0.1:8081, sign in as that foreman, and press "Load the sample 
 ## What's proved, and what's only tested
 The proofs are about the server, from its saved rows to its replies. They take Stet's store and sign-in on trust, and say nothing of a call that panics. No mutation may skip them.
 
-**Proved of the saved rows, after every mutation** (src/sound.stet). A release also tests this on any rows that another one saved, and doesn't start if it's false (src/audit.stet).
+**Proved of the saved rows, after every mutation** (src/sound.stet). A release that changes these rules or the tables also tests the rows that it starts on, and doesn't start if they're wrong (src/audit.stet). Other starts don't, so never let an unproved build, as from `stet run`, save to the shop's real data.
 - A part is owed only once, and a front is in one set at most. Unique indexes check both on every write too.
 - A part is owed just while an open report is on it or on another front of its set. So a set is owed whole, and a withdrawal releases only what no other open report needs.
 - Every report is on one of its entry's parts. Those parts exist, and share a kitchen and a kind of sheet.
@@ -37,20 +37,24 @@ The proofs are about the server, from its saved rows to its replies. They take S
 - Only the foreman changes kitchens, cabinets and sets. A set doesn't change while a front of it is owed, a cabinet in the log never changes, and nor do a kitchen's materials.
 
 **Proved to go through, and to do what was asked** (src/reports.stet and src/saw.stet):
-- A report on a real part is saved as it was told, and calls back the part's set and nothing else. It's only refused if the part has been recut since it was seen, or its note is too long, or missing from "Something else". Counting a part's recuts is only tested.
+- A report on a real part is saved as it was told, and calls back the part's set and nothing else. It's only refused if the part has been recut since it was seen, or its note is too long, or missing from "Something else".
 - Its author or the foreman can withdraw any open report, and no other is withdrawn with it.
 - The sawyer can mark any entries that are owed, and just those are marked.
+
+**Proved of the foreman's sets** (src/grain_sets.stet): one that's accepted is saved with the fronts that were sent, in their order, and making or undoing one changes no other.
 
 **Proved of what the screens are sent** (src/saw.stet and src/booth.stet):
 - The saw's summary has every part that's owed and no other, once each, under its own material and thickness. Each has its saved cut size, and says truly whether it's spoiled or only called back.
 - A cabinet is listed as waiting just while one of its parts is owed.
-- The don't-spray list has every front that's owed and nothing else, and a front that's owed is never on the cleared list. Which other fronts are cleared is only tested.
+- The don't-spray list has every front that's owed and nothing else, and a front that's owed is never on the cleared list. Whatever is on that list is a front that was recut or released, as its row says.
+- On the summary and the don't-spray list, each part has its own name, cabinet code and kitchen, and each report has its saved cause and note.
 
 **Checked on every write, and not proved:** only the foreman sets someone else's name, and a cabinet's code is its own within its kitchen.
 
 **Only tested:**
-- That the foreman's setup goes through, that visitors see nothing, and that only the foreman invites people, gives roles or learns an email address.
-- The cut sizes themselves, the order of each list, the names and times in it, the header's counts, the log and its search.
+- That the foreman's setup goes through, that kitchens and cabinets are saved as they were entered, that visitors see nothing, and that only the foreman invites people, gives roles or learns an email address.
+- That the cleared list has every front from the last week, under the last thing that happened to it.
+- The cut sizes themselves, the order of each list, the other names and the times in it, the header's counts, the log and its search.
 - The drawings, and all that the page does with a reply.
 
 src/days.tests plays random days against a plain model of the brief. People report, withdraw, mark several entries at once, make and undo sets and change roles, while time passes and the server restarts. After each step it compares the saw's, the booth's, the kitchen's and the log's replies with the model. src/entry.tests has people race each other, and the server crash.

@@ -1,5 +1,5 @@
 // Tests at run time what sound.stet defines. The proofs cover this build's changes, and this covers
-// the rows that it starts with, which another release or a backup may have supplied.
+// the rows that it starts with, if they were saved by a build that had other rules or tables.
 import ../share/parts { PartId }
 import ./entry { Entry }
 import ./sound

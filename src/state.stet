@@ -293,8 +293,9 @@ pub State is saved_state.Stored {
     }
   }
 
-  // When a release starts on rows that another one saved, this is given an empty `before`, and the
-  // release doesn't start unless they're sound. A change needs no audit, since it's proved above.
+  // When a release starts on rows that were saved under other invariants, this is given an empty
+  // `before`, and the release doesn't start unless they're sound. A change needs no audit, since
+  // it's proved above.
   fn invariants(before: State, after: State, edit checks: saved_state.Checks) {
     broken: Literal? = if before.kitchens.size() > 0 { none } else { audit.broken_rule(after) }
     checks.guard_rule(broken else "the saved rows are sound", broken is none)
