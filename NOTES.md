@@ -3,9 +3,14 @@
 ## Open questions
 The brief leaves these open. Each says what the app does today.
 
+- **What if a replacement is spoiled before the sawyer has marked it recut?** The app can't tell it from the old piece. The report joins the old entry and is closed with it, even if it came while the sawyer was being asked, and the booth then clears a ruined front. So the sawyer has to mark parts before handing them out. The form could ask "Is this the replacement?", or a report that has just joined could stop "Mark recut" once.
+- **May the foreman correct a cabinet that's in the log?** No, even if its only report was withdrawn. So a mistyped size goes to the saw every time, unless the cabinet is added again under another code. A correction could apply to new entries only.
+- **May the foreman match a front that's already owed?** No. If a set was forgotten, withdraw the reports, make the set and report again, or the front is recut alone and won't match. Making the set could call back the rest instead.
+- **May two kitchens have the same name?** Yes, and the saw and the booth then name their cabinets alike. A name that's in use could be refused.
+- **Does a set have to fit on one sheet?** That isn't checked, since the app doesn't know the sheets' sizes.
 - **May the sawyer recut part of a grain-matched set?** No. The set comes from one sheet, so it's marked recut all at once.
 - **May the foreman mark parts recut when the sawyer is away?** No, since the brief says "only the sawyer". The foreman can make someone else a sawyer, and a shop may have several.
-- **Can a wrong "recut" be undone?** No. The sawyer is asked first, and after a slip anyone can report the part again.
+- **Can a wrong "recut" be undone?** No. The sawyer is asked first, and after a slip anyone can report the part again. Until they do, the booth calls its fronts new from the saw, and the log keeps the false recut for good.
 - **Inches or millimeters?** Millimeters.
 
 ## Rules that must always hold
@@ -48,6 +53,7 @@ The brief leaves these open. Each says what the app does today.
 - A set is two or more fronts of one kitchen and one kind of sheet, in the order they were tapped. It may cross cabinets. Paint-grade fronts have no grain to match.
 - A kitchen holds up to 60 cabinets, each with its own code. They're drawn along one wall, in the order they were added.
 - A cabinet isn't edited, but removed and added again. Its fronts have to be out of their sets first. A kitchen's materials don't change, and only an empty kitchen can be removed.
+- A renamed kitchen has its new name in old entries too.
 - A delivered kitchen is listed by name only, except while it's owed a part.
 - The samples can only be loaded into a shop with no kitchens.
 - A sign-in lasts 30 days.

@@ -85,8 +85,8 @@ export query tally(_user: User, db: State) -> Tally {
 }
 
 // Marks all of these entries, or none. An entry's parts never change and it's never owed twice, so
-// its number says all that the sawyer saw, and a screen that's out of date can't mark a later
-// remake.
+// a screen that's out of date can't mark a later remake. A report that has joined meanwhile is
+// taken to be about the old piece, and is closed too (see the open questions in NOTES.md).
 export mutation mark_recut(edit db: State, edit tx: Tx, numbers: List<Int>) {
   claim succeeds
     == (tx.role == Role.sawyer.rank()
