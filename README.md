@@ -46,7 +46,7 @@ The proofs are about the server, from its saved rows to its replies. They take S
 **Proved of what the screens are sent** (src/saw.stet and src/booth.stet):
 - The saw's summary has every part that's owed and no other, once each, under its own material and thickness. Each has its saved cut size, and says truly whether it's spoiled or only called back.
 - A cabinet is listed as waiting just while one of its parts is owed.
-- The don't-spray list has every front that's owed and nothing else, and a front that's owed is never on the cleared list. Whatever is on that list is a front that was recut or released, as its row says.
+- The don't-spray list has every front that's owed and nothing else, and a front that's owed is never on the cleared list. Whatever is cleared is a front that was recut or released, as its row says.
 - On the summary and the don't-spray list, each part has its own name, cabinet code and kitchen, and each report has its saved cause and note.
 
 **Checked on every write, and not proved:** only the foreman sets someone else's name, and a cabinet's code is its own within its kitchen.
