@@ -3,6 +3,7 @@ import server/scenarios
 import ./main { play }
 import ./reports { spoil }
 import ./samples { cabinet_in, open_shop, part_in, Shop }
+import ./booth
 
 fn waiting(tab: BrowserTab) -> List<Text> {
   (names, counts) =
@@ -142,5 +143,27 @@ test "a cabinet has waited since the first report that's holding it up" with sce
     scenarios.wait(2h + 1m)
     expect sam.open_tab("/saw").texts(css(".waiting-cabinets small"))
       == ["Reported 5 hours ago", "Reported 2 hours ago"]
+  })
+}
+
+// ## Later reports
+
+test "a replacement that's reported while the sawyer is being asked isn't cleared to spray"
+    with scenarios, test_tabs {
+  play(() => {
+    Shop { bo, fay, sam, alder, .. } = open_shop()
+    _ = spoil(bo, part_in(alder, "B2 Middle drawer front"))
+    tab = sam.open_tab("/saw")
+    tab.click("Mark entry 1 recut")
+    _ = spoil(fay, part_in(alder, "B2 Top drawer front"), :chipped, "This is the replacement")
+    wait(15s)
+    tab.click("Yes, recut")
+
+    list = fay.send(Server.booth.spray_list())
+    expect list.cleared.size == 0 and list.holds.map(hold => hold.entry.parts.size) == [3]
+    expect sam.send(Server.saw.tally()).parts == 3
+    expect tab.is_visible(
+      "Entry 1 has a new report, so nothing was marked. Read it, and mark again."
+    )
   })
 }
