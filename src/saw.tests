@@ -148,6 +148,10 @@ test "a cabinet has waited since the first report that's holding it up" with sce
 
 // ## Later reports
 
+pub fn new_report_in(number: Int) -> Text {
+  "Entry {number} has a new report, so nothing was marked. Read it, and mark again."
+}
+
 test "a replacement that's reported while the sawyer is being asked isn't cleared to spray"
     with scenarios, test_tabs {
   play(() => {
@@ -162,8 +166,71 @@ test "a replacement that's reported while the sawyer is being asked isn't cleare
     list = fay.send(Server.booth.spray_list())
     expect list.cleared.size == 0 and list.holds.map(hold => hold.entry.parts.size) == [3]
     expect sam.send(Server.saw.tally()).parts == 3
-    expect tab.is_visible(
-      "Entry 1 has a new report, so nothing was marked. Read it, and mark again."
-    )
+    expect tab.is_visible(new_report_in(1))
+  })
+}
+
+// These start as entries 1 to 3, on one kind of sheet.
+const panels: List<Text> = ["B1 Left side", "B1 Right side", "B1 Bottom"]
+
+// A `u8` picks one of the panels, or one of the later reports. The first reports stay, so all three
+// entries stay owed.
+type Happening = report(u8) | withdraw(u8)
+type Happenings = List<Happening> where it.size <= 4
+
+data Later { number: Int, position: Int, note: Text, is_open: Bool = true }
+
+fn let_happen(shop: Shop, edit later: List<Later>, happenings: [Happening]) {
+  for happening in happenings {
+    match happening {
+      :report(pick) => {
+        note = "Later report {later.size}."
+        number = spoil(shop.fay, part_in(shop.alder, panels[pick % 3]), note: note).number
+        position = later.count(it => it.number == number) + 1
+        later.push(Later { number, position, note })
+      }
+      :withdraw(pick) => if not later.is_empty() {
+        edit report = later[Int(pick) % later.size]
+        if report.is_open {
+          _ = shop.fay.send(Server.reports.withdraw(report.number, report.position))
+          report.is_open = false
+        }
+      }
+    }
+  }
+}
+
+test "parts are marked just when the question showed every later report that's open" (
+  on_screen: Happenings,
+  missed: Happenings,
+  while_asked: Happenings,
+) with scenarios, test_tabs {
+  set_time_limit(5m)
+  play(() => {
+    shop = open_shop()
+    for panel in panels { _ = spoil(shop.bo, part_in(shop.alder, panel)) }
+    var later = List<Later>()
+    let_happen(shop, edit later, on_screen)
+    tab = shop.sam.open_tab("/saw")
+    listed = later.filter(report => report.is_open).map(report => report.note)
+
+    // The screen is behind when the question is asked, and catches up while it's open.
+    tab.set_network(:offline, optional: true)
+    let_happen(shop, edit later, missed)
+    tab.click("Mark all Birch plywood, 18 mm recut")
+    question = tab.texts(css("dialog")).join("")
+    tab.set_network(:ok)
+    let_happen(shop, edit later, while_asked)
+    wait(15s)
+    expect tab.texts(css("dialog")) == [question]
+    tab.click("Yes, recut")
+
+    unseen = later.filter(report => report.is_open and not question.contains(report.note))
+    expect shop.sam.send(Server.saw.tally()).parts == (if unseen.is_empty() { 0 } else { 3 })
+    if unseen.map(report => report.number).min() is some(lowest) {
+      expect tab.is_visible(new_report_in(lowest))
+    }
+
+    expect later.map(report => report.note).filter(note => question.contains(note)) == listed
   })
 }
