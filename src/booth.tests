@@ -3,7 +3,7 @@ import server/scenarios
 import ./main { play }
 import ./reports { spoil }
 import ./samples { open_shop, part_in, Shop }
-import ./saw
+import ./saw { marking }
 
 test "the finisher sees at once that two good drawer fronts aren't worth spraying"
     with scenarios, test_tabs {
@@ -32,7 +32,7 @@ test "fronts are cleared when they're recut or released, until they're owed agai
   play(() => {
     Shop { bo, fay, sam, alder, .. } = open_shop()
     for label in ["T1 Upper door", "W1 Door", "W1 Back"] { _ = spoil(bo, part_in(alder, label)) }
-    sam.send(Server.saw.mark_recut([1, 3]))
+    sam.send(marking([1, 3]))
     wait(1h)
     _ = bo.send(Server.reports.withdraw(2, 0))
     tab = fay.open_tab("/booth")
@@ -41,7 +41,7 @@ test "fronts are cleared when they're recut or released, until they're owed agai
 
     _ = spoil(fay, part_in(alder, "T1 Lower door"), times_recut: 1)
     expect becomes_true(2s, () => tab.texts(css(".cleared .badge")) == ["Spray after all"])
-    sam.send(Server.saw.mark_recut([4]))
+    sam.send(marking([4]))
     expect becomes_true(
       2s,
       () => tab.texts(css(".cleared .badge")) == ["New from the saw", "Spray after all"],
@@ -54,7 +54,7 @@ test "after a week, a front drops off the cleared list, but one that's owed stay
   play(() => {
     Shop { bo, fay, sam, alder, .. } = open_shop()
     for label in ["W1 Door", "W2 Door"] { _ = spoil(bo, part_in(alder, label)) }
-    sam.send(Server.saw.mark_recut([1]))
+    sam.send(marking([1]))
     scenarios.wait(167h)
     expect fay.send(Server.booth.spray_list()).cleared.size == 1
     scenarios.wait(2h)

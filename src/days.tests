@@ -15,7 +15,7 @@ import ./people
 import ./reports { Piece, spoil }
 import ./roles { Role }
 import ./samples { cabinet_in, open_shop, Shop }
-import ./saw
+import ./saw { Mark }
 
 // Parts of Harbor Loft. The tops start as one set and the middles as another.
 pub table Spot | code: Str | number: Int | is_front: Bool | sheet: Str {
@@ -102,12 +102,13 @@ fn Model.close(edit self, spot: Spot, status: Status) {
 
 // Anyone may try anything, and a `u8` counts back from the newest report. If the person is left
 // out, it's someone who has the right role, or else too few of those steps would go through.
+// `missed` is how many of the newest reports hadn't reached the sawyer's screen.
 type Step =
   | report(Person, Spot)
   | report_old_piece(Person, Spot)
   | withdraw(Person?, u8)
   | recut(Person?, List<u8>)
-  | recut_all(Person?)
+  | recut_all(person: Person?, missed: u8)
   | make_set(Person?, Spot, Spot, Spot?)
   | undo_set(Person?, Spot)
   | give_role(Person?, Person, Role)
@@ -133,11 +134,11 @@ fn take_step(edit shop: Shop, edit model: Model, step: Step) {
     }
     :recut(person, picks) => if not model.reports.is_empty() {
       numbers = picks.map(pick => model.reports[model.position_of(pick)].number)
-      recut(shop, edit model, model.who(person, :sawyer), numbers)
+      recut(shop, edit model, model.who(person, :sawyer), numbers, 0)
     }
-    :recut_all(person) => {
+    :recut_all(person, missed) => {
       numbers = model.owed().map(spot => model.needing(spot)[0].number)
-      recut(shop, edit model, model.who(person, :sawyer), numbers)
+      recut(shop, edit model, model.who(person, :sawyer), numbers, missed)
     }
     :make_set(person, first, second, third) => {
       spots: List<Spot> = if third is some(spot) { [first, second, spot] } else { [first, second] }
@@ -188,11 +189,20 @@ fn withdraw(shop: Shop, edit model: Model, person: Person, at: Int) {
   if not model.is_owed(told.spot) { model.close(told.spot, :released) }
 }
 
-fn recut(shop: Shop, edit model: Model, person: Person, numbers: List<Int>) {
+fn recut(shop: Shop, edit model: Model, person: Person, numbers: List<Int>, missed: Int) {
   open = model.reports.filter(told => told.is_open)
-  is_allowed =
-    model.role(person) is :sawyer and numbers.all(number => open.any(told => told.number == number))
-  expect is_taken(client(shop, person).post_call(Server.saw.mark_recut(numbers))) == is_allowed
+  heard = max(model.reports.size - missed, 0)
+  listed = model.reports[..heard].filter(told => told.is_open and told.position > 0)
+  unseen = model.reports[heard..].filter(told => told.is_open and told.position > 0)
+  marks = numbers.map(number => Mark {
+    number,
+    shown: listed.filter(told => told.number == number).map(told => told.position),
+  })
+
+  is_allowed = model.role(person) is :sawyer
+    and numbers.all(number => open.any(told => told.number == number))
+    and not unseen.any(told => numbers.has(told.number))
+  expect is_taken(client(shop, person).post_call(Server.saw.mark_recut(marks))) == is_allowed
   if not is_allowed { return }
   for told in open {
     if numbers.has(told.number) and model.is_owed(told.spot) { model.close(told.spot, :recut) }
@@ -346,16 +356,17 @@ fn likely_step(edit rng: random.Rng) -> Step {
   actor: Person? = if rng.below(4) == 0 { person } else { none }
   spots = List.filled_by(3, _ => Spot.all[rng.below(Spot.all.size)])
   picks = List.filled_by(3, _ => u8(rng.below(4)))
-  match rng.below(24) {
+  match rng.below(25) {
     0..=5 => :report(person, spots[0])
     6 => :report_old_piece(person, spots[0])
     7..=10 => :withdraw(actor, picks[0])
     11..=12 => :recut(actor, picks[rng.below(3)..])
-    13 => :recut_all(actor)
+    13 => :recut_all(actor, 0)
     14..=17 => :make_set(actor, spots[0], spots[1], if rng.below(3) == 0 { spots[2] } else { none })
     18..=19 => :undo_set(actor, spots[0])
     20 => :give_role(actor, to, Role.all[rng.below(4)])
     21..=22 => :wait_50_hours
+    23 => :recut_all(actor, picks[0] + 1)
     else => :restart
   }
 }

@@ -8,7 +8,7 @@ import ./main { play }
 import ./people { invited }
 import ./reports { Piece }
 import ./samples { open_shop, Shop }
-import ./saw
+import ./saw { marking }
 import ./log
 
 // Each part on the saw's list, and whether it's spoiled.
@@ -40,10 +40,7 @@ test "of a withdrawal and a recut at the same moment, exactly one goes through" 
     shop = open_shop()
     _ = shop.bo.send(report_on(shop, :top_1))
     simulate(only: [], () => {
-      racing = [
-        shop.bo.new_call(Server.reports.withdraw(1, 0)),
-        shop.sam.new_call(Server.saw.mark_recut([1])),
-      ]
+      racing = [shop.bo.new_call(Server.reports.withdraw(1, 0)), shop.sam.new_call(marking([1]))]
       went_through = tasks.map_index(2, i => racing[i].send().status() < 300)
       expect went_through[0] != went_through[1]
       expect shop.bo.send(Server.log.one(1)).status
@@ -103,10 +100,7 @@ test "two sawyers mark lists that overlap, and just one whole list is marked" wi
     (shop, (sal, _)) = (open_shop(), invited("Sal", :sawyer))
     for spot in [Spot.left_door, :right_door, :side] { _ = shop.bo.send(report_on(shop, spot)) }
     simulate(only: [], () => {
-      racing = [
-        shop.sam.new_call(Server.saw.mark_recut([1, 2])),
-        sal.new_call(Server.saw.mark_recut([3, 2])),
-      ]
+      racing = [shop.sam.new_call(marking([1, 2])), sal.new_call(marking([3, 2]))]
       went_through = tasks.map_index(2, i => racing[i].send().status() < 300)
       expect went_through[0] != went_through[1]
       left: Spot = if went_through[0] { :side } else { :left_door }

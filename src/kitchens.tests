@@ -7,7 +7,7 @@ import ./people { invited }
 import ./reports { spoil }
 import ./samples { cabinet_in, open_shop, part_in, Shop }
 import ./setup
-import ./saw
+import ./saw { marking }
 
 test "the foreman loads the samples from the empty floor" with scenarios, test_tabs {
   play(() => {
@@ -46,7 +46,7 @@ test "a delivered kitchen is put away, except while it's owed a part" with scena
     expect tab.texts(css(".delivered a")) == ["Harbor Loft"]
     _ = spoil(bo, part_in(harbor, "T1 Shelf 2"))
     expect becomes_true(15s, () => tab.count(css(".kitchen")) == 3)
-    sam.send(Server.saw.mark_recut([1]))
+    sam.send(marking([1]))
     expect becomes_true(15s, () => tab.count(css(".kitchen")) == 2)
   })
 }
@@ -55,7 +55,7 @@ test "a cabinet's drawing and key show each part's state" with scenarios, test_t
   play(() => {
     Shop { bo, sam, alder, .. } = open_shop()
     _ = spoil(bo, part_in(alder, "B1 Shelf"))
-    sam.send(Server.saw.mark_recut([1]))
+    sam.send(marking([1]))
     _ = spoil(bo, part_in(alder, "B1 Door"))
     tab = bo.open_tab("/kitchens")
     tab.click("Cabinet B1, waiting on 2 parts")
@@ -135,7 +135,7 @@ test "every screen fits a phone or a tablet, with the longest words that people 
       _ = spoil(deputy, PartId { cabinet_id, number }, note: "W".repeat(300))
     }
 
-    sam.send(Server.saw.mark_recut([2]))
+    sam.send(marking([2]))
 
     tab = deputy.open_tab("/")
     tab.resize(each(360, 800, 1_024), 800)

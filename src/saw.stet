@@ -84,20 +84,45 @@ export query tally(_user: User, db: State) -> Tally {
   Tally { parts: owed.size, fronts: owed.count(id => access.part(db, id).is_front()) }
 }
 
+// An entry that the sawyer was asked about. `shown` has the positions of the later reports that the
+// question listed, where a later report is any but the entry's first.
+pub data Mark { number: Int, shown: List<Int> }
+
 // Marks all of these entries, or none. An entry's parts never change and it's never owed twice, so
 // a screen that's out of date can't mark a later remake. A report that has joined meanwhile is
 // taken to be about the old piece, and is closed too (see the open questions in NOTES.md).
-export mutation mark_recut(edit db: State, edit tx: Tx, numbers: List<Int>) {
+export mutation mark_recut(edit db: State, edit tx: Tx, marks: List<Mark>) {
+  // A sawyer who was shown every open report on some owed entries can always mark them.
   claim succeeds
-    == (tx.role == Role.sawyer.rank()
-      and every number in numbers { (old db).entries.row(number)?.is_owed() == true })
+    == (tx.role == Role.sawyer.rank() and every mark in marks {
+      (old db).entries.row(mark.number) is some(was)
+        and was.is_owed()
+        and every position in 1..was.reports.size {
+          was.reports[position].withdrawn is not none or mark.shown.has(position)
+        }
+    })
+
+  // Any later report that the sawyer wasn't shown is still open, and its parts are still owed.
+  claim every number, was in (old db).entries.contents() {
+    every position in 1..was.reports.size {
+      if was.recut is none and was.reports[position].withdrawn is none {
+        db.entries.row(number) == was
+          or any mark in marks { mark.number == number and mark.shown.has(position) }
+      }
+    }
+  }
+
+  claim if fails { identical(db, old db) }
 
   spec signature = Signature { user_id: (old tx).user_id, at: (old tx).now }
-  claim if succeeds { marks_just(old db, db, numbers, signature) }
+  claim if succeeds {
+    marks_just(old db, db, marks.map(mark => mark.number), signature)
+  }
+
   claim if succeeds and sound.is_sound(old db) { sound.is_sound(db) }
 
   access.permit(tx.role, :mark_recut)
-  distinct = Set.of(numbers).keys()
+  distinct = Set.of(marks.map(mark => mark.number)).keys()
   for done, number in distinct {
     invariant marks_just(old db, db, distinct[..done], signature)
     invariant if sound.is_sound(old db) { sound.is_sound(db) }

@@ -5,6 +5,11 @@ import ./reports { spoil }
 import ./samples { cabinet_in, open_shop, part_in, Shop }
 import ./booth
 
+// The call that marks these entries, after a question that listed no later report.
+pub fn marking(numbers: [Int]) -> calls.ExportCall<()> {
+  Server.saw.mark_recut(numbers.map(number => Mark { number, shown: [] }))
+}
+
 fn waiting(tab: BrowserTab) -> List<Text> {
   (names, counts) =
     (tab.texts(css(".waiting-cabinets a")), tab.texts(css(".waiting-cabinets .badge")))
@@ -27,7 +32,7 @@ test "the summary groups what's owed by material and thickness, and counts each 
     _ = spoil(bo, part_in(alder, "W2 Door"))
     _ = bo.send(Server.reports.withdraw(2, 0))
     _ = bo.send(Server.reports.withdraw(5, 0))
-    sam.send(Server.saw.mark_recut([6]))
+    sam.send(marking([6]))
     wait(15s)
 
     expect tab.texts(css(".stock h2"))

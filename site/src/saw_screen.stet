@@ -4,7 +4,7 @@ import widgets/dialog
 import widgets/relative_time { RelativeTime }
 import widgets/toasts
 import ../../src/entry_view { EntryView }
-import ../../src/saw
+import ../../src/saw { Mark }
 import ../../src/summary { StockGroup, WaitingCabinet }
 import ./entry_card { ByWhom, label_of }
 import ./layout { Empty, Shell }
@@ -55,7 +55,7 @@ fn mark_recut(take entries: List<EntryView>) {
   count = count_parts(entries).with_noun("part", "parts")
   names = entries.map(entry => "{entry.kitchen}: {entry.parts.map(label_of).join(", ")}.").join(" ")
   if await dialog.confirm("Mark {count} recut?", names, accept: "Yes, recut") {
-    await Server.saw.mark_recut(entries.map(entry => entry.number))
+    await Server.saw.mark_recut(entries.map(entry => Mark { number: entry.number, shown: [] }))
     toasts.show("{count} marked recut.", kind: :success)
   }
 }
