@@ -22,6 +22,9 @@
 .why li { margin: 0 }
 .why small { display: block; color: var(--muted-foreground) }
 
+.recut-question { overflow-wrap: anywhere }
+.recut-question h2 { outline: none }
+
 @media (min-width: 42rem) {
   .ticket { grid-template-columns: minmax(0, 5fr) minmax(0, 3fr) auto; align-items: start }
 }

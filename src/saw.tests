@@ -1,8 +1,11 @@
+import calls { Edit }
 import test_tabs { BrowserTab, becomes_true, css, wait }
 import server/scenarios
 import ./main { play }
+import ./people { invited }
 import ./reports { spoil }
 import ./samples { cabinet_in, open_shop, part_in, Shop }
+import ./setup { KitchenName }
 import ./booth
 
 // The call that marks these entries, after a question that listed no later report.
@@ -237,5 +240,87 @@ test "parts are marked just when the question showed every later report that's o
     }
 
     expect later.map(report => report.note).filter(note => question.contains(note)) == listed
+  })
+}
+
+const listed_reports = css("dialog li")
+const warning = "If one of these is about a piece you've just cut, cut it again before you mark it."
+
+test "the question lists each open report but an entry's first, even if that's withdrawn"
+    with scenarios, test_tabs {
+  play(() => {
+    Shop { foreman, bo, fay, sam, alder, .. } = open_shop()
+    for panel in panels { _ = spoil(bo, part_in(alder, panel)) }
+    _ = spoil(fay, part_in(alder, "B1 Bottom"), :wrong_size, "2 mm short")
+    scenarios.wait(1h)
+    _ = spoil(foreman, part_in(alder, "B1 Left side"), :scratched)
+    _ = spoil(fay, part_in(alder, "B1 Right side"))
+    for hand in [copy bo, copy fay] { _ = spoil(hand, part_in(alder, "W1 Door")) }
+    _ = bo.send(Server.reports.withdraw(1, 0))
+    _ = fay.send(Server.reports.withdraw(2, 1))
+    scenarios.wait(2h + 1m)
+
+    tab = sam.open_tab("/saw")
+    tab.click("Mark entry 2 recut")
+    expect tab.count(listed_reports) == 0 and not tab.is_visible(warning)
+    tab.press("escape")
+    tab.click("Mark all Birch plywood, 18 mm recut")
+    expect tab.texts(listed_reports) == [
+      "Entry 1 · B1 left side Scratch or dent Flo, 2 hours ago",
+      "Entry 3 · B1 bottom Wrong size “2 mm short” Fay, 3 hours ago",
+    ]
+    expect tab.is_visible(warning)
+    tab.click("Yes, recut")
+    expect tab.texts(css(".job")) == ["Alder Street · Entry 4"]
+  })
+}
+
+test "the question outlasts its ticket, but not its screen" with scenarios, test_tabs {
+  play(() => {
+    Shop { bo, sam, alder, .. } = open_shop()
+    _ = spoil(bo, part_in(alder, "W1 Door"))
+    tab = sam.open_tab("/log")
+    tab.click(css("nav a[href='/saw']"))
+    tab.click("Mark entry 1 recut")
+    tab.back()
+    tab.forward()
+    expect tab.count(css("dialog")) == 0 and tab.count(css(".ticket")) == 1
+
+    tab.click("Mark entry 1 recut")
+    _ = bo.send(Server.reports.withdraw(1, 0))
+    wait(15s)
+    tab.click("Yes, recut")
+    expect tab.has_text(css("body"), "Entry 1 has been withdrawn, so nothing was marked.")
+    tab.reload()
+    expect tab.browser_messages().is_empty()
+  })
+}
+
+fn is_in_view(tab: BrowserTab, target: Str, window_height: Int) -> Bool {
+  tab.bounding_boxes(target).all(box => box.y >= 0.0 and box.y + box.height <= F64(window_height))
+}
+
+test "a long question fits a phone, opens at its top, and scrolls to its buttons"
+    with scenarios, test_tabs {
+  set_time_limit(2m)
+  play(() => {
+    Shop { foreman, sam, alder, .. } = open_shop()
+    name = KitchenName.of("W".repeat(60)) else panic("the longest name")
+    _ = foreman.send(Server.setup.rename_kitchen(alder.id, Edit.of(alder.name, name)))
+    (hand, _) = invited(name)
+    for i in 0..30 {
+      _ = spoil(hand, part_in(alder, panels[i % 3]), note: "W".repeat(300))
+    }
+
+    (tab, (width, height)) = (sam.open_tab("/saw"), each((320, 568), (640, 360)))
+    tab.resize(width, height)
+    tab.click("Mark all Birch plywood, 18 mm recut")
+    expect tab.count(listed_reports) == 27
+    expect not tab.overflows_horizontally(css("html, dialog"))
+    expect is_in_view(tab, css("dialog h2"), height)
+    tab.scroll_by(css("dialog"), 0.0, 100_000.0)
+    expect is_in_view(tab, css("dialog :is(.warning, button)"), height)
+    tab.click("Yes, recut")
+    expect tab.is_visible("3 parts marked recut.")
   })
 }

@@ -1,17 +1,30 @@
 // The recut summary: everything that's owed, by material and thickness, and the cabinets that wait.
 import icons { Icon }
-import widgets/dialog
 import widgets/relative_time { RelativeTime }
 import widgets/toasts
 import ../../src/entry_view { EntryView }
-import ../../src/saw { Mark }
+import ../../src/saw
 import ../../src/summary { StockGroup, WaitingCabinet }
 import ./entry_card { ByWhom, label_of }
 import ./layout { Empty, Shell }
+import ./recut_question { RecutQuestion, mark_for }
 
 view SawScreen() at "/saw" in Shell {
   live summary = await Server.saw.recut_summary()
   live part_count = @summary.groups.sum(group => count_parts(group.entries))
+
+  // A copy, so that the question stays as it was asked, whatever comes in while it's open.
+  var asked: List<EntryView>? = none
+  var is_confirmed = false
+
+  fn mark_recut(take entries: List<EntryView>) {
+    @asked = entries
+    await until @asked is none
+    if @is_confirmed {
+      await Server.saw.mark_recut(entries.map(mark_for))
+      toasts.show("{parts_in(entries)} marked recut.", kind: :success)
+    }
+  }
 
   <title>"Recut summary"</title>
   <header>
@@ -36,53 +49,57 @@ view SawScreen() at "/saw" in Shell {
   } else {
     <div class="saw">
       <div class="stocks" tabindex="-1">
-        for group in @summary.groups { <StockCard group={group} may_mark={@summary.may_mark}/> }
+        for group in @summary.groups {
+          <StockCard group={group} may_mark={@summary.may_mark} on.mark={await mark_recut(value)}/>
+        }
       </div>
       <WaitingList cabinets={@summary.waiting}/>
     </div>
   }
+  if @asked is some(asked) {
+    <RecutQuestion
+      title="Mark {parts_in(asked)} recut?"
+      entries={asked}
+      on.answer={
+        @is_confirmed = value
+        @asked = none
+      }
+    />
+  }
 }
 
 fn count_parts(entries: [EntryView]) -> Int { entries.sum(entry => entry.parts.size) }
+
+fn parts_in(entries: [EntryView]) -> Text { count_parts(entries).with_noun("part", "parts") }
 
 fn square_meters(entries: [EntryView]) -> Text {
   area = entries.sum(entry => entry.parts.sum(part => part.size.length * part.size.width))
   "{(F64(area) / 1_000_000.0).to_fixed(2)} m²"
 }
 
-// Only the entries that were asked about are sent, even if more come in while the question is open.
-fn mark_recut(take entries: List<EntryView>) {
-  count = count_parts(entries).with_noun("part", "parts")
-  names = entries.map(entry => "{entry.kitchen}: {entry.parts.map(label_of).join(", ")}.").join(" ")
-  if await dialog.confirm("Mark {count} recut?", names, accept: "Yes, recut") {
-    await Server.saw.mark_recut(entries.map(entry => Mark { number: entry.number, shown: [] }))
-    toasts.show("{count} marked recut.", kind: :success)
-  }
-}
-
-view StockCard(group: StockGroup, may_mark: Bool) {
+view StockCard(group: StockGroup, may_mark: Bool, on.mark: List<EntryView>) {
   <article class="stock">
     <div class="row stock-heading">
       <span class="swatch piece {group.stock.material.name}"></span>
       <h2>{group.stock.label()}</h2>
-      <span class="muted amount">
-        "{count_parts(group.entries).with_noun("part", "parts")} · {square_meters(group.entries)}"
-      </span>
+      <span class="muted amount">"{parts_in(group.entries)} · {square_meters(group.entries)}"</span>
       if may_mark and group.entries.size > 1 {
         <button
           class="small end screen-only"
           aria-label="Mark all {group.stock.label()} recut"
-          on.click={await mark_recut(group.entries)}
+          on.click={await on.mark(group.entries)}
         >
           "Mark all recut"
         </button>
       }
     </div>
-    for entry in group.entries { <Ticket entry={entry} may_mark={may_mark}/> }
+    for entry in group.entries {
+      <Ticket entry={entry} may_mark={may_mark} on.mark={await on.mark([entry])}/>
+    }
   </article>
 }
 
-view Ticket(entry: EntryView, may_mark: Bool) {
+view Ticket(entry: EntryView, may_mark: Bool, on.mark) {
   live is_set = entry.parts.size > 1
 
   <div class="ticket">
@@ -113,7 +130,7 @@ view Ticket(entry: EntryView, may_mark: Bool) {
       <button
         class="primary screen-only"
         aria-label="Mark entry {entry.number} recut"
-        on.click={await mark_recut([entry])}
+        on.click={await on.mark()}
       >
         <Icon name={icons.check}/>
         "Mark recut"
