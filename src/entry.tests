@@ -49,6 +49,18 @@ test "of a withdrawal and a recut at the same moment, exactly one goes through" 
   })
 }
 
+test "of a report and a recut at the same moment, exactly one goes through" with scenarios {
+  play(() => {
+    shop = open_shop()
+    _ = shop.bo.send(report_on(shop, :top_1))
+    simulate(only: [], () => {
+      racing = [shop.fay.new_call(report_on(shop, :top_2)), shop.sam.new_call(marking([1]))]
+      statuses = tasks.map_index(2, i => racing[i].send().status())
+      expect (statuses, owed_parts(shop).size) is ([200, 400], 3) | ([400, 200], 0)
+    })
+  })
+}
+
 test "a report isn't lost when a neighbor's is withdrawn at the same moment" with scenarios {
   play(() => {
     shop = open_shop()

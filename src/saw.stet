@@ -89,18 +89,10 @@ export query tally(_user: User, db: State) -> Tally {
 pub data Mark { number: Int, shown: List<Int> }
 
 // Marks all of these entries, or none. An entry's parts never change and it's never owed twice, so
-// a screen that's out of date can't mark a later remake. A report that has joined meanwhile is
-// taken to be about the old piece, and is closed too (see the open questions in NOTES.md).
+// a screen that's out of date can't mark a later remake. Nor can it close a report that it missed.
 export mutation mark_recut(edit db: State, edit tx: Tx, marks: List<Mark>) {
   // A sawyer who was shown every open report on some owed entries can always mark them.
-  claim succeeds
-    == (tx.role == Role.sawyer.rank() and every mark in marks {
-      (old db).entries.row(mark.number) is some(was)
-        and was.is_owed()
-        and every position in 1..was.reports.size {
-          was.reports[position].withdrawn is not none or mark.shown.has(position)
-        }
-    })
+  claim succeeds == (tx.role == Role.sawyer.rank() and are_owed_and_seen(old db, marks))
 
   // Any later report that the sawyer wasn't shown is still open, and its parts are still owed.
   claim every number, was in (old db).entries.contents() {
@@ -122,20 +114,63 @@ export mutation mark_recut(edit db: State, edit tx: Tx, marks: List<Mark>) {
   claim if succeeds and sound.is_sound(old db) { sound.is_sound(db) }
 
   access.permit(tx.role, :mark_recut)
+  check_can_mark(db, marks)
   distinct = Set.of(marks.map(mark => mark.number)).keys()
+  prove every number in distinct { db.entries.row(number)?.is_owed() == true }
   for done, number in distinct {
     invariant marks_just(old db, db, distinct[..done], signature)
     invariant if sound.is_sound(old db) { sound.is_sound(db) }
 
-    saved = access.entry(db, number)
+    db.entries.put(number, Entry {
+      ..access.entry(db, number),
+      recut: Signature { user_id: tx.user_id, at: tx.now },
+    })
+  }
+}
+
+// An entry that's closed is named before any that has a new report.
+fn check_can_mark(db: State, marks: [Mark]) {
+  claim succeeds == are_owed_and_seen(db, marks)
+
+  var unread = List<Int>()
+  for done, mark in marks {
+    invariant unread.is_empty() == are_owed_and_seen(db, marks[..done])
+
+    (number, saved) = (mark.number, access.entry(db, mark.number))
     match saved.status() {
       :recut => fail calls.invalid("Entry {number} has already been recut, so nothing was marked.")
       :released => fail calls.invalid("Entry {number} has been withdrawn, so nothing was marked.")
-      :owed => db.entries.put(number, Entry {
-        ..saved,
-        recut: Signature { user_id: tx.user_id, at: tx.now },
-      })
+      :owed => if misses_a_report(mark, saved) { unread.push(number) }
     }
+  }
+
+  if unread.min() is some(number) {
+    fail calls.invalid(
+      "Entry {number} has a new report, so nothing was marked. Read it, and mark again."
+    )
+  }
+}
+
+fn misses_a_report(mark: Mark, entry: Entry) -> Bool {
+  claim result == not showed_all(mark, entry)
+
+  shown = Set.of(mark.shown)
+  for position, report in entry.reports {
+    if position > 0 and report.stands() and not shown.has(position) { return true }
+  }
+
+  false
+}
+
+spec fn are_owed_and_seen(db: State, marks: [Mark]) -> Bool {
+  every mark in marks {
+    db.entries.row(mark.number) is some(entry) and entry.is_owed() and showed_all(mark, entry)
+  }
+}
+
+spec fn showed_all(mark: Mark, entry: Entry) -> Bool {
+  every position in 1..entry.reports.size {
+    entry.reports[position].withdrawn is not none or mark.shown.has(position)
   }
 }
 

@@ -1,6 +1,7 @@
 import calls { Edit }
 import test_tabs { BrowserTab, becomes_true, css, wait }
 import server/scenarios
+import ./entry { Status }
 import ./main { play }
 import ./people { invited }
 import ./reports { spoil }
@@ -156,7 +157,13 @@ test "a cabinet has waited since the first report that's holding it up" with sce
 
 // ## Later reports
 
-pub fn new_report_in(number: Int) -> Text {
+const listed_reports = css("dialog li")
+const warning = "If one of these is about a piece you've just cut, cut it again before you mark it."
+
+// These start as entries 1 to 3, on one kind of sheet.
+const panels: List<Text> = ["B1 Left side", "B1 Right side", "B1 Bottom"]
+
+fn new_report_in(number: Int) -> Text {
   "Entry {number} has a new report, so nothing was marked. Read it, and mark again."
 }
 
@@ -167,6 +174,7 @@ test "a replacement that's reported while the sawyer is being asked isn't cleare
     _ = spoil(bo, part_in(alder, "B2 Middle drawer front"))
     tab = sam.open_tab("/saw")
     tab.click("Mark entry 1 recut")
+    expect tab.count(listed_reports) == 0 and not tab.is_visible(warning)
     _ = spoil(fay, part_in(alder, "B2 Top drawer front"), :chipped, "This is the replacement")
     wait(15s)
     tab.click("Yes, recut")
@@ -175,11 +183,60 @@ test "a replacement that's reported while the sawyer is being asked isn't cleare
     expect list.cleared.size == 0 and list.holds.map(hold => hold.entry.parts.size) == [3]
     expect sam.send(Server.saw.tally()).parts == 3
     expect tab.is_visible(new_report_in(1))
+
+    tab.click("Mark entry 1 recut")
+    expect tab.texts(listed_reports)
+      == ["Entry 1 · B2 top drawer front Chipped edge “This is the replacement” Fay, now"]
+    expect tab.is_visible(warning)
+    tab.click("Yes, recut")
+    expect tab.is_visible("3 parts marked recut.") and not tab.is_visible(new_report_in(1))
   })
 }
 
-// These start as entries 1 to 3, on one kind of sheet.
-const panels: List<Text> = ["B1 Left side", "B1 Right side", "B1 Bottom"]
+test "a refusal names an entry that's closed, or else the lowest that has a new report"
+    with scenarios, test_tabs {
+  play(() => {
+    Shop { foreman, bo, fay, sam, alder, .. } = open_shop()
+    for panel in panels { _ = spoil(bo, part_in(alder, panel)) }
+    tab = sam.open_tab("/saw")
+    tab.click("Mark all Birch plywood, 18 mm recut")
+    for panel in ["B1 Bottom", "B1 Right side"] { _ = spoil(fay, part_in(alder, panel)) }
+    expect sam.send(marking([3, 2, 1])) fails e and e.message == new_report_in(2)
+
+    (refusal, owed): (Text, Int) = match each(Status.owed, :released, :recut) {
+      :owed => (new_report_in(2), 3)
+      :released => {
+        for position in [0, 1] { _ = foreman.send(Server.reports.withdraw(3, position)) }
+        ("Entry 3 has been withdrawn, so nothing was marked.", 2)
+      }
+      :recut => {
+        sam.send(Server.saw.mark_recut([Mark { number: 3, shown: [1] }]))
+        ("Entry 3 has already been recut, so nothing was marked.", 2)
+      }
+    }
+
+    tab.click("Yes, recut")
+    expect tab.is_visible(refusal) and sam.send(Server.saw.tally()).parts == owed
+  })
+}
+
+test "a report that takes a withdrawn one's place is new, until it's withdrawn too"
+    with scenarios, test_tabs {
+  play(() => {
+    Shop { foreman, bo, fay, sam, alder, .. } = open_shop()
+    door = part_in(alder, "W1 Door")
+    for hand in [bo, copy fay] { _ = spoil(hand, door) }
+    tab = sam.open_tab("/saw")
+    tab.click("Mark entry 1 recut")
+    _ = fay.send(Server.reports.withdraw(1, 1))
+    _ = spoil(foreman, door)
+    is_withdrawn = each(false, true)
+    if is_withdrawn { _ = foreman.send(Server.reports.withdraw(1, 2)) }
+    tab.click("Yes, recut")
+    expect tab.is_visible(if is_withdrawn { "1 part marked recut." } else { new_report_in(1) })
+    expect tab.is_visible("Nothing to recut") == is_withdrawn
+  })
+}
 
 // A `u8` picks one of the panels, or one of the later reports. The first reports stay, so all three
 // entries stay owed.
@@ -242,9 +299,6 @@ test "parts are marked just when the question showed every later report that's o
     expect later.map(report => report.note).filter(note => question.contains(note)) == listed
   })
 }
-
-const listed_reports = css("dialog li")
-const warning = "If one of these is about a piece you've just cut, cut it again before you mark it."
 
 test "the question lists each open report but an entry's first, even if that's withdrawn"
     with scenarios, test_tabs {

@@ -23,7 +23,7 @@ pub view RecutQuestion(title: Str, entries: [EntryView], on.answer: Bool) {
     aria-describedby="recut-detail"
     on.close={on.answer(false)}
   >
-    // A long list opens at its top, so that the sawyer passes each report on the way to the buttons.
+    // A long list opens at its top, so each report is passed on the way to the buttons.
     <h2 tabindex="-1" autofocus={@has_reports}>{title}</h2>
     <div id="recut-detail" class="stack">
       <p class="muted">
