@@ -179,6 +179,33 @@ test "the page offers a withdrawal only to those who may, and says what it did"
   })
 }
 
+test "an owed part's form says how to report its replacement, and that starts a new entry"
+    with scenarios, test_tabs {
+  play(() => {
+    Shop { bo, fay, sam, alder, .. } = open_shop()
+    advice = [1, 2].map(number => {
+      "If it's the new piece from the saw that's spoiled, have the sawyer mark entry {number} recut first, and then report it."
+    })
+
+    _ = spoil(bo, part_in(alder, "W1 Door"))
+    tab = fay.open_tab("/cabinets/{cabinet_in(alder, "W2")}?part=1")
+    expect not tab.has_text(css(".part-panel"), "the new piece")
+    address = "/cabinets/{cabinet_in(alder, "W1")}?part=1"
+    tab.visit(address)
+    expect tab.has_text(css(".part-panel"), advice[0])
+
+    sam.send(marking([1]))
+    tab.visit(address)
+    tab.click("Chipped edge")
+    tab.click("Report it spoiled")
+    entries = bo.send(Server.log.for_cabinet(cabinet_in(alder, "W1")))
+    expect entries.map(entry => "{entry.number} is {entry.status.name}, with {entry.reports.size}")
+      == ["2 is owed, with 1", "1 is recut, with 1"]
+    tab.visit(address)
+    expect tab.has_text(css(".part-panel"), advice[1])
+  })
+}
+
 test "a report that's overtaken by a recut doesn't call back the replacement"
     with scenarios, test_tabs {
   play(() => {

@@ -37,6 +37,7 @@ pub view PartPanel(shown: PartView, kitchen: KitchenView, entries: [EntryView], 
     if @own.first_where(entry => entry.status is :owed) is some(owed) {
       <p class="notice">
         "The saw already owes this part, in entry {owed.number}. Another report won't get it cut twice."
+        " If it's the new piece from the saw that's spoiled, have the sawyer mark entry {owed.number} recut first, and then report it."
       </p>
       <ReportList entry={owed}/>
     } else {
