@@ -3,6 +3,7 @@ import server/scenarios
 import ./account { signed_in }
 import ./main { play }
 import ./people { invited }
+import ./samples { open_shop, Shop }
 import ./kitchens
 
 pub const walnut = Finish { fronts: :walnut, grain: :upright, carcass: :birch_ply }
@@ -124,5 +125,16 @@ test "a kitchen can only be removed while it's empty" with scenarios, test_tabs 
     tab.click("More")
     tab.click("Remove this kitchen")
     expect tab.address() == "/kitchens" and tab.is_visible("No kitchens yet")
+  })
+}
+
+// ## Kitchens' names
+
+const name_is_taken = "Another kitchen already has this name."
+
+test "a second Alder Street is refused" with scenarios {
+  play(() => {
+    expect open_shop().foreman.send(Server.setup.add_kitchen("Alder Street", walnut)) fails e
+      and e.message == name_is_taken
   })
 }
