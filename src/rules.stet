@@ -1,8 +1,18 @@
 // What `State.rules` asks of each row that changes. These are written apart from the mutations on
 // purpose, so that one slip can't change both. `was` is the row before the change, or none if it's
 // new, and `now` is the row after it, or none if it's been removed.
+import unicode
 import ./entry { Entry, Report, Signature }
-import ./state { State }
+import ./state { Kitchen, State }
+
+// Older data may have two kitchens of one name, so only a name that's new to its kitchen is tested.
+pub fn takes_no_others_name(db: State, id: Str, was: Kitchen?, now: Kitchen?) -> Bool {
+  kitchen = now else return true
+  key = unicode.name_key(kitchen.name)
+  if was is some(earlier) and unicode.name_key(earlier.name) == key { return true }
+  rows = db.kitchens.all().to_list()
+  rows.all(((other_id, other)) => other_id == id or unicode.name_key(other.name) != key)
+}
 
 pub fn starts_with_whole_set(db: State, was: Entry?, now: Entry?) -> Bool {
   added = now else return true

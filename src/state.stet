@@ -245,6 +245,13 @@ pub State is saved_state.Stored {
     kept_materials = tx.keeps_rule("a kitchen's materials don't change", same_materials)
     proved require kept_materials
 
+    own_names = kitchens.all_changes(
+      before.kitchens,
+      (id, was, now) => rules.takes_no_others_name(after, id, was, now),
+    )
+    kept_names = tx.keeps_rule("no kitchen takes another's name", own_names)
+    proved require kept_names
+
     idle_sets = sets.all_old_rows(before.sets, set => not before.owes_any(set.part_ids))
       and sets.all_new_values(before.sets, set => set.part_ids, ids => not before.owes_any(ids))
     kept_sets = tx.keeps_rule("a set doesn't change while its fronts are owed", idle_sets)

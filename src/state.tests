@@ -61,9 +61,18 @@ test "only the foreman sets up kitchens" (role: Role) {
 }
 
 test "a kitchen's materials don't change" {
-  cherry = Kitchen { name: "Elm Road", finish: Finish { ..finish, fronts: :cherry } }
+  cherry = Kitchen { name: "Oak Lane", finish: Finish { ..finish, fronts: :cherry } }
   expect is_allowed(:foreman, db => db.kitchens.put("oak", cherry))
   expect not is_allowed(:foreman, db => db.kitchens.put("elm", cherry))
+}
+
+test "no kitchen takes another's name" {
+  twin = Kitchen { name: each("Elm Road", " elm ROAD "), finish }
+  expect is_allowed(:foreman, db => db.kitchens.put("elm", twin))
+  expect not is_allowed(:foreman, db => db.kitchens.put("oak", twin))
+  expect not is_allowed(:foreman, db => {
+    for id in ["elm", "oak"] { db.kitchens.put(id, Kitchen { name: "Oak Lane", finish }) }
+  })
 }
 
 test "a set doesn't change while its fronts are owed" {
