@@ -1,4 +1,3 @@
-import calls { Edit }
 import test_tabs { becomes_true, css }
 import server/scenarios
 import ./account { signed_in }
@@ -6,7 +5,7 @@ import ./main { play }
 import ./people { invited }
 import ./reports { spoil }
 import ./samples { cabinet_in, open_shop, part_in, Shop }
-import ./setup
+import ./setup { renaming }
 import ./saw { marking }
 
 test "the foreman loads the samples from the empty floor" with scenarios, test_tabs {
@@ -110,7 +109,7 @@ test "a kitchen with a long name doesn't push the booth's cards off a phone"
   play(() => {
     Shop { foreman, bo, fay, alder, .. } = open_shop()
     name: KitchenName = "Featherstonehaugh_Cholmondeley_2027_Kitchen_and_Utility_Room"
-    _ = foreman.send(Server.setup.rename_kitchen(alder.id, Edit.of(alder.name, name)))
+    _ = foreman.send(renaming(alder.id, alder.name, name))
     _ = spoil(bo, part_in(alder, "B2 Top drawer front"))
     tab = fay.open_tab("/booth")
     tab.resize(360, 800)
@@ -124,10 +123,9 @@ test "every screen fits a phone or a tablet, with the longest words that people 
   play(() => {
     Shop { foreman, sam, alder, mill, .. } = open_shop()
     name = KitchenName.of("W".repeat(60)) else panic("the longest name")
-    for kitchen in [copy alder, copy mill] {
-      _ = foreman.send(Server.setup.rename_kitchen(kitchen.id, Edit.of(kitchen.name, name)))
-    }
-
+    other_name = KitchenName.of("W".repeat(59) + "M") else panic("the longest name")
+    _ = foreman.send(renaming(alder.id, alder.name, name))
+    _ = foreman.send(renaming(mill.id, mill.name, other_name))
     foreman.send(Server.setup.set_delivered(mill.id, true))
     cabinet_id = foreman.send(Server.setup.add_cabinet(alder.id, "WWWWWW", setup.drawers))
     (deputy, _) = invited(name, :foreman)

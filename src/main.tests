@@ -3,10 +3,20 @@ import server/scenarios
 import ./account { joined }                          // so that stet eval has it
 import ./reports { spoil }                           // so that stet eval has it
 import ./samples { cabinet_in, open_shop, part_in }  // so that stet eval has them
+import ./setup
 
-// Starts the server and runs a scene. Put any settings that the server needs here, as in "LIMIT=5".
-pub fn play(scene: fn()) {
-  settings: [Str] = [
+// Starts the server and runs a scene.
+pub fn play(scene: fn()) { scenarios.run(main, settings: scene_settings(), scene) }
+
+// Stands in for main, to start on data that already has two kitchens of one name.
+pub fn main_on_twins() -> u8 {
+  setup.save_twins() catch _ { panic("the twins weren't saved") }
+  main()
+}
+
+// Put any settings that the server needs here, as in "LIMIT=5".
+pub fn scene_settings() -> List<Text> {
+  [
     "ADMIN_EMAIL=foreman@example.com",
     "ADMIN_PASSWORD=a-password",
     "ADMIN_NAME=Flo",
@@ -14,6 +24,4 @@ pub fn play(scene: fn()) {
     "MAIL_FROM=app@example.com",
     "SITE_URL=https://app.example",
   ]
-
-  scenarios.run(main, settings: settings, scene)
 }

@@ -1,5 +1,6 @@
 // Three kitchens to try the log on. They're made by the same mutations as the foreman's own.
 import calls
+import unicode
 import server/backend { Tx }
 import ../share/designs { Design, Plan, Width }
 import ../share/materials { Finish }
@@ -82,7 +83,11 @@ export mutation load(edit db: State, edit tx: Tx) {
     fail calls.invalid("The samples are only for a shop with no kitchens.")
   }
 
-  for sample in [alder_street, harbor_loft, mill_cottage] { add(edit db, edit tx, sample) }
+  for sample in [alder_street, harbor_loft, mill_cottage] {
+    invariant has_no_twins(db)
+
+    add(edit db, edit tx, sample)
+  }
 }
 
 fn add(edit db: State, edit tx: Tx, sample: Sample) {
@@ -103,5 +108,13 @@ fn add(edit db: State, edit tx: Tx, sample: Sample) {
     })
 
     grain_sets.add(edit db, edit tx, part_ids)
+  }
+}
+
+spec fn has_no_twins(db: State) -> Bool {
+  every id, kitchen in db.kitchens.contents() {
+    every other_id, other in db.kitchens.contents() {
+      id == other_id or unicode.name_key(kitchen.name) != unicode.name_key(other.name)
+    }
   }
 }

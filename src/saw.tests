@@ -1,4 +1,3 @@
-import calls { Edit }
 import test_tabs { BrowserTab, becomes_true, css, wait }
 import server/scenarios
 import ./entry { Status }
@@ -6,7 +5,7 @@ import ./main { play }
 import ./people { invited }
 import ./reports { spoil }
 import ./samples { cabinet_in, open_shop, part_in, Shop }
-import ./setup { KitchenName }
+import ./setup { KitchenName, renaming }
 import ./booth
 
 // The call that marks these entries, after a question that listed no later report.
@@ -360,7 +359,7 @@ test "a long question fits a phone, opens at its top, and scrolls to its buttons
   play(() => {
     Shop { foreman, sam, alder, .. } = open_shop()
     name = KitchenName.of("W".repeat(60)) else panic("the longest name")
-    _ = foreman.send(Server.setup.rename_kitchen(alder.id, Edit.of(alder.name, name)))
+    _ = foreman.send(renaming(alder.id, alder.name, name))
     (hand, _) = invited(name)
     for i in 0..30 {
       _ = spoil(hand, part_in(alder, panels[i % 3]), note: "W".repeat(300))

@@ -22,22 +22,39 @@ export mutation add_kitchen(
   finish: Finish,
 ) -> Text {
   access.permit(tx.role, :set_up_kitchens)
+  check_name_is_free(db, name)
   id = tx.new_id()
   db.kitchens.insert(id, Kitchen { name, finish })
   id
 }
 
+// This is a record because a form can only put a refusal at a named part of what it edits.
+pub data Naming { name: KitchenName }
+
 export mutation rename_kitchen(
   edit db: State,
   edit tx: Tx,
   id: Text,
-  name: Edit<KitchenName>,
-) -> KitchenName {
+  change: Edit<Naming>,
+) -> Naming {
   access.permit(tx.role, :set_up_kitchens)
-  var kitchen = access.kitchen(db, id)
-  kitchen.name = name.over(kitchen.name)
-  db.kitchens.put(id, kitchen)
-  kitchen.name
+  kitchen = access.kitchen(db, id)
+  name = change.over(Naming { name: kitchen.name }).name
+  if unicode.name_key(name) != unicode.name_key(kitchen.name) { check_name_is_free(db, name) }
+  db.kitchens.put(id, Kitchen { ..kitchen, name })
+  Naming { name }
+}
+
+// A unique index would do this, but it would also refuse older data that has twins.
+fn check_name_is_free(db: State, name: Str) {
+  claim fails == any _, kitchen in db.kitchens.contents() {
+    unicode.name_key(kitchen.name) == unicode.name_key(name)
+  }
+
+  key = unicode.name_key(name)
+  if db.kitchens.all().to_list().any(((_, kitchen)) => unicode.name_key(kitchen.name) == key) {
+    fail calls.invalid("Another kitchen already has this name.", field: "name")
+  }
 }
 
 export mutation set_delivered(edit db: State, edit tx: Tx, id: Text, is_delivered: Bool) {

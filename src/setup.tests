@@ -1,13 +1,24 @@
+import tasks
 import test_tabs { css }
-import server/scenarios
+import server/rules
+import server/saved_state
+import server/scenarios { TestClient }
+import server/store
+import ../share/parts { PartId }
 import ./account { signed_in }
-import ./main { play }
+import ./main { main_on_twins, play, scene_settings }
 import ./people { invited }
+import ./reports { spoil }
 import ./samples { open_shop, Shop }
+import ./saw { marking }
 import ./kitchens
 
 pub const walnut = Finish { fronts: :walnut, grain: :upright, carcass: :birch_ply }
 pub const drawers = Plan.usual(:three_drawers, 600)
+
+pub fn renaming(id: Str, was: KitchenName, name: KitchenName) -> calls.ExportCall<Naming> {
+  Server.setup.rename_kitchen(id, Edit.of(Naming { name: was }, Naming { name }))
+}
 
 test "the foreman adds a kitchen, and the shop sees it" with scenarios, test_tabs {
   play(() => {
@@ -34,7 +45,7 @@ test "only the foreman can change a kitchen or its cabinets" with scenarios {
     b1 = foreman.send(Server.setup.add_cabinet(elm, "B1", drawers))
     for reply in [
       hand.post_call(Server.setup.add_kitchen("Oak Lane", walnut)),
-      hand.post_call(Server.setup.rename_kitchen(elm, Edit.of("Elm Road", "Oak Lane"))),
+      hand.post_call(renaming(elm, "Elm Road", "Oak Lane")),
       hand.post_call(Server.setup.set_delivered(elm, true)),
       hand.post_call(Server.setup.add_cabinet(elm, "B2", drawers)),
       hand.post_call(Server.setup.remove_cabinet(b1)),
@@ -136,5 +147,111 @@ test "a second Alder Street is refused" with scenarios {
   play(() => {
     expect open_shop().foreman.send(Server.setup.add_kitchen("Alder Street", walnut)) fails e
       and e.message == name_is_taken
+  })
+}
+
+test "a name is taken while any other kitchen has it, however it's typed" with scenarios {
+  play(() => {
+    Shop { foreman, alder, harbor, mill, .. } = open_shop()
+    foreman.send(Server.setup.set_delivered(mill.id, true))
+    _ = foreman.send(Server.setup.add_kitchen("Café", walnut))
+    taken: List<KitchenName> = ["Alder Street", " alder STREET ", "Mill Cottage", "CAFE\u{301}"]
+    for name in taken {
+      expect foreman.send(Server.setup.add_kitchen(name, walnut)) fails e
+        and e.message == name_is_taken
+      expect rename(foreman, harbor.id, name) fails e and e.message == name_is_taken
+    }
+
+    rename(foreman, alder.id, "ALDER STREET")
+    _ = foreman.send(Server.setup.add_kitchen("Alder Street 2", walnut))
+    rename(foreman, harbor.id, "Harbor Annex")
+    _ = foreman.send(Server.setup.add_kitchen("Harbor Loft", walnut))
+    expect foreman.send(Server.kitchens.floor()).in_progress.map(kitchen => kitchen.name)
+      == ["ALDER STREET", "Harbor Annex", "Café", "Alder Street 2", "Harbor Loft"]
+  })
+}
+
+fn rename(foreman: TestClient, id: Str, name: KitchenName) {
+  was = foreman.send(Server.kitchens.one(id)).name
+  _ = foreman.send(renaming(id, was, name))
+}
+
+test "both forms say at the name field that it's taken" with scenarios, test_tabs {
+  play(() => {
+    Shop { foreman, harbor, .. } = open_shop()
+    (tab, problem) =
+      (foreman.open_tab("/kitchens"), css("label:has([aria-invalid]) + .field-error"))
+    tab.click("Add a kitchen")
+    tab.type("Name", "Alder Street")
+    tab.click("Add kitchen")
+    expect tab.texts(problem) == [name_is_taken] and tab.is_focused("Name")
+
+    tab.visit("/kitchens/{harbor.id}")
+    tab.click("More")
+    tab.click("Rename")
+    tab.type("Name", "Alder Street")
+    tab.click("Save")
+    expect tab.texts(problem) == [name_is_taken] and tab.is_focused("Name")
+    tab.type("Name", "Harbor Annex")
+    tab.click("Save")
+    expect tab.texts(css("h1")) == ["Harbor Annex"]
+  })
+}
+
+test "of two kitchens that take one name at the same moment, just one gets it" with scenarios {
+  play(() => {
+    (shop, (deputy, _)) = (open_shop(), invited("Dee", :foreman))
+    simulate(only: [], () => {
+      racing = [
+        shop.foreman.new_call(Server.setup.add_kitchen("Elm Road", walnut)),
+        deputy.new_call(renaming(shop.mill.id, shop.mill.name, "elm road")),
+      ]
+      expect tasks.map_index(2, i => racing[i].send().status()).sorted() == [200, 400]
+    })
+  })
+}
+
+// The same tables with no rules, which can save twins as an older release did.
+type LaxState {
+  kitchens: store.Table<Text, Kitchen> = store.Table(),
+  cabinets: store.Table<Text, Cabinet> = store.Table(),
+}
+
+LaxState is store.Tables
+
+LaxState is saved_state.Stored {
+  fn rules(_before: LaxState, _after: LaxState, edit _tx: saved_state.Tx) {}
+}
+
+const twin_ids: List<Text> = ["front", "rear"]
+
+pub fn save_twins() {
+  lax = saved_state.Database<LaxState>.new()
+  with saved_state.Store = lax.open() {
+    lax.change(rules.no_caller(), (db, _) => {
+      for id in twin_ids {
+        db.kitchens.insert(id, Kitchen { name: "Alder Street", finish: walnut })
+        parts = cut_list.parts_of(drawers, walnut)
+        db.cabinets.insert(id, Cabinet { kitchen_id: id, code: "B1", plan: drawers, parts })
+      }
+    })
+  }
+}
+
+test "twins that were saved before still work, and can be renamed apart" with scenarios {
+  scenarios.run(main_on_twins, settings: scene_settings(), () => {
+    (foreman, (sam, _)) = (signed_in("foreman"), invited("Sam", :sawyer))
+    for id in twin_ids {
+      sam.send(marking([spoil(sam, PartId { cabinet_id: id, number: 1 }).number]))
+      foreman.send(Server.setup.set_delivered(id, true))
+    }
+
+    expect foreman.send(Server.setup.add_kitchen("Alder Street", walnut)) fails e
+      and e.message == name_is_taken
+    rename(foreman, "front", "ALDER STREET")
+    rename(foreman, "rear", "Alder Street rear")
+    expect rename(foreman, "rear", "Alder Street") fails e and e.message == name_is_taken
+    expect foreman.send(Server.kitchens.floor()).delivered.map(kitchen => kitchen.name)
+      == ["Alder Street rear", "ALDER STREET"]
   })
 }

@@ -5,7 +5,7 @@ import widgets/dialog
 import ../../share/designs { Design, Row }
 import ../../share/materials { Grain, Material }
 import ../../src/kitchens { KitchenView }
-import ../../src/setup
+import ../../src/setup { Naming }
 import ./layout { Field }
 
 pub view NewKitchenDialog(on.close) {
@@ -42,7 +42,7 @@ view MaterialField(label: Str, choices: [Material], ...select) {
 }
 
 pub view RenameDialog(kitchen: KitchenView, on.close) {
-  var draft = Draft.of(kitchen.name)
+  var draft = Draft.of(Naming { name: kitchen.name })
 
   <dialog.Dialog aria-label="Rename this kitchen" on.close={on.close()}>
     <h2>"Rename this kitchen"</h2>
@@ -54,7 +54,7 @@ pub view RenameDialog(kitchen: KitchenView, on.close) {
         on.close()
       }
     >
-      <Field label="Name" value={edit @draft} required autofocus/>
+      <Field label="Name" value={edit @draft.name} required autofocus/>
       <Buttons verb="Save" on.cancel={on.close()}/>
     </form>
   </dialog.Dialog>
