@@ -2,10 +2,12 @@ import test_tabs { css }
 import server/saved_state
 import server/scenarios
 import ./main { play }
+import ./reports { spoil }
 import ./roles { Role }
 import ./samples { cabinet_in, open_shop, part_in, Shop }
 import ./kitchens
 import ./setup
+import ./log
 
 test "a set is of two or more fronts with grain, from one kitchen and from no other set"
     with scenarios {
@@ -84,4 +86,29 @@ test "fronts that were saved with different thicknesses can't share a sheet" {
   expect add(edit db, edit tx, state.stack("b3")) fails calls.CallError(e)
     and e.message == "B3 middle drawer front is cut from another kind of sheet."
   expect add(edit db, edit tx, [state.part("b3", 1), state.part("b3", 3)]) succeeds
+}
+
+// ## A set that was forgotten
+
+const sink_fronts: List<Text> = ["B3 False front", "B3 Right door", "B3 Left door"]
+
+fn advice(front: Str, number: Int) -> Text {
+  "{front} is waiting to be recut alone, in entry {number}. To recut these fronts together, withdraw its reports, make the set, and report it again."
+}
+
+test "the foreman is told how to get a forgotten set recut together" with scenarios, test_tabs {
+  play(() => {
+    Shop { foreman, bo, alder, .. } = open_shop()
+    for door in ["B3 Left door", "B3 Right door"] { _ = spoil(bo, part_in(alder, door)) }
+    tab = foreman.open_tab("/kitchens/{alder.id}")
+    tab.click("Match fronts")
+    for front in ["B3 false front", "B3 right door", "B3 left door"] { tab.click(front) }
+    tab.click("Save the set")
+    expect tab.texts(css(".form-error")) == [advice("B3 right door", 2)]
+
+    for number in [1, 2] { _ = foreman.send(Server.reports.withdraw(number, 0)) }
+    tab.click("Save the set")
+    _ = spoil(foreman, part_in(alder, "B3 Left door"))
+    expect bo.send(Server.log.one(3)).parts.map(part => "B3 {part.name}") == sink_fronts
+  })
 }
