@@ -112,3 +112,38 @@ test "the foreman is told how to get a forgotten set recut together" with scenar
     expect bo.send(Server.log.one(3)).parts.map(part => "B3 {part.name}") == sink_fronts
   })
 }
+
+type Pick = Int where 0 <= it < 3
+type Picks = List<Pick> where it.size <= 6
+
+test "whichever fronts are owed, a foreman who follows the advice gets them recut together" (
+  spoiled: Picks,
+  first: Pick,
+  swaps_the_rest: Bool,
+) with scenarios {
+  set_time_limit(5m)
+  play(() => {
+    Shop { foreman, bo, alder, .. } = open_shop()
+    fronts = sink_fronts.map(front => part_in(alder, front))
+    for pick in spoiled { _ = spoil(bo, fronts[pick]) }
+    var tapped = copy fronts
+    tapped.swap(0, first)
+    if swaps_the_rest { tapped.swap(1, 2) }
+
+    entries = bo.send(Server.log.for_cabinet(cabinet_in(alder, "B3")))
+    for front in tapped {
+      owed = entries.first_where(entry => entry.parts[0].id == front) else continue
+      expect foreman.send(Server.grain_sets.add(tapped)) fails e
+        and e.message == advice(owed.reports[0].part_label, owed.number)
+      for report in owed.reports {
+        _ = foreman.send(Server.reports.withdraw(owed.number, report.position))
+      }
+    }
+
+    foreman.send(Server.grain_sets.add(tapped))
+    for pick in spoiled {
+      entry = bo.send(Server.log.one(spoil(foreman, fronts[pick]).number))
+      expect entry.number == entries.size + 1 and entry.parts.map(part => part.id) == tapped
+    }
+  })
+}
