@@ -69,6 +69,25 @@ fn check_can_match(db: State, kitchen_id: Str, stock: Stock, id: PartId) {
   if db.set_of(id) is not none { fail calls.invalid("{label} is already in a set.") }
 }
 
+// Otherwise the sawyer would have an entry for something other than the whole set.
+fn check_none_owed(db: State, part_ids: [PartId]) {
+  claim if succeeds {
+    every _, entry in db.entries.contents() {
+      if entry.is_owed() {
+        every id in entry.part_ids { not part_ids.has(id) }
+      }
+    }
+  }
+
+  for id in part_ids {
+    (number, _) = db.owed_entry(id) else continue
+    label = parts.label(access.cabinet(db, id.cabinet_id).code, access.part(db, id).name)
+    fail calls.invalid(
+      "{label} is waiting to be recut alone, in entry {number}. To recut these fronts together, withdraw its reports, make the set, and report it again."
+    )
+  }
+}
+
 // A set never changes, so its id says all that the foreman saw of it.
 export mutation remove(edit db: State, edit tx: Tx, id: Text) {
   claim if succeeds {
@@ -77,13 +96,9 @@ export mutation remove(edit db: State, edit tx: Tx, id: Text) {
 
   access.permit(tx.role, :set_up_kitchens)
   set = db.sets.get(id) else return
-  check_none_owed(db, set.part_ids)
-  db.sets.remove(id)
-}
-
-// Otherwise the sawyer would have an entry for something other than the whole set.
-fn check_none_owed(db: State, part_ids: [PartId]) {
-  if db.owes_any(part_ids) {
+  if db.owes_any(set.part_ids) {
     fail calls.invalid("One of these fronts is waiting to be recut. Change its set after that.")
   }
+
+  db.sets.remove(id)
 }

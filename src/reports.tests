@@ -109,9 +109,10 @@ test "the foreman can't change a set that's owed, or remove a cabinet that's in 
     _ = spoil(bo, doors[1])
     _ = spoil(bo, part_in(alder, "T1 Upper door"))
     changes = [Server.grain_sets.add(doors), Server.grain_sets.remove(alder.sets[0].id)]
-    for change in changes {
-      expect foreman.send(change) fails e and e.message.contains("waiting to be recut")
-    }
+    expect foreman.send(changes[0]) fails e
+      and e.message.starts_with("W2 door is waiting to be recut alone, in entry 1.")
+    expect foreman.send(changes[1]) fails e
+      and e.message == "One of these fronts is waiting to be recut. Change its set after that."
 
     sam.send(marking([1, 2]))
     for change in changes { foreman.send(change) }
