@@ -1,13 +1,16 @@
 #!/usr/bin/env python3
-"""Fills the built server with the largest kitchen and years of entries, and reads each screen."""
+"""Fills the built server with the largest kitchen and years of entries, reads each screen, and
+marks everything recut."""
 import http.client
 import json
 import os
+import re
 import socket
 import subprocess
 import tempfile
 import time
 import uuid
+from pathlib import Path
 
 CABINETS, PARTS_EACH, RELEASED = 60, 21, 1_000
 LOGIN = {"email": "foreman@example.com", "password": "a-password"}
@@ -74,6 +77,26 @@ def check_screens(cabinets):
     assert timed("log/page", query={"search": "hotel chipped"})["total"] == RELEASED + owed_entries
 
 
+def become_sawyer(log):
+    login = LOGIN | {"email": "sam@example.com"}
+    call("people/invite", name="Sam", email=login["email"], role="sawyer")
+    for _ in range(300):
+        if link := re.search(r"/reset#([\w.-]+)", Path(log.name).read_text()):
+            call("reset/set_password", code=link[1], password=login["password"])
+            return call("account/sign_in", **login)
+        time.sleep(0.1)
+    raise TimeoutError("the invitation wasn't printed")
+
+
+def mark_everything():
+    entries = [entry for group in call("saw/recut_summary")["groups"] for entry in group["entries"]]
+    marks = [
+        {"number": entry["number"], "shown": list(range(1, len(entry["reports"])))} for entry in entries
+    ]
+    timed("saw/mark_recut", marks=marks)
+    assert call("saw/tally") == {"parts": 0, "fronts": 0}
+
+
 def wait_until_serving(server):
     for _ in range(300):
         assert server.poll() is None, "the server stopped"
@@ -84,15 +107,17 @@ def wait_until_serving(server):
     raise TimeoutError("the server didn't start")
 
 
-with tempfile.TemporaryDirectory() as data:
+with tempfile.TemporaryDirectory() as data, tempfile.NamedTemporaryFile() as log:
     settings = {"DATA": data, "ADMIN_EMAIL": LOGIN["email"], "ADMIN_PASSWORD": LOGIN["password"]}
     server = subprocess.Popen(
-        [os.environ["PROGRAM"]], env=os.environ | settings, stderr=subprocess.DEVNULL
+        [os.environ["PROGRAM"]], env=os.environ | settings | {"SMTP": "log"}, stdout=log, stderr=log
     )
     try:
         wait_until_serving(server)
         call("account/sign_in", **LOGIN)
         check_screens(fill_shop())
+        become_sawyer(log)
+        mark_everything()
     finally:
         server.terminate()
         server.wait()
