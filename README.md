@@ -7,7 +7,9 @@ A cabinet shop's shared log of spoiled parts. Someone taps the ruined part on an
 - **Booth** shows the finisher which fronts aren't worth spraying, and which are again.
 - **Log** keeps every entry, and counts the last month's causes.
 
-NOTES.md has the rules, and who may do what.
+NOTES.md has the rules, and who may do what. The log has two limits:
+- A piece only counts as a replacement once it's marked recut, so mark parts before handing them out.
+- Nothing checks that a set fits one sheet.
 
 ## Starting it
 It's written in Stet. Its tests and `stet run --watch` need Node 22.15 or later, and the tests also need Chromium and Python 3.
@@ -35,11 +37,13 @@ The proofs are about the server, from its saved rows to its replies. They take S
 - Only its author or the foreman withdraws a report. Nobody reports, withdraws or recuts in another's name, and no report is rewritten or removed.
 - No entry is removed or changes its parts, and one that's recut or released never changes at all.
 - Only the foreman changes kitchens, cabinets and sets. A set doesn't change while a front of it is owed, a cabinet in the log never changes, and nor do a kitchen's materials.
+- Adding or renaming a kitchen never makes two share a name. Two that already did may go on doing so.
 
 **Proved to go through, and to do what was asked** (src/reports.stet and src/saw.stet):
 - A report on a real part is saved as it was told, and calls back the part's set and nothing else. It's only refused if the part has been recut since it was seen, or its note is too long, or missing from "Something else".
 - Its author or the foreman can withdraw any open report, and no other is withdrawn with it.
-- The sawyer can mark any entries that are owed, and just those are marked.
+- A mark says which later reports the sawyer was shown, which are those after an entry's first. It never closes any other later report, and changes nothing if it's refused.
+- A sawyer who was shown all the open ones can mark any entries that are owed, and just those are marked.
 
 **Proved of the foreman's sets** (src/grain_sets.stet): one that's accepted is saved with the fronts that were sent, in their order, and making or undoing one changes no other.
 
@@ -53,11 +57,13 @@ The proofs are about the server, from its saved rows to its replies. They take S
 
 **Only tested:**
 - That the foreman's setup goes through, that kitchens and cabinets are saved as they were entered, that visitors see nothing, and that only the foreman invites people, gives roles or learns an email address.
+- That the sawyer's question really lists the reports that its mark names, and which entry or front a refusal names.
+- That saved twins still open, work and can be renamed apart.
 - That the cleared list has every front from the last week, under the last thing that happened to it.
 - The cut sizes themselves, the order of each list, the other names and the times in it, the header's counts, the log and its search.
 - The drawings, and all that the page does with a reply.
 
-src/days.tests plays random days against a plain model of the brief. People report, withdraw, mark several entries at once, make and undo sets and change roles, while time passes and the server restarts. After each step it compares the saw's, the booth's, the kitchen's and the log's replies with the model. src/entry.tests has people race each other, and the server crash.
+src/days.tests plays random days against a plain model of the brief. People report, withdraw, mark several entries at once or from a screen that's behind, make and undo sets and change roles, while time passes and the server restarts. After each step it compares the saw's, the booth's, the kitchen's and the log's replies with the model. src/entry.tests has people race each other, and the server crash.
 
 ## Finding your way
 - src/ is the server. Start with entry.stet and state.stet, and then reports.stet and saw.stet. access.stet says who may do what, and sound.stet how the saved rows agree. proofs/found/ has the proofs that took a long search.
