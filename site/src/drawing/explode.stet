@@ -28,6 +28,7 @@ pub fn explode(plan: Plan, parts: [Part]) -> Exploded {
     })
   }
 
+  uncross(edit placed)
   frame = bounds(corners + placed.map(part => part.balloon), radius * 1.5)
   Exploded { parts: placed, low: frame.0, high: frame.1, balloon_radius: radius }
 }
@@ -106,15 +107,18 @@ fn room_around(point: Point, others: [Point]) -> Int {
   others.map(other => point.distance_to(other).to_int_clamped(0, 100_000)).min() else 0
 }
 
-// The nearest place to the anchor where a balloon touches no part, balloon or leader.
+// The nearest place to the anchor where a balloon touches no part, balloon or leader. Its own
+// leader only crosses another if the anchor is boxed in.
 fn free_spot(anchor: Point, radius: F64, solids: [Solid], placed: [Placed]) -> Point {
   var distance = radius * 2.0
   loop {
+    is_boxed_in = distance > radius * 40.0
     for spot in ring(anchor, distance, 24) {
       is_crowded = placed.any(other => {
         other.balloon.distance_to(spot) < radius * 2.4
           or passes_near(other.anchor, other.balloon, spot, radius * 1.2)
           or passes_near(anchor, spot, other.balloon, radius * 1.2)
+          or (not is_boxed_in and crosses(anchor, spot, other))
       })
 
       if not is_crowded and not touches_any(spot, radius * 1.3, solids) { return spot }
@@ -122,6 +126,36 @@ fn free_spot(anchor: Point, radius: F64, solids: [Solid], placed: [Placed]) -> P
 
     distance += radius * 0.6
   }
+}
+
+// Two parts whose leaders still cross trade balloons. Each trade shortens them, so this ends.
+fn uncross(edit placed: List<Placed>) {
+  while crossed_pair(placed) is some((i, j)) {
+    (placed[i].balloon, placed[j].balloon) = (placed[j].balloon, placed[i].balloon)
+  }
+}
+
+fn crossed_pair(placed: [Placed]) -> (Int, Int)? {
+  for i, part in placed {
+    if placed[..i].find_where(other => crosses(part.anchor, part.balloon, other)) is some(j) {
+      return (i, j)
+    }
+  }
+
+  none
+}
+
+// Whether the line from `start` to `end` crosses that part's leader.
+fn crosses(start: Point, end: Point, other: Placed) -> Bool {
+  separates(start, end, other.anchor, other.balloon)
+    and separates(other.anchor, other.balloon, start, end)
+}
+
+// Whether two points are clearly on opposite sides of the line through `start` and `end`.
+fn separates(start: Point, end: Point, one: Point, other: Point) -> Bool {
+  (dx, dy) = (end.x - start.x, end.y - start.y)
+  sides = [one, other].map(point => dx * (point.y - start.y) - dy * (point.x - start.x))
+  sides[0] * sides[1] < -1.0
 }
 
 fn touches_any(center: Point, radius: F64, solids: [Solid]) -> Bool {
