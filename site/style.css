@@ -15,6 +15,7 @@
 
 /* These show names that people typed, which may be one long word. */
 hgroup, .list li > div, .delivered a, .ticket .job, .hold h2, .entry .row small, .reports, .notice { overflow-wrap: anywhere }
+.unbroken { white-space: nowrap }
 
 .count {
   min-width: 1.3rem; padding: 0 .35rem; font-size: .75rem; font-weight: 700; line-height: 1.3rem; text-align: center;

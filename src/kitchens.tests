@@ -104,6 +104,20 @@ test "the elevation crosses out the spoiled front where it really is" with scena
   })
 }
 
+test "on a phone, a drawing's caption keeps the cabinet's size on one line"
+    with scenarios, test_tabs {
+  play(() => {
+    Shop { bo, harbor, .. } = open_shop()
+    tab = bo.open_tab("/cabinets/{cabinet_in(harbor, "T1")}")
+    tab.resize(each(320, 390), 800)
+    expect tab.texts(css("figcaption"))
+      == ["Fig. T1. Tall pantry, exploded. 900 W × 2040 H × 560 D mm."]
+    size = tab.bounding_box(css("figcaption span", text: "900 W × 2040 H × 560 D mm."))
+    expect size.height < 1.5 * tab.bounding_box(css("figcaption b")).height
+    expect not tab.overflows_horizontally(css("html, figcaption"))
+  })
+}
+
 test "a kitchen with a long name doesn't push the booth's cards off a phone"
     with scenarios, test_tabs {
   play(() => {

@@ -47,7 +47,8 @@ view CabinetScreen(id: Text, edit part: Int? = none) at "/cabinets/{id}" in Shel
       </Zoomable>
       <figcaption>
         <b>"Fig. {@cabinet.code}."</b>
-        " {@cabinet.plan.design.label}, exploded. {@cabinet.plan.size_label()} mm."
+        " {@cabinet.plan.design.label}, exploded. "
+        <span class="unbroken">"{@cabinet.plan.size_label()} mm."</span>
       </figcaption>
     </figure>
     <aside tabindex="-1">
