@@ -16,6 +16,7 @@
 .held-fronts li { display: grid; margin: 0; padding: .35rem .65rem; border-radius: var(--radius) }
 .held-fronts .spoiled { background: light-dark(#fbdcd7, #54201a) }
 .held-fronts .called_back { background: light-dark(#ffeaa6, #4d3c0e) }
+.cleared .scrap { margin: .15rem 0 0; font-size: .9rem; font-weight: 600 }
 
 @media (min-width: 38rem) {
   .hold { grid-template-columns: minmax(0, 2fr) minmax(0, 3fr) }

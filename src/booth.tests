@@ -4,6 +4,7 @@ import ./main { play }
 import ./reports { spoil }
 import ./samples { open_shop, part_in, Shop }
 import ./saw { marking }
+import ./grain_sets
 
 test "the finisher sees at once that two good drawer fronts aren't worth spraying"
     with scenarios, test_tabs {
@@ -46,6 +47,24 @@ test "fronts are cleared when they're recut or released, until they're owed agai
       2s,
       () => tab.texts(css(".cleared .badge")) == ["New from the saw", "Spray after all"],
     )
+  })
+}
+
+test "only a recut set's row says to scrap the old fronts, even once one is owed again"
+    with scenarios, test_tabs {
+  play(() => {
+    Shop { foreman, bo, fay, sam, alder, .. } = open_shop()
+    for label in ["T1 Upper door", "W1 Door", "B1 Door"] { _ = spoil(bo, part_in(alder, label)) }
+    sam.send(marking([1, 2]))
+    _ = bo.send(Server.reports.withdraw(3, 0))
+    tab = fay.open_tab("/booth")
+    rows = css(".cleared li", showing: "Scrap the old fronts, even those that look fine.")
+    expect tab.count(css(".cleared li")) == 3 and tab.count(rows) == 1
+    expect tab.has_text(rows, "T1 upper door and T1 lower door")
+
+    foreman.send(Server.grain_sets.remove(alder.sets[0].id))
+    _ = spoil(bo, part_in(alder, "T1 Upper door"), times_recut: 1)
+    expect becomes_true(15s, () => tab.has_text(rows, "Alder Street: T1 lower door"))
   })
 }
 

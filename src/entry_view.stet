@@ -40,6 +40,7 @@ pub data EntryView {
   kitchen: Text,
   stock: Stock,
   is_front: Bool,
+  is_set: Bool,  // even if a list leaves some of its parts out
   parts: List<EntryPart>,
   reports: List<ReportView>,
   opened_at: Moment,
@@ -61,6 +62,7 @@ pub fn shown(db: State, user: User, number: Int, entry: Entry) -> EntryView {
     kitchen: access.kitchen(db, kitchen_id).name,
     stock: first.stock,
     is_front: first.is_front(),
+    is_set: entry.part_ids.size > 1,
     parts: entry.part_ids.map(id => entry_part(db, entry, id)),
     reports: report_views(db, user, entry),
     opened_at: entry.reports[0].made.at,

@@ -89,6 +89,9 @@ view ClearedRow(entry: EntryView) {
         if entry.status is :recut { "Recut " } else { "Report withdrawn " }
         if entry.closed_at is some(at) { <RelativeTime at={at} is_past={true}/> }
       </small>
+      if entry.status is :recut and entry.is_set {
+        <p class="scrap">"Scrap the old fronts, even those that look fine."</p>
+      }
     </div>
     if entry.status is :recut {
       <span class="badge success">"New from the saw"</span>
