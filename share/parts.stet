@@ -30,6 +30,11 @@ pub data CutSize { length: Int, width: Int }
 
 pub fn CutSize.label(self) -> Text { "{@length} × {@width}" }
 
+// All that the saw needs to know to make a part.
+pub data Cut { size: CutSize, stock: Stock }
+
+pub fn Cut.label(self) -> Text { "{@size.label()}, {@stock.label()}" }
+
 pub data Part {
   name: Text,
   kind: Kind,
@@ -38,6 +43,8 @@ pub data Part {
   size: CutSize,
   drawer: Int? = none,  // which drawer it belongs to, where the top one is 0
 }
+
+pub fn Part.cut(self) -> Cut { Cut { size: @size, stock: @stock } }
 
 // Fronts are what the finisher sprays, and what can be grain-matched.
 pub fn Part.is_front(self) -> Bool {

@@ -24,6 +24,8 @@
 
 .recut-question { overflow-wrap: anywhere }
 .recut-question h2 { outline: none }
+.asked-parts { display: grid; gap: .5rem; margin: 0; padding: 0; list-style: none }
+.asked-parts :is(li, p) { margin: 0 }
 
 @media (min-width: 42rem) {
   .ticket { grid-template-columns: minmax(0, 5fr) minmax(0, 3fr) auto; align-items: start }

@@ -53,8 +53,8 @@ test "only the foreman can tell what someone's email address is" with scenarios 
       expect hand.send(Server.samples.load()) fails _
     }
 
-    sam.send(marking(entries[..1]))
-    expect sam.send(marking(entries)) fails _
+    sam.send(marking(sam, entries[..1]))
+    expect sam.send(marking(sam, entries)) fails _
   })
 }
 
@@ -69,7 +69,7 @@ fn set_up_users(name: Str) -> Customer {
   cabinet_id = foreman.send(Server.setup.add_cabinet(kitchen, "B1", drawers))
   entries = [1, 2, 3, 4, 5].map(number => spoil(user, PartId { cabinet_id, number }).number)
   _ = foreman.send(Server.setup.add_cabinet(kitchen, "T1", Plan.usual(:pantry, 600)))
-  sawyer.send(marking(entries[..2]))
+  sawyer.send(marking(sawyer, entries[..2]))
   _ = user.send(Server.reports.withdraw(entries[2], 0))
   Customer {
     people: [user],

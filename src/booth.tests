@@ -33,7 +33,7 @@ test "fronts are cleared when they're recut or released, until they're owed agai
   play(() => {
     Shop { bo, fay, sam, alder, .. } = open_shop()
     for label in ["T1 Upper door", "W1 Door", "W1 Back"] { _ = spoil(bo, part_in(alder, label)) }
-    sam.send(marking([1, 3]))
+    sam.send(marking(sam, [1, 3]))
     wait(1h)
     _ = bo.send(Server.reports.withdraw(2, 0))
     tab = fay.open_tab("/booth")
@@ -42,7 +42,7 @@ test "fronts are cleared when they're recut or released, until they're owed agai
 
     _ = spoil(fay, part_in(alder, "T1 Lower door"), times_recut: 1)
     expect becomes_true(2s, () => tab.texts(css(".cleared .badge")) == ["Spray after all"])
-    sam.send(marking([4]))
+    sam.send(marking(sam, [4]))
     expect becomes_true(
       2s,
       () => tab.texts(css(".cleared .badge")) == ["New from the saw", "Spray after all"],
@@ -55,7 +55,7 @@ test "only a recut set's row says to scrap the old fronts, even once one is owed
   play(() => {
     Shop { foreman, bo, fay, sam, alder, .. } = open_shop()
     for label in ["T1 Upper door", "W1 Door", "B1 Door"] { _ = spoil(bo, part_in(alder, label)) }
-    sam.send(marking([1, 2]))
+    sam.send(marking(sam, [1, 2]))
     _ = bo.send(Server.reports.withdraw(3, 0))
     tab = fay.open_tab("/booth")
     rows = css(".cleared li", showing: "Scrap the old fronts, even those that look fine.")
@@ -73,7 +73,7 @@ test "after a week, a front drops off the cleared list, but one that's owed stay
   play(() => {
     Shop { bo, fay, sam, alder, .. } = open_shop()
     for label in ["W1 Door", "W2 Door"] { _ = spoil(bo, part_in(alder, label)) }
-    sam.send(marking([1]))
+    sam.send(marking(sam, [1]))
     scenarios.wait(167h)
     expect fay.send(Server.booth.spray_list()).cleared.size == 1
     scenarios.wait(2h)

@@ -15,7 +15,7 @@ import ./people
 import ./reports { Piece, spoil }
 import ./roles { Role }
 import ./samples { cabinet_in, open_shop, Shop }
-import ./saw { Mark }
+import ./saw { Mark, cuts_in }
 
 // Parts of Harbor Loft. The tops start as one set and the middles as another.
 pub table Spot | code: Str | number: Int | is_front: Bool | sheet: Str {
@@ -197,6 +197,7 @@ fn recut(shop: Shop, edit model: Model, person: Person, numbers: List<Int>, miss
   marks = numbers.map(number => Mark {
     number,
     shown: listed.filter(told => told.number == number).map(told => told.position),
+    cuts: cuts_in(shop.sam, number),
   })
 
   is_allowed = model.role(person) is :sawyer

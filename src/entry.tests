@@ -40,7 +40,10 @@ test "of a withdrawal and a recut at the same moment, exactly one goes through" 
     shop = open_shop()
     _ = shop.bo.send(report_on(shop, :top_1))
     simulate(only: [], () => {
-      racing = [shop.bo.new_call(Server.reports.withdraw(1, 0)), shop.sam.new_call(marking([1]))]
+      racing = [
+        shop.bo.new_call(Server.reports.withdraw(1, 0)),
+        shop.sam.new_call(marking(shop.sam, [1])),
+      ]
       went_through = tasks.map_index(2, i => racing[i].send().status() < 300)
       expect went_through[0] != went_through[1]
       expect shop.bo.send(Server.log.one(1)).status
@@ -54,7 +57,10 @@ test "of a report and a recut at the same moment, exactly one goes through" with
     shop = open_shop()
     _ = shop.bo.send(report_on(shop, :top_1))
     simulate(only: [], () => {
-      racing = [shop.fay.new_call(report_on(shop, :top_2)), shop.sam.new_call(marking([1]))]
+      racing = [
+        shop.fay.new_call(report_on(shop, :top_2)),
+        shop.sam.new_call(marking(shop.sam, [1])),
+      ]
       statuses = tasks.map_index(2, i => racing[i].send().status())
       expect (statuses, owed_parts(shop).size) is ([200, 400], 3) | ([400, 200], 0)
     })
@@ -112,7 +118,7 @@ test "two sawyers mark lists that overlap, and just one whole list is marked" wi
     (shop, (sal, _)) = (open_shop(), invited("Sal", :sawyer))
     for spot in [Spot.left_door, :right_door, :side] { _ = shop.bo.send(report_on(shop, spot)) }
     simulate(only: [], () => {
-      racing = [shop.sam.new_call(marking([1, 2])), sal.new_call(marking([3, 2]))]
+      racing = [shop.sam.new_call(marking(shop.sam, [1, 2])), sal.new_call(marking(sal, [3, 2]))]
       went_through = tasks.map_index(2, i => racing[i].send().status() < 300)
       expect went_through[0] != went_through[1]
       left: Spot = if went_through[0] { :side } else { :left_door }

@@ -4,7 +4,7 @@ part proofs/entry_view
 import server/backend { User }
 import ../share/causes { Cause }
 import ../share/materials { Stock }
-import ../share/parts { CutSize, PartId }
+import ../share/parts { Cut, CutSize, PartId }
 import ./access
 import ./account
 import ./entry { Entry, Report, Signature, Status }

@@ -45,7 +45,7 @@ test "a delivered kitchen is put away, except while it's owed a part" with scena
     expect tab.texts(css(".delivered a")) == ["Harbor Loft"]
     _ = spoil(bo, part_in(harbor, "T1 Shelf 2"))
     expect becomes_true(15s, () => tab.count(css(".kitchen")) == 3)
-    sam.send(marking([1]))
+    sam.send(marking(sam, [1]))
     expect becomes_true(15s, () => tab.count(css(".kitchen")) == 2)
   })
 }
@@ -54,7 +54,7 @@ test "a cabinet's drawing and key show each part's state" with scenarios, test_t
   play(() => {
     Shop { bo, sam, alder, .. } = open_shop()
     _ = spoil(bo, part_in(alder, "B1 Shelf"))
-    sam.send(marking([1]))
+    sam.send(marking(sam, [1]))
     _ = spoil(bo, part_in(alder, "B1 Door"))
     tab = bo.open_tab("/kitchens")
     tab.click("Cabinet B1, waiting on 2 parts")
@@ -147,7 +147,7 @@ test "every screen fits a phone or a tablet, with the longest words that people 
       _ = spoil(deputy, PartId { cabinet_id, number }, note: "W".repeat(300))
     }
 
-    sam.send(marking([2]))
+    sam.send(marking(sam, [2]))
 
     tab = deputy.open_tab("/")
     tab.resize(each(360, 800, 1_024), 800)

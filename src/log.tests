@@ -16,7 +16,7 @@ test "the log keeps every entry, and can be searched and filtered" with scenario
     top = part_in(alder, "B2 Top drawer front")
     _ = spoil(bo, top)
     _ = spoil(fay, top, :scratched, "Clamp mark")
-    sam.send(Server.saw.mark_recut([saw.Mark { number: 1, shown: [1] }]))
+    sam.send(marking(sam, [1], shown: [1]))
     _ = spoil(fay, top, :finish_flaw, times_recut: 1)
     _ = spoil(bo, part_in(harbor, "T1 Back"), :missing)
     _ = bo.send(Server.reports.withdraw(3, 0))
@@ -70,7 +70,7 @@ test "whatever a row of the log says, a search for it finds that row" with scena
     _ = spoil(bo, part_in(alder, "B2 Top drawer front"))
     _ = spoil(fay, part_in(alder, "B2 Bottom drawer front"), :scratched)
     for label in ["T1 Back", "B3 Left door"] { _ = spoil(bo, part_in(harbor, label), :missing) }
-    sam.send(marking([2]))
+    sam.send(marking(sam, [2]))
     _ = bo.send(Server.reports.withdraw(3, 0))
     tab = bo.open_tab("/log?sort=number")
     for number in 1..=3 {
@@ -87,7 +87,7 @@ test "the second page starts where the first one ends" with scenarios {
     Shop { bo, sam, alder, .. } = open_shop()
     for times_recut in 0..27 {
       receipt = spoil(bo, part_in(alder, "W1 Door"), times_recut: times_recut)
-      sam.send(marking([receipt.number]))
+      sam.send(marking(sam, [receipt.number]))
     }
 
     second = bo.send(Server.log.page(Query { page: 2, page_size: 25 }))

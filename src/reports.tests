@@ -46,7 +46,7 @@ test "only its author or the foreman withdraws a report, and the last one releas
     expect bo.send(Server.reports.withdraw(1, 0)) fails e
       and e.message == "That report has already been withdrawn."
     expect foreman.send(Server.reports.withdraw(1, 1))
-    expect sam.send(marking([1])) fails e
+    expect sam.send(marking(sam, [1])) fails e
       and e.message == "Entry 1 has been withdrawn, so nothing was marked."
     expect spoil(bo, part_in(alder, "B2 Top drawer front")).number == 2
   })
@@ -60,11 +60,11 @@ test "only the sawyer marks parts recut, and a spoiled replacement starts a new 
       (part_in(alder, "B4 Top drawer front"), part_in(alder, "B4 Bottom drawer front"))
     _ = spoil(bo, top)
     for other in [copy bo, fay, foreman] {
-      expect other.send(marking([1])) fails e
+      expect other.send(marking(other, [1])) fails e
         and e.message == "Only the sawyer can mark parts recut."
     }
 
-    sam.send(marking([1]))
+    sam.send(marking(sam, [1]))
     expect bo.send(Server.reports.withdraw(1, 0)) fails e and e.message.contains("too late")
 
     // The first report is about the old piece, which is already in the scrap bin.
@@ -73,9 +73,9 @@ test "only the sawyer marks parts recut, and a spoiled replacement starts a new 
       == Receipt { number: 2, part_count: 2, was_owed: false }
 
     // A list that's out of date marks nothing, not even its entries that are still owed.
-    expect sam.send(marking([2, 1])) fails e
+    expect sam.send(marking(sam, [2, 1])) fails e
       and e.message == "Entry 1 has already been recut, so nothing was marked."
-    sam.send(marking([2]))
+    sam.send(marking(sam, [2]))
   })
 }
 
@@ -97,7 +97,9 @@ test "a call about nothing is refused in words" with scenarios {
         and e.message == "There's no such report."
     }
 
-    expect sam.send(marking([2])) fails e and e.message == "There's no entry 2 in the log."
+    unknown = saw.Mark { number: 2, shown: [], cuts: [] }
+    expect sam.send(Server.saw.mark_recut([unknown])) fails e
+      and e.message == "There's no entry 2 in the log."
   })
 }
 
@@ -114,7 +116,7 @@ test "the foreman can't change a set that's owed, or remove a cabinet that's in 
     expect foreman.send(changes[1]) fails e
       and e.message == "One of these fronts is waiting to be recut. Change its set after that."
 
-    sam.send(marking([1, 2]))
+    sam.send(marking(sam, [1, 2]))
     for change in changes { foreman.send(change) }
     expect foreman.send(Server.setup.remove_cabinet(cabinet_in(alder, "T1"))) fails e
       and e.message == "This cabinet is in the log, so it has to be kept."
@@ -195,7 +197,7 @@ test "an owed part's form says how to report its replacement, and that starts a 
     tab.visit(address)
     expect tab.has_text(css(".part-panel"), advice[0])
 
-    sam.send(marking([1]))
+    sam.send(marking(sam, [1]))
     tab.visit(address)
     tab.click("Chipped edge")
     tab.click("Report it spoiled")
@@ -217,7 +219,7 @@ test "a report that's overtaken by a recut doesn't call back the replacement"
     tab.click("Chipped edge")
     tab.set_network(:late_request(2s))
     tab.click("Report it spoiled")
-    sam.send(marking([1]))
+    sam.send(marking(sam, [1]))
     wait(3s)
     tab.set_network(:ok)
     wait(15s)
@@ -240,7 +242,7 @@ test "a report that was begun before a recut doesn't call back the new set after
     tab = bo.open_tab("/cabinets/{cabinet_in(alder, "B2")}?part=1")
     tab.click("Chipped edge")
     tab.type("Note", "Bottom left corner")
-    sam.send(marking([1]))
+    sam.send(marking(sam, [1]))
     tab.reload()
     tab.click("Report it spoiled")
     expect bo.send(Server.saw.tally()).parts == 0
@@ -269,7 +271,7 @@ test "however it's interrupted, a report is only sent for the piece that it was 
       :closed_tab => tab.close()
     }
 
-    if is_recut { sam.send(marking([1])) }
+    if is_recut { sam.send(marking(sam, [1])) }
     wait(20s)
     match interruption {
       :none_at_all => {}
@@ -353,7 +355,7 @@ test "a part that has been recut twice names the latest recut" with scenarios, t
     Shop { bo, sam, alder, .. } = open_shop()
     for times_recut in 0..2 {
       receipt = spoil(bo, part_in(alder, "W1 Door"), times_recut: times_recut)
-      sam.send(marking([receipt.number]))
+      sam.send(marking(sam, [receipt.number]))
       scenarios.wait(2h + 1m)
     }
 

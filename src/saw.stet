@@ -1,7 +1,7 @@
 // The sawyer's work.
 import calls
 import server/backend { Tx, User }
-import ../share/parts { PartId }
+import ../share/parts { Cut, PartId }
 import ./access
 import ./entry { Entry, Signature }
 import ./entry_view
@@ -85,13 +85,16 @@ export query tally(_user: User, db: State) -> Tally {
 }
 
 // An entry that the sawyer was asked about. `shown` has the positions of the later reports that the
-// question listed, where a later report is any but the entry's first.
-pub data Mark { number: Int, shown: List<Int> }
+// question listed, where a later report is any but the entry's first. `cuts` has the size and the
+// sheet that it gave for each of the entry's parts.
+pub data Mark { number: Int, shown: List<Int>, cuts: List<Cut> }
 
 // Marks all of these entries, or none. An entry's parts never change and it's never owed twice, so
-// a screen that's out of date can't mark a later remake. Nor can it close a report that it missed.
+// a screen that's out of date can't mark a later remake. Nor can it close a report that it missed,
+// or a part that it had at another size or sheet.
 export mutation mark_recut(edit db: State, edit tx: Tx, marks: List<Mark>) {
-  // A sawyer who was shown every open report on some owed entries can always mark them.
+  // A sawyer who was shown every open report on some owed entries, and their parts as they are now,
+  // can always mark them.
   claim succeeds == (tx.role == Role.sawyer.rank() and are_owed_and_seen(old db, marks))
 
   // Any later report that the sawyer wasn't shown is still open, and its parts are still owed.
@@ -128,25 +131,35 @@ export mutation mark_recut(edit db: State, edit tx: Tx, marks: List<Mark>) {
   }
 }
 
-// An entry that's closed is named before any that has a new report.
+// An entry that's closed is named first, then one that has a new report, and then one that has been
+// corrected.
 fn check_can_mark(db: State, marks: [Mark]) {
   claim succeeds == are_owed_and_seen(db, marks)
 
-  var unread = List<Int>()
+  var unread = List<Int>(), corrected = List<Int>()
   for done, mark in marks {
-    invariant unread.is_empty() == are_owed_and_seen(db, marks[..done])
+    invariant (unread.is_empty() and corrected.is_empty()) == are_owed_and_seen(db, marks[..done])
 
     (number, saved) = (mark.number, access.entry(db, mark.number))
     match saved.status() {
       :recut => fail calls.invalid("Entry {number} has already been recut, so nothing was marked.")
       :released => fail calls.invalid("Entry {number} has been withdrawn, so nothing was marked.")
-      :owed => if misses_a_report(mark, saved) { unread.push(number) }
+      :owed => {
+        if misses_a_report(mark, saved) { unread.push(number) }
+        if misses_a_correction(db, mark, saved) { corrected.push(number) }
+      }
     }
   }
 
   if unread.min() is some(number) {
     fail calls.invalid(
       "Entry {number} has a new report, so nothing was marked. Read it, and mark again."
+    )
+  }
+
+  if corrected.min() is some(number) {
+    fail calls.invalid(
+      "Entry {number} has been corrected, so nothing was marked. Check its sizes, and mark again."
     )
   }
 }
@@ -162,9 +175,23 @@ fn misses_a_report(mark: Mark, entry: Entry) -> Bool {
   false
 }
 
+fn misses_a_correction(db: State, mark: Mark, entry: Entry) -> Bool {
+  claim result == not sound.are_cut_as(db.cabinets.contents(), entry.part_ids, mark.cuts)
+
+  if mark.cuts.size != entry.part_ids.size { return true }
+  for i, id in entry.part_ids {
+    if db.part(id)?.cut() != mark.cuts[i] { return true }
+  }
+
+  false
+}
+
 spec fn are_owed_and_seen(db: State, marks: [Mark]) -> Bool {
   every mark in marks {
-    db.entries.row(mark.number) is some(entry) and entry.is_owed() and showed_all(mark, entry)
+    db.entries.row(mark.number) is some(entry)
+      and entry.is_owed()
+      and showed_all(mark, entry)
+      and sound.are_cut_as(db.cabinets.contents(), entry.part_ids, mark.cuts)
   }
 }
 

@@ -1,5 +1,5 @@
 import test_tabs { BrowserTab, becomes_true, css, wait }
-import server/scenarios
+import server/scenarios { TestClient }
 import ./entry { Status }
 import ./main { play }
 import ./people { invited }
@@ -7,10 +7,21 @@ import ./reports { spoil }
 import ./samples { cabinet_in, open_shop, part_in, Shop }
 import ./setup { KitchenName, renaming }
 import ./booth
+import ./log
 
-// The call that marks these entries, after a question that listed no later report.
-pub fn marking(numbers: [Int]) -> calls.ExportCall<()> {
-  Server.saw.mark_recut(numbers.map(number => Mark { number, shown: [] }))
+// The sizes and the sheet that an entry shows.
+pub fn cuts_in(reader: TestClient, number: Int) -> List<Cut> {
+  entry = reader.send(Server.log.one(number))
+  entry.parts.map(part => Cut { size: part.size, stock: entry.stock })
+}
+
+// The call that marks these entries as they are now, after a question that listed these reports.
+pub fn marking(reader: TestClient, numbers: [Int], shown: [Int] = []) -> calls.ExportCall<()> {
+  Server.saw.mark_recut(numbers.map(number => Mark {
+    number,
+    shown,
+    cuts: cuts_in(reader, number),
+  }))
 }
 
 fn waiting(tab: BrowserTab) -> List<Text> {
@@ -35,7 +46,7 @@ test "the summary groups what's owed by material and thickness, and counts each 
     _ = spoil(bo, part_in(alder, "W2 Door"))
     _ = bo.send(Server.reports.withdraw(2, 0))
     _ = bo.send(Server.reports.withdraw(5, 0))
-    sam.send(marking([6]))
+    sam.send(marking(sam, [6]))
     wait(15s)
 
     expect tab.texts(css(".stock h2"))
@@ -154,9 +165,54 @@ test "a cabinet has waited since the first report that's holding it up" with sce
   })
 }
 
+test "the question gives each part's size and sheet" with scenarios, test_tabs {
+  play(() => {
+    Shop { bo, sam, alder, .. } = open_shop()
+    for label in ["B4 Bottom drawer front", "W1 Door"] { _ = spoil(bo, part_in(alder, label)) }
+    tab = sam.open_tab("/saw")
+    tab.click("Mark all White oak veneer, 19 mm recut")
+    expect tab.texts(css(".asked-parts li")) == [
+      "Alder Street: B4 top drawer front 356 × 796, White oak veneer, 19 mm",
+      "Alder Street: B4 bottom drawer front 356 × 796, White oak veneer, 19 mm",
+      "Alder Street: W1 door 716 × 446, White oak veneer, 19 mm",
+    ]
+  })
+}
+
+pub fn corrected_in(number: Int) -> Text {
+  "Entry {number} has been corrected, so nothing was marked. Check its sizes, and mark again."
+}
+
+test "a mark has to give every part's size and sheet, in their order" with scenarios {
+  play(() => {
+    Shop { bo, sam, alder, .. } = open_shop()
+    _ = spoil(bo, part_in(alder, "B1 Door"))
+    [front, door] = cuts_in(sam, 1) else panic("a set of two")
+    var narrow = copy door, thick = copy door, walnut = copy door
+    narrow.size.width -= 1
+    thick.stock.thickness += 1
+    walnut.stock.material = :walnut
+    wrong: List<List<Cut>> = [
+      [],
+      [front],
+      [door, front],
+      [front, door, door],
+      [front, narrow],
+      [front, thick],
+      [front, walnut],
+    ]
+    for cuts in wrong {
+      expect sam.send(Server.saw.mark_recut([Mark { number: 1, shown: [], cuts }])) fails e
+        and e.message == corrected_in(1)
+    }
+
+    sam.send(Server.saw.mark_recut([Mark { number: 1, shown: [], cuts: [front, door] }]))
+  })
+}
+
 // ## Later reports
 
-const listed_reports = css("dialog li")
+const listed_reports = css("dialog .reports li")
 const warning = "If one of these is about a piece you've just cut, cut it again before you mark it."
 
 // These start as entries 1 to 3, on one kind of sheet.
@@ -200,7 +256,7 @@ test "a refusal names an entry that's closed, or else the lowest that has a new 
     tab = sam.open_tab("/saw")
     tab.click("Mark all Birch plywood, 18 mm recut")
     for panel in ["B1 Bottom", "B1 Right side"] { _ = spoil(fay, part_in(alder, panel)) }
-    expect sam.send(marking([3, 2, 1])) fails e and e.message == new_report_in(2)
+    expect sam.send(marking(sam, [3, 2, 1])) fails e and e.message == new_report_in(2)
 
     (refusal, owed): (Text, Int) = match each(Status.owed, :released, :recut) {
       :owed => (new_report_in(2), 3)
@@ -209,7 +265,7 @@ test "a refusal names an entry that's closed, or else the lowest that has a new 
         ("Entry 3 has been withdrawn, so nothing was marked.", 2)
       }
       :recut => {
-        sam.send(Server.saw.mark_recut([Mark { number: 3, shown: [1] }]))
+        sam.send(marking(sam, [3], shown: [1]))
         ("Entry 3 has already been recut, so nothing was marked.", 2)
       }
     }

@@ -242,7 +242,7 @@ test "twins that were saved before still work, and can be renamed apart" with sc
   scenarios.run(main_on_twins, settings: scene_settings(), () => {
     (foreman, (sam, _)) = (signed_in("foreman"), invited("Sam", :sawyer))
     for id in twin_ids {
-      sam.send(marking([spoil(sam, PartId { cabinet_id: id, number: 1 }).number]))
+      sam.send(marking(sam, [spoil(sam, PartId { cabinet_id: id, number: 1 }).number]))
       foreman.send(Server.setup.set_delivered(id, true))
     }
 

@@ -2,7 +2,7 @@
 // mutation keeps `is_sound` true, so the screens' claims can rest on it. This reads the rows
 // themselves, and none of the indexes or lookups that the mutations use.
 import ../share/materials { Stock }
-import ../share/parts { Part, PartId }
+import ../share/parts { Cut, Part, PartId }
 import ./entry { Entry }
 import ./state { Cabinet, GrainSet, State }
 
@@ -22,6 +22,11 @@ pub proof fn a_new_shop_is_sound() { claim is_sound(State {}) }
 pub spec fn part_at(cabinets: SpecMap<Text, Cabinet>, id: PartId) -> Part? {
   cabinet = try cabinets.get(id.cabinet_id)
   if 1 <= id.number <= cabinet.parts.size { cabinet.parts[id.number - 1] } else { none }
+}
+
+// These are the parts' present sizes and sheets, in their order.
+pub spec fn are_cut_as(cabinets: SpecMap<Text, Cabinet>, ids: [PartId], cuts: [Cut]) -> Bool {
+  cuts.size == ids.size and every i in 0..ids.size { part_at(cabinets, ids[i])?.cut() == cuts[i] }
 }
 
 spec fn are_different(ids: [PartId]) -> Bool {

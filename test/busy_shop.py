@@ -91,7 +91,12 @@ def become_sawyer(log):
 def mark_everything():
     entries = [entry for group in call("saw/recut_summary")["groups"] for entry in group["entries"]]
     marks = [
-        {"number": entry["number"], "shown": list(range(1, len(entry["reports"])))} for entry in entries
+        {
+            "number": entry["number"],
+            "shown": list(range(1, len(entry["reports"]))),
+            "cuts": [{"size": part["size"], "stock": entry["stock"]} for part in entry["parts"]],
+        }
+        for entry in entries
     ]
     timed("saw/mark_recut", marks=marks)
     assert call("saw/tally") == {"parts": 0, "fronts": 0}

@@ -2,12 +2,16 @@
 import widgets/dialog
 import widgets/relative_time { RelativeTime }
 import widgets/toasts
-import ../../share/parts
+import ../../share/parts { Cut }
 import ../../src/entry { Status }
 import ../../src/entry_view { Act, EntryPart, EntryView, ReportView }
 import ../../src/reports
 
 pub fn label_of(part: EntryPart) -> Text { parts.label(part.cabinet_code, part.name) }
+
+pub fn cut_of(entry: EntryView, part: EntryPart) -> Cut {
+  Cut { size: part.size, stock: entry.stock }
+}
 
 pub view EntryCard(entry: EntryView) {
   <article class="entry card stack" aria-label="Entry {entry.number}">

@@ -3,19 +3,24 @@
 import widgets/dialog
 import ../../src/entry_view { EntryView, ReportView }
 import ../../src/saw { Mark }
-import ./entry_card { ByWhom, label_of }
+import ./entry_card { ByWhom, cut_of, label_of }
 
 fn later_reports(entry: EntryView) -> List<ReportView> {
   entry.reports.filter(report => report.position > 0 and report.withdrawn is none)
 }
 
-// Tells the server which of this entry's reports the question listed.
+// Tells the server which of this entry's reports the question listed, and which sizes and sheet.
 pub fn mark_for(entry: EntryView) -> Mark {
-  Mark { number: entry.number, shown: later_reports(entry).map(report => report.position) }
+  Mark {
+    number: entry.number,
+    shown: later_reports(entry).map(report => report.position),
+    cuts: entry.parts.map(part => cut_of(entry, part)),
+  }
 }
 
 pub view RecutQuestion(title: Str, entries: [EntryView], on.answer: Bool) {
   live has_reports = entries.any(entry => not later_reports(entry).is_empty())
+  live is_long = @has_reports or entries.sum(entry => entry.parts.size) > 1
 
   <dialog.AlertDialog
     class="recut-question"
@@ -23,12 +28,19 @@ pub view RecutQuestion(title: Str, entries: [EntryView], on.answer: Bool) {
     aria-describedby="recut-detail"
     on.close={on.answer(false)}
   >
-    // A long list opens at its top, so each report is passed on the way to the buttons.
-    <h2 tabindex="-1" autofocus={@has_reports}>{title}</h2>
+    // A long list opens at its top, so each part and report is passed on the way to the buttons.
+    <h2 tabindex="-1" autofocus={@is_long}>{title}</h2>
     <div id="recut-detail" class="stack">
-      <p class="muted">
-        {entries.map(entry => "{entry.kitchen}: {entry.parts.map(label_of).join(", ")}.").join(" ")}
-      </p>
+      <ul class="asked-parts">
+        for entry in entries {
+          for part in entry.parts {
+            <li>
+              <p class="muted">"{entry.kitchen}: {label_of(part)}"</p>
+              <p><b>{cut_of(entry, part).label()}</b></p>
+            </li>
+          }
+        }
+      </ul>
       if @has_reports {
         <ul class="reports">
           for entry in entries {
@@ -50,7 +62,7 @@ pub view RecutQuestion(title: Str, entries: [EntryView], on.answer: Bool) {
       }
     </div>
     <footer>
-      <button autofocus={not @has_reports} on.click={on.answer(false)}>"Cancel"</button>
+      <button autofocus={not @is_long} on.click={on.answer(false)}>"Cancel"</button>
       <button class="primary" on.click={on.answer(true)}>"Yes, recut"</button>
     </footer>
   </dialog.AlertDialog>
