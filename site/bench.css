@@ -55,6 +55,7 @@
 .entry { --gap: .6rem; padding: 1rem }
 .entry-parts, .reports { display: grid; gap: .2rem; margin: 0; padding: 0; list-style: none }
 .entry-parts li { display: flex; justify-content: space-between; align-items: baseline; gap: 1rem; margin: 0 }
+.entry-parts .cut { margin: 0; font-size: .875rem }
 .entry-parts a { color: inherit; text-decoration: none }
 .entry-parts a:hover { text-decoration: underline }
 .reports { gap: .5rem }

@@ -78,7 +78,11 @@ fn entries_are_well_formed(db: State) -> Bool {
 
   db.entries.all()
     .to_list()
-    .all(((_, entry)) => are_alike(db, entry.part_ids) and has_own_reports(entry))
+    .all(
+      ((_, entry)) => are_alike(db, entry.part_ids)
+        and has_one_sheet(db, entry)
+        and has_own_reports(entry)
+    )
 }
 
 fn are_alike(db: State, ids: [PartId]) -> Bool {
@@ -89,10 +93,19 @@ fn are_alike(db: State, ids: [PartId]) -> Bool {
   kitchen_id = db.cabinets.get(ids[0].cabinet_id)?.kitchen_id
   ids.all(id => {
     db.part(id) is some(part)
-      and part.stock == first.stock
       and part.is_front() == first.is_front()
       and db.cabinets.get(id.cabinet_id)?.kitchen_id == kitchen_id
   })
+}
+
+fn has_one_sheet(db: State, entry: Entry) -> Bool {
+  claim result == sound.has_one_sheet(db.cabinets.contents(), entry)
+
+  for at in 1..entry.part_ids.size {
+    if db.cut_in(entry, at)?.stock != db.cut_in(entry, 0)?.stock { return false }
+  }
+
+  true
 }
 
 fn has_own_reports(entry: Entry) -> Bool {

@@ -1,7 +1,7 @@
 // Each test spoils a sound shop in one way. The audit is proved to agree with sound.stet, so these
 // would also notice if that were weakened.
 import ./state {
-  Cabinet, Kitchen, drawer_base, finish, owed, part, report_by, sample_state, signed, stack,
+  Cabinet, Kitchen, cuts, drawer_base, finish, owed, part, report_by, sample_state, signed, stack,
 }
 import ../share/materials { Stock }
 
@@ -97,6 +97,18 @@ test "even an old entry's parts exist, and are alike in all that's taken from it
   expect not is_sound_after(db => {
     db.cabinets.put("b3", odd)
     db.entries.put(3, Entry { ..recut, part_ids: stack("b3") })
+  })
+}
+
+test "a closed entry's sheet is the one that it closed with" {
+  recut = Entry { ..entry_for(stack("b3")), recut: signed(:sawyer), closed_with: cuts(stack("b3")) }
+  var changed = drawer_base("B3"), mixed = copy recut
+  changed.parts[1].stock.thickness = 22
+  mixed.closed_with[1].stock.thickness = 22
+  expect not is_sound_with(mixed)
+  expect is_sound_after(db => {
+    db.cabinets.put("b3", changed)
+    db.entries.put(3, recut)
   })
 }
 

@@ -1,7 +1,7 @@
 // An entry in the log is one trip to the saw, for one part or for one whole grain-matched set.
 // Every report on those parts joins it while it's owed, which is why a part is owed only once.
 import ../share/causes { Cause }
-import ../share/parts { PartId }
+import ../share/parts { Cut, PartId }
 
 pub type Note = Text where it.char_count() <= 300, "Keep the note to 300 characters."
 
@@ -18,7 +18,16 @@ pub data Report {
 pub fn Report.stands(self) -> Bool { @withdrawn is none }
 
 // Reports are only ever added at the end, so a report is known by its position.
-pub data Entry { part_ids: List<PartId>, reports: List<Report>, recut: Signature? = none }
+pub data Entry {
+  part_ids: List<PartId>,
+  reports: List<Report>,
+  recut: Signature? = none,
+
+  // Each part's size and sheet when the entry began, and when it was recut or released. A list is
+  // empty if that happened before parts could be corrected.
+  began_with: List<Cut> = [],
+  closed_with: List<Cut> = [],
+}
 
 pub table Status | label: Str {
   owed           | "Owed"

@@ -60,10 +60,10 @@ pub fn shown(db: State, user: User, number: Int, entry: Entry) -> EntryView {
     status: entry.status(),
     kitchen_id,
     kitchen: access.kitchen(db, kitchen_id).name,
-    stock: first.stock,
+    stock: cut_in(db, entry, 0).stock,
     is_front: first.is_front(),
     is_set: entry.part_ids.size > 1,
-    parts: entry.part_ids.map(id => entry_part(db, entry, id)),
+    parts: List.filled_by(entry.part_ids.size, at => entry_part(db, entry, at)),
     reports: report_views(db, user, entry),
     opened_at: entry.reports[0].made.at,
     closed_at: entry.closed_at(),
@@ -88,13 +88,18 @@ pub fn all_owed(db: State, user: User) -> List<EntryView> {
   db.owed_entries().map(((number, entry)) => shown(db, user, number, entry))
 }
 
-fn entry_part(db: State, entry: Entry, id: PartId) -> EntryPart {
+fn cut_in(db: State, entry: Entry, at: Int) -> Cut {
+  db.cut_in(entry, at) else panic("an entry's parts exist")
+}
+
+fn entry_part(db: State, entry: Entry, at: Int) -> EntryPart {
+  id = entry.part_ids[at]
   (cabinet, part) = (access.cabinet(db, id.cabinet_id), access.part(db, id))
   EntryPart {
     id,
     cabinet_code: cabinet.code,
     name: part.name,
-    size: part.size,
+    size: cut_in(db, entry, at).size,
     is_spoiled: entry.has_spoiled(id),
   }
 }
@@ -108,10 +113,10 @@ fn report_views(db: State, user: User, entry: Entry) -> List<ReportView> {
 
 fn report_view(db: State, user: User, entry: Entry, position: Int) -> ReportView {
   report = entry.reports[position]
-  part = entry_part(db, entry, report.part_id)
+  (cabinet, part) = (access.cabinet(db, report.part_id.cabinet_id), access.part(db, report.part_id))
   ReportView {
     position,
-    part_label: parts.label(part.cabinet_code, part.name),
+    part_label: parts.label(cabinet.code, part.name),
     cause: report.cause,
     note: report.note,
     made: act(db, report.made),
@@ -142,8 +147,8 @@ pub spec fn is_faithful(db: State, view: EntryView) -> Bool {
         and db.cabinets.row(shown.id.cabinet_id)?.kitchen_id == view.kitchen_id
         and db.cabinets.row(shown.id.cabinet_id)?.code == shown.cabinet_code
         and part.name == shown.name
-        and part.stock == view.stock
-        and part.size == shown.size
+        and sound.cut_in(db.cabinets.contents(), entry, i)
+          == Cut { size: shown.size, stock: view.stock }
         and part.is_front() == view.is_front
         and shown.is_spoiled
           == any report in entry.reports { report.withdrawn is none and report.part_id == shown.id }

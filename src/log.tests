@@ -49,6 +49,8 @@ test "the log keeps every entry, and can be searched and filtered" with scenario
     expect tab.texts(entry_links) == ["Entry 1"]
     tab.click("Entry 1")
     expect tab.has_text(css(".entry"), "Sam, ") and tab.count(css(".reports li")) == 2
+    expect tab.texts(css(".entry .cut"))
+      == [176, 248, 284].map(length => "{length} × 596, White oak veneer, 19 mm")
     expect tab.count(css(".reports button")) == 0
     tab.visit("/log/4")
     expect tab.is_visible("There's no entry 4 in the log.")

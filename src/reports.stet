@@ -88,7 +88,7 @@ fn file(edit db: State, report: Report) -> Receipt {
       and sound.is_whole(db.sets.contents(), part_ids)
   }
 
-  db.entries.insert(number, Entry { part_ids, reports: [report] })
+  db.entries.insert(number, Entry { part_ids, reports: [report], began_with: db.cuts_of(part_ids) })
   Receipt { number, part_count: part_ids.size, was_owed: false }
 }
 
@@ -128,6 +128,7 @@ export mutation withdraw(edit db: State, edit tx: Tx, number: Int, position: Int
   }
 
   changed.withdraw(position, Signature { user_id: tx.user_id, at: tx.now })
+  if not changed.is_owed() { changed.closed_with = db.cuts_of(changed.part_ids) }
   db.entries.put(number, changed)
   not changed.is_owed()
 }

@@ -2,6 +2,7 @@
 // purpose, so that one slip can't change both. `was` is the row before the change, or none if it's
 // new, and `now` is the row after it, or none if it's been removed.
 import unicode
+import ../share/parts { Cut, PartId }
 import ./entry { Entry, Report, Signature }
 import ./state { Kitchen, State }
 
@@ -24,6 +25,27 @@ pub fn starts_with_whole_set(db: State, was: Entry?, now: Entry?) -> Bool {
 pub fn keeps_history(was: Entry?, now: Entry?) -> Bool {
   earlier = was else return true
   earlier.is_owed() and now?.part_ids == earlier.part_ids
+}
+
+// An entry takes its parts' sizes and sheets when it begins, and again when it closes.
+pub fn records_cuts(db: State, was: Entry?, now: Entry?) -> Bool {
+  entry = now else return true
+  began_truly = if was is some(earlier) {
+    entry.began_with == earlier.began_with
+  } else {
+    are_cut_as(db, entry.part_ids, entry.began_with)
+  }
+
+  began_truly and (entry.is_owed() or are_cut_as(db, entry.part_ids, entry.closed_with))
+}
+
+fn are_cut_as(db: State, ids: [PartId], cuts: [Cut]) -> Bool {
+  if cuts.size != ids.size { return false }
+  for i, id in ids {
+    if db.part(id)?.cut() != cuts[i] { return false }
+  }
+
+  true
 }
 
 // A report is made in its author's own name. After that, all that can happen to it is a withdrawal.

@@ -107,6 +107,13 @@ export mutation mark_recut(edit db: State, edit tx: Tx, marks: List<Mark>) {
     }
   }
 
+  // No part is marked at a size or a sheet other than the sawyer was shown.
+  claim every number, now in db.entries.contents() {
+    if now.recut is not none and (old db).entries.row(number) != now {
+      any mark in marks { mark.number == number and mark.cuts == now.closed_with }
+    }
+  }
+
   claim if fails { identical(db, old db) }
 
   spec signature = Signature { user_id: (old tx).user_id, at: (old tx).now }
@@ -124,9 +131,11 @@ export mutation mark_recut(edit db: State, edit tx: Tx, marks: List<Mark>) {
     invariant marks_just(old db, db, distinct[..done], signature)
     invariant if sound.is_sound(old db) { sound.is_sound(db) }
 
+    owed = access.entry(db, number)
     db.entries.put(number, Entry {
-      ..access.entry(db, number),
+      ..owed,
       recut: Signature { user_id: tx.user_id, at: tx.now },
+      closed_with: db.cuts_of(owed.part_ids),
     })
   }
 }
@@ -209,7 +218,9 @@ spec fn marks_just(before: State, after: State, numbers: [Int], signature: Signa
       if numbers.has(number) {
         before.entries.row(number) is some(was)
           and was.is_owed()
-          and after.entries.row(number) == Entry { ..was, recut: signature }
+          and after.entries.row(number) is some(now)
+          and now == Entry { ..was, recut: signature, closed_with: now.closed_with }
+          and sound.are_cut_as(before.cabinets.contents(), was.part_ids, now.closed_with)
       } else {
         after.entries.row(number) == before.entries.row(number)
       }

@@ -29,6 +29,13 @@ pub spec fn are_cut_as(cabinets: SpecMap<Text, Cabinet>, ids: [PartId], cuts: [C
   cuts.size == ids.size and every i in 0..ids.size { part_at(cabinets, ids[i])?.cut() == cuts[i] }
 }
 
+// What an entry has to show for the part at this position.
+pub spec fn cut_in(cabinets: SpecMap<Text, Cabinet>, entry: Entry, at: Int) -> Cut? {
+  id = try entry.part_ids.get(at)
+  if not entry.is_owed() and at < entry.closed_with.size { return entry.closed_with[at] }
+  part_at(cabinets, id)?.cut()
+}
+
 spec fn are_different(ids: [PartId]) -> Bool {
   every i in 0..ids.size {
     every j in 0..i { ids[i] != ids[j] }
@@ -90,11 +97,13 @@ pub spec fn entries_are_well_formed(
   entries: SpecMap<Int, Entry>,
 ) -> Bool {
   every _, entry in entries {
-    are_alike(cabinets, entry.part_ids) and has_own_reports(entry)
+    are_alike(cabinets, entry.part_ids)
+      and has_one_sheet(cabinets, entry)
+      and has_own_reports(entry)
   }
 }
 
-// The screens take an entry's kitchen, its sheet and whether it's sprayed from its first part.
+// The screens take an entry's kitchen and whether it's sprayed from its first part.
 pub spec fn are_alike(cabinets: SpecMap<Text, Cabinet>, ids: [PartId]) -> Bool {
   ids.size >= 1 and are_different(ids) and every id in ids { is_like(cabinets, id, ids[0]) }
 }
@@ -102,9 +111,15 @@ pub spec fn are_alike(cabinets: SpecMap<Text, Cabinet>, ids: [PartId]) -> Bool {
 pub spec fn is_like(cabinets: SpecMap<Text, Cabinet>, id: PartId, first_id: PartId) -> Bool {
   part_at(cabinets, id) is some(part)
     and part_at(cabinets, first_id) is some(first)
-    and part.stock == first.stock
     and part.is_front() == first.is_front()
     and cabinets.get(id.cabinet_id)?.kitchen_id == cabinets.get(first_id.cabinet_id)?.kitchen_id
+}
+
+// They take its sheet from that part too. Once it has closed, its parts may go their own ways.
+pub spec fn has_one_sheet(cabinets: SpecMap<Text, Cabinet>, entry: Entry) -> Bool {
+  every at in 0..entry.part_ids.size {
+    cut_in(cabinets, entry, at)?.stock == cut_in(cabinets, entry, 0)?.stock
+  }
 }
 
 // An entry has a report, and each one, even if it joined later, is on one of the entry's parts.

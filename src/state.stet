@@ -6,7 +6,7 @@ import server/saved_state
 import server/store
 import ../share/designs { Plan }
 import ../share/materials { Finish }
-import ../share/parts { Part, PartId }
+import ../share/parts { Cut, Part, PartId }
 import ./audit
 import ./entry { Entry, Signature, Status }
 import ./roles { Role }
@@ -127,6 +127,22 @@ pub fn State.part(self, id: PartId) -> Part? {
 
   cabinet = try @cabinets.get(id.cabinet_id)
   if 1 <= id.number <= cabinet.parts.size { cabinet.parts[id.number - 1] } else { none }
+}
+
+// The present sizes and sheets of an entry's parts.
+pub fn State.cuts_of(self, part_ids: [PartId]) -> List<Cut> {
+  claim sound.are_cut_as(@cabinets.contents(), part_ids, result)
+
+  part_ids.map(id => (@part(id) else panic("an entry's parts exist")).cut())
+}
+
+// The size and the sheet that an entry shows for the part at this position.
+pub fn State.cut_in(self, entry: Entry, at: Int) -> Cut? {
+  require 0 <= at < entry.part_ids.size
+  claim result == sound.cut_in(@cabinets.contents(), entry, at)
+
+  if not entry.is_owed() and at < entry.closed_with.size { return entry.closed_with[at] }
+  @part(entry.part_ids[at])?.cut()
 }
 
 // The rules and the mutations both use these lookups, so each claims what it finds in terms of the
@@ -273,6 +289,12 @@ pub State is saved_state.Stored {
       entries.all_changes(before.entries, (_, was, now) => rules.keeps_history(was, now))
     kept_history = tx.keeps_rule("an old entry is kept as it was", same_history)
     proved require kept_history
+
+    true_cuts =
+      entries.all_changes(before.entries, (_, was, now) => rules.records_cuts(after, was, now))
+    kept_cuts =
+      tx.keeps_rule("an entry records the sizes that it begins and closes with", true_cuts)
+    proved require kept_cuts
 
     honest =
       entries.all_changes(before.entries, (_, was, now) => rules.keeps_reports(was, now, signature))

@@ -20,7 +20,17 @@ pub fn report_by(role: Role, part_id: PartId) -> Report {
   Report { part_id, cause: :chipped, note: "", made: signed(role) }
 }
 
-pub const owed = Entry { part_ids: stack("b1"), reports: [report_by(:bench_hand, part("b1", 2))] }
+// Every cabinet here is a drawer base.
+pub fn cuts(ids: [PartId]) -> List<Cut> {
+  ids.map(id => drawer_base("B1").parts[id.number - 1].cut())
+}
+
+fn begun(part_ids: List<PartId>, reports: List<Report>) -> Entry {
+  Entry { part_ids, reports, began_with: cuts(part_ids) }
+}
+
+pub const owed = begun(stack("b1"), [report_by(:bench_hand, part("b1", 2))])
+const closing = Entry { ..owed, closed_with: cuts(stack("b1")) }
 
 // Both cabinets have a set of three fronts. B1's has been recut once, and is owed again.
 pub fn sample_state() -> State {
@@ -31,7 +41,7 @@ pub fn sample_state() -> State {
     sample.sets.insert(id, GrainSet { kitchen_id: "elm", part_ids: stack(id) })
   }
 
-  sample.entries.insert(1, Entry { ..owed, recut: signed(:sawyer) })
+  sample.entries.insert(1, Entry { ..closing, recut: signed(:sawyer) })
   sample.entries.insert(2, owed)
   sample
 }
@@ -89,23 +99,26 @@ test "a cabinet in the log never changes" {
 
 test "a new entry is for the spoiled part's whole set, and nothing else" {
   (front, side) = (part("b2", 1), part("b2", 4))
-  expect may_save(:finisher, 3, Entry {
-    part_ids: stack("b2"),
-    reports: [report_by(:finisher, front)],
-  })
-
-  expect may_save(:finisher, 3, Entry { part_ids: [side], reports: [report_by(:finisher, side)] })
+  expect may_save(:finisher, 3, begun(stack("b2"), [report_by(:finisher, front)]))
+  expect may_save(:finisher, 3, begun([side], [report_by(:finisher, side)]))
+  expect not may_save(:finisher, 3, begun([front], [report_by(:finisher, front)]))
+  expect not may_save(:finisher, 3, begun([side, front], [report_by(:finisher, side)]))
   expect not may_save(:finisher, 3, Entry {
-    part_ids: [front],
-    reports: [report_by(:finisher, front)],
+    ..begun(stack("b2"), []),
+    closed_with: cuts(stack("b2")),
   })
+}
 
-  expect not may_save(:finisher, 3, Entry {
-    part_ids: [side, front],
-    reports: [report_by(:finisher, side)],
-  })
-
-  expect not may_save(:finisher, 3, Entry { part_ids: stack("b2"), reports: [] })
+test "an entry records the sizes that it begins and closes with" {
+  fresh = begun(stack("b2"), [report_by(:finisher, part("b2", 1))])
+  wrong: List<List<Cut>> = [[], cuts(stack("b1")).reversed(), cuts(stack("b1")[..2])]
+  for given in wrong {
+    expect not may_save(:finisher, 3, Entry { ..fresh, began_with: given })
+    expect not may_save(:finisher, 2, Entry { ..owed, began_with: given })
+    expect not may_save(:sawyer, 2, Entry { ..owed, recut: signed(:sawyer), closed_with: given })
+    reports = [Report { ..owed.reports[0], withdrawn: signed(:foreman) }]
+    expect not may_save(:foreman, 2, Entry { ..owed, reports, closed_with: given })
+  }
 }
 
 test "a part is owed only once" {
@@ -119,7 +132,7 @@ test "an old entry is kept as it was" (role: Role) {
   expect not may_save(role, 2, Entry { ..owed, part_ids: [part("b1", 2)] })
   reports = owed.reports + [report_by(role, part("b1", 1))]
   expect may_save(role, 2, Entry { ..owed, reports })
-  expect not may_save(role, 1, Entry { ..owed, reports, recut: signed(:sawyer) })
+  expect not may_save(role, 1, Entry { ..closing, reports, recut: signed(:sawyer) })
 }
 
 test "nobody forges or rewrites a report" {
@@ -131,15 +144,17 @@ test "nobody forges or rewrites a report" {
     [first, report_by(:finisher, first.part_id)],
   ]
 
-  for reports in tampered { expect not may_save(:foreman, 2, Entry { ..owed, reports }) }
+  for reports in tampered {
+    expect not may_save(:foreman, 2, Entry { ..closing, reports })
+  }
 }
 
 test "only its author or the foreman withdraws a report" (role: Role) {
   reports = [Report { ..owed.reports[0], withdrawn: signed(role) }]
-  expect may_save(role, 2, Entry { ..owed, reports }) == (role is :bench_hand | :foreman)
+  expect may_save(role, 2, Entry { ..closing, reports }) == (role is :bench_hand | :foreman)
 }
 
 test "only the sawyer marks parts recut, in their own name" (role: Role) {
-  expect may_save(role, 2, Entry { ..owed, recut: signed(role) }) == (role is :sawyer)
-  expect not may_save(:sawyer, 2, Entry { ..owed, recut: signed(:foreman) })
+  expect may_save(role, 2, Entry { ..closing, recut: signed(role) }) == (role is :sawyer)
+  expect not may_save(:sawyer, 2, Entry { ..closing, recut: signed(:foreman) })
 }

@@ -23,7 +23,10 @@ pub view EntryCard(entry: EntryView) {
     <ul class="entry-parts">
       for part in entry.parts {
         <li>
-          <a href="/cabinets/{part.id.cabinet_id}?part={part.id.number}">{label_of(part)}</a>
+          <div>
+            <a href="/cabinets/{part.id.cabinet_id}?part={part.id.number}">{label_of(part)}</a>
+            <p class="cut muted">{cut_of(entry, part).label()}</p>
+          </div>
           if entry.status is not :released {
             if part.is_spoiled {
               <small class="danger">"spoiled"</small>
