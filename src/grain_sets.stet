@@ -47,8 +47,7 @@ export mutation add(edit db: State, edit tx: Tx, part_ids: List<PartId>) {
   db.sets.insert(tx.new_id(), GrainSet { kitchen_id, part_ids })
 }
 
-// Today's designs cut all of a kitchen's fronts from one kind of sheet. But a cabinet keeps the
-// parts that it was saved with, so a later design's fronts may not match them.
+// A kitchen's fronts start out on one kind of sheet, but any may have been corrected to another.
 fn check_can_match(db: State, kitchen_id: Str, stock: Stock, id: PartId) {
   claim succeeds
     == (sound.is_grained_front(db.cabinets.contents(), id, kitchen_id, stock)

@@ -3,6 +3,8 @@ import server/scenarios
 import ./account { joined }                          // so that stet eval has it
 import ./reports { spoil }                           // so that stet eval has it
 import ./samples { cabinet_in, open_shop, part_in }  // so that stet eval has them
+import ./corrections
+import ./entry { Status }
 import ./setup
 
 // Starts the server and runs a scene.
@@ -11,6 +13,16 @@ pub fn play(scene: fn()) { scenarios.run(main, settings: scene_settings(), scene
 // Stands in for main, to start on data that already has two kitchens of one name.
 pub fn main_on_twins() -> u8 {
   setup.save_twins() catch _ { panic("the twins weren't saved") }
+  main()
+}
+
+// Stands in for main, to start on an entry from before parts could be corrected. OLD_ENTRY is its
+// status, and is blank for a restart.
+pub fn main_on_old_log() -> u8 {
+  if Status.from_name(Env.get("OLD_ENTRY") else "") is some(status) {
+    corrections.save_old_log(status) catch _ { panic("the old log wasn't saved") }
+  }
+
   main()
 }
 

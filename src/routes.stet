@@ -4,6 +4,7 @@ import server/http
 import ./account
 import ./account_mail
 import ./booth
+import ./corrections
 import ./grain_sets
 import ./kitchens
 import ./log
@@ -26,6 +27,7 @@ pub fn config() -> http.Config {
 pub fn add(edit router: backend.Router) {
   account.add_routes(edit router)
   booth.add_routes(edit router)
+  corrections.add_routes(edit router)
   grain_sets.add_routes(edit router)
   kitchens.add_routes(edit router)
   log.add_routes(edit router)

@@ -2,9 +2,9 @@
 // purpose, so that one slip can't change both. `was` is the row before the change, or none if it's
 // new, and `now` is the row after it, or none if it's been removed.
 import unicode
-import ../share/parts { Cut, PartId }
+import ../share/parts { Cut, Part, PartId }
 import ./entry { Entry, Report, Signature }
-import ./state { Kitchen, State }
+import ./state { Cabinet, Correction, Kitchen, State }
 
 // Older data may have two kitchens of one name, so only a name that's new to its kitchen is tested.
 pub fn takes_no_others_name(db: State, id: Str, was: Kitchen?, now: Kitchen?) -> Bool {
@@ -13,6 +13,39 @@ pub fn takes_no_others_name(db: State, id: Str, was: Kitchen?, now: Kitchen?) ->
   if was is some(earlier) and unicode.name_key(earlier.name) == key { return true }
   rows = db.kitchens.all().to_list()
   rows.all(((other_id, other)) => other_id == id or unicode.name_key(other.name) != key)
+}
+
+pub fn is_same_cabinet(was: Cabinet?, now: Cabinet?) -> Bool {
+  earlier = was else return true
+  later = now else return false
+  later.kitchen_id == earlier.kitchen_id and later.code == earlier.code and later.plan == earlier.plan
+}
+
+// Every part stays in its place, and only its size and its sheet may change.
+pub fn keeps_numbers(was: Cabinet?, now: Cabinet?) -> Bool {
+  (some(earlier), some(later)) = (was, now) else return true
+  if later.parts.size < earlier.parts.size { return false }
+  for i, part in earlier.parts {
+    if part != Part { ..later.parts[i], size: part.size, stock: part.stock } { return false }
+  }
+
+  true
+}
+
+// A change corrects one part of a cabinet at most, and adds a true record of that to the others.
+pub fn records_corrections(was: Cabinet?, now: Cabinet?, signature: Signature) -> Bool {
+  later = now else return true
+  earlier = was else return later.corrections.is_empty()
+  var is_corrected = false
+  for i in 0..min(earlier.parts.size, later.parts.size) {
+    (old_cut, new_cut) = (earlier.parts[i].cut(), later.parts[i].cut())
+    if old_cut == new_cut { continue }
+    record = Correction { number: i + 1, was: old_cut, now: new_cut, made: signature }
+    if later.corrections != earlier.corrections + [record] { return false }
+    is_corrected = true
+  }
+
+  is_corrected or later.corrections == earlier.corrections
 }
 
 pub fn starts_with_whole_set(db: State, was: Entry?, now: Entry?) -> Bool {

@@ -29,11 +29,18 @@ pub spec fn are_cut_as(cabinets: SpecMap<Text, Cabinet>, ids: [PartId], cuts: [C
   cuts.size == ids.size and every i in 0..ids.size { part_at(cabinets, ids[i])?.cut() == cuts[i] }
 }
 
-// What an entry has to show for the part at this position.
+pub spec fn first_cut(cabinets: SpecMap<Text, Cabinet>, id: PartId) -> Cut? {
+  cabinet = try cabinets.get(id.cabinet_id)
+  if cabinet.corrections.first_where(it => it.number == id.number) is some(first) { return first.was }
+  part_at(cabinets, id)?.cut()
+}
+
+// What an entry has to show for the part at this position. One that closed without saving its sizes
+// did so before any part was corrected.
 pub spec fn cut_in(cabinets: SpecMap<Text, Cabinet>, entry: Entry, at: Int) -> Cut? {
   id = try entry.part_ids.get(at)
-  if not entry.is_owed() and at < entry.closed_with.size { return entry.closed_with[at] }
-  part_at(cabinets, id)?.cut()
+  if entry.is_owed() { return part_at(cabinets, id)?.cut() }
+  if at < entry.closed_with.size { entry.closed_with[at] } else { first_cut(cabinets, id) }
 }
 
 spec fn are_different(ids: [PartId]) -> Bool {

@@ -25,8 +25,21 @@ pub type CabinetCode = Text
 
 pub data Kitchen { name: KitchenName, finish: Finish, is_delivered: Bool = false }
 
+// A change to the size or the sheet of the part that has this number.
+pub data Correction { number: Int, was: Cut, now: Cut, made: Signature }
+
 // The parts are saved, so that a later change to a design can't alter what was built.
-pub data Cabinet { kitchen_id: Text, code: CabinetCode, plan: Plan, parts: List<Part> }
+pub data Cabinet {
+  kitchen_id: Text,
+  code: CabinetCode,
+  plan: Plan,
+  parts: List<Part>,                   // as they're to be cut now
+  corrections: List<Correction> = [],  // with the oldest first
+}
+
+pub fn Cabinet.times_corrected(self, number: Int) -> Int {
+  @corrections.count(it => it.number == number)
+}
 
 pub data CabinetIndexes { kitchen: store.Index<Text>, code: store.Index<(Text, Text)> }
 
@@ -129,6 +142,18 @@ pub fn State.part(self, id: PartId) -> Part? {
   if 1 <= id.number <= cabinet.parts.size { cabinet.parts[id.number - 1] } else { none }
 }
 
+// A part's size and sheet before any correction, which is all that an older entry can have had.
+pub fn State.first_cut(self, id: PartId) -> Cut? {
+  claim result == sound.first_cut(@cabinets.contents(), id)
+
+  cabinet = try @cabinets.get(id.cabinet_id)
+  if cabinet.corrections.first_where(it => it.number == id.number) is some(first) {
+    return first.was
+  }
+
+  @part(id)?.cut()
+}
+
 // The present sizes and sheets of an entry's parts.
 pub fn State.cuts_of(self, part_ids: [PartId]) -> List<Cut> {
   claim sound.are_cut_as(@cabinets.contents(), part_ids, result)
@@ -141,8 +166,8 @@ pub fn State.cut_in(self, entry: Entry, at: Int) -> Cut? {
   require 0 <= at < entry.part_ids.size
   claim result == sound.cut_in(@cabinets.contents(), entry, at)
 
-  if not entry.is_owed() and at < entry.closed_with.size { return entry.closed_with[at] }
-  @part(entry.part_ids[at])?.cut()
+  if entry.is_owed() { return @part(entry.part_ids[at])?.cut() }
+  if at < entry.closed_with.size { entry.closed_with[at] } else { @first_cut(entry.part_ids[at]) }
 }
 
 // The rules and the mutations both use these lookups, so each claims what it finds in terms of the
@@ -273,10 +298,26 @@ pub State is saved_state.Stored {
     kept_sets = tx.keeps_rule("a set doesn't change while its fronts are owed", idle_sets)
     proved require kept_sets
 
-    unlogged =
-      cabinets.all_changes(before.cabinets, (id, was, _) => was is none or not after.is_in_log(id))
-    kept_cabinets = tx.keeps_rule("a cabinet in the log never changes", unlogged)
+    same_cabinets = cabinets.all_changes(
+      before.cabinets,
+      (id, was, now) => rules.is_same_cabinet(was, now) or not after.is_in_log(id),
+    )
+    kept_cabinets =
+      tx.keeps_rule("a cabinet in the log is kept, with its code and its plan", same_cabinets)
     proved require kept_cabinets
+
+    same_numbers =
+      cabinets.all_changes(before.cabinets, (_, was, now) => rules.keeps_numbers(was, now))
+    kept_numbers = tx.keeps_rule("a part's number never comes to mean another part", same_numbers)
+    proved require kept_numbers
+
+    recorded = cabinets.all_changes(
+      before.cabinets,
+      (_, was, now) => rules.records_corrections(was, now, signature),
+    )
+    kept_corrections =
+      tx.keeps_rule("a part's size and sheet only change by a correction", recorded)
+    proved require kept_corrections
 
     whole_sets = entries.all_changes(
       before.entries,

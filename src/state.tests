@@ -91,10 +91,62 @@ test "a set doesn't change while its fronts are owed" {
   expect not is_allowed(:foreman, db => db.sets.put("b1", shorter))
 }
 
-test "a cabinet in the log never changes" {
+test "a cabinet in the log is kept, with its code and its plan" {
   expect is_allowed(:foreman, db => db.cabinets.remove("b2"))
   expect not is_allowed(:foreman, db => db.cabinets.remove("b1"))
   expect not is_allowed(:foreman, db => db.cabinets.put("b1", drawer_base("B9")))
+  var changed = drawer_base("b1")
+  expect is_allowed(:foreman, db => db.cabinets.put("b1", changed))
+  match each(0..3) {
+    0 => changed.plan.width = 601
+    1 => changed.plan.design = :two_drawers
+    else => changed.kitchen_id = "oak"
+  }
+
+  expect not is_allowed(:foreman, db => db.cabinets.put("b1", changed))
+}
+
+// B2 isn't in the log.
+fn may_change_b2(make_edit: fn(edit Cabinet)) -> Bool {
+  var cabinet = drawer_base("b2")
+  make_edit(edit cabinet)
+  is_allowed(:foreman, db => db.cabinets.put("b2", cabinet))
+}
+
+test "a part's number never comes to mean another part" {
+  expect not may_change_b2(it => it.parts.swap(3, 4))  // The two sides are cut alike.
+  expect not may_change_b2(it => it.parts.truncate(20))
+  expect not may_change_b2(it => { it.parts[3].name = "End panel" })
+  expect not may_change_b2(it => { it.parts[3].kind = :door })
+  expect not may_change_b2(it => { it.parts[3].block.depth -= 20 })
+}
+
+test "a part's size and sheet only change by a correction" (role: Role) {
+  var shorter = drawer_base("b1")
+  was = shorter.parts[3].cut()
+  shorter.parts[3].size.length = 700
+  record = Correction { number: 4, was, now: shorter.parts[3].cut(), made: signed(role) }
+  expect is_allowed(role, db => db.cabinets.put("b1", Cabinet { ..shorter, corrections: [record] }))
+    == (role is :foreman)
+
+  untrue: List<List<Correction>> = [
+    [],
+    [record, record],
+    [Correction { ..record, number: 5 }],
+    [Correction { ..record, was: record.now }],
+    [Correction { ..record, now: was }],
+    [Correction { ..record, made: Signature { ..record.made, user_id: "ann" } }],
+  ]
+  for corrections in untrue {
+    expect not is_allowed(role, db => db.cabinets.put("b1", Cabinet { ..shorter, corrections }))
+  }
+
+  expect not may_change_b2(it => it.corrections.push(record))
+  expect not is_allowed(role, db => db.cabinets.put("b9", Cabinet {
+    ..shorter,
+    code: "B9",
+    corrections: [record],
+  }))
 }
 
 test "a new entry is for the spoiled part's whole set, and nothing else" {

@@ -1,0 +1,44 @@
+// How the foreman corrects a part's size or its sheet.
+import calls
+import server/backend { Tx }
+import ../share/measures { Measures }
+import ../share/parts { Part, PartId }
+import ./access
+import ./entry { Signature }
+import ./sound
+import ./state { Correction, State }
+
+// `times_corrected` is how many corrections the part had when the form was opened. Its old size
+// wouldn't do, since that may have been changed and put back. Returns whether anything changed.
+export mutation add(
+  edit db: State,
+  edit tx: Tx,
+  id: PartId,
+  times_corrected: Int,
+  entered: Measures,
+) -> Bool {
+  claim if succeeds and sound.is_sound(old db) { sound.is_sound(db) }
+
+  access.permit(tx.role, :set_up_kitchens)
+  var cabinet = access.cabinet(db, id.cabinet_id)
+  (part, cut) = (access.part(db, id), entered.cut())
+  label = parts.label(cabinet.code, part.name)
+  if times_corrected != cabinet.times_corrected(id.number) {
+    fail calls.invalid(
+      "{label} has been corrected since you opened this form, so nothing was saved. Cancel, check its size, and open the form again."
+    )
+  }
+
+  if cut == part.cut() { return false }
+  if cut.stock != part.stock and db.set_of(id) is not none {
+    fail calls.invalid(
+      "{label} is in a grain-matched set, so its sheet can't change. Undo the set first."
+    )
+  }
+
+  made = Signature { user_id: tx.user_id, at: tx.now }
+  cabinet.parts[id.number - 1] = Part { ..part, size: cut.size, stock: cut.stock }
+  cabinet.corrections.push(Correction { number: id.number, was: part.cut(), now: cut, made })
+  db.cabinets.put(id.cabinet_id, cabinet)
+  true
+}
