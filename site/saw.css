@@ -13,10 +13,11 @@
 .ticket .job b { color: var(--foreground) }
 .ticket > button { min-height: 2.75rem }
 .cuts, .why { margin: 0; padding: 0; list-style: none }
-.cuts li { display: flex; align-items: baseline; gap: .75rem; margin: 0 }
-.cuts .size { flex: none; min-width: 7.25rem; font-size: 1.25rem; font-weight: 700; font-variant-numeric: tabular-nums }
+.cuts li { display: grid; grid-template-columns: auto minmax(0, 1fr); align-items: baseline; gap: 0 .75rem; margin: 0 }
+.cuts .size { min-width: 7.25rem; font-size: 1.25rem; font-weight: 700; font-variant-numeric: tabular-nums }
 .cuts.set { padding-inline-start: .65rem; border-inline-start: 3px dashed var(--primary-text) }
 .cuts.set .size { min-width: 6.4rem }
+.corrected { grid-column: 1 / -1; font-size: .85rem; font-weight: 600; color: light-dark(#855400, #ffd75e) }
 .ticket .in-sequence { margin-top: .25rem; font-size: .85rem; font-weight: 600; color: var(--primary-text) }
 .why { display: grid; gap: .35rem; align-content: start; font-size: .9rem; overflow-wrap: anywhere }
 .why li { margin: 0 }

@@ -1,4 +1,5 @@
 import tasks
+import test_tabs { css, wait }
 import server/rules
 import server/saved_state
 import server/scenarios { TestClient, kill, start }
@@ -13,10 +14,11 @@ import ./main { main_on_old_log, play, scene_settings }
 import ./people { invited }
 import ./reports { spoil }
 import ./samples { Shop, open_shop, part_in }
-import ./saw { cuts_in, marking }
+import ./saw { corrected_in, cuts_in, marking }
 import ./setup { drawers, walnut }
 import ./state { Cabinet, Kitchen }
 import ./grain_sets
+import ./log
 
 pub fn sized(
   length: Span,
@@ -68,7 +70,8 @@ fn correct_around_entry_2(foreman: TestClient, side: PartId) {
   expect spoil(foreman, side, times_recut: 1).number == 2
   groups = foreman.send(Server.saw.recut_summary()).groups
   expect groups.map(group => group.stock.label()) == ["White melamine, 16 mm"]
-  expect groups[0].entries[0].parts.map(part => part.size.label()) == ["700 × 554"]
+  [part] = groups[0].entries[0].parts else panic("one part")
+  expect part.size.label() == "700 × 554" and part.corrected_from is none
 
   _ = foreman.send(Server.reports.withdraw(2, 0))
   correct(foreman, side, sized(690, 554, :melamine, 16), times: 1)
@@ -139,6 +142,21 @@ test "and so does one that was released" with scenarios {
   })
 }
 
+test "one that was owed is corrected from the size that it had then" with scenarios {
+  scenarios.run(main_on_old_log, settings: scene_settings() + ["OLD_ENTRY=owed"], () => {
+    foreman = signed_in("foreman")
+    for times, entered in [sized(700, 554), sized(690, 554)] {
+      correct(foreman, old_side, entered, times: times)
+    }
+
+    part = foreman.send(Server.log.one(1)).parts[0]
+    expect part.size.label() == "690 × 554"
+      and part.corrected_from?.label() == "720 × 554, Birch plywood, 18 mm"
+    _ = foreman.send(Server.reports.withdraw(1, 0))
+    expect labels_in(foreman, 1) == ["690 × 554, Birch plywood, 18 mm"]
+  })
+}
+
 test "a front in a set may be resized, but keeps its sheet" with scenarios {
   play(() => {
     Shop { foreman, bo, sam, alder, .. } = open_shop()
@@ -184,6 +202,126 @@ test "a form that was opened before a correction is refused, even if that was pu
 
     correct(foreman, part_in(alder, "B3 Right side"), sized(700, 554))
     expect cut_of(foreman, side) == "720 × 554, Birch plywood, 18 mm"
+  })
+}
+
+// ## At the saw and the booth
+
+const from_720 = "Corrected from 720 × 554, Birch plywood, 18 mm"
+
+test "the saw has the new size at once, and the one that its entry began with"
+    with scenarios, test_tabs {
+  play(() => {
+    Shop { foreman, bo, sam, alder, .. } = open_shop()
+    side = part_in(alder, "B3 Left side")
+    _ = spoil(bo, side, :wrong_size)
+    tab = sam.open_tab("/saw")
+    correct(foreman, side, sized(720, 534))
+    wait(15s)
+    expect tab.texts(css(".cuts li")) == ["720 × 534 B3 left side {from_720}"]
+    expect tab.texts(css(".amount")) == ["1 part · 0.38 m²"]
+    expect cut_of(bo, part_in(alder, "B3 Right side")) == "720 × 554, Birch plywood, 18 mm"
+    tab.set_printing(true)
+    expect tab.is_visible(from_720)
+    tab.set_printing(false)
+
+    correct(foreman, side, sized(720, 530), times: 1)
+    wait(15s)
+    expect tab.texts(css(".cuts li")) == ["720 × 530 B3 left side {from_720}"]
+    correct(foreman, side, sized(720, 554), times: 2)
+    wait(15s)
+    expect tab.texts(css(".cuts li")) == ["720 × 554 B3 left side"]
+  })
+}
+
+type Meanwhile = nothing_more | reported | put_back
+
+test "a part that's corrected while the sawyer is being asked stops the mark"
+    with scenarios, test_tabs {
+  play(() => {
+    Shop { foreman, bo, fay, sam, alder, .. } = open_shop()
+    panels = ["B1 Left side", "B1 Right side", "B1 Bottom"].map(label => part_in(alder, label))
+    for panel in panels { _ = spoil(bo, panel) }
+    tab = sam.open_tab("/saw")
+    tab.click("Mark all Birch plywood, 18 mm recut")
+    (question, backward) = (tab.texts(css("dialog")), marking(sam, [3, 2, 1]))
+    correct(foreman, panels[2], sized(554, 414, :birch_ply, 12))
+    correct(foreman, panels[1], sized(720, 550))
+    wait(15s)
+    expect tab.texts(css("dialog")) == question
+    expect sam.send(backward) fails e and e.message == corrected_in(2)
+
+    match each(Meanwhile.nothing_more, :reported, :put_back) {
+      :nothing_more => {
+        tab.click("Yes, recut")
+        expect tab.is_visible(corrected_in(2))
+        expect tab.texts(css(".stock :is(h2, .job)")) == [
+          "Birch plywood, 18 mm", "Alder Street · Entry 1", "Alder Street · Entry 2",
+          "Birch plywood, 12 mm", "Alder Street · Entry 3",
+        ]
+        tab.click("Mark all Birch plywood, 18 mm recut")
+        expect tab.texts(css(".asked-parts li")) == [
+          "Alder Street: B1 left side 720 × 554, Birch plywood, 18 mm",
+          "Alder Street: B1 right side 720 × 550, Birch plywood, 18 mm {from_720}",
+        ]
+        tab.click("Yes, recut")
+        expect tab.is_visible("2 parts marked recut.")
+      }
+      :reported => {
+        _ = spoil(fay, panels[2])
+        tab.click("Yes, recut")
+        expect tab.is_visible(
+          "Entry 3 has a new report, so nothing was marked. Read it, and mark again."
+        )
+      }
+      :put_back => {
+        correct(foreman, panels[2], sized(554, 414), times: 1)
+        correct(foreman, panels[1], sized(720, 554), times: 1)
+        tab.click("Yes, recut")
+        expect tab.is_visible("3 parts marked recut.")
+      }
+    }
+  })
+}
+
+test "the saw and the booth have a set's resized front in its place, and a door's new sheet"
+    with scenarios, test_tabs {
+  play(() => {
+    Shop { foreman, bo, fay, sam, alder, .. } = open_shop()
+    _ = spoil(bo, part_in(alder, "B2 Middle drawer front"))
+    (saw, booth) = (sam.open_tab("/saw"), fay.open_tab("/booth"))
+    correct(foreman, part_in(alder, "B2 Top drawer front"), sized(170, 596, :white_oak, 19))
+    wait(15s)
+    expect saw.texts(css(".cuts .size")) == ["170 × 596", "248 × 596", "284 × 596"]
+    expect booth.texts(css(".held-fronts small")) == [
+      "170 × 596 · Looks fine, but don't spray",
+      "248 × 596 · Spoiled",
+      "284 × 596 · Looks fine, but don't spray",
+    ]
+    expect booth.attribute(css(".called_back:first-of-type > .face"), "height") == "176"
+
+    door = part_in(alder, "B3 Left door")
+    _ = spoil(bo, door)
+    correct(foreman, door, sized(536, 446, :walnut, 22))
+    wait(15s)
+    expect booth.texts(css(".hold h2 small"))
+      == ["Walnut veneer, 22 mm · Entry 2", "White oak veneer, 19 mm · Entry 1"]
+    expect booth.count(css(".elevation .walnut")) == 1
+  })
+}
+
+test "painted doors that are corrected to oak can be matched" with scenarios, test_tabs {
+  play(() => {
+    Shop { foreman, mill, .. } = open_shop()
+    tab = foreman.open_tab("/kitchens/{mill.id}")
+    expect not tab.is_visible("Match fronts")
+    for door in ["W1 Door", "W3 Door"] {
+      correct(foreman, part_in(mill, door), sized(716, 496, :white_oak, 19))
+    }
+
+    wait(15s)
+    for target in ["Match fronts", "W1 door", "W3 door", "Save the set"] { tab.click(target) }
+    expect tab.texts(css(".sets li > div")) == ["W1 door → W3 door"]
   })
 }
 

@@ -19,6 +19,7 @@ pub data EntryPart {
   cabinet_code: Text,
   name: Text,
   size: CutSize,
+  corrected_from: Cut?,  // what it was when the entry began, if it's owed at something else now
   is_spoiled: Bool,  // If not, it's called back with its set.
 }
 
@@ -92,6 +93,12 @@ fn cut_in(db: State, entry: Entry, at: Int) -> Cut {
   db.cut_in(entry, at) else panic("an entry's parts exist")
 }
 
+fn corrected_from(db: State, entry: Entry, at: Int) -> Cut? {
+  if not entry.is_owed() { return none }
+  began = if at < entry.began_with.size { entry.began_with[at] } else { db.first_cut(entry.part_ids[at]) }
+  if began == cut_in(db, entry, at) { none } else { began }
+}
+
 fn entry_part(db: State, entry: Entry, at: Int) -> EntryPart {
   id = entry.part_ids[at]
   (cabinet, part) = (access.cabinet(db, id.cabinet_id), access.part(db, id))
@@ -100,6 +107,7 @@ fn entry_part(db: State, entry: Entry, at: Int) -> EntryPart {
     cabinet_code: cabinet.code,
     name: part.name,
     size: cut_in(db, entry, at).size,
+    corrected_from: corrected_from(db, entry, at),
     is_spoiled: entry.has_spoiled(id),
   }
 }

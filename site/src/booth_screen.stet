@@ -64,7 +64,7 @@ view HoldCard(hold: Hold) {
     </figure>
     <div>
       <h2>
-        {@entry.kitchen} " " <small>"{@entry.stock.material.label} · Entry {@entry.number}"</small>
+        {@entry.kitchen} " " <small>"{@entry.stock.label()} · Entry {@entry.number}"</small>
       </h2>
       <ul class="held-fronts">
         for part in @entry.parts {

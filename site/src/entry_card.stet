@@ -13,6 +13,10 @@ pub fn cut_of(entry: EntryView, part: EntryPart) -> Cut {
   Cut { size: part.size, stock: entry.stock }
 }
 
+pub view CorrectedFrom(part: EntryPart) {
+  if part.corrected_from is some(cut) { <p class="corrected">"Corrected from {cut.label()}"</p> }
+}
+
 pub view EntryCard(entry: EntryView) {
   <article class="entry card stack" aria-label="Entry {entry.number}">
     <div class="row">

@@ -89,6 +89,7 @@ view KitchenScreen(id: Text) at "/kitchens/{id}" in Shell {
 view KitchenTools(kitchen: KitchenView, on.match) {
   var is_adding = false
   var is_renaming = false
+  live has_grain = kitchen.cabinets.any(cabinet => cabinet.fronts.any(front => front.part.stock.material.has_grain))
 
   fn remove() {
     await Server.setup.remove_kitchen(kitchen.id)
@@ -97,7 +98,7 @@ view KitchenTools(kitchen: KitchenView, on.match) {
 
   <div class="row">
     <button on.click={@is_adding = true}><Icon name={icons.plus}/>"Add a cabinet"</button>
-    if kitchen.finish.fronts.has_grain and not kitchen.cabinets.is_empty() {
+    if @has_grain {
       <button on.click={on.match()}><Icon name={icons.link}/>"Match fronts"</button>
     }
     <menus.Menu class="ghost icon" aria-label="More">

@@ -3,7 +3,7 @@
 import widgets/dialog
 import ../../src/entry_view { EntryView, ReportView }
 import ../../src/saw { Mark }
-import ./entry_card { ByWhom, cut_of, label_of }
+import ./entry_card { ByWhom, CorrectedFrom, cut_of, label_of }
 
 fn later_reports(entry: EntryView) -> List<ReportView> {
   entry.reports.filter(report => report.position > 0 and report.withdrawn is none)
@@ -37,6 +37,7 @@ pub view RecutQuestion(title: Str, entries: [EntryView], on.answer: Bool) {
             <li>
               <p class="muted">"{entry.kitchen}: {label_of(part)}"</p>
               <p><b>{cut_of(entry, part).label()}</b></p>
+              <CorrectedFrom part={part}/>
             </li>
           }
         }

@@ -5,7 +5,7 @@ import widgets/toasts
 import ../../src/entry_view { EntryView }
 import ../../src/saw
 import ../../src/summary { StockGroup, WaitingCabinet }
-import ./entry_card { ByWhom, label_of }
+import ./entry_card { ByWhom, CorrectedFrom, label_of }
 import ./layout { Empty, Shell }
 import ./recut_question { RecutQuestion, mark_for }
 
@@ -107,7 +107,10 @@ view Ticket(entry: EntryView, may_mark: Bool, on.mark) {
       <p class="job"><b>{entry.kitchen}</b> " · Entry {entry.number}"</p>
       <ol class="cuts" class.set={@is_set}>
         for part in entry.parts {
-          <li><span class="size">{part.size.label()}</span> " " <span>{label_of(part)}</span></li>
+          <li>
+            <span class="size">{part.size.label()}</span> " " <span>{label_of(part)}</span>
+            <CorrectedFrom part={part}/>
+          </li>
         }
       </ol>
       if @is_set {

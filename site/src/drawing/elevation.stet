@@ -102,9 +102,11 @@ fn spoken(cabinet: CabinetView) -> Text {
 }
 
 view Front(front: PartView, face: Rect, finish: Finish) {
-  <g class="piece {finish.fronts.name} {front.condition.name}">
+  live material = front.part.stock.material
+
+  <g class="piece {@material.name} {front.condition.name}">
     <rect class="face" x={face.x} y={face.y} width={face.width} height={face.height}/>
-    if finish.fronts.has_grain {
+    if @material.has_grain {
       <GrainLines
         face={face}
         grain={finish.grain}
