@@ -26,6 +26,10 @@
 .notice { padding: .6rem .75rem; font-size: .9rem; background: var(--muted); border-radius: var(--radius) }
 .notice.matched { background: light-dark(#fff1c4, #433612) }
 
+.corrections { display: grid; gap: .4rem; margin: 0; padding: 0; font-size: .875rem; list-style: none }
+.corrections li { margin: 0; padding-inline-start: .6rem; border-inline-start: 3px solid var(--border) }
+.corrections small { display: block; color: var(--muted-foreground) }
+
 .causes { display: grid; grid-template-columns: 1fr 1fr; gap: .35rem; padding: 0; border: 0 }
 .causes label {
   display: flex; align-items: center; gap: .45rem; min-height: 2.75rem; padding: .25rem .5rem;

@@ -1,5 +1,5 @@
 import tasks
-import test_tabs { css, wait }
+import test_tabs { BrowserTab, css, wait }
 import server/rules
 import server/saved_state
 import server/scenarios { TestClient, kill, start }
@@ -322,6 +322,105 @@ test "painted doors that are corrected to oak can be matched" with scenarios, te
     wait(15s)
     for target in ["Match fronts", "W1 door", "W3 door", "Save the set"] { tab.click(target) }
     expect tab.texts(css(".sets li > div")) == ["W1 door → W3 door"]
+  })
+}
+
+// ## On the part's form
+
+pub fn address_of(id: PartId) -> Text { "/cabinets/{id.cabinet_id}?part={id.number}" }
+
+fn begin_correcting(tab: BrowserTab, typed: [(Str, Str)]) {
+  tab.click("Correct size or sheet")
+  for (field, text) in typed { tab.type(field, text) }
+}
+
+const history = css(".corrections li")
+
+test "everyone sees each correction, and saving no change records nothing"
+    with scenarios, test_tabs {
+  play(() => {
+    Shop { foreman, bo, fay, sam, alder, .. } = open_shop()
+    side = part_in(alder, "B3 Left side")
+    (office, bench) = (foreman.open_tab(address_of(side)), bo.open_tab(address_of(side)))
+    for hand in [bo, fay, sam] {
+      expect not hand.open_tab(address_of(side)).is_visible("Correct size or sheet")
+    }
+
+    for answer in ["Corrected.", "Nothing was changed."] {
+      begin_correcting(office, [("Width", "534")])
+      office.click("Save")
+      expect office.is_visible(answer) and office.count(css("dialog")) == 0
+      wait(15s)
+      expect bench.texts(history) == ["{from_720} to 720 × 534, Birch plywood, 18 mm Flo, now"]
+    }
+
+    begin_correcting(office, [("Length", "700"), ("Material", "cherry"), ("Thickness", "16")])
+    office.click("Save")
+    correct(foreman, side, sized(720, 554), times: 2)
+    wait(15s)
+    expect bench.texts(history)[1..] == [
+      "Corrected from 720 × 534, Birch plywood, 18 mm to 700 × 534, Cherry veneer, 16 mm Flo, now",
+      "Corrected from 700 × 534, Cherry veneer, 16 mm to 720 × 554, Birch plywood, 18 mm Flo, now",
+    ]
+    bench.click("Right side")
+    expect bench.count(history) == 0
+  })
+}
+
+// Types each wrong size in turn into a form that's otherwise right.
+pub fn check_wrong_sizes(tab: BrowserTab, verb: Str) {
+  wrong = [
+    ("Length", "9"), ("Length", "3001"), ("Width", "9"), ("Width", "3001"), ("Thickness", "2"),
+    ("Thickness", "61"), ("Thickness", "18.5"),
+  ]
+  for (field, text) in wrong {
+    tab.type(field, text)
+    tab.click(verb)
+    expect tab.count(css("label:has([aria-invalid]) + .field-error")) == 1 and tab.is_focused(field)
+    tab.type(field, "20")
+  }
+}
+
+test "a wrong size is refused at its field, and the limits themselves are taken"
+    with scenarios, test_tabs {
+  play(() => {
+    Shop { foreman, alder, .. } = open_shop()
+    side = part_in(alder, "T1 Left side")
+    tab = foreman.open_tab(address_of(side))
+    begin_correcting(tab, [])
+    expect ["Length", "Width", "Material", "Thickness"].map(field => tab.value(field))
+      == ["2040", "554", "birch_ply", "18"]
+    check_wrong_sizes(tab, "Save")
+    tab.press("escape")
+    expect tab.count(css(".part-panel")) == 1 and tab.count(history) == 0
+
+    begin_correcting(tab, [("Length", "3,000"), ("Width", "10"), ("Thickness", "60")])
+    tab.click("Save")
+    expect cut_of(foreman, side) == "3000 × 10, Birch plywood, 60 mm"
+  })
+}
+
+test "the second foreman's form is refused until it's opened again" with scenarios, test_tabs {
+  play(() => {
+    (Shop { foreman, alder, .. }, (deputy, _)) = (open_shop(), invited("Dee", :foreman))
+    side = part_in(alder, "T1 Left side")
+    (first, second) = (foreman.open_tab(address_of(side)), deputy.open_tab(address_of(side)))
+    begin_correcting(first, [("Length", "2030")])
+    begin_correcting(second, [("Width", "550")])
+    first.click("Save")
+    wait(each(0s, 15s))
+    for _ in 0..2 {
+      second.click("Save")
+      expect second.has_text(
+        css("dialog"),
+        "T1 left side has been corrected since you opened this form",
+      )
+    }
+
+    expect cut_of(foreman, side) == "2030 × 554, Birch plywood, 18 mm" and first.count(history) == 1
+    if each(true, false) { second.click("Cancel") } else { second.reload() }
+    begin_correcting(second, [])
+    expect (second.value("Length"), second.value("Width")) == ("2030", "554")
   })
 }
 

@@ -20,7 +20,7 @@ pub data EntryPart {
   name: Text,
   size: CutSize,
   corrected_from: Cut?,  // what it was when the entry began, if it's owed at something else now
-  is_spoiled: Bool,  // If not, it's called back with its set.
+  is_spoiled: Bool,      // If not, it's called back with its set.
 }
 
 pub data ReportView {
@@ -95,7 +95,12 @@ fn cut_in(db: State, entry: Entry, at: Int) -> Cut {
 
 fn corrected_from(db: State, entry: Entry, at: Int) -> Cut? {
   if not entry.is_owed() { return none }
-  began = if at < entry.began_with.size { entry.began_with[at] } else { db.first_cut(entry.part_ids[at]) }
+  began = if at < entry.began_with.size {
+    entry.began_with[at]
+  } else {
+    db.first_cut(entry.part_ids[at])
+  }
+
   if began == cut_in(db, entry, at) { none } else { began }
 }
 
@@ -135,7 +140,7 @@ fn report_view(db: State, user: User, entry: Entry, position: Int) -> ReportView
   }
 }
 
-fn act(db: State, signature: Signature) -> Act {
+pub fn act(db: State, signature: Signature) -> Act {
   Act { by: account.name_of(db, signature.user_id), at: signature.at }
 }
 

@@ -2,8 +2,9 @@
 import server/backend { User }
 import ../share/designs { Plan }
 import ../share/materials { Finish }
-import ../share/parts { Part, PartId }
+import ../share/parts { Cut, Part, PartId }
 import ./access
+import ./entry_view { Act }
 import ./state { Cabinet, Kitchen, KitchenName, State }
 
 // A part that's called back is in good shape, but is owed with a spoiled neighbor.
@@ -66,8 +67,15 @@ export query one(_user: User, db: State, id: Text) -> KitchenView {
   kitchen_view(db, id, access.kitchen(db, id))
 }
 
+pub data CorrectionView { number: Int, was: Cut, now: Cut, made: Act }
+
 // A cabinet with all of its parts, and the kitchen that its sets may reach into.
-pub data CabinetPlate { kitchen: KitchenView, cabinet: CabinetView, parts: List<PartView> }
+pub data CabinetPlate {
+  kitchen: KitchenView,
+  cabinet: CabinetView,
+  parts: List<PartView>,
+  corrections: List<CorrectionView>,  // with the oldest first
+}
 
 export query cabinet(_user: User, db: State, id: Text) -> CabinetPlate {
   saved = access.cabinet(db, id)
@@ -75,6 +83,12 @@ export query cabinet(_user: User, db: State, id: Text) -> CabinetPlate {
     kitchen: kitchen_view(db, saved.kitchen_id, access.kitchen(db, saved.kitchen_id)),
     cabinet: cabinet_view(db, id, saved),
     parts: part_views(db, id, saved),
+    corrections: saved.corrections.map(it => CorrectionView {
+      number: it.number,
+      was: it.was,
+      now: it.now,
+      made: entry_view.act(db, it.made),
+    }),
   }
 }
 

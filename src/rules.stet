@@ -18,7 +18,9 @@ pub fn takes_no_others_name(db: State, id: Str, was: Kitchen?, now: Kitchen?) ->
 pub fn is_same_cabinet(was: Cabinet?, now: Cabinet?) -> Bool {
   earlier = was else return true
   later = now else return false
-  later.kitchen_id == earlier.kitchen_id and later.code == earlier.code and later.plan == earlier.plan
+  later.kitchen_id == earlier.kitchen_id
+    and later.code == earlier.code
+    and later.plan == earlier.plan
 }
 
 // Every part stays in its place, and only its size and its sheet may change.

@@ -101,8 +101,8 @@ fn check_room_for(db: State, kitchen_id: Str, code: Str, plan: Plan) {
   }
 }
 
-// A cabinet's code and plan never change, so its id says which one the foreman meant. Its corrections
-// and its extras go with it.
+// A cabinet's code and plan never change, so its id says which one the foreman meant. Its
+// corrections and its extras go with it.
 export mutation remove_cabinet(edit db: State, edit tx: Tx, id: Text) {
   access.permit(tx.role, :set_up_kitchens)
   if db.is_in_log(id) {

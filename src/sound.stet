@@ -31,7 +31,10 @@ pub spec fn are_cut_as(cabinets: SpecMap<Text, Cabinet>, ids: [PartId], cuts: [C
 
 pub spec fn first_cut(cabinets: SpecMap<Text, Cabinet>, id: PartId) -> Cut? {
   cabinet = try cabinets.get(id.cabinet_id)
-  if cabinet.corrections.first_where(it => it.number == id.number) is some(first) { return first.was }
+  if cabinet.corrections.first_where(it => it.number == id.number) is some(first) {
+    return first.was
+  }
+
   part_at(cabinets, id)?.cut()
 }
 

@@ -1,5 +1,6 @@
 // One cabinet, drawn as a plate in a workshop manual.
 import extra/zoomable { Zoomable }
+import ../../src/account
 import ../../src/kitchens { CabinetPlate }
 import ../../src/log
 import ./drawing/exploded_view { ExplodedView }
@@ -10,6 +11,7 @@ import ./parts_key { PartsKey }
 
 // `part` is the number of the part that's been tapped.
 view CabinetScreen(id: Text, edit part: Int? = none) at "/cabinets/{id}" in Shell {
+  live me = await Server.account.me()
   live plate = await Server.kitchens.cabinet(id)
   live entries = await Server.log.for_cabinet(id)
   live chosen = @plate.parts.first_where(shown => shown.id.number == @part)
@@ -58,6 +60,8 @@ view CabinetScreen(id: Text, edit part: Int? = none) at "/cabinets/{id}" in Shel
           shown={shown}
           kitchen={@plate.kitchen}
           entries={@entries}
+          corrections={@plate.corrections.filter(it => it.number == shown.id.number)}
+          may_change={@me.may_set_up}
           on.close={@part = none}
         />
       } else {

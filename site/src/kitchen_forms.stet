@@ -32,7 +32,7 @@ pub view NewKitchenDialog(on.close) {
   </dialog.Dialog>
 }
 
-view MaterialField(label: Str, choices: [Material], ...select) {
+pub view MaterialField(label: Str, choices: [Material], ...select) {
   <label>
     {label}
     <select ...>
@@ -113,7 +113,7 @@ fn free_code(kitchen: KitchenView, row: Row) -> Text {
   }
 }
 
-view Buttons(verb: Str, on.cancel) {
+pub view Buttons(verb: Str, on.cancel) {
   <footer>
     <button type="button" on.click={on.cancel()}>"Cancel"</button>
     <button class="primary">{verb}</button>

@@ -89,7 +89,9 @@ view KitchenScreen(id: Text) at "/kitchens/{id}" in Shell {
 view KitchenTools(kitchen: KitchenView, on.match) {
   var is_adding = false
   var is_renaming = false
-  live has_grain = kitchen.cabinets.any(cabinet => cabinet.fronts.any(front => front.part.stock.material.has_grain))
+  live has_grain = kitchen.cabinets.any(
+    cabinet => cabinet.fronts.any(front => front.part.stock.material.has_grain)
+  )
 
   fn remove() {
     await Server.setup.remove_kitchen(kitchen.id)

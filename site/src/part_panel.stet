@@ -7,13 +7,22 @@ import ../../share/causes { Cause }
 import ../../share/parts
 import ../../share/parts { PartId }
 import ../../src/entry_view { EntryView }
-import ../../src/kitchens { KitchenView, PartView }
+import ../../src/kitchens { CorrectionView, KitchenView, PartView }
 import ../../src/reports { Piece, Receipt }
 import ./entry_card { ByWhom, ReportList }
+import ./part_forms { CorrectionDialog }
 import ./parts_key { ConditionBadge }
 
-// `entries` are the cabinet's, with the newest first.
-pub view PartPanel(shown: PartView, kitchen: KitchenView, entries: [EntryView], on.close) {
+// `entries` are the cabinet's, with the newest first, and `corrections` are the part's.
+pub view PartPanel(
+  shown: PartView,
+  kitchen: KitchenView,
+  entries: [EntryView],
+  corrections: [CorrectionView],
+  may_change: Bool,
+  on.close,
+) {
+  var is_correcting = false
   live own = entries.filter(entry => entry.parts.any(part => part.id == shown.id))
   live neighbors = neighbors_of(shown.id, kitchen)
 
@@ -34,6 +43,12 @@ pub view PartPanel(shown: PartView, kitchen: KitchenView, entries: [EntryView], 
         <Icon name={icons.x}/>
       </button>
     </div>
+    if may_change {
+      <div class="row">
+        <button class="small" on.click={@is_correcting = true}>"Correct size or sheet"</button>
+      </div>
+    }
+    if not corrections.is_empty() { <CorrectionList corrections={corrections}/> }
     if @own.first_where(entry => entry.status is :owed) is some(owed) {
       <p class="notice">
         "The saw already owes this part, in entry {owed.number}. Another report won't get it cut twice."
@@ -54,6 +69,24 @@ pub view PartPanel(shown: PartView, kitchen: KitchenView, entries: [EntryView], 
     }
     <ReportForm shown={shown} on.sent={on.close()}/>
   </section>
+  if @is_correcting {
+    <CorrectionDialog
+      shown={shown}
+      times_corrected={corrections.size}
+      on.close={@is_correcting = false}
+    />
+  }
+}
+
+view CorrectionList(corrections: [CorrectionView]) {
+  <ol class="corrections" aria-label="Corrections">
+    for i, correction in corrections key i {
+      <li>
+        "Corrected from {correction.was.label()} to {correction.now.label()}"
+        <small><ByWhom act={correction.made}/></small>
+      </li>
+    }
+  </ol>
 }
 
 // The other fronts in this one's set.
