@@ -1,4 +1,5 @@
 // The panels that a cabinet is made of. All lengths are in millimeters.
+import unicode
 import ./materials { Stock }
 
 // A part's number is the one in its balloon on the drawing. A cabinet's first part is 1.
@@ -20,6 +21,8 @@ pub type Kind =
   | drawer_right
   | drawer_back
   | drawer_bottom
+  | extra  // added by the foreman, and not worked out from the design
+  | sprayed_extra
 
 // The space that a part fills. Seen from the front, x runs right from the cabinet's left side, y up
 // from its bottom, and z toward you from its back.
@@ -49,10 +52,12 @@ pub fn Part.cut(self) -> Cut { Cut { size: @size, stock: @stock } }
 // Fronts are what the finisher sprays, and what can be grain-matched.
 pub fn Part.is_front(self) -> Bool {
   // The finisher's list and its claims both call this, so only this claim would notice a mistake.
-  claim result == (@kind == :door or @kind == :drawer_front)
+  claim result == (@kind == :door or @kind == :drawer_front or @kind == :sprayed_extra)
 
-  @kind is :door | :drawer_front
+  @kind is :door | :drawer_front | :sprayed_extra
 }
 
+pub fn Part.is_extra(self) -> Bool { @kind is :extra | :sprayed_extra }
+
 // What a part is called across the shop, as in "B2 top drawer front".
-pub fn label(cabinet_code: Str, name: Str) -> Text { "{cabinet_code} {name.lower_ascii()}" }
+pub fn label(cabinet_code: Str, name: Str) -> Text { "{cabinet_code} {unicode.lower(name)}" }

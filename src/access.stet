@@ -41,7 +41,10 @@ pub fn cabinet(db: State, id: Str) -> Cabinet {
 }
 
 pub fn part(db: State, id: PartId) -> Part {
-  _ = cabinet(db, id.cabinet_id)
+  if cabinet(db, id.cabinet_id).removed.has(id.number) {
+    fail calls.not_found("That part has been removed.")
+  }
+
   db.part(id) else fail calls.not_found("That cabinet has no such part.")
 }
 

@@ -84,5 +84,4 @@ fn set_up_users(name: Str) -> Customer {
   }
 }
 
-const only_for_foreman =
-  "/_calls/people/* /_calls/setup/* /_calls/corrections/* /_calls/grain_sets/* /_calls/samples/*"
+const only_for_foreman = "/_calls/people/* /_calls/setup/* /_calls/corrections/* /_calls/extras/* /_calls/grain_sets/* /_calls/samples/*"

@@ -32,6 +32,10 @@ test "a set is two or more fronts that exist, in its kitchen and in no other set
   expect not is_sound_after(db => db.sets.put("new", set_of([top])))
   expect not is_sound_after(db => db.sets.put("new", set_of(stack("oak-b1"))))
   expect not is_sound_after(db => db.cabinets.remove("b2"))
+  expect not is_sound_after(db => db.cabinets.put("b2", Cabinet {
+    ..drawer_base("B2"),
+    removed: [2],
+  }))
 }
 
 test "a set's fronts share a kind of sheet that has grain" {

@@ -114,11 +114,11 @@ pub fn cabinet_view(db: State, id: Str, cabinet: Cabinet) -> CabinetView {
 }
 
 fn part_views(db: State, cabinet_id: Str, cabinet: Cabinet) -> List<PartView> {
-  List.filled_by(cabinet.parts.size, i => {
-    id = PartId { cabinet_id, number: i + 1 }
+  cabinet.numbered_parts().map(((number, part)) => {
+    id = PartId { cabinet_id, number }
     PartView {
       id,
-      part: cabinet.parts[i],
+      part,
       condition: condition_of(db, id),
       is_matched: db.set_of(id) is not none,
       times_recut: db.times_recut(id),

@@ -5,6 +5,7 @@ import ./account
 import ./account_mail
 import ./booth
 import ./corrections
+import ./extras
 import ./grain_sets
 import ./kitchens
 import ./log
@@ -28,6 +29,7 @@ pub fn add(edit router: backend.Router) {
   account.add_routes(edit router)
   booth.add_routes(edit router)
   corrections.add_routes(edit router)
+  extras.add_routes(edit router)
   grain_sets.add_routes(edit router)
   kitchens.add_routes(edit router)
   log.add_routes(edit router)

@@ -23,15 +23,31 @@ pub fn is_same_cabinet(was: Cabinet?, now: Cabinet?) -> Bool {
     and later.plan == earlier.plan
 }
 
-// Every part stays in its place, and only its size and its sheet may change.
+// Every part stays in its place, and only its size and its sheet may change. A removal is for good.
 pub fn keeps_numbers(was: Cabinet?, now: Cabinet?) -> Bool {
   (some(earlier), some(later)) = (was, now) else return true
-  if later.parts.size < earlier.parts.size { return false }
+  if later.parts.size < earlier.parts.size or not later.removed.starts_with(earlier.removed) {
+    return false
+  }
+
   for i, part in earlier.parts {
     if part != Part { ..later.parts[i], size: part.size, stock: part.stock } { return false }
   }
 
   true
+}
+
+pub fn removes_only_idle_extras(db: State, cabinet_id: Str, was: Cabinet?, now: Cabinet?) -> Bool {
+  later = now else return true
+  gone = Set.of(was?.removed else [])
+  later.removed.all(number => {
+    id = PartId { cabinet_id, number }
+    gone.has(number)
+      or (1 <= number <= later.parts.size
+        and later.parts[number - 1].is_extra()
+        and not db.is_in_an_entry(id)
+        and db.set_of(id) is none)
+  })
 }
 
 // A change corrects one part of a cabinet at most, and adds a true record of that to the others.
@@ -43,7 +59,7 @@ pub fn records_corrections(was: Cabinet?, now: Cabinet?, signature: Signature) -
     (old_cut, new_cut) = (earlier.parts[i].cut(), later.parts[i].cut())
     if old_cut == new_cut { continue }
     record = Correction { number: i + 1, was: old_cut, now: new_cut, made: signature }
-    if later.corrections != earlier.corrections + [record] { return false }
+    if later.corrections != (copy earlier.corrections) + [record] { return false }
     is_corrected = true
   }
 

@@ -21,6 +21,7 @@ pub proof fn a_new_shop_is_sound() { claim is_sound(State {}) }
 
 pub spec fn part_at(cabinets: SpecMap<Text, Cabinet>, id: PartId) -> Part? {
   cabinet = try cabinets.get(id.cabinet_id)
+  if cabinet.removed.has(id.number) { return none }
   if 1 <= id.number <= cabinet.parts.size { cabinet.parts[id.number - 1] } else { none }
 }
 

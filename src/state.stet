@@ -33,8 +33,18 @@ pub data Cabinet {
   kitchen_id: Text,
   code: CabinetCode,
   plan: Plan,
-  parts: List<Part>,                   // as they're to be cut now
+  parts: List<Part>,  // as they're to be cut now
+  // the numbers of extras that have gone, which keep their places in `parts`
+  removed: List<Int> = [],
   corrections: List<Correction> = [],  // with the oldest first
+}
+
+// The parts that haven't been removed, each with its number.
+pub fn Cabinet.numbered_parts(self) -> List<(Int, Part)> {
+  gone = Set.of(@removed)
+  List
+    .filled_by(@parts.size, i => (i + 1, copy @parts[i]))
+    .filter(((number, _)) => not gone.has(number))
 }
 
 pub fn Cabinet.times_corrected(self, number: Int) -> Int {
@@ -139,6 +149,7 @@ pub fn State.part(self, id: PartId) -> Part? {
   claim result == sound.part_at(@cabinets.contents(), id)
 
   cabinet = try @cabinets.get(id.cabinet_id)
+  if cabinet.removed.has(id.number) { return none }
   if 1 <= id.number <= cabinet.parts.size { cabinet.parts[id.number - 1] } else { none }
 }
 
@@ -247,6 +258,15 @@ pub fn State.is_in_log(self, cabinet_id: Str) -> Bool {
   @entries.count_by(it => it.cabinet, cabinet_id) > 0
 }
 
+pub fn State.is_in_an_entry(self, id: PartId) -> Bool {
+  claim result == any _, entry in @entries.contents() { entry.part_ids.has(id) }
+
+  @entries
+    .all_with_key(it => it.cabinet, id.cabinet_id)
+    .to_list()
+    .any(((_, entry)) => entry.part_ids.has(id))
+}
+
 pub const database = saved_state.Database<State>.new()
 
 // Users sign in with an email address that they've shown is theirs. Their session is in a cookie.
@@ -310,6 +330,14 @@ pub State is saved_state.Stored {
       cabinets.all_changes(before.cabinets, (_, was, now) => rules.keeps_numbers(was, now))
     kept_numbers = tx.keeps_rule("a part's number never comes to mean another part", same_numbers)
     proved require kept_numbers
+
+    only_idle_extras = cabinets.all_changes(
+      before.cabinets,
+      (id, was, now) => rules.removes_only_idle_extras(after, id, was, now),
+    )
+    kept_parts =
+      tx.keeps_rule("only an extra that's in no entry and no set is removed", only_idle_extras)
+    proved require kept_parts
 
     recorded = cabinets.all_changes(
       before.cabinets,

@@ -46,8 +46,7 @@ pub fn sample_state() -> State {
   sample
 }
 
-fn is_allowed(role: Role, make_edit: fn(edit State)) -> Bool {
-  before = sample_state()
+fn is_allowed(role: Role, make_edit: fn(edit State), before: State = sample_state()) -> Bool {
   var after = copy before, tx = saved_state.fake_tx(role.name, Moment.epoch(), role.rank())
   make_edit(edit after)
   saved_state.run_rules(before, after, edit tx)
@@ -119,6 +118,29 @@ test "a part's number never comes to mean another part" {
   expect not may_change_b2(it => { it.parts[3].name = "End panel" })
   expect not may_change_b2(it => { it.parts[3].kind = :door })
   expect not may_change_b2(it => { it.parts[3].block.depth -= 20 })
+}
+
+test "only an extra that's in no entry and no set is removed, and then for good" {
+  // B1 has three extras. The first is in a closed entry, the second in a set, and the third is
+  // idle.
+  var before = sample_state(), cabinet = drawer_base("b1")
+  for name in ["End panel", "Filler", "Valance"] {
+    cabinet.parts.push(Part { ..cabinet.parts[0], name, kind: :sprayed_extra })
+  }
+
+  before.cabinets.put("b1", cabinet)
+  before.entries.put(1, Entry { ..closing, part_ids: [part("b1", 22)], recut: signed(:sawyer) })
+  before.sets.put("new", GrainSet { kitchen_id: "elm", part_ids: [part("b1", 23), part("b1", 5)] })
+  for number in [0, 4, 22, 23, 24, 25] {
+    expect is_allowed(
+      :foreman,
+      db => db.cabinets.put("b1", Cabinet { ..cabinet, removed: [number] }),
+      before: before,
+    ) == (number == 24)
+  }
+
+  before.cabinets.put("b1", Cabinet { ..cabinet, removed: [24] })
+  expect not is_allowed(:foreman, db => db.cabinets.put("b1", cabinet), before: before)
 }
 
 test "a part's size and sheet only change by a correction" (role: Role) {

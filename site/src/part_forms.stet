@@ -16,6 +16,7 @@ pub view CorrectionDialog(shown: PartView, times_corrected: Int, on.close) {
 
   <dialog.Dialog aria-label="Correct this part" on.close={on.close()}>
     <h2>"Correct part {shown.id.number}: {shown.part.name}"</h2>
+    // allow(unchecked-edit): A draft would merge in another's correction, and this is refused instead.
     <form
       key={(shown.id, @begun_after)}
       on.submit={

@@ -45,7 +45,7 @@ fn pull(plan: Plan, part: Part) -> Vector {
     :top => shift(0, 240, 0)
     :bottom => shift(0, -120, 0)
     :back => shift(0, 0, -380)
-    :shelf => shift(0, 0, 0)
+    :shelf | :extra | :sprayed_extra => shift(0, 0, 0)
     :drawer_left => shift(-50, drop, drawer)
     :drawer_right => shift(50, drop, drawer)
     :drawer_back => shift(0, drop, drawer - 50)

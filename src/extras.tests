@@ -1,0 +1,190 @@
+import calls { Seen }
+import tasks
+import server/scenarios { TestClient, kill, start }
+import ./corrections { correct, sized }
+import ./grain_sets
+import ./kitchens
+import ./main { play }
+import ./people { invited }
+import ./reports { Piece, spoil }
+import ./samples { Shop, cabinet_in, open_shop, part_in }
+import ./saw
+import ./setup
+
+const oak_filler = sized(716, 60, :white_oak, 19)
+
+pub fn add_extra(
+  foreman: TestClient,
+  cabinet_id: Str,
+  name: Str,
+  entered: Measures = oak_filler,
+  is_sprayed: Bool = true,
+) -> PartId {
+  valid = ExtraName.of(name) else panic("not a name")
+  PartId {
+    cabinet_id,
+    number: foreman.send(Server.extras.add(cabinet_id, valid, entered, is_sprayed)),
+  }
+}
+
+fn extras_in(reader: TestClient, cabinet_id: Str) -> List<Text> {
+  all = reader.send(Server.kitchens.cabinet(cabinet_id)).parts
+  all.filter(it => it.part.is_extra()).map(it => "{it.id.number}. {it.part.name}")
+}
+
+test "only the foreman adds or removes an extra" with scenarios {
+  play(() => {
+    Shop { foreman, bo, fay, sam, alder, .. } = open_shop()
+    filler = add_extra(foreman, cabinet_in(alder, "W1"), "Filler")
+    for hand in [bo, fay, sam] {
+      expect add_extra(hand, filler.cabinet_id, "Valance") fails e and e.kind is :forbidden
+      expect hand.send(Server.extras.remove(filler)) fails e and e.kind is :forbidden
+    }
+  })
+}
+
+test "a removed extra's number is never used again, and the others keep theirs" with scenarios {
+  play(() => {
+    Shop { foreman, fay, alder, .. } = open_shop()
+    w1 = cabinet_in(alder, "W1")
+    filler = add_extra(foreman, w1, "Filler")
+    _ = add_extra(foreman, w1, "Valance")
+    expect extras_in(fay, w1) == ["9. Filler", "10. Valance"]
+    foreman.send(Server.extras.remove(filler))
+    second = add_extra(foreman, w1, "Filler")
+    expect extras_in(fay, w1) == ["10. Valance", "11. Filler"]
+
+    gone = "That part has been removed."
+    expect spoil(fay, filler) fails e and e.message == gone
+    expect correct(foreman, filler, sized(700, 60)) fails e and e.message == gone
+    expect foreman.send(Server.grain_sets.add([second, filler])) fails e and e.message == gone
+    expect foreman.send(Server.extras.remove(filler)) fails e and e.message == gone
+    expect fay.send(Server.saw.tally()).parts == 0
+
+    foreman.send(Server.extras.remove(second))
+    kill()
+    start([])
+    expect add_extra(foreman, w1, "Scribe").number == 12
+  })
+}
+
+test "only an extra that's in no entry and no set can be removed" with scenarios {
+  play(() => {
+    Shop { foreman, fay, alder, .. } = open_shop()
+    (w1, door) = (cabinet_in(alder, "W1"), part_in(alder, "W1 Door"))
+    (valance, filler) = (add_extra(foreman, w1, "Valance"), add_extra(foreman, w1, "Filler"))
+    _ = fay.send(Server.reports.withdraw(spoil(fay, valance).number, 0))
+    foreman.send(Server.grain_sets.add([door, filler]))
+    refusals = [
+      (valance, "W1 valance is in the log, so it has to be kept."),
+      (door, "W1 door isn't an extra, so it can't be removed."),
+      (copy filler, "W1 filler is in a grain-matched set. Undo the set first."),
+    ]
+    for (id, reason) in refusals {
+      expect foreman.send(Server.extras.remove(id)) fails e and e.message == reason
+    }
+
+    foreman.send(Server.grain_sets.remove(fay.send(Server.kitchens.one(alder.id)).sets[4].id))
+    foreman.send(Server.extras.remove(filler))
+    expect foreman.send(Server.setup.remove_cabinet(w1)) fails e
+      and e.message == "This cabinet is in the log, so it has to be kept."
+  })
+}
+
+test "extras and corrections don't keep a cabinet that isn't in the log" with scenarios {
+  play(() => {
+    Shop { foreman, alder, .. } = open_shop()
+    w2 = cabinet_in(alder, "W2")
+    _ = add_extra(foreman, w2, "Filler")
+    correct(foreman, part_in(alder, "W2 Door"), sized(710, 596, :white_oak, 19))
+    foreman.send(Server.setup.remove_cabinet(w2))
+    expect foreman.send(Server.kitchens.one(alder.id)).cabinets.size == 8
+  })
+}
+
+test "an extra is matched by the same rules as any front, and only if it's sprayed" with scenarios {
+  play(() => {
+    Shop { foreman, alder, .. } = open_shop()
+    (w4, door) = (cabinet_in(alder, "W4"), part_in(alder, "W4 Left door"))
+    refusals = [
+      (
+        add_extra(foreman, w4, "Cleat", is_sprayed: false),
+        "W4 cleat isn't a door or a drawer front.",
+      ),
+      (
+        add_extra(foreman, w4, "ÉTAGÈRE", sized(716, 60, :white_oak, 18)),
+        "W4 étagère is cut from another kind of sheet.",
+      ),
+      (
+        add_extra(foreman, w4, "Scribe", sized(716, 60, :mdf, 19)),
+        "W4 scribe has no grain to match.",
+      ),
+    ]
+    for (id, reason) in refusals {
+      expect foreman.send(Server.grain_sets.add([copy door, id])) fails e and e.message == reason
+    }
+  })
+}
+
+test "a cabinet holds 20 extras, each with a name of its own" with scenarios {
+  play(() => {
+    Shop { foreman, alder, .. } = open_shop()
+    t1 = cabinet_in(alder, "T1")
+    smallest = add_extra(foreman, t1, "Café", sized(10, 10, :mdf, 3))
+    _ = add_extra(foreman, t1, "É".repeat(40), sized(3_000, 3_000, :melamine, 60))
+    for name in [" left SIDE ", "CAFE\u{301}"] {
+      expect add_extra(foreman, t1, name) fails e and e.field == "name"
+    }
+
+    for number in 14..=31 {
+      expect add_extra(foreman, t1, "Filler {number}").number == number
+    }
+
+    expect add_extra(foreman, t1, "Scribe") fails e
+      and e.message == "A cabinet holds 20 extra parts."
+    foreman.send(Server.extras.remove(smallest))
+    expect add_extra(foreman, t1, "Scribe").number == 32
+  })
+}
+
+expect ExtraName.of(each("", " ", "\u{a0}", "W".repeat(41))) is none
+
+// ## At the same moment
+
+test "two extras that are added together get a number each, unless they share a name"
+    with scenarios {
+  play(() => {
+    (shop, (deputy, _)) = (open_shop(), invited("Dee", :foreman))
+    w1 = cabinet_in(shop.alder, "W1")
+    simulate(only: [], () => {
+      racing = [
+        shop.foreman.new_call(Server.extras.add(w1, "Filler", oak_filler, true)),
+        deputy.new_call(Server.extras.add(w1, "Filler", oak_filler, true)),
+        deputy.new_call(Server.extras.add(w1, "Valance", oak_filler, true)),
+      ]
+      expect tasks.map_index(3, i => racing[i].send().status()).sorted() == [200, 200, 400]
+      expect extras_in(shop.bo, w1) is ["9. Filler", "10. Valance"] | ["9. Valance", "10. Filler"]
+    })
+  })
+}
+
+test "an extra that's reported as it's removed is either owed or gone" with scenarios {
+  play(() => {
+    Shop { foreman, bo, alder, .. } = open_shop()
+    filler = add_extra(foreman, cabinet_in(alder, "W1"), "Filler")
+    simulate(only: [], () => {
+      racing = [
+        bo.new_call(
+          Server.reports.add(Seen.of(Piece { part_id: filler, times_recut: 0 }), :chipped, "")
+        ),
+        foreman.new_call(Server.extras.remove(filler)),
+      ]
+      statuses = tasks.map_index(2, i => racing[i].send().status())
+      expect (
+        statuses,
+        bo.send(Server.saw.tally()).parts,
+        extras_in(bo, filler.cabinet_id).size,
+      ) is ([200, 400], 1, 1) | ([404, 200], 0, 0)
+    })
+  })
+}
