@@ -10,6 +10,7 @@
 
 .bench { display: grid; gap: 1.5rem; align-items: start; grid-template-columns: minmax(0, 1fr) }
 .bench > aside { display: grid; gap: 1rem }
+.parts-key .row-link { white-space: normal; text-align: start }
 .hint { display: grid; gap: .25rem; padding: 1rem; border: 1px dashed var(--input); border-radius: var(--radius) }
 
 .part-panel { --gap: .75rem; padding: 1rem; margin: 0; outline: none }

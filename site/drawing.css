@@ -69,6 +69,14 @@ main > .legend { margin-bottom: 1.5rem }
 .balloon[aria-pressed=true] .ring { fill: var(--thread); stroke: var(--thread) }
 .balloon[aria-pressed=true] text { fill: #fff }
 
+.loose-panels { display: grid; gap: .25rem; grid-template-columns: repeat(auto-fill, 3.75rem); align-content: center }
+.loose-panels button { display: block; width: 3.75rem; padding: 0; text-align: center }
+.loose-panels small { display: block; overflow: hidden; font-size: .7rem; text-overflow: ellipsis; white-space: nowrap }
+@media (min-width: 42rem) {
+  .with-extras { display: grid; gap: .5rem; grid-template-columns: minmax(0, 1fr) auto }
+  .loose-panels { grid-auto-flow: column; grid-template: repeat(7, auto) / none }
+}
+
 .picking .cabinet { pointer-events: none }
 .pick { fill: transparent; cursor: pointer; outline: none }
 .pick:is(:hover, :focus-visible) { fill: #5aa2e655; stroke: var(--thread); stroke-width: 10 }

@@ -14,7 +14,8 @@
 }
 
 /* These show names that people typed, which may be one long word. */
-hgroup, .list li > div, .delivered a, .ticket .job, .hold h2, .entry .row small, .reports, .corrections, .notice { overflow-wrap: anywhere }
+hgroup, .list li > div, .delivered a, .ticket .job, .hold h2, .entry .row small, .reports, .corrections, .notice,
+.entry-parts a, .parts-key .row-link, .cuts li, .held-fronts b, dialog h2 { overflow-wrap: anywhere }
 .unbroken { white-space: nowrap }
 
 .count {

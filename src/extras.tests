@@ -1,7 +1,8 @@
 import calls { Seen }
 import tasks
+import test_tabs { BrowserTab, css, wait }
 import server/scenarios { TestClient, kill, start }
-import ./corrections { correct, sized }
+import ./corrections { address_of, check_wrong_sizes, correct, sized }
 import ./grain_sets
 import ./kitchens
 import ./main { play }
@@ -148,6 +149,138 @@ test "a cabinet holds 20 extras, each with a name of its own" with scenarios {
 }
 
 expect ExtraName.of(each("", " ", "\u{a0}", "W".repeat(41))) is none
+
+// ## Through the page
+
+fn fill_in(tab: BrowserTab, typed: [Str]) {
+  tab.click("Add an extra part")
+  for i, field in ["Name", "Length", "Width", "Material", "Thickness"] { tab.type(field, typed[i]) }
+}
+
+test "an end panel and a toe kick are added, tapped on a phone and reported like any part"
+    with scenarios, test_tabs {
+  set_time_limit(2m)
+  play(() => {
+    Shop { foreman, bo, alder, .. } = open_shop()
+    (w4, b4) = (cabinet_in(alder, "W4"), cabinet_in(alder, "B4"))
+    office = foreman.open_tab("/cabinets/{w4}")
+    fill_in(office, ["End panel", "720", "340", "white_oak", "19"])
+    office.click("It's sprayed, like a front")
+    office.click("Add part")
+    expect office.texts(css(".parts-key tbody tr:last-child td"))[..4]
+      == ["10", "End panel", "720 × 340", "White oak veneer, 19 mm"]
+    office.visit("/cabinets/{b4}")
+    fill_in(office, ["Toe kick", "800", "100", "birch_ply", "18"])
+    office.click("Add part")
+
+    tab = bo.open_tab("/")
+    tab.resize(390, 800)
+    for (cabinet_id, panel) in [(copy w4, "10. End panel"), (b4, "17. Toe kick")] {
+      tab.visit("/cabinets/{cabinet_id}")
+      expect not tab.is_visible("Add an extra part")
+      tab.tap(panel)
+      expect not tab.is_visible("Remove this part")
+      tab.click("Chipped edge")
+      tab.click("Report it spoiled")
+      expect tab.count(css(".loose-panels .spoiled .strike")) == 2
+    }
+
+    tab.visit("/saw")
+    expect tab.texts(css(".stock h2, .cuts li")) == [
+      "White oak veneer, 19 mm", "720 × 340 W4 end panel",
+      "Birch plywood, 18 mm", "800 × 100 B4 toe kick",
+    ]
+    expect tab.texts(css(".waiting-cabinets a")) == ["Alder Street W4", "Alder Street B4"]
+    tab.visit("/booth")
+    expect tab.texts(css(".held-fronts b")) == ["W4 end panel"]
+      and tab.texts(css("nav .count")) == ["2", "1"]
+    tab.visit("/log?search=toe+kick")
+    expect tab.texts(css("tbody .row-link")) == ["Entry 2"]
+
+    expect add_extra(foreman, w4, "Filler").number == 11
+    expect foreman.send(Server.setup.remove_cabinet(w4)) fails e
+      and e.message.contains("in the log")
+  })
+}
+
+test "a wrong name or size for an extra is refused at its field" with scenarios, test_tabs {
+  play(() => {
+    Shop { foreman, alder, .. } = open_shop()
+    tab = foreman.open_tab("/cabinets/{cabinet_in(alder, "T1")}")
+    fill_in(tab, ["Filler", "716", "60", "walnut", "19"])
+    check_wrong_sizes(tab, "Add part")
+    for name in ["", " ", "W".repeat(41), " left SIDE "] {
+      tab.type("Name", name)
+      tab.click("Add part")
+      expect tab.count(css("label:has([aria-invalid]) + .field-error")) == 1
+        and tab.is_focused("Name")
+    }
+
+    expect extras_in(foreman, cabinet_in(alder, "T1")).is_empty()
+  })
+}
+
+test "someone who's reporting an extra is told that it has been removed" with scenarios, test_tabs {
+  play(() => {
+    Shop { foreman, fay, alder, .. } = open_shop()
+    filler = add_extra(foreman, cabinet_in(alder, "W1"), "Filler")
+    (tab, office) = (fay.open_tab(address_of(filler)), foreman.open_tab(address_of(filler)))
+    tab.click("Chipped edge")
+    is_sent = each(true, false)
+    if is_sent {
+      tab.set_network(:late_request(5s))
+      tab.click("Report it spoiled")
+    }
+
+    office.click("Remove this part")
+    office.click("Remove it")
+    _ = add_extra(foreman, filler.cabinet_id, "Filler")
+    wait(30s)
+    expect tab.is_visible("Part 9 has been removed, so it can't be reported.")
+    expect not tab.is_visible("Report it spoiled") and fay.send(Server.saw.tally()).parts == 0
+    expect tab.texts(css(".loose-panels text")) == ["10"]
+
+    office.click("1. Door")
+    expect not office.is_visible("Remove this part")
+  })
+}
+
+test "each of 20 extras can be tapped on a phone, whatever its size and its name"
+    with scenarios, test_tabs {
+  set_time_limit(2m)
+  play(() => {
+    Shop { foreman, bo, alder, .. } = open_shop()
+    t1 = cabinet_in(alder, "T1")
+    names = List.filled_by(20, i => "{"W".repeat(38)}{i + 12}")
+    for i, name in names {
+      _ = add_extra(
+        foreman,
+        t1,
+        name,
+        if i % 2 == 0 { sized(10, 10, :mdf, 3) } else { sized(3_000, 3_000, :walnut, 60) },
+      )
+    }
+
+    tab = bo.open_tab("/cabinets/{t1}")
+    tab.resize(320, 568)
+    panels = tab.bounding_boxes(css(".loose-panels button"))
+    expect panels.size == 20 and panels.all(box => box.width >= 44.0 and box.height >= 44.0)
+    for i, name in names {
+      tab.tap("{i + 12}. {name}")
+      expect tab.texts(css(".part-panel h2")) == [copy name]
+      tab.press("escape")
+    }
+
+    last = PartId { cabinet_id: t1, number: 31 }
+    _ = spoil(bo, last)
+    correct(foreman, last, sized(2_999, 2_999, :white_oak, 59))
+    for address in ["/cabinets/{t1}", address_of(last), "/saw", "/booth", "/log", "/log/1"] {
+      tab.visit(address)
+      expect (address, tab.overflows_horizontally(css("html, .stock, .part-panel, .hold")))
+        == (address, false)
+    }
+  })
+}
 
 // ## At the same moment
 

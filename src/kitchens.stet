@@ -74,6 +74,7 @@ pub data CabinetPlate {
   kitchen: KitchenView,
   cabinet: CabinetView,
   parts: List<PartView>,
+  removed: List<Int>,                 // the numbers of extras that have gone
   corrections: List<CorrectionView>,  // with the oldest first
 }
 
@@ -83,6 +84,7 @@ export query cabinet(_user: User, db: State, id: Text) -> CabinetPlate {
     kitchen: kitchen_view(db, saved.kitchen_id, access.kitchen(db, saved.kitchen_id)),
     cabinet: cabinet_view(db, id, saved),
     parts: part_views(db, id, saved),
+    removed: saved.removed,
     corrections: saved.corrections.map(it => CorrectionView {
       number: it.number,
       was: it.was,

@@ -4,6 +4,7 @@ import ./account { joined }                          // so that stet eval has it
 import ./reports { spoil }                           // so that stet eval has it
 import ./samples { cabinet_in, open_shop, part_in }  // so that stet eval has them
 import ./corrections
+import ./extras  // so that stet eval has it
 import ./entry { Status }
 import ./setup
 

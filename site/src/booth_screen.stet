@@ -19,7 +19,9 @@ view BoothScreen() at "/booth" in Shell {
     </hgroup>
   </header>
   if @fronts.is_empty() {
-    <Empty title="Spray away"><p>"No door or drawer front is waiting to be recut."</p></Empty>
+    <Empty title="Spray away">
+      <p>"No door, drawer front or sprayed extra is waiting to be recut."</p>
+    </Empty>
   }
   <div class="holds">
     for hold in @list.holds key hold.entry.number { <HoldCard hold={hold}/> }

@@ -1,12 +1,14 @@
 // One cabinet, drawn as a plate in a workshop manual.
+import icons { Icon }
 import extra/zoomable { Zoomable }
 import ../../src/account
 import ../../src/kitchens { CabinetPlate }
 import ../../src/log
-import ./drawing/exploded_view { ExplodedView }
+import ./drawing/exploded_view { ExplodedView, LoosePanels }
 import ./entry_card { EntryCard }
 import ./layout { Shell }
-import ./part_panel { PartPanel }
+import ./part_forms { NewExtraDialog }
+import ./part_panel { PartPanel, RemovedNotice }
 import ./parts_key { PartsKey }
 
 // `part` is the number of the part that's been tapped.
@@ -16,6 +18,8 @@ view CabinetScreen(id: Text, edit part: Int? = none) at "/cabinets/{id}" in Shel
   live entries = await Server.log.for_cabinet(id)
   live chosen = @plate.parts.first_where(shown => shown.id.number == @part)
   live cabinet = @plate.cabinet
+  live extras = @plate.parts.filter(shown => shown.part.is_extra())
+  var is_adding = false
 
   <title>"{@cabinet.code}, {@plate.kitchen.name}"</title>
   <header>
@@ -37,16 +41,27 @@ view CabinetScreen(id: Text, edit part: Int? = none) at "/cabinets/{id}" in Shel
   </header>
   <div class="bench">
     <figure class="plate light">
-      <Zoomable label="Drawing of {@cabinet.code}">
-        <ExplodedView
-          plan={@cabinet.plan}
-          shown={@plate.parts}
-          grain={@plate.kitchen.finish.grain}
-          chosen={@part}
-          companions={companions(@plate, @part)}
-          on.choose={@part = value}
-        />
-      </Zoomable>
+      <div class.with-extras={not @extras.is_empty()}>
+        <Zoomable label="Drawing of {@cabinet.code}">
+          <ExplodedView
+            plan={@cabinet.plan}
+            shown={@plate.parts.filter(shown => not shown.part.is_extra())}
+            grain={@plate.kitchen.finish.grain}
+            chosen={@part}
+            companions={companions(@plate, @part)}
+            on.choose={@part = value}
+          />
+        </Zoomable>
+        if not @extras.is_empty() {
+          <LoosePanels
+            shown={@extras}
+            grain={@plate.kitchen.finish.grain}
+            chosen={@part}
+            companions={companions(@plate, @part)}
+            on.choose={@part = value}
+          />
+        }
+      </div>
       <figcaption>
         <b>"Fig. {@cabinet.code}."</b>
         " {@cabinet.plan.design.label}, exploded. "
@@ -64,17 +79,29 @@ view CabinetScreen(id: Text, edit part: Int? = none) at "/cabinets/{id}" in Shel
           may_change={@me.may_set_up}
           on.close={@part = none}
         />
+      } else if @part is some(number) and @plate.removed.has(number) {
+        <RemovedNotice number={number} on.close={@part = none}/>
       } else {
         <p class="hint">
           <b>"Tap the spoiled part."</b> <span class="muted">
             "Use the drawing, its number or the key below it."
           </span>
         </p>
+        if @me.may_set_up {
+          <button on.click={@is_adding = true}><Icon name={icons.plus}/>"Add an extra part"</button>
+        }
         for entry in @entries { <EntryCard entry={entry}/> }
       }
     </aside>
     <PartsKey shown={@plate.parts} chosen={@part} on.choose={@part = value}/>
   </div>
+  if @is_adding {
+    <NewExtraDialog
+      cabinet={@cabinet}
+      finish={@plate.kitchen.finish}
+      on.close={@is_adding = false}
+    />
+  }
 }
 
 // The numbers of this cabinet's fronts that are in the chosen part's set.

@@ -1,10 +1,11 @@
 // The foreman's forms for a cabinet's parts.
 import widgets/dialog
 import widgets/toasts
-import ../../share/materials { Material }
-import ../../share/parts { Cut }
+import ../../share/materials { Finish, Material, Stock }
+import ../../share/parts { CutSize }
 import ../../src/corrections
-import ../../src/kitchens { PartView }
+import ../../src/extras
+import ../../src/kitchens { CabinetView, PartView }
 import ./kitchen_forms { Buttons, MaterialField }
 import ./layout { Field }
 
@@ -26,27 +27,56 @@ pub view CorrectionDialog(shown: PartView, times_corrected: Int, on.close) {
         on.close()
       }
     >
-      <CutFields cut={@begun_on}/>
+      <CutFields size={@begun_on.size} stock={@begun_on.stock}/>
       <Buttons verb="Save" on.cancel={on.close()}/>
     </form>
   </dialog.Dialog>
 }
 
-view CutFields(cut: Cut) {
+pub view NewExtraDialog(cabinet: CabinetView, finish: Finish, on.close) {
+  <dialog.Dialog aria-label="New extra part" on.close={on.close()}>
+    <h2>"New extra part for {cabinet.code}"</h2>
+    // allow(unchecked-edit): This only adds, and its defaults are suggestions.
+    <form
+      on.submit={
+        number = await Server.extras.add(cabinet.id, form)
+        form.reset()
+        toasts.show("Added as part {number}.", kind: :success)
+        on.close()
+      }
+    >
+      <Field
+        label="Name"
+        name="name"
+        placeholder="End panel, filler or toe kick"
+        required
+        autofocus
+      />
+      <CutFields size={none} stock={Stock { material: finish.fronts, thickness: 19 }}/>
+      <label><input type="checkbox" name="is_sprayed"/>"It's sprayed, like a front"</label>
+      <Buttons verb="Add part" on.cancel={on.close()}/>
+    </form>
+  </dialog.Dialog>
+}
+
+view CutFields(size: CutSize?, stock: Stock) {
+  live length = size.map(it => "{it.length}") else ""
+  live width = size.map(it => "{it.width}") else ""
+
   <div class="measures">
-    <Field label="Length" name="length" inputmode="numeric" value="{cut.size.length}" required/>
-    <Field label="Width" name="width" inputmode="numeric" value="{cut.size.width}" required/>
+    <Field label="Length" name="length" inputmode="numeric" value={@length} required/>
+    <Field label="Width" name="width" inputmode="numeric" value={@width} required/>
     <MaterialField
       label="Material"
       name="material"
       choices={Material.all}
-      value={cut.stock.material.name}
+      value={stock.material.name}
     />
     <Field
       label="Thickness"
       name="thickness"
       inputmode="numeric"
-      value="{cut.stock.thickness}"
+      value="{stock.thickness}"
       required
     />
   </div>

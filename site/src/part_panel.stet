@@ -2,11 +2,13 @@
 import calls
 import icons { Icon }
 import locale
+import widgets/dialog
 import widgets/toasts
 import ../../share/causes { Cause }
 import ../../share/parts
 import ../../share/parts { PartId }
 import ../../src/entry_view { EntryView }
+import ../../src/extras
 import ../../src/kitchens { CorrectionView, KitchenView, PartView }
 import ../../src/reports { Piece, Receipt }
 import ./entry_card { ByWhom, ReportList }
@@ -25,6 +27,18 @@ pub view PartPanel(
   var is_correcting = false
   live own = entries.filter(entry => entry.parts.any(part => part.id == shown.id))
   live neighbors = neighbors_of(shown.id, kitchen)
+
+  fn remove() {
+    id = shown.id
+    if await dialog.confirm(
+      "Remove part {id.number}, {shown.part.name}?",
+      "Its number won't be used again.",
+      accept: "Remove it",
+      is_destructive: true,
+    ) {
+      await Server.extras.remove(id)
+    }
+  }
 
   <section
     class="part-panel card stack"
@@ -46,6 +60,9 @@ pub view PartPanel(
     if may_change {
       <div class="row">
         <button class="small" on.click={@is_correcting = true}>"Correct size or sheet"</button>
+        if shown.part.is_extra() {
+          <button class="ghost small" on.click={await remove()}>"Remove this part"</button>
+        }
       </div>
     }
     if not corrections.is_empty() { <CorrectionList corrections={corrections}/> }
@@ -76,6 +93,20 @@ pub view PartPanel(
       on.close={@is_correcting = false}
     />
   }
+}
+
+// Takes the place of an extra's panel once it's removed, since someone may have been reporting it.
+pub view RemovedNotice(number: Int, on.close) {
+  <section
+    class="part-panel card stack"
+    tabindex="-1"
+    autofocus
+    aria-label="Removed part"
+    on.keydown.escape={on.close()}
+  >
+    <p class="notice" role="alert">"Part {number} has been removed, so it can't be reported."</p>
+    <button on.click={on.close()}>"Close"</button>
+  </section>
 }
 
 view CorrectionList(corrections: [CorrectionView]) {

@@ -5,7 +5,7 @@ import ../../../share/parts { Part }
 import ../../../src/kitchens { PartView }
 import ./explode { Placed }
 import ./front_face { GrainLines, Strike }
-import ./space { Point, Side, Solid }
+import ./space { Point, Side, Solid, Vector }
 import ./wall { Rect }
 
 // `chosen` is a part's number, and `companions` are those of the fronts that go with it.
@@ -57,6 +57,47 @@ pub view ExplodedView(
       />
     }
   </svg>
+}
+
+// A cabinet's extras. Each is drawn by itself, so that it's as easy to tap however many there are.
+pub view LoosePanels(
+  shown: [PartView],
+  grain: Grain,
+  chosen: Int?,
+  companions: [Int],
+  on.choose: Int,
+) {
+  <div class="loose-panels" role="group" aria-label="Extra parts">
+    for part in shown {
+      solid = Solid.of(part.part.block, Vector { x: 0.0, y: 0.0, z: 0.0 })
+      middle = space.project(solid.at(0.5, 0.5, 1.0))
+      <button
+        class="plain"
+        aria-label="{part.id.number}. {part.part.name}"
+        aria-pressed={chosen == part.id.number}
+        on.click={on.choose(part.id.number)}
+      >
+        <svg
+          class="exploded"
+          aria-hidden="true"
+          viewBox="{middle.x - 180.0} {middle.y - 190.0} 360 380"
+        >
+          <g
+            class="piece {part.part.stock.material.name} {part.condition.name}"
+            class.chosen={chosen == part.id.number}
+            class.companion={companions.has(part.id.number)}
+          >
+            <Panel solid={solid} shown={part} grain={grain}/>
+          </g>
+          <g class="balloon piece {part.condition.name}">
+            <circle class="ring" cx={middle.x} cy={middle.y} r="66"/>
+            <text x={middle.x} y={middle.y} font-size="76">"{part.id.number}"</text>
+          </g>
+        </svg>
+        <small>{part.part.name}</small>
+      </button>
+    }
+  </div>
 }
 
 view Panel(solid: Solid, shown: PartView, grain: Grain) {
