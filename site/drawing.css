@@ -47,7 +47,8 @@ main > .legend { margin-bottom: 1.5rem }
 .elevation .outline { fill: transparent; stroke: var(--ink); stroke-width: 1.5 }
 .elevation .cabinet { outline: none; text-decoration: none }
 .elevation .cabinet:is(:hover, :focus-visible) .outline { fill: #1d4f7c26; stroke: var(--thread); stroke-width: 3 }
-.elevation .waiting text { fill: #a3190b; font-weight: 800 }
+.elevation .waiting > text { fill: #a3190b; font-weight: 800 }
+.elevation .extra-number { font-size: 90px }
 
 .exploded { display: block; width: 100%; max-height: min(70dvh, 42rem); user-select: none }
 .face[data-side=top] { fill: color-mix(in srgb, var(--wood) 70%, #fff) }

@@ -9,7 +9,7 @@ import ./main { play }
 import ./people { invited }
 import ./reports { Piece, spoil }
 import ./samples { Shop, cabinet_in, open_shop, part_in }
-import ./saw
+import ./saw { marking }
 import ./setup
 
 const oak_filler = sized(716, 60, :white_oak, 19)
@@ -200,6 +200,39 @@ test "an end panel and a toe kick are added, tapped on a phone and reported like
     expect add_extra(foreman, w4, "Filler").number == 11
     expect foreman.send(Server.setup.remove_cabinet(w4)) fails e
       and e.message.contains("in the log")
+  })
+}
+
+test "a filler is matched with two doors on the kitchen's screen, and is recut with them"
+    with scenarios, test_tabs {
+  play(() => {
+    Shop { foreman, fay, sam, alder, .. } = open_shop()
+    filler = add_extra(foreman, cabinet_in(alder, "W4"), "Filler")
+    _ = add_extra(foreman, filler.cabinet_id, "Cleat", is_sprayed: false)
+    office = foreman.open_tab("/kitchens/{alder.id}")
+    office.click("Match fronts")
+    expect office.texts(css(".extra-number")) == ["10"] and not office.is_visible("W4 cleat")
+    for target in ["W4 left door", "W4 right door", "W4 filler", "Save the set"] {
+      office.click(target)
+    }
+
+    expect office.is_visible("W4 left door → W4 right door → W4 filler")
+    expect foreman.send(Server.extras.remove(filler)) fails e
+      and e.message.contains("grain-matched set")
+
+    _ = spoil(fay, part_in(alder, "W4 Right door"))
+    tab = fay.open_tab("/booth")
+    expect tab.texts(css(".held-fronts li")) == [
+      "W4 left door 716 × 396 · Looks fine, but don't spray",
+      "W4 right door 716 × 396 · Spoiled",
+      "W4 filler 716 × 60 · Looks fine, but don't spray",
+    ]
+    expect tab.texts(css(".elevation .called_back .extra-number")) == ["10"]
+
+    sam.send(marking(sam, [1]))
+    wait(15s)
+    expect tab.has_text(css(".cleared li"), "W4 left door, W4 right door, and W4 filler")
+      and tab.is_visible("Scrap the old fronts, even those that look fine.")
   })
 }
 

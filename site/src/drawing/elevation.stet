@@ -6,7 +6,6 @@ import ./front_face { GrainLines, Strike }
 import ./wall { Rect }
 
 const margin = 60
-const label_room = 170
 const counter_thickness = 34
 
 // `overlay` is drawn on top, and is given the place of each front.
@@ -19,7 +18,7 @@ pub view Elevation(
 ) {
   live places = wall.lay_out(cabinets.map(cabinet => cabinet.plan))
   live faces = faces_of(cabinets, @places)
-  live frame = frame_of(@places)
+  live frame = frame_of(@places, @faces.values())
 
   <svg
     class="elevation"
@@ -29,7 +28,7 @@ pub view Elevation(
     style.--least-width="{@frame.width / 12}px"
   >
     for i, cabinet in cabinets {
-      <CabinetFront cabinet={cabinet} place={@places[i]} finish={finish}/>
+      <CabinetFront cabinet={cabinet} place={@places[i]} faces={@faces} finish={finish}/>
     }
     for set in sets {
       <Thread centers={set.part_ids.filter_map(id => @faces.get(id)?.center())}/>
@@ -41,20 +40,31 @@ pub view Elevation(
 fn faces_of(cabinets: [CabinetView], places: [Rect]) -> Map<PartId, Rect> {
   var faces = Map<PartId, Rect>()
   for i, cabinet in cabinets {
-    for front in cabinet.fronts { faces[front.id] = wall.face_of(front.part.block, places[i]) }
+    var loose_count = 0
+    for front in cabinet.fronts {
+      if front.part.is_extra() {
+        faces[front.id] = wall.loose_face(loose_count, cabinet.plan.design.row, places[i])
+        loose_count += 1
+      } else {
+        faces[front.id] = wall.face_of(front.part.block, places[i])
+      }
+    }
   }
 
   faces
 }
 
-fn frame_of(places: [Rect]) -> Rect {
-  top = (places.map(place => place.y).min() else 0) - margin
-  bottom = (places.map(place => place.bottom()).max() else 0) + wall.toe_kick + label_room
+fn frame_of(places: [Rect], faces: [Rect]) -> Rect {
+  top = ((places + faces).map(place => place.y).min() else 0) - margin
+  bottom = max(
+    (places.map(place => place.bottom()).max() else 0) + wall.toe_kick + wall.label_room,
+    (faces.map(face => face.bottom() + margin).max() else 0),
+  )
   right = (places.map(place => place.right()).max() else 0) + margin
   Rect { x: -margin, y: top, width: right + margin, height: bottom - top }
 }
 
-view CabinetFront(cabinet: CabinetView, place: Rect, finish: Finish) {
+view CabinetFront(cabinet: CabinetView, place: Rect, faces: Map<PartId, Rect>, finish: Finish) {
   live row = cabinet.plan.design.row
   live label_y = place.bottom() + (if @row is :wall { 80 } else { wall.toe_kick + 85 })
 
@@ -85,7 +95,8 @@ view CabinetFront(cabinet: CabinetView, place: Rect, finish: Finish) {
         />
       }
       for front in cabinet.fronts {
-        <Front front={front} face={wall.face_of(front.part.block, place)} finish={finish}/>
+        face = faces.get(front.id) else continue
+        <Front front={front} face={face} finish={finish}/>
       }
       <rect class="outline" x={place.x} y={place.y} width={place.width} height={place.height}/>
       <text x={place.center().0} y={@label_y}>
@@ -114,6 +125,9 @@ view Front(front: PartView, face: Rect, finish: Finish) {
       />
     }
     <Strike face={face} condition={front.condition}/>
+    if front.part.is_extra() {
+      <text class="extra-number" x={face.center().0} y={face.y + 55}>"{front.id.number}"</text>
+    }
   </g>
 }
 
