@@ -5,6 +5,7 @@ import ../share/measures { Measures }
 import ../share/parts { Part, PartId }
 import ./access
 import ./entry { Signature }
+import ./roles { Role }
 import ./sound
 import ./state { Correction, State }
 
@@ -17,6 +18,26 @@ export mutation add(
   times_corrected: Int,
   entered: Measures,
 ) -> Bool {
+  // The foreman always may, unless the form is out of date or it would split a set between sheets.
+  claim succeeds
+    == (tx.role == Role.foreman.rank()
+      and (old db).part(id) is some(was)
+      and (old db).cabinets.row(id.cabinet_id)?.times_corrected(id.number) == times_corrected
+      and ((old db).set_of(id) is none
+        or (was.stock.material == entered.material and was.stock.thickness == entered.thickness)))
+
+  claim if succeeds {
+    db.part(id) is some(now)
+      and now.size.length == entered.length
+      and now.size.width == entered.width
+      and now.stock.material == entered.material
+      and now.stock.thickness == entered.thickness
+  }
+
+  // It makes nothing owed, and changes no other part.
+  claim identical(db, State { ..old db, cabinets: db.cabinets })
+  claim every other: PartId { other == id or db.part(other) == (old db).part(other) }
+
   claim if succeeds and sound.is_sound(old db) { sound.is_sound(db) }
 
   access.permit(tx.role, :set_up_kitchens)

@@ -64,7 +64,7 @@ pub fn shown(db: State, user: User, number: Int, entry: Entry) -> EntryView {
     stock: cut_in(db, entry, 0).stock,
     is_front: first.is_front(),
     is_set: entry.part_ids.size > 1,
-    parts: List.filled_by(entry.part_ids.size, at => entry_part(db, entry, at)),
+    parts: entry_parts(db, entry),
     reports: report_views(db, user, entry),
     opened_at: entry.reports[0].made.at,
     closed_at: entry.closed_at(),
@@ -104,7 +104,25 @@ fn corrected_from(db: State, entry: Entry, at: Int) -> Cut? {
   if began == cut_in(db, entry, at) { none } else { began }
 }
 
+fn entry_parts(db: State, entry: Entry) -> List<EntryPart> {
+  claim succeeds == every id in entry.part_ids { db.part(id) is not none }
+  claim if succeeds {
+    result.size == entry.part_ids.size
+      and every at, part in result { shows_part(db, entry, at, part) }
+  }
+
+  claim if succeeds {
+    every id: PartId { result.any(part => part.id == id) == entry.part_ids.has(id) }
+  }
+
+  List.filled_by(entry.part_ids.size, at => entry_part(db, entry, at))
+}
+
 fn entry_part(db: State, entry: Entry, at: Int) -> EntryPart {
+  require 0 <= at < entry.part_ids.size
+  claim succeeds == (db.part(entry.part_ids[at]) is not none)
+  claim if succeeds { shows_part(db, entry, at, result) }
+
   id = entry.part_ids[at]
   (cabinet, part) = (access.cabinet(db, id.cabinet_id), access.part(db, id))
   EntryPart {
@@ -155,17 +173,20 @@ pub spec fn is_faithful(db: State, view: EntryView) -> Bool {
     and view.parts.size == entry.part_ids.size
     and (every id: PartId { lists(view, id) == entry.part_ids.has(id) })
     and every i, shown in view.parts {
-      shown.id == entry.part_ids[i]
-        and sound.part_at(db.cabinets.contents(), shown.id) is some(part)
+      shows_part(db, entry, i, shown)
         and db.cabinets.row(shown.id.cabinet_id)?.kitchen_id == view.kitchen_id
-        and db.cabinets.row(shown.id.cabinet_id)?.code == shown.cabinet_code
-        and part.name == shown.name
-        and sound.cut_in(db.cabinets.contents(), entry, i)
-          == Cut { size: shown.size, stock: view.stock }
-        and part.is_front() == view.is_front
-        and shown.is_spoiled
-          == any report in entry.reports { report.withdrawn is none and report.part_id == shown.id }
+        and sound.part_at(db.cabinets.contents(), shown.id)?.is_front() == view.is_front
+        and sound.cut_in(db.cabinets.contents(), entry, i)?.stock == view.stock
     }
+}
+
+spec fn shows_part(db: State, entry: Entry, at: Int, shown: EntryPart) -> Bool {
+  entry.part_ids.get(at) == shown.id
+    and sound.part_at(db.cabinets.contents(), shown.id)?.name == shown.name
+    and db.cabinets.row(shown.id.cabinet_id)?.code == shown.cabinet_code
+    and sound.cut_in(db.cabinets.contents(), entry, at)?.size == shown.size
+    and shown.is_spoiled
+      == any report in entry.reports { report.withdrawn is none and report.part_id == shown.id }
 }
 
 // The page withdraws a report by its position, and the sawyer acts on its cause and its note.

@@ -5,6 +5,7 @@ import server/backend { Tx }
 import ../share/measures { Measures }
 import ../share/parts { Block, Part, PartId }
 import ./access
+import ./roles { Role }
 import ./sound
 import ./state { Cabinet, State }
 
@@ -26,6 +27,25 @@ export mutation add(
   entered: Measures,
   is_sprayed: Bool,
 ) -> Int {
+  // It's saved as it was entered, under a number that the cabinet has never used.
+  claim if succeeds {
+    (old db).cabinets.row(cabinet_id) is some(was)
+      and result == was.parts.size + 1
+      and db.cabinets.row(cabinet_id)?.parts.last() is some(added)
+      and db.cabinets.row(cabinet_id)?.parts.size == result
+      and added.name == name
+      and added.cut() == entered.cut()
+      and added.is_extra()
+      and added.is_front() == is_sprayed
+  }
+
+  claim if succeeds {
+    every other: PartId {
+      (other.cabinet_id == cabinet_id and other.number == result)
+        or db.part(other) == (old db).part(other)
+    }
+  }
+
   claim if succeeds and sound.is_sound(old db) { sound.is_sound(db) }
 
   access.permit(tx.role, :set_up_kitchens)
@@ -59,6 +79,14 @@ fn check_room_for(cabinet: Cabinet, name: Str) {
 
 // A number never comes to mean another part, so it says which one the foreman meant.
 export mutation remove(edit db: State, edit tx: Tx, id: PartId) {
+  claim succeeds
+    == (tx.role == Role.foreman.rank()
+      and (old db).part(id)?.is_extra() == true
+      and (every _, entry in (old db).entries.contents() { not entry.part_ids.has(id) })
+      and every _, set in (old db).sets.contents() { not set.part_ids.has(id) })
+
+  claim if succeeds { db.part(id) is none }
+  claim every other: PartId { other == id or db.part(other) == (old db).part(other) }
   claim if succeeds and sound.is_sound(old db) { sound.is_sound(db) }
 
   access.permit(tx.role, :set_up_kitchens)

@@ -8,6 +8,7 @@ import ../share/parts
 import ./access
 import ./entry { Status }
 import ./entry_view { EntryView }
+import ./sound
 import ./state { State }
 
 pub data LogRow {
@@ -70,10 +71,20 @@ fn mentions(entry: EntryView, words: [Text]) -> Bool {
   words.all(word => text_search.contains(text, word))
 }
 
-export query one(user: User, db: State, number: Int) -> EntryView { shown(db, user, number) }
+export query one(user: User, db: State, number: Int) -> EntryView {
+  claim if succeeds and sound.is_sound(db) {
+    result.number == number and entry_view.is_faithful(db, result)
+  }
+
+  shown(db, user, number)
+}
 
 // Every entry that has one of this cabinet's parts, with the newest first.
 export query for_cabinet(user: User, db: State, id: Text) -> List<EntryView> {
+  claim if succeeds and sound.is_sound(db) {
+    every entry in result { entry_view.is_faithful(db, entry) }
+  }
+
   db.entries
     .all_with_key(it => it.cabinet, id)
     .reversed()

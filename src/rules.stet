@@ -4,7 +4,7 @@
 import unicode
 import ../share/parts { Cut, Part, PartId }
 import ./entry { Entry, Report, Signature }
-import ./state { Cabinet, Correction, Kitchen, State }
+import ./state { Cabinet, Kitchen, State }
 
 // Older data may have two kitchens of one name, so only a name that's new to its kitchen is tested.
 pub fn takes_no_others_name(db: State, id: Str, was: Kitchen?, now: Kitchen?) -> Bool {
@@ -54,16 +54,18 @@ pub fn removes_only_idle_extras(db: State, cabinet_id: Str, was: Cabinet?, now: 
 pub fn records_corrections(was: Cabinet?, now: Cabinet?, signature: Signature) -> Bool {
   later = now else return true
   earlier = was else return later.corrections.is_empty()
-  var is_corrected = false
+  added = later.corrections.get(earlier.corrections.size)
   for i in 0..min(earlier.parts.size, later.parts.size) {
-    (old_cut, new_cut) = (earlier.parts[i].cut(), later.parts[i].cut())
-    if old_cut == new_cut { continue }
-    record = Correction { number: i + 1, was: old_cut, now: new_cut, made: signature }
-    if later.corrections != (copy earlier.corrections) + [record] { return false }
-    is_corrected = true
+    if earlier.parts[i].cut() != later.parts[i].cut() and added?.number != i + 1 { return false }
   }
 
-  is_corrected or later.corrections == earlier.corrections
+  record = added else return later.corrections == earlier.corrections
+  later.corrections == earlier.corrections + [record]
+    and 1 <= record.number <= min(earlier.parts.size, later.parts.size)
+    and record.was == earlier.parts[record.number - 1].cut()
+    and record.now == later.parts[record.number - 1].cut()
+    and record.was != record.now
+    and record.made == signature
 }
 
 pub fn starts_with_whole_set(db: State, was: Entry?, now: Entry?) -> Bool {

@@ -85,6 +85,7 @@ export mutation load(edit db: State, edit tx: Tx) {
 
   for sample in [alder_street, harbor_loft, mill_cottage] {
     invariant has_no_twins(db)
+    invariant only_adds_cabinets(old db, db)
 
     add(edit db, edit tx, sample)
   }
@@ -92,10 +93,13 @@ export mutation load(edit db: State, edit tx: Tx) {
 
 fn add(edit db: State, edit tx: Tx, sample: Sample) {
   claim if succeeds and sound.is_sound(old db) { sound.is_sound(db) }
+  claim if succeeds { only_adds_cabinets(old db, db) }
 
   kitchen_id = setup.add_kitchen(edit db, edit tx, sample.name, sample.finish)
   var ids = Map<Text, Text>()
   for (code, design, width) in sample.cabinets {
+    invariant only_adds_cabinets(old db, db)
+
     ids[code] = setup.add_cabinet(edit db, edit tx, kitchen_id, code, Plan.usual(design, width))
   }
 
@@ -115,6 +119,19 @@ spec fn has_no_twins(db: State) -> Bool {
   every id, kitchen in db.kitchens.contents() {
     every other_id, other in db.kitchens.contents() {
       id == other_id or unicode.name_key(kitchen.name) != unicode.name_key(other.name)
+    }
+  }
+}
+
+// The old cabinets are as they were, and the new ones are as they were designed.
+spec fn only_adds_cabinets(before: State, after: State) -> Bool {
+  every id: Text {
+    if before.cabinets.row(id) is some(was) {
+      after.cabinets.row(id) == was
+    } else if after.cabinets.row(id) is some(added) {
+      added.removed.is_empty() and added.corrections.is_empty()
+    } else {
+      true
     }
   }
 }

@@ -110,7 +110,9 @@ export mutation mark_recut(edit db: State, edit tx: Tx, marks: List<Mark>) {
   // No part is marked at a size or a sheet other than the sawyer was shown.
   claim every number, now in db.entries.contents() {
     if now.recut is not none and (old db).entries.row(number) != now {
-      any mark in marks { mark.number == number and mark.cuts == now.closed_with }
+      marks.any(mark => mark.number == number) and every mark in marks {
+        if mark.number == number { mark.cuts == now.closed_with }
+      }
     }
   }
 
@@ -131,13 +133,26 @@ export mutation mark_recut(edit db: State, edit tx: Tx, marks: List<Mark>) {
     invariant marks_just(old db, db, distinct[..done], signature)
     invariant if sound.is_sound(old db) { sound.is_sound(db) }
 
-    owed = access.entry(db, number)
-    db.entries.put(number, Entry {
-      ..owed,
-      recut: Signature { user_id: tx.user_id, at: tx.now },
-      closed_with: db.cuts_of(owed.part_ids),
-    })
+    close(edit db, number, Signature { user_id: tx.user_id, at: tx.now })
   }
+}
+
+fn close(edit db: State, number: Int, signature: Signature) {
+  proved require db.entries.row(number)?.is_owed() == true
+  claim succeeds and marks_just(old db, db, [number], signature)
+  claim if sound.is_sound(old db) { sound.is_sound(db) }
+
+  owed = access.entry(db, number)
+  spec before = owed
+  recut = Entry { ..owed, recut: signature, closed_with: db.cuts_of(owed.part_ids) }
+
+  // It closes with what it showed, so it's still on one sheet.
+  prove every at in 0..before.part_ids.size {
+    sound.cut_in(db.cabinets.contents(), recut, at)
+      == sound.cut_in(db.cabinets.contents(), before, at)
+  }
+
+  db.entries.put(number, recut)
 }
 
 // An entry that's closed is named first, then one that has a new report, and then one that has been

@@ -185,3 +185,14 @@ pub proof fn owes_just_what_open_reports_need(db: State, id: PartId) {
   require is_sound(db)
   claim db.owes(id) == is_needed(db, id)
 }
+
+// Whether an entry had closed before this change or closes in it, it goes on showing the sizes and
+// the sheet that it showed before.
+pub spec fn keeps_closed_cuts(before: State, after: State) -> Bool {
+  every number, was in before.entries.contents() {
+    after.entries.row(number) is some(now)
+      and (now.is_owed() or every at in 0..was.part_ids.size {
+        cut_in(after.cabinets.contents(), now, at) == cut_in(before.cabinets.contents(), was, at)
+      })
+  }
+}

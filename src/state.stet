@@ -385,9 +385,10 @@ pub State is saved_state.Stored {
     kept_recuts = tx.keeps_rule("only the sawyer marks parts recut", by_sawyer)
     proved require kept_recuts
 
-    // This rests on no test at run time. Only state.tests skips it, to break rules on purpose.
+    // These rest on no test at run time. Only state.tests skips them, to break rules on purpose.
     if not tx.skips_proof {
       proved require if sound.is_sound(before) { sound.is_sound(after) }
+      proved require if sound.is_sound(before) { sound.keeps_closed_cuts(before, after) }
     }
   }
 
