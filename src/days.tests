@@ -2,11 +2,14 @@
 import calls { Seen }
 import random
 import server/scenarios { Reply, TestClient, kill, start, wait }
-import ../share/parts { PartId }
+import ../share/measures { Measures }
+import ../share/parts { Cut, PartId }
 import ./account { signed_in }
 import ./booth
+import ./corrections { sized }
 import ./entry { Status }
 import ./entry_view { EntryView }
+import ./extras
 import ./grain_sets
 import ./kitchens { Condition }
 import ./log
@@ -15,19 +18,37 @@ import ./people
 import ./reports { Piece, spoil }
 import ./roles { Role }
 import ./samples { cabinet_in, open_shop, Shop }
-import ./saw { Mark, cuts_in }
+import ./saw { Mark }
 
-// Parts of Harbor Loft. The tops start as one set and the middles as another.
-pub table Spot | code: Str | number: Int | is_front: Bool | sheet: Str {
-  top_1        | "B1"      | 1           | true           | "Walnut veneer, 19 mm"
-  top_2        | "B2"      | 1           | true           | "Walnut veneer, 19 mm"
-  top_3        | "B3"      | 1           | true           | "Walnut veneer, 19 mm"
-  middle_1     | "B1"      | 2           | true           | "Walnut veneer, 19 mm"
-  middle_2     | "B2"      | 2           | true           | "Walnut veneer, 19 mm"
-  left_door    | "B3"      | 2           | true           | "Walnut veneer, 19 mm"
-  right_door   | "B3"      | 3           | true           | "Walnut veneer, 19 mm"
-  side         | "B1"      | 4           | false          | "Birch plywood, 18 mm"
-  back         | "B2"      | 7           | false          | "Birch plywood, 6 mm"
+// Parts of Harbor Loft. The tops start as one set and the middles as another. The last three are
+// extras, which are added in this order.
+pub table Spot | code: Str | number: Int | is_front: Bool | designed: Measures {
+  top_1        | "B1"      | 1           | true           | sized(746, 176, :walnut, 19)
+  top_2        | "B2"      | 1           | true           | sized(746, 176, :walnut, 19)
+  top_3        | "B3"      | 1           | true           | sized(796, 176, :walnut, 19)
+  middle_1     | "B1"      | 2           | true           | sized(746, 248, :walnut, 19)
+  middle_2     | "B2"      | 2           | true           | sized(746, 248, :walnut, 19)
+  left_door    | "B3"      | 2           | true           | sized(396, 536, :walnut, 19)
+  right_door   | "B3"      | 3           | true           | sized(396, 536, :walnut, 19)
+  side         | "B1"      | 4           | false          | sized(720, 554, :birch_ply, 18)
+  back         | "B2"      | 7           | false          | sized(750, 720, :birch_ply, 6)
+  filler       | "B3"      | 10          | true           | sized(60, 716, :walnut, 19)
+  toe_kick     | "B3"      | 11          | false          | sized(800, 100, :birch_ply, 18)
+  end_panel    | "B3"      | 12          | true           | sized(580, 720, :walnut, 19)
+}
+
+const extra_spots: List<Spot> = [:filler, :toe_kick, :end_panel]
+
+// There are few of these, so that a correction often changes nothing, or puts another back.
+type Change = as_designed | shorter | thicker | painted
+
+fn Spot.changed(self, change: Change) -> Measures {
+  match change {
+    :as_designed => @designed
+    :shorter => Measures { ..@designed, length: 50 }
+    :thicker => Measures { ..@designed, thickness: 22 }
+    :painted => Measures { ..@designed, material: :mdf }
+  }
 }
 
 pub fn Spot.id(self, shop: Shop) -> PartId {
@@ -63,6 +84,26 @@ data Model {
   recuts: Map<Spot, Int> = Map(),
   hour: Int = 0,
   last_closed: Map<Spot, (Int, Status)> = Map(),  // the hour, and how
+  extras_added: Int = 0,
+  removed: List<Spot> = [],
+  corrections: List<(Spot, Cut)> = [],
+  began_with: Map<Spot, Cut> = Map(),        // when each part last came to be owed
+  closed_with: Map<Int, List<Cut>> = Map(),  // by the entry's number
+}
+
+fn Model.has(self, spot: Spot) -> Bool {
+  not extra_spots[@extras_added..].has(spot) and not @removed.has(spot)
+}
+
+// A part's size and sheet, leaving out this many of the day's newest corrections.
+fn Model.cut(self, spot: Spot, missed: Int = 0) -> Cut {
+  heard = @corrections[..max(@corrections.size - missed, 0)]
+  heard.last_where(it => it.0 == spot)?.1 else spot.designed.cut()
+}
+
+fn Model.corrected_from(self, spot: Spot) -> Cut? {
+  began = try @began_with.get(spot)
+  if began == @cut(spot) { none } else { began }
 }
 
 fn Model.role(self, person: Person) -> Role { @roles[Int(person)] }
@@ -88,7 +129,8 @@ fn Model.owed(self) -> List<Spot> {
 
 fn Model.last_number(self) -> Int { @reports.map(told => told.number).max() else 0 }
 
-fn Model.close(edit self, spot: Spot, status: Status) {
+fn Model.close(edit self, spot: Spot, number: Int, status: Status) {
+  @closed_with[number] = @cut_with(spot).map(neighbor => @cut(neighbor))
   for neighbor in @cut_with(spot) {
     @last_closed[neighbor] = (@hour, status)
     if status is :recut { @recuts.get_or_insert(neighbor, 0) += 1 }
@@ -102,13 +144,18 @@ fn Model.close(edit self, spot: Spot, status: Status) {
 
 // Anyone may try anything, and a `u8` counts back from the newest report. If the person is left
 // out, it's someone who has the right role, or else too few of those steps would go through.
-// `missed` is how many of the newest reports hadn't reached the sawyer's screen.
+// `missed` is how many of the newest reports or corrections hadn't reached the sawyer's screen.
 type Step =
   | report(Person, Spot)
   | report_old_piece(Person, Spot)
   | withdraw(Person?, u8)
   | recut(Person?, List<u8>)
   | recut_all(person: Person?, missed: u8)
+  | recut_at_old_sizes(missed: u8)
+  | correct(Person?, Spot, Change)
+  | correct_from_old_form(Spot, Change)
+  | add_extra(Person?)
+  | remove_extra(Person?, Spot)
   | make_set(Person?, Spot, Spot, Spot?)
   | undo_set(Person?, Spot)
   | give_role(Person?, Person, Role)
@@ -140,6 +187,16 @@ fn take_step(edit shop: Shop, edit model: Model, step: Step) {
       numbers = model.owed().map(spot => model.needing(spot)[0].number)
       recut(shop, edit model, model.who(person, :sawyer), numbers, missed)
     }
+    :recut_at_old_sizes(missed) => {
+      numbers = model.owed().map(spot => model.needing(spot)[0].number)
+      recut(shop, edit model, model.who(none, :sawyer), numbers, 0, missed_corrections: missed)
+    }
+    :correct(person, spot, change) =>
+      correct(shop, edit model, model.who(person, :foreman), spot, change, 0)
+    :correct_from_old_form(spot, change) =>
+      correct(shop, edit model, model.who(none, :foreman), spot, change, 1)
+    :add_extra(person) => add_extra(shop, edit model, model.who(person, :foreman))
+    :remove_extra(person, spot) => remove_extra(shop, edit model, model.who(person, :foreman), spot)
     :make_set(person, first, second, third) => {
       spots: List<Spot> = if third is some(spot) { [first, second, spot] } else { [first, second] }
       make_set(shop, edit model, model.who(person, :foreman), spots)
@@ -170,6 +227,15 @@ fn is_taken(reply: Reply) -> Bool {
 }
 
 fn report(shop: Shop, edit model: Model, author: Person, spot: Spot) {
+  if not model.has(spot) {
+    expect spoil(client(shop, author), spot.id(shop)) fails e and e.kind is :not_found
+    return
+  }
+
+  if not model.is_owed(spot) {
+    for neighbor in model.cut_with(spot) { model.began_with[neighbor] = model.cut(neighbor) }
+  }
+
   number = model.needing(spot).first()?.number else model.last_number() + 1
   receipt = spoil(client(shop, author), spot.id(shop), times_recut: model.recuts.get(spot) else 0)
   expect (receipt.number, receipt.part_count, receipt.was_owed)
@@ -186,28 +252,74 @@ fn withdraw(shop: Shop, edit model: Model, person: Person, at: Int) {
   ) == is_allowed
   if not is_allowed { return }
   model.reports[at].is_open = false
-  if not model.is_owed(told.spot) { model.close(told.spot, :released) }
+  if not model.is_owed(told.spot) { model.close(told.spot, told.number, :released) }
 }
 
-fn recut(shop: Shop, edit model: Model, person: Person, numbers: List<Int>, missed: Int) {
+fn recut(
+  shop: Shop,
+  edit model: Model,
+  person: Person,
+  numbers: List<Int>,
+  missed: Int,
+  missed_corrections: Int = 0,
+) {
   open = model.reports.filter(told => told.is_open)
   heard = max(model.reports.size - missed, 0)
   listed = model.reports[..heard].filter(told => told.is_open and told.position > 0)
   unseen = model.reports[heard..].filter(told => told.is_open and told.position > 0)
+  asked = model.owed().filter(spot => numbers.has(model.needing(spot)[0].number))
   marks = numbers.map(number => Mark {
     number,
     shown: listed.filter(told => told.number == number).map(told => told.position),
-    cuts: cuts_in(shop.sam, number),
+    cuts: asked
+      .filter(spot => model.needing(spot)[0].number == number)
+      .map(spot => model.cut(spot, missed: missed_corrections)),
   })
 
   is_allowed = model.role(person) is :sawyer
     and numbers.all(number => open.any(told => told.number == number))
     and not unseen.any(told => numbers.has(told.number))
+    and asked.all(spot => model.cut(spot, missed: missed_corrections) == model.cut(spot))
   expect is_taken(client(shop, person).post_call(Server.saw.mark_recut(marks))) == is_allowed
   if not is_allowed { return }
   for told in open {
-    if numbers.has(told.number) and model.is_owed(told.spot) { model.close(told.spot, :recut) }
+    if numbers.has(told.number) and model.is_owed(told.spot) {
+      model.close(told.spot, told.number, :recut)
+    }
   }
+}
+
+// `missed` is how many of the part's corrections were saved after the form was opened.
+fn correct(shop: Shop, edit model: Model, person: Person, spot: Spot, change: Change, missed: Int) {
+  (entered, times) = (spot.changed(change), model.corrections.count(it => it.0 == spot))
+  is_allowed = model.role(person) is :foreman
+    and model.has(spot)
+    and missed == 0
+    and (model.cut_with(spot).size == 1 or entered.cut().stock == model.cut(spot).stock)
+  call = Server.corrections.add(spot.id(shop), Int(times) - missed, entered)
+  expect is_taken(client(shop, person).post_call(call)) == is_allowed
+  if is_allowed and entered.cut() != model.cut(spot) {
+    model.corrections.push((spot, entered.cut()))
+  }
+}
+
+fn add_extra(shop: Shop, edit model: Model, person: Person) {
+  spot = extra_spots.get(model.extras_added) else return
+  name = extras.ExtraName.of(spot.name) else panic("not a name")
+  call = Server.extras.add(spot.id(shop).cabinet_id, name, spot.designed, spot.is_front)
+  is_allowed = model.role(person) is :foreman
+  expect is_taken(client(shop, person).post_call(call)) == is_allowed
+  if is_allowed { model.extras_added += 1 }
+}
+
+fn remove_extra(shop: Shop, edit model: Model, person: Person, spot: Spot) {
+  is_allowed = model.role(person) is :foreman
+    and extra_spots.has(spot)
+    and model.has(spot)
+    and not model.began_with.has(spot)
+    and model.cut_with(spot).size == 1
+  expect is_taken(client(shop, person).post_call(Server.extras.remove(spot.id(shop)))) == is_allowed
+  if is_allowed { model.removed.push(spot) }
 }
 
 fn make_set(shop: Shop, edit model: Model, person: Person, spots: List<Spot>) {
@@ -216,6 +328,8 @@ fn make_set(shop: Shop, edit model: Model, person: Person, spots: List<Spot>) {
     and spots.all(
       spot => spot.is_front and model.cut_with(spot).size == 1 and not model.is_owed(spot)
     )
+    and spots.all(spot => model.has(spot) and model.cut(spot).stock == model.cut(spots[0]).stock)
+    and model.cut(spots[0]).stock.material is not :mdf
   call = Server.grain_sets.add(spots.map(spot => spot.id(shop)))
   expect is_taken(client(shop, person).post_call(call)) == is_allowed
   if is_allowed { model.sets.push(spots) }
@@ -247,12 +361,14 @@ fn same_items<T: Equal>(shown: [T], expected: [T]) -> Bool {
 
 fn check_saw(shop: Shop, model: Model) {
   (owed, summary) = (model.owed(), shop.sam.send(Server.saw.recut_summary()))
-  sheets = [Spot.top_1.sheet, Spot.side.sheet, Spot.back.sheet].filter(
-    sheet => owed.any(spot => spot.sheet == sheet)
-  )
-  expect summary.groups.map(group => group.stock.label()) == sheets.map(sheet => Text(sheet))
+  sheets = Set.of(owed.map(spot => model.cut(spot).stock)).keys()
+  expect summary.groups.map(group => group.stock)
+    == sheets.sorted_by(it => (Int(it.material), -it.thickness))
   for group in summary.groups {
-    expected = owed.filter(spot => spot.sheet == group.stock.label())
+    expected = owed.filter(spot => model.cut(spot).stock == group.stock)
+    expect group.entries.flat_map(
+      entry => entry.parts.map(part => (part.size, part.corrected_from))
+    ) == expected.map(spot => (model.cut(spot).size, model.corrected_from(spot)))
     expect group.entries.flat_map(entry => entry.parts.map(part => (part.id, part.is_spoiled)))
       == expected.map(spot => (spot.id(shop), model.is_spoiled(spot)))
   }
@@ -298,7 +414,9 @@ fn check_drawings(shop: Shop, model: Model) {
   fronts = cabinets.flat_map(cabinet => cabinet.fronts)
   for spot in Spot.all.filter(it => it.is_front) {
     id = spot.id(shop)
-    shown = fronts.first_where(it => it.id == id) else panic("not drawn")
+    expect fronts.any(it => it.id == id) == model.has(spot)
+    shown = fronts.first_where(it => it.id == id) else continue
+    expect shown.part.cut() == model.cut(spot)
     condition: Condition = if model.is_spoiled(spot) {
       :spoiled
     } else if model.is_owed(spot) {
@@ -312,6 +430,17 @@ fn check_drawings(shop: Shop, model: Model) {
   }
 }
 
+// B3 has the extras.
+fn check_key(shop: Shop, model: Model) {
+  plate = shop.bo.send(Server.kitchens.cabinet(cabinet_in(shop.harbor, "B3")))
+  expect plate.parts[9..].map(it => (it.id.number, it.part.name, it.part.cut()))
+    == extra_spots
+      .filter(spot => model.has(spot))
+      .map(spot => (spot.number, Text(spot.name), model.cut(spot)))
+  expect plate.corrections.map(it => (it.number, it.now))
+    == model.corrections.filter(it => it.0.code == "B3").map(((spot, cut)) => (spot.number, cut))
+}
+
 // Once an entry is closed, it has to read the same for the rest of the day.
 fn check_log(shop: Shop, model: Model, edit closed: Map<Int, EntryView>) {
   for number in 1..=model.last_number() {
@@ -321,7 +450,11 @@ fn check_log(shop: Shop, model: Model, edit closed: Map<Int, EntryView>) {
     expect (entry.status is :owed) == told.any(it => it.is_open)
     expect entry.reports.map(it => it.may_withdraw)
       == told.map(it => it.is_open and (it.author is :bo or model.role(:bo) is :foreman))
-    if entry.status is not :owed { expect closed.get_or_insert(number, entry) == entry }
+    if entry.status is not :owed {
+      expect closed.get_or_insert(number, entry) == entry
+      expect entry.parts.map(part => Cut { size: part.size, stock: entry.stock })
+        == model.closed_with.get(number)
+    }
   }
 }
 
@@ -333,6 +466,7 @@ fn play_day(steps: [Step]) {
       check_saw(shop, model)
       check_booth(shop, model)
       check_drawings(shop, model)
+      check_key(shop, model)
       check_log(shop, model, edit closed)
     }
   })
@@ -349,7 +483,7 @@ test "every screen shows just the parts that an open report needs, once each" (s
 test "they still do after a long and busy day" (seed: u64) with scenarios {
   set_time_limit(5m)
   var rng = random.new(seed)
-  play_day(List.filled_by(100, _ => likely_step(edit rng)))
+  play_day(List.filled_by(130, _ => likely_step(edit rng)))
 }
 
 fn likely_step(edit rng: random.Rng) -> Step {
@@ -357,7 +491,8 @@ fn likely_step(edit rng: random.Rng) -> Step {
   actor: Person? = if rng.below(4) == 0 { person } else { none }
   spots = List.filled_by(3, _ => Spot.all[rng.below(Spot.all.size)])
   picks = List.filled_by(3, _ => u8(rng.below(4)))
-  match rng.below(25) {
+  change = Change.all[rng.below(4)]
+  match rng.below(35) {
     0..=5 => :report(person, spots[0])
     6 => :report_old_piece(person, spots[0])
     7..=10 => :withdraw(actor, picks[0])
@@ -368,6 +503,11 @@ fn likely_step(edit rng: random.Rng) -> Step {
     20 => :give_role(actor, to, Role.all[rng.below(4)])
     21..=22 => :wait_50_hours
     23 => :recut_all(actor, picks[0] + 1)
+    24..=28 => :correct(actor, spots[0], change)
+    29 => :correct_from_old_form(spots[0], change)
+    30 => :recut_at_old_sizes(picks[0] + 1)
+    31..=32 => :add_extra(actor)
+    33 => :remove_extra(actor, if rng.below(4) == 0 { spots[0] } else { extra_spots[rng.below(3)] })
     else => :restart
   }
 }
