@@ -1,6 +1,6 @@
 #!/usr/bin/env python3
-"""Fills the built server with the largest kitchen and years of entries, reads each screen, and
-marks everything recut."""
+"""Fills the built server with the largest kitchen and years of entries, corrects every part, reads
+each screen, and marks everything recut."""
 import http.client
 import json
 import os
@@ -12,7 +12,8 @@ import time
 import uuid
 from pathlib import Path
 
-CABINETS, PARTS_EACH, RELEASED = 60, 21, 1_000
+CABINETS, DESIGNED, EXTRAS, RELEASED = 60, 21, 20, 1_000
+PARTS_EACH, FRONTS_EACH = DESIGNED + EXTRAS, 3 + EXTRAS
 LOGIN = {"email": "foreman@example.com", "password": "a-password"}
 cookies = {}
 
@@ -46,6 +47,10 @@ def spoil(part_id):
     return call("reports/add", piece={"part_id": part_id, "times_recut": 0}, cause="chipped", note="")
 
 
+def walnut(side):
+    return {"length": side, "width": side, "material": "walnut", "thickness": 19}
+
+
 def fill_shop():
     finish = {"fronts": "walnut", "grain": "across", "carcass": "birch_ply"}
     kitchen = call("setup/add_kitchen", name="Hotel", finish=finish)
@@ -53,22 +58,30 @@ def fill_shop():
     cabinets = [
         call("setup/add_cabinet", kitchen_id=kitchen, code=f"B{n}", plan=plan) for n in range(CABINETS)
     ]
-    parts = [{"cabinet_id": id, "number": n + 1} for id in cabinets for n in range(PARTS_EACH)]
-    call("grain_sets/add", part_ids=[part for part in parts if part["number"] <= 3])
+    for id in cabinets:
+        for n in range(EXTRAS):
+            name = f"{n:02}".rjust(40, "W")
+            call("extras/add", cabinet_id=id, name=name, entered=walnut(3_000), is_sprayed=True)
 
-    singles = [part for part in parts if part["number"] > 3]
+    parts = [{"cabinet_id": id, "number": n + 1} for id in cabinets for n in range(PARTS_EACH)]
+    singles = [part for part in parts if 3 < part["number"] <= DESIGNED]
+    call("grain_sets/add", part_ids=[part for part in parts if part not in singles])
+
     for part in singles[:RELEASED]:
         call("reports/withdraw", number=spoil(part)["number"], position=0)
     for part in parts:
         spoil(part)
+        call("corrections/add", id=part, times_corrected=0, entered=walnut(10))
+    timed("corrections/add", id=parts[0], times_corrected=1, entered=walnut(11))
     return cabinets
 
 
 def check_screens(cabinets):
-    owed_entries = CABINETS * (PARTS_EACH - 3) + 1
-    assert timed("saw/tally") == {"parts": CABINETS * PARTS_EACH, "fronts": CABINETS * 3}
+    owed_entries = CABINETS * (PARTS_EACH - FRONTS_EACH) + 1
+    assert timed("saw/tally") == {"parts": CABINETS * PARTS_EACH, "fronts": CABINETS * FRONTS_EACH}
     summary = timed("saw/recut_summary")
     assert sum(len(group["entries"]) for group in summary["groups"]) == owed_entries
+    assert all(part["corrected_from"] for entry in summary["groups"][0]["entries"] for part in entry["parts"])
     assert [cabinet["part_count"] for cabinet in summary["waiting"]] == [PARTS_EACH] * CABINETS
     assert len(timed("booth/spray_list")["holds"]) == 1
     assert len(timed("kitchens/floor")["in_progress"][0]["cabinets"]) == CABINETS
