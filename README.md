@@ -2,7 +2,7 @@
 
 A cabinet shop's shared log of spoiled parts. Someone taps the ruined part on an exploded drawing and says what happened. If it's a front that was cut in sequence with others, the whole grain-matched set is called back. Every screen follows the others live.
 
-- **Kitchens** draws each kitchen, and each cabinet as a plate from a workshop manual. Parts are reported here, and the foreman adds cabinets and matches fronts.
+- **Kitchens** draws each kitchen, and each cabinet as a plate from a workshop manual. Parts are reported here, and the foreman adds cabinets, corrects sizes and sheets, adds extra parts such as fillers, and matches fronts.
 - **Saw** lists what's owed by material and thickness, with the cabinets that are waiting. It prints.
 - **Booth** shows the finisher which fronts aren't worth spraying, and which are again.
 - **Log** keeps every entry, and counts the last month's causes.
@@ -29,48 +29,59 @@ The proofs are about the server, from its saved rows to its replies. They take S
 **Proved of the saved rows, after every mutation** (src/sound.stet). A release that changes these rules or the tables also tests the rows that it starts on, and doesn't start if they're wrong (src/audit.stet). Other starts don't, so never let an unproved build, as from `stet run`, save to the shop's real data.
 - A part is owed only once, and a front is in one set at most. Unique indexes check both on every write too.
 - A part is owed just while an open report is on it or on another front of its set. So a set is owed whole, and a withdrawal releases only what no other open report needs.
-- Every report is on one of its entry's parts. Those parts exist, and share a kitchen and a kind of sheet.
+- Every report is on one of its entry's parts. Those parts exist and share a kitchen, and the entry has them on one kind of sheet.
 - A set is two or more different fronts that exist, in one kitchen and of one kind of sheet with grain.
+
+**Proved of every mutation** (`keeps_closed_cuts` in src/sound.stet): a recut or released entry goes on having the sizes and the sheet that it closed with, even if it was saved before parts could be corrected.
 
 **Proved of every mutation,** and also checked on every write (`State.rules` in src/state.stet):
 - Only the sawyer marks an entry recut, and only one that's owed.
 - Only its author or the foreman withdraws a report. Nobody reports, withdraws or recuts in another's name, and no report is rewritten or removed.
 - No entry is removed or changes its parts, and one that's recut or released never changes at all.
-- Only the foreman changes kitchens, cabinets and sets. A set doesn't change while a front of it is owed, a cabinet in the log never changes, and nor do a kitchen's materials.
+- An entry saves its parts' sizes and sheets as they are when it begins, and when it closes.
+- Only the foreman changes kitchens, cabinets, parts and sets. A set doesn't change while a front of it is owed, and a kitchen's materials never do. A cabinet in the log is kept, with its code, its design and its outside size.
+- A part's number never comes to mean another part. Only a part's size and sheet ever change, and each change is recorded, with who, when, and from what to what. Nothing is recorded for no change.
+- Only an extra that's in no entry and no set is removed, and it never comes back.
 - Adding or renaming a kitchen never makes two share a name. Two that already did may go on doing so.
 
-**Proved to go through, and to do what was asked** (src/reports.stet and src/saw.stet):
+**Proved to go through, and to do what was asked** (src/reports.stet, src/saw.stet, src/corrections.stet and src/extras.stet):
 - A report on a real part is saved as it was told, and calls back the part's set and nothing else. It's only refused if the part has been recut since it was seen, or its note is too long, or missing from "Something else".
 - Its author or the foreman can withdraw any open report, and no other is withdrawn with it.
 - A mark says which later reports the sawyer was shown, which are those after an entry's first. It never closes any other later report, and changes nothing if it's refused.
-- A sawyer who was shown all the open ones can mark any entries that are owed, and just those are marked.
+- A mark also says which sizes and sheets the sawyer was shown, and no part is marked recut at any other.
+- A sawyer who was shown all the open later reports, and the present sizes and sheets, can mark any entries that are owed, and just those are marked.
+- The foreman's correction of a real part is saved as it was entered. It's only refused if the part has had another since the form was opened, or it would change the sheet of a front in a set. It makes nothing owed, and changes no other part.
+- The foreman can remove any extra that's in no entry and no set. One that's added is saved as it was entered, under the next unused number. Neither changes another part.
 
 **Proved of the foreman's sets** (src/grain_sets.stet): one that's accepted is saved with the fronts that were sent, in their order, and making or undoing one changes no other.
 
-**Proved of what the screens are sent** (src/saw.stet and src/booth.stet):
-- The saw's summary has every part that's owed and no other, once each, under its own material and thickness. Each has its saved cut size, and says truly whether it's spoiled or only called back.
+**Proved of what the screens are sent** (src/saw.stet, src/booth.stet and src/log.stet):
+- The saw's summary has every part that's owed and no other, once each, under its own material and thickness. Each has its present cut size, and says truly whether it's spoiled or only called back.
 - A cabinet is listed as waiting just while one of its parts is owed.
 - The don't-spray list has every front that's owed and nothing else, and a front that's owed is never on the cleared list. Whatever is cleared is a front that was recut or released, as its row says.
 - On the summary and the don't-spray list, each part has its own name, cabinet code and kitchen, and each report has its saved cause and note.
+- An entry's own screen, and its card on a cabinet's, have its parts' present sizes and sheet while it's owed, and after that the ones that it closed with.
 
 **Checked on every write, and not proved:** only the foreman sets someone else's name, and a cabinet's code is its own within its kitchen.
 
 **Only tested:**
 - That the foreman's setup goes through, that kitchens and cabinets are saved as they were entered, that visitors see nothing, and that only the foreman invites people, gives roles or learns an email address.
-- That the sawyer's question really lists the reports that its mark names, and which entry or front a refusal names.
+- That an extra can be added just when its name is its own and the cabinet has fewer than 20, and the limits on sizes and names.
+- That the correction form sends the count of corrections that it was opened on, the list of a part's corrections, and the "Corrected from" line.
+- That the sawyer's question really lists the reports, the sizes and the sheets that its mark names, and which entry or front a refusal names.
 - That saved twins still open, work and can be renamed apart.
-- That the cleared list has every front from the last week, under the last thing that happened to it.
-- The cut sizes themselves, the order of each list, the other names and the times in it, the header's counts, the log and its search.
+- That the cleared list has every front from the last week, under the last thing that happened to it, and which rows say to scrap the old fronts.
+- The designs' cut sizes, the order of each list, the other names and the times in it, the header's counts, the log and its search.
 - The drawings, and all that the page does with a reply.
 
-src/days.tests plays random days against a plain model of the brief. People report, withdraw, mark several entries at once or from a screen that's behind, make and undo sets and change roles, while time passes and the server restarts. After each step it compares the saw's, the booth's, the kitchen's and the log's replies with the model. src/entry.tests has people race each other, and the server crash.
+src/days.tests plays random days against a plain model of the brief. People report, withdraw, mark several entries at once or from a screen that's behind, correct parts, add and remove extras, make and undo sets and change roles, while time passes and the server restarts. After each step it compares the saw's, the booth's, the kitchen's and the log's replies with the model. src/entry.tests has people race each other, and the server crash. The races over corrections and extras are in those files' own tests.
 
 ## Finding your way
 - src/ is the server. Start with entry.stet and state.stet, and then reports.stet and saw.stet. access.stet says who may do what, and sound.stet how the saved rows agree. proofs/found/ has the proofs that took a long search.
 - share/ has the materials, causes and cabinet designs, which both sides use.
 - site/ is the page, which starts in site/src/app.stet. The drawings are worked out from each cabinet's real parts, in site/src/drawing/.
 
-The page uses Stet's look, data table, zoomable frame, dialogs, menus and toasts, with two exceptions. The saw's tickets aren't a data table, since a set has to stay together as one block of several lines. The report form isn't a `dialog.Sheet`, which is modal, since you need to see the drawing and tap another part while it's open.
+The page uses Stet's look, data table, zoomable frame, dialogs, menus and toasts, with three exceptions. The saw's tickets aren't a data table, since a set has to stay together as one block of several lines. The report form isn't a `dialog.Sheet`, which is modal, since you need to see the drawing and tap another part while it's open. The extras' loose panels are outside the zoomable frame, so that they stay a finger wide and don't shrink the cabinet.
 
 ## Putting it online
 Stet's pages are experimental.
@@ -78,6 +89,6 @@ Stet's pages are experimental.
 For a hosting service, run `stet release --verify --target x86_64-linux-gnu` and then `stet deploy docker`, which adds a Dockerfile and out/backup. Ship everything in out/, and give it these settings. `stet doc DEPLOY BACKUPS` has the rest.
 - HOST=0.0.0.0 serves other machines, and PORT is 8080 by default. HOSTS lists the names that people call it by, separated by commas, such as notes.example.com or a router's nas.lan or nas.fritz.box. The server refuses any other, apart from an address or a local name such as localhost.
 - STET_BEHIND_PROXY=https says that a proxy in front of it handles TLS. With no proxy, as on a local network, set it to `none`. Passwords and cookies then travel unencrypted.
-- DATA is the folder that it saves in, which has to be on a disk that lasts. After the first start, set DATA_THERE=1, so that it won't start empty if that disk is missing. Back it up with `out/backup --from FOLDER --to NEW_FOLDER`, and never with cp.
+- DATA is the folder that it saves in, which has to be on a disk that lasts. After the first start, set DATA_THERE=1, so that it won't start empty if that disk is missing. Back it up with `out/backup --from FOLDER --to NEW_FOLDER`, and never with cp. Do that before an upgrade too, since a release from before corrections won't start on data that this one has added to.
 - ADMIN_EMAIL and ADMIN_PASSWORD add a foreman, and ADMIN_NAME names them. Use an address that's yours, since its mail can reset the password. If no foreman can sign in, a new address adds another. Foremen can demote or disable each other.
 - SMTP is the mail relay's HOST:PORT, and SMTP_LOGIN is user:password@HOST if it needs a login. MAIL_FROM is the sender's address, and SITE_URL is where a mail's links lead. Nobody can be invited without these. A shop with no relay can set SMTP=log, and hand out the links that the server prints.

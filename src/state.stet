@@ -28,14 +28,14 @@ pub data Kitchen { name: KitchenName, finish: Finish, is_delivered: Bool = false
 // A change to the size or the sheet of the part that has this number.
 pub data Correction { number: Int, was: Cut, now: Cut, made: Signature }
 
-// The parts are saved, so that a later change to a design can't alter what was built.
+// The parts are saved, so that a later change to a design can't alter what was built. A part's
+// number is its place in the list, so an extra that's removed stays there.
 pub data Cabinet {
   kitchen_id: Text,
   code: CabinetCode,
   plan: Plan,
-  parts: List<Part>,  // as they're to be cut now
-  // the numbers of extras that have gone, which keep their places in `parts`
-  removed: List<Int> = [],
+  parts: List<Part>,                   // as they're to be cut now
+  removed: List<Int> = [],             // the numbers of those extras
   corrections: List<Correction> = [],  // with the oldest first
 }
 
