@@ -76,13 +76,18 @@ fn are_numbered(db: State) -> Bool {
 fn entries_are_well_formed(db: State) -> Bool {
   claim result == sound.entries_are_well_formed(db.cabinets.contents(), db.entries.contents())
 
-  db.entries.all()
-    .to_list()
-    .all(
-      ((_, entry)) => are_alike(db, entry.part_ids)
-        and has_one_sheet(db, entry)
-        and has_own_reports(entry)
-    )
+  rows = db.entries.all().to_list()
+
+  // The walk misses no entry. Saying so makes the proof quicker.
+  prove every _, entry in db.entries.contents() {
+    any row in rows { row.1 == entry }
+  }
+
+  rows.all(
+    ((_, entry)) => are_alike(db, entry.part_ids)
+      and has_one_sheet(db, entry)
+      and has_own_reports(entry)
+  )
 }
 
 fn are_alike(db: State, ids: [PartId]) -> Bool {

@@ -18,6 +18,10 @@ export mutation add(edit db: State, edit tx: Tx, part_ids: List<PartId>) {
       }
   }
 
+  claim if succeeds {
+    every id in part_ids { not (old db).owes(id) }
+  }
+
   claim if succeeds and sound.is_sound(old db) { sound.is_sound(db) }
 
   access.permit(tx.role, :set_up_kitchens)

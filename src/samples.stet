@@ -86,6 +86,7 @@ export mutation load(edit db: State, edit tx: Tx) {
   for sample in [alder_street, harbor_loft, mill_cottage] {
     invariant has_no_twins(db)
     invariant only_adds_cabinets(old db, db)
+    invariant only_adds_idle_sets(old db, db)
 
     add(edit db, edit tx, sample)
   }
@@ -93,7 +94,9 @@ export mutation load(edit db: State, edit tx: Tx) {
 
 fn add(edit db: State, edit tx: Tx, sample: Sample) {
   claim if succeeds and sound.is_sound(old db) { sound.is_sound(db) }
+  claim if succeeds and has_no_twins(old db) { has_no_twins(db) }
   claim if succeeds { only_adds_cabinets(old db, db) }
+  claim if succeeds { only_adds_idle_sets(old db, db) }
 
   kitchen_id = setup.add_kitchen(edit db, edit tx, sample.name, sample.finish)
   var ids = Map<Text, Text>()
@@ -104,6 +107,8 @@ fn add(edit db: State, edit tx: Tx, sample: Sample) {
   }
 
   for fronts in sample.sets {
+    invariant only_adds_idle_sets(old db, db)
+
     part_ids = fronts.map(((code, number)) => {
       PartId {
         cabinet_id: ids.get(code) else panic("a sample's sets are of its own cabinets"),
@@ -130,6 +135,19 @@ spec fn only_adds_cabinets(before: State, after: State) -> Bool {
       after.cabinets.row(id) == was
     } else if after.cabinets.row(id) is some(added) {
       added.removed.is_empty() and added.corrections.is_empty()
+    } else {
+      true
+    }
+  }
+}
+
+// The log and the old sets are as they were, and no front of a new set is owed.
+spec fn only_adds_idle_sets(before: State, after: State) -> Bool {
+  identical(after.entries, before.entries) and every key: Text {
+    if before.sets.row(key) is some(was) {
+      after.sets.row(key) == was
+    } else if after.sets.row(key) is some(added) {
+      every id in added.part_ids { not before.owes(id) }
     } else {
       true
     }
