@@ -1,7 +1,7 @@
 # Notes
 
 ## Open questions
-- **How should the foreman change the sheet of a set that's owed?** The refusal says "Undo the set first", but rule 9 keeps an owed set from being undone. Today the foreman withdraws its reports, undoes the set, corrects each front, matches them again and reports one. A correction of a whole set could do that in one step.
+- **Should "Change the fronts" undo a set that it would break?** The ticket changes fronts "matched or not", but keeps sets and other parts as they are. A set that reaches another cabinet would end up on two sheets, and one in MDF or melamine would have no grain. Rule 11 forbids both, so today those changes are refused, and the foreman undoes the set first.
 
 ## Rules that must always hold
 
@@ -11,7 +11,7 @@
 | Everyone in the shop | See every kitchen, its parts' corrections, the recut summary, the spray list and the log. Report a spoiled part, and withdraw their own report |
 | A bench hand or a finisher | Nothing more |
 | The sawyer | Also mark parts recut |
-| The foreman | Also withdraw anyone's report, set up kitchens, correct parts, add and remove extras, load the samples, invite people, give roles and see email addresses |
+| The foreman | Also withdraw anyone's report, set up kitchens, correct parts, change a cabinet's fronts, add and remove extras, load the samples, invite people, give roles and see email addresses |
 
 1. A part is owed only once, however many people report it or its neighbors.
 2. Spoiling one front of a grain-matched set calls back the whole set, and nothing else.
@@ -23,7 +23,7 @@
 8. Only the foreman changes kitchens, cabinets, parts and sets.
 9. A front is in one set at most, and a set isn't made or undone while any of its fronts is owed.
 10. A cabinet that the log mentions is never removed, even if its reports were withdrawn, and its code, design and outside size never change.
-11. A set's fronts exist, and share a kitchen and a kind of sheet. Every report is on one of its entry's parts.
+11. A set's fronts exist, and share a kitchen and a kind of sheet, which has grain. Every report is on one of its entry's parts.
 12. The saw's summary has every part that's owed, under its own material and thickness, and every cabinet that waits for one.
 13. A front that's owed is always on the finisher's don't-spray list, and never on the cleared one.
 14. A recut isn't undone. After a slip, the part is reported again.
@@ -33,8 +33,9 @@
 18. A part is never marked recut at a size or sheet other than the sawyer was shown.
 19. A recut or released entry always shows the sizes and sheet that it closed with, even if it was saved before parts could be corrected.
 20. A part's number never comes to mean another part of that cabinet. Its name, its drawn shape and whether it's sprayed never change.
-21. Every change to a part's size or sheet is recorded, with who, when, and from what to what. It makes nothing owed, and changes no other part.
+21. Every change to a part's size or sheet is recorded, with who, when, and from what to what. It makes nothing owed, and correcting one part changes no other.
 22. Only an extra is ever removed from a cabinet, and only one that's in no entry and no set.
+23. When a cabinet's fronts are changed, either all of them end up on the chosen sheet, or the foreman is told why not and nothing changes. No other part changes, and nor does any size, set or report.
 
 ## Other rules that you'd notice
 - An entry is one trip to the saw, for one part or one whole set. Later reports on those parts join it while it's owed.
@@ -45,7 +46,10 @@
 - Sizes are in millimeters, and a cut size gives the length along the grain first.
 - A front is a door, a drawer front or a sprayed extra. Only fronts are on the finisher's lists, and only they can be matched.
 - A correction or an extra is 10 to 3,000 whole millimeters each way and 3 to 60 thick, in any of the six materials.
-- A front in a set may be resized, but keeps its material and thickness.
+- Corrected by itself, a front in a set may be resized, but keeps its material and thickness.
+- "Change the fronts" puts every front that the cabinet has when it's saved on one material, whether it's owed or matched or not. A blank thickness leaves each its own. Each front that changes gets one ordinary correction. The form starts at the material of the cabinet's first front.
+- That change is refused if one of those fronts has been corrected since the form was opened. A correction of any other part, or of an extra that's since been removed, doesn't stop it.
+- It's also refused if a front that would change is matched with one in another cabinet, or is matched and would have no grain. The refusal names the first such front, and says to undo its set, after withdrawing its reports if it's owed.
 - Saving no change records nothing. A form that was opened before another correction of its part is refused until it's opened again, even if that one was undone or says the same.
 - An owed part has its present size and sheet on every screen. While they differ from when its entry began, the saw's summary, its printout and the question add "Corrected from" and the originals.
 - A cabinet holds 20 extras. A name has 1 to 40 characters, and is its own among the cabinet's parts, compared as codes are. A removed extra frees its name and its place among the 20, but not its number.
