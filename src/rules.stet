@@ -50,22 +50,24 @@ pub fn removes_only_idle_extras(db: State, cabinet_id: Str, was: Cabinet?, now: 
   })
 }
 
-// A change corrects one part of a cabinet at most, and adds a true record of that to the others.
+// A change adds one true record for each part that it corrects, after the cabinet's others.
 pub fn records_corrections(was: Cabinet?, now: Cabinet?, signature: Signature) -> Bool {
   later = now else return true
   earlier = was else return later.corrections.is_empty()
-  added = later.corrections.get(earlier.corrections.size)
-  for i in 0..min(earlier.parts.size, later.parts.size) {
-    if earlier.parts[i].cut() != later.parts[i].cut() and added?.number != i + 1 { return false }
+  if not later.corrections.starts_with(earlier.corrections) { return false }
+  added = later.corrections[earlier.corrections.size..]
+  kept = min(earlier.parts.size, later.parts.size)
+  for i in 0..kept {
+    is_changed = earlier.parts[i].cut() != later.parts[i].cut()
+    if added.count(it => it.number == i + 1) != (if is_changed { 1 } else { 0 }) { return false }
   }
 
-  record = added else return later.corrections == earlier.corrections
-  later.corrections == earlier.corrections + [record]
-    and 1 <= record.number <= min(earlier.parts.size, later.parts.size)
-    and record.was == earlier.parts[record.number - 1].cut()
-    and record.now == later.parts[record.number - 1].cut()
-    and record.was != record.now
-    and record.made == signature
+  added.all(record => {
+    1 <= record.number <= kept
+      and record.was == earlier.parts[record.number - 1].cut()
+      and record.now == later.parts[record.number - 1].cut()
+      and record.made == signature
+  })
 }
 
 pub fn starts_with_whole_set(db: State, was: Entry?, now: Entry?) -> Bool {

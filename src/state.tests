@@ -171,6 +171,37 @@ test "a part's size and sheet only change by a correction" (role: Role) {
   }))
 }
 
+test "each part that one change corrects has one record of its own" {
+  var before = sample_state(), cabinet = drawer_base("b1")
+  cut = cabinet.parts[3].cut()
+  older = Correction { number: 4, was: cut, now: cut, made: signed(:foreman) }
+  before.cabinets.put("b1", Cabinet { ..cabinet, corrections: [older] })
+  for edit panel in cabinet.parts[..2] { panel.stock.thickness = 22 }
+  [top, middle, same] = [1, 2, 3].map(number => Correction {
+    number,
+    was: cuts([part("b1", number)])[0],
+    now: cabinet.parts[number - 1].cut(),
+    made: signed(:foreman),
+  }) else panic("three fronts")
+
+  tried: List<List<Correction>> = [
+    [older, top, middle],
+    [older, top],
+    [older, middle],
+    [older, top, top],
+    [older, top, middle, middle],
+    [older, top, middle, same],
+    [older, top, Correction { ..middle, was: top.was }],
+    [older, top, Correction { ..middle, made: signed(:sawyer) }],
+    [top, middle],
+    [same, top, middle],
+  ]
+  for i, corrections in tried {
+    saved = Cabinet { ..cabinet, corrections }
+    expect is_allowed(:foreman, db => db.cabinets.put("b1", saved), before: before) == (i == 0)
+  }
+}
+
 test "a new entry is for the spoiled part's whole set, and nothing else" {
   (front, side) = (part("b2", 1), part("b2", 4))
   expect may_save(:finisher, 3, begun(stack("b2"), [report_by(:finisher, front)]))
