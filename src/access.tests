@@ -4,6 +4,7 @@ import server/two_worlds
 import ../share/designs { Plan }
 import ../share/parts { PartId }
 import ./account { joined, signed_in }
+import ./fronts { Sheet, cherry }
 import ./main { play }
 import ./people { invited }
 import ./reports { spoil }
@@ -50,6 +51,7 @@ test "only the foreman can tell what someone's email address is" with scenarios 
     for hand in [copy bo, copy fay, copy sam] {
       expect hand.send(Server.setup.add_cabinet(kitchen, "B1", drawers)) fails _
       expect hand.send(Server.grain_sets.add(fronts)) fails _
+      expect hand.send(Server.fronts.change(cabinet_id, 0, cherry)) fails _
       expect hand.send(Server.samples.load()) fails _
     }
 
@@ -68,7 +70,8 @@ fn set_up_users(name: Str) -> Customer {
   kitchen = foreman.send(Server.setup.add_kitchen("{name} kitchen", walnut))
   cabinet_id = foreman.send(Server.setup.add_cabinet(kitchen, "B1", drawers))
   entries = [1, 2, 3, 4, 5].map(number => spoil(user, PartId { cabinet_id, number }).number)
-  _ = foreman.send(Server.setup.add_cabinet(kitchen, "T1", Plan.usual(:pantry, 600)))
+  pantry = foreman.send(Server.setup.add_cabinet(kitchen, "T1", Plan.usual(:pantry, 600)))
+  _ = foreman.send(Server.fronts.change(pantry, 0, Sheet { ..cherry, thickness: 22 }))
   sawyer.send(marking(sawyer, entries[..2]))
   _ = user.send(Server.reports.withdraw(entries[2], 0))
   Customer {
@@ -84,4 +87,4 @@ fn set_up_users(name: Str) -> Customer {
   }
 }
 
-const only_for_foreman = "/_calls/people/* /_calls/setup/* /_calls/corrections/* /_calls/extras/* /_calls/grain_sets/* /_calls/samples/*"
+const only_for_foreman = "/_calls/people/* /_calls/setup/* /_calls/corrections/* /_calls/extras/* /_calls/fronts/* /_calls/grain_sets/* /_calls/samples/*"

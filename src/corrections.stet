@@ -2,12 +2,12 @@
 import calls
 import server/backend { Tx }
 import ../share/measures { Measures }
-import ../share/parts { Part, PartId }
+import ../share/parts { PartId }
 import ./access
 import ./entry { Signature }
 import ./roles { Role }
 import ./sound
-import ./state { Correction, State }
+import ./state { State }
 
 // `times_corrected` is how many corrections the part had when the form was opened. Its old size
 // wouldn't do, since that may have been changed and put back. Returns whether anything changed.
@@ -57,9 +57,7 @@ export mutation add(
     )
   }
 
-  made = Signature { user_id: tx.user_id, at: tx.now }
-  cabinet.parts[id.number - 1] = Part { ..part, size: cut.size, stock: cut.stock }
-  cabinet.corrections.push(Correction { number: id.number, was: part.cut(), now: cut, made })
+  cabinet.correct(id.number, cut, Signature { user_id: tx.user_id, at: tx.now })
   db.cabinets.put(id.cabinet_id, cabinet)
   true
 }

@@ -6,6 +6,7 @@ import ./account_mail
 import ./booth
 import ./corrections
 import ./extras
+import ./fronts
 import ./grain_sets
 import ./kitchens
 import ./log
@@ -30,6 +31,7 @@ pub fn add(edit router: backend.Router) {
   booth.add_routes(edit router)
   corrections.add_routes(edit router)
   extras.add_routes(edit router)
+  fronts.add_routes(edit router)
   grain_sets.add_routes(edit router)
   kitchens.add_routes(edit router)
   log.add_routes(edit router)

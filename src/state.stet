@@ -51,6 +51,17 @@ pub fn Cabinet.times_corrected(self, number: Int) -> Int {
   @corrections.count(it => it.number == number)
 }
 
+pub fn Cabinet.has_front(self, number: Int) -> Bool {
+  1 <= number <= @parts.size and @parts[number - 1].is_front() and not @removed.has(number)
+}
+
+// Gives a part another size or sheet, and records that.
+pub fn Cabinet.correct(edit self, number: Int, now: Cut, made: Signature) {
+  edit part = @parts[number - 1]
+  @corrections.push(Correction { number, was: part.cut(), now, made })
+  (part.size, part.stock) = (now.size, now.stock)
+}
+
 pub data CabinetIndexes { kitchen: store.Index<Text>, code: store.Index<(Text, Text)> }
 
 pub CabinetIndexes is store.Indexes<Text, Cabinet> {
