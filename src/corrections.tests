@@ -329,12 +329,12 @@ test "painted doors that are corrected to oak can be matched" with scenarios, te
 
 pub fn address_of(id: PartId) -> Text { "/cabinets/{id.cabinet_id}?part={id.number}" }
 
-fn begin_correcting(tab: BrowserTab, typed: [(Str, Str)]) {
+pub fn begin_correcting(tab: BrowserTab, typed: [(Str, Str)]) {
   tab.click("Correct size or sheet")
   for (field, text) in typed { tab.type(field, text) }
 }
 
-const history = css(".corrections li")
+pub const history = css(".corrections li")
 
 test "everyone sees each correction, and saving no change records nothing"
     with scenarios, test_tabs {

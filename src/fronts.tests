@@ -1,6 +1,7 @@
 import tasks
-import server/scenarios { TestClient }
-import ./corrections { correct, sized }
+import test_tabs { BrowserTab, css, wait }
+import server/scenarios { TestClient, kill, start }
+import ./corrections { address_of, begin_correcting, correct, history, sized }
 import ./extras { add_extra }
 import ./grain_sets
 import ./kitchens { CabinetPlate }
@@ -9,6 +10,8 @@ import ./people { invited }
 import ./reports { spoil }
 import ./samples { Shop, cabinet_in, open_shop, part_in }
 import ./saw { cuts_in, marking }
+import ./setup { drawers }
+import ./log
 
 fn plate_of(reader: TestClient, cabinet_id: Str) -> CabinetPlate {
   reader.send(Server.kitchens.cabinet(cabinet_id))
@@ -153,6 +156,156 @@ test "matched fronts take any sheet that has grain, and the others once their se
     foreman.send(Server.grain_sets.remove(alder.sets[2].id))
     expect change_to(foreman, b2, :mdf)
     expect front_sheets(foreman, b2) == List.filled(3, Text("Paint-grade MDF, 22 mm"))
+  })
+}
+
+// ## Through the page
+
+fn fill_in(tab: BrowserTab, material: Material, thickness: Str = "") {
+  tab.click("Change the fronts")
+  tab.type("Material", material.name)
+  tab.type("Thickness", thickness)
+}
+
+// The name, the size and the sheet in this part's row of the key.
+fn key_row(tab: BrowserTab, number: Int) -> List<Text> {
+  copy tab.texts(css(".parts-key tbody tr:nth-child({number}) td"))[1..4]
+}
+
+test "one cabinet's fronts go to walnut, with a correction each, and nothing else changes"
+    with scenarios, test_tabs {
+  play(() => {
+    Shop { foreman, bo, fay, sam, alder, .. } = open_shop()
+    b3 = cabinet_in(alder, "B3")
+    for hand in [bo, fay, sam] {
+      expect not hand.open_tab("/cabinets/{b3}").is_visible("Change the fronts")
+    }
+
+    (office, bench) = (foreman.open_tab("/cabinets/{b3}"), bo.open_tab("/cabinets/{b3}"))
+    fill_in(office, :walnut)
+    expect office.texts(css("dialog option")) == Material.all.map(it => Text(it.label))
+    office.click("Save")
+    expect office.is_visible("The fronts were changed.") and office.count(css("dialog")) == 0
+    wait(15s)
+    fronts = [("False front", "176 × 896"), ("Left door", "536 × 446"), ("Right door", "536 × 446")]
+    for i, (name, size) in fronts {
+      expect key_row(bench, i + 1) == [name, size, "Walnut veneer, 19 mm"]
+      bench.click(name)
+      expect bench.texts(history) == [
+        "Corrected from {size}, White oak veneer, 19 mm to {size}, Walnut veneer, 19 mm Flo, now",
+      ]
+    }
+
+    expect key_row(bench, 4) == ["Left side", "720 × 554", "Birch plywood, 18 mm"]
+    expect bo.send(Server.saw.tally()).parts == 0
+    for other in [
+      cabinet_in(alder, "W3"),
+      foreman.send(Server.setup.add_cabinet(alder.id, "B5", drawers)),
+    ] {
+      expect Set.of(front_sheets(bo, other)).keys() == ["White oak veneer, 19 mm"]
+    }
+  })
+}
+
+test "an owed set moves to the new sheet whole, and its entry keeps the one that it's recut on"
+    with scenarios, test_tabs {
+  play(() => {
+    Shop { foreman, bo, sam, alder, .. } = open_shop()
+    b2 = cabinet_in(alder, "B2")
+    _ = spoil(bo, part_in(alder, "B2 Middle drawer front"))
+    (saw, office) = (sam.open_tab("/saw"), foreman.open_tab("/cabinets/{b2}"))
+    saw.click("Mark entry 1 recut")
+    fill_in(office, :cherry, "22")
+    office.click("Save")
+    saw.click("Yes, recut")
+    expect saw.is_visible(
+      "Entry 1 has been corrected, so nothing was marked. Check its sizes, and mark again."
+    )
+    expect saw.texts(css(".stock :is(h2, .amount, .job)"))
+      == ["Cherry veneer, 22 mm", "3 parts · 0.42 m²", "Alder Street · Entry 1"]
+    expect saw.texts(css(".cuts .size")) == ["176 × 596", "248 × 596", "284 × 596"]
+    expect saw.texts(css(".corrected"))[0] == "Corrected from 176 × 596, White oak veneer, 19 mm"
+    expect bo.send(Server.log.one(1)).reports.map(it => (it.made.by, it.withdrawn))
+      is [("Bo", none)]
+
+    saw.click("Mark entry 1 recut")
+    saw.click("Yes, recut")
+    expect saw.is_visible("3 parts marked recut.")
+    expect change_to(foreman, b2, :walnut, 19)
+    for _ in 0..2 {
+      expect cuts_in(bo, 1).map(cut => cut.stock.label())
+        == List.filled(3, Text("Cherry veneer, 22 mm"))
+      expect corrected_numbers(bo, b2) == [1, 2, 3, 1, 2, 3]
+      kill()
+      start([])
+    }
+  })
+}
+
+test "a front that's on the sheet already gets no correction, and a wrong thickness is refused"
+    with scenarios, test_tabs {
+  play(() => {
+    Shop { foreman, alder, .. } = open_shop()
+    b3 = cabinet_in(alder, "B3")
+    correct(foreman, part_in(alder, "B3 Left door"), sized(536, 446, :walnut, 19))
+    tab = foreman.open_tab("/cabinets/{b3}")
+    for answer in ["The fronts were changed.", "Nothing was changed."] {
+      fill_in(tab, :walnut, "19")
+      tab.click("Save")
+      expect tab.is_visible(answer) and corrected_numbers(foreman, b3) == [2, 1, 3]
+    }
+
+    tab.click("Change the fronts")
+    expect (tab.value("Material"), tab.value("Thickness")) == ("walnut", "")
+    for wrong in ["2", "61", "18.5"] {
+      tab.type("Thickness", wrong)
+      tab.click("Save")
+      expect tab.count(css("label:has([aria-invalid]) + .field-error")) == 1
+        and tab.is_focused("Thickness")
+    }
+
+    tab.click("Cancel")
+    expect corrected_numbers(foreman, b3).size == 3
+    for limit in ["3", "60"] {
+      fill_in(tab, :walnut, limit)
+      tab.click("Save")
+      expect front_sheets(foreman, b3) == List.filled(3, "Walnut veneer, {limit} mm")
+    }
+  })
+}
+
+test "a form that a front's correction has overtaken is refused until it's opened again"
+    with scenarios, test_tabs {
+  play(() => {
+    (Shop { foreman, alder, .. }, (deputy, _)) = (open_shop(), invited("Dee", :foreman))
+    w3 = cabinet_in(alder, "W3")
+    first = foreman.open_tab("/cabinets/{w3}")
+    fill_in(first, :cherry)
+    correct(deputy, part_in(alder, "W3 Left door"), sized(716, 440, :white_oak, 19))
+    second = deputy.open_tab(address_of(part_in(alder, "W3 Right door")))
+    begin_correcting(second, [("Width", "440")])
+    wait(each(0s, 15s))
+    for _ in 0..2 {
+      first.click("Save")
+      expect first.has_text(
+        css("dialog"),
+        "W3 left door has been corrected since you opened this form, so nothing was saved. Cancel, check the fronts, and open the form again.",
+      )
+    }
+
+    expect front_sheets(foreman, w3) == ["White oak veneer, 19 mm", "White oak veneer, 19 mm"]
+    first.click("Cancel")
+    fill_in(first, :cherry)
+    correct(deputy, part_in(alder, "W3 Left side"), sized(700, 314))
+    first.click("Save")
+    expect key_row(first, 1) == ["Left door", "716 × 440", "Cherry veneer, 19 mm"]
+
+    second.click("Save")
+    expect second.has_text(
+      css("dialog"),
+      "W3 right door has been corrected since you opened this form",
+    )
+    expect key_row(first, 2) == ["Right door", "716 × 446", "Cherry veneer, 19 mm"]
   })
 }
 

@@ -7,7 +7,7 @@ import ../../src/log
 import ./drawing/exploded_view { ExplodedView, LoosePanels }
 import ./entry_card { EntryCard }
 import ./layout { Shell }
-import ./part_forms { NewExtraDialog }
+import ./part_forms { FrontsDialog, NewExtraDialog }
 import ./part_panel { PartPanel, RemovedNotice }
 import ./parts_key { PartsKey }
 
@@ -20,6 +20,7 @@ view CabinetScreen(id: Text, edit part: Int? = none) at "/cabinets/{id}" in Shel
   live cabinet = @plate.cabinet
   live extras = @plate.parts.filter(shown => shown.part.is_extra())
   var is_adding = false
+  var is_changing_fronts = false
 
   <title>"{@cabinet.code}, {@plate.kitchen.name}"</title>
   <header>
@@ -89,6 +90,7 @@ view CabinetScreen(id: Text, edit part: Int? = none) at "/cabinets/{id}" in Shel
         </p>
         if @me.may_set_up {
           <button on.click={@is_adding = true}><Icon name={icons.plus}/>"Add an extra part"</button>
+          <button on.click={@is_changing_fronts = true}><Icon name={icons.layers}/>"Change the fronts"</button>
         }
         for entry in @entries { <EntryCard entry={entry}/> }
       }
@@ -102,6 +104,7 @@ view CabinetScreen(id: Text, edit part: Int? = none) at "/cabinets/{id}" in Shel
       on.close={@is_adding = false}
     />
   }
+  if @is_changing_fronts { <FrontsDialog plate={@plate} on.close={@is_changing_fronts = false}/> }
 }
 
 // The numbers of this cabinet's fronts that are in the chosen part's set.

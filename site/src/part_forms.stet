@@ -5,7 +5,8 @@ import ../../share/materials { Finish, Material, Stock }
 import ../../share/parts { CutSize }
 import ../../src/corrections
 import ../../src/extras
-import ../../src/kitchens { CabinetView, PartView }
+import ../../src/fronts
+import ../../src/kitchens { CabinetPlate, CabinetView, PartView }
 import ./kitchen_forms { Buttons, MaterialField }
 import ./layout { Field }
 
@@ -28,6 +29,33 @@ pub view CorrectionDialog(shown: PartView, times_corrected: Int, on.close) {
       }
     >
       <CutFields size={@begun_on.size} stock={@begun_on.stock}/>
+      <Buttons verb="Save" on.cancel={on.close()}/>
+    </form>
+  </dialog.Dialog>
+}
+
+pub view FrontsDialog(plate: CabinetPlate, on.close) {
+  // Copies, as in a correction's form.
+  var begun_on = plate.cabinet.fronts.first()?.part.stock.material else plate.kitchen.finish.fronts
+  var begun_after = plate.corrections.size
+
+  <dialog.Dialog aria-label="New sheet for the fronts" on.close={on.close()}>
+    <h2>"Change the fronts of {plate.cabinet.code}"</h2>
+    // allow(unchecked-edit): The server refuses a form that a front's correction has overtaken.
+    <form
+      key={(plate.cabinet.id, @begun_after)}
+      on.submit={
+        is_changed = await Server.fronts.change(plate.cabinet.id, @begun_after, form)
+        form.reset()
+        toasts.show(if is_changed { "The fronts were changed." } else { "Nothing was changed." })
+        on.close()
+      }
+    >
+      <MaterialField label="Material" name="material" choices={Material.all} value={@begun_on.name}/>
+      <Field label="Thickness" name="thickness" inputmode="numeric"/>
+      <small class="muted">
+        "Every door, drawer front and sprayed extra takes this sheet. The thickness is in mm. Leave it blank, and each keeps its own."
+      </small>
       <Buttons verb="Save" on.cancel={on.close()}/>
     </form>
   </dialog.Dialog>
