@@ -11,6 +11,13 @@
 .bench { display: grid; gap: 1.5rem; align-items: start; grid-template-columns: minmax(0, 1fr) }
 .bench > aside { display: grid; gap: 1rem }
 .parts-key .row-link { white-space: normal; text-align: start }
+/* On a phone each row is a card. Its number, name and state go over its size and its sheet. */
+@media screen and (width <= 48rem) {
+  .parts-key td:nth-child(1) { flex: 0 0 1.5rem }
+  .parts-key td:nth-child(2) { flex: 1 1 0; font-weight: 600 }
+  .parts-key td:nth-child(3) { flex: 0 0 6rem }
+  .parts-key td:nth-child(4) { flex: 1 1 0 }
+}
 .hint { display: grid; gap: .25rem; padding: 1rem; border: 1px dashed var(--input); border-radius: var(--radius) }
 
 .part-panel { --gap: .75rem; padding: 1rem; margin: 0; outline: none }

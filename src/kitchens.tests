@@ -118,6 +118,35 @@ test "on a phone, a drawing's caption keeps the cabinet's size on one line"
   })
 }
 
+test "on a phone, the key has each part's size and sheet, and nothing under another's heading"
+    with scenarios, test_tabs {
+  play(() => {
+    Shop { bo, alder, .. } = open_shop()
+    _ = spoil(bo, part_in(alder, "B3 Left side"))
+    tab = bo.open_tab("/cabinets/{cabinet_in(alder, "B3")}")
+    cells = css(".parts-key tbody tr:nth-child(4) td")
+    for width in [320, 390, 768] {
+      tab.resize(width, 800)
+      expect tab.texts(cells) == ["4", "Left side", "720 × 554", "Birch plywood, 18 mm", "Spoiled"]
+      expect not tab.overflows_horizontally(css("html, .parts-key, .parts-key td"))
+
+      // Only a screen reader gets the row of headings. The size and the sheet have labels of their
+      // own, and are on a line below the name and the state.
+      expect tab.bounding_box(css(".parts-key thead")).height <= 1.0
+      [_, name, size, sheet, state] = tab.bounding_boxes(cells) else panic("five cells")
+      expect max(name.y + name.height, state.y + state.height) <= size.y
+      expect size.y == sheet.y and size.x + size.width <= sheet.x
+    }
+
+    tab.resize(769, 800)
+    expect tab.bounding_boxes(cells).map(box => box.x)
+      == tab.bounding_boxes(css(".parts-key th")).map(box => box.x)
+    tab.resize(320, 800)
+    tab.tap("Left side")
+    expect tab.texts(css(".part-panel h2")) == ["Left side Spoiled"]
+  })
+}
+
 test "a kitchen with a long name doesn't push the booth's cards off a phone"
     with scenarios, test_tabs {
   play(() => {

@@ -90,7 +90,9 @@ view CabinetScreen(id: Text, edit part: Int? = none) at "/cabinets/{id}" in Shel
         </p>
         if @me.may_set_up {
           <button on.click={@is_adding = true}><Icon name={icons.plus}/>"Add an extra part"</button>
-          <button on.click={@is_changing_fronts = true}><Icon name={icons.layers}/>"Change the fronts"</button>
+          <button on.click={@is_changing_fronts = true}>
+            <Icon name={icons.layers}/>"Change the fronts"
+          </button>
         }
         for entry in @entries { <EntryCard entry={entry}/> }
       }
@@ -104,7 +106,9 @@ view CabinetScreen(id: Text, edit part: Int? = none) at "/cabinets/{id}" in Shel
       on.close={@is_adding = false}
     />
   }
-  if @is_changing_fronts { <FrontsDialog plate={@plate} on.close={@is_changing_fronts = false}/> }
+  if @is_changing_fronts {
+    <FrontsDialog plate={@plate} on.close={@is_changing_fronts = false}/>
+  }
 }
 
 // The numbers of this cabinet's fronts that are in the chosen part's set.

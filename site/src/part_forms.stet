@@ -51,7 +51,12 @@ pub view FrontsDialog(plate: CabinetPlate, on.close) {
         on.close()
       }
     >
-      <MaterialField label="Material" name="material" choices={Material.all} value={@begun_on.name}/>
+      <MaterialField
+        label="Material"
+        name="material"
+        choices={Material.all}
+        value={@begun_on.name}
+      />
       <Field label="Thickness" name="thickness" inputmode="numeric"/>
       <small class="muted">
         "Every door, drawer front and sprayed extra takes this sheet. The thickness is in mm. Leave it blank, and each keeps its own."

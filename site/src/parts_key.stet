@@ -29,14 +29,14 @@ fn key_row(shown: PartView) -> KeyRow {
 pub view PartsKey(shown: [PartView], chosen: Int?, on.choose: Int) {
   live columns = [
     data_table.column("number", "No.", sortable: false),
-    data_table.column("name", "Part", sortable: false),
-    data_table.column("size", "Cut size", sortable: false, cell_class: "wide-only"),
-    data_table.column("stock", "Material", sortable: false, cell_class: "wide-only"),
-    data_table.column("condition", "State", sortable: false),
+    data_table.column("name", "Part", sortable: false, cell_class: "card-top"),
+    data_table.column("size", "Cut size", sortable: false),
+    data_table.column("stock", "Material", sortable: false),
+    data_table.column("condition", "State", sortable: false, cell_class: "card-top"),
   ]
   live table = data_table.table(shown.map(key_row), row => "{row.number}", @columns)
 
-  <data_table.Table table={@table} label="Key to the parts" class="parts-key" cards={false}>
+  <data_table.Table table={@table} label="Key to the parts" class="parts-key">
     view cell(row, field) {
       match field {
         "name" => <button
