@@ -48,7 +48,9 @@ main > .legend { margin-bottom: 1.5rem }
 .elevation .cabinet { outline: none; text-decoration: none }
 .elevation .cabinet:is(:hover, :focus-visible) .outline { fill: #1d4f7c26; stroke: var(--thread); stroke-width: 3 }
 .elevation .waiting > text { fill: #a3190b; font-weight: 800 }
-.elevation .extra-number { font-size: 90px }
+.elevation .extra-number {
+  font-size: 90px; stroke: var(--wood); stroke-width: 28; stroke-linejoin: round; paint-order: stroke; pointer-events: none;
+}
 
 .exploded { display: block; width: 100%; max-height: min(70dvh, 42rem); user-select: none }
 .face[data-side=top] { fill: color-mix(in srgb, var(--wood) 70%, #fff) }

@@ -236,6 +236,38 @@ test "a filler is matched with two doors on the kitchen's screen, and is recut w
   })
 }
 
+// The gap in pixels between the extra's number and the dot below it, which is the last of its set.
+// A dot is 8 pixels wide at any scale.
+fn room_under_number(tab: BrowserTab) -> F64 {
+  thread = tab.attribute(css(".elevation .thread:last-of-type"), "points") else panic("no thread")
+  dot_y = thread.cut_last(',').1?.to_float() else panic("no dot")
+  face = css(".elevation .spoiled > .face")
+  face_y = tab.attribute(face, "y")?.to_float() else panic("no face")
+  (panel, number) = (tab.bounding_box(face), tab.bounding_box(css(".extra-number", text: "10")))
+  panel.y + (dot_y - face_y) * panel.height / 220.0 - 4.0 - (number.y + number.height)
+}
+
+test "a set's dot is clear of a matched extra's number" with scenarios, test_tabs {
+  play(() => {
+    Shop { foreman, fay, alder, .. } = open_shop()
+    filler = add_extra(foreman, cabinet_in(alder, "W4"), "Filler")
+    foreman.send(Server.grain_sets.add([
+      part_in(alder, "W4 Left door"),
+      part_in(alder, "W4 Right door"),
+      filler,
+    ]))
+    _ = spoil(fay, filler)
+    tab = fay.open_tab("/")
+    for address in ["/kitchens/{alder.id}", "/booth"] {
+      tab.visit(address)
+      for width in [320, 1_200] {
+        tab.resize(width, 800)
+        expect room_under_number(tab) > 1.0
+      }
+    }
+  })
+}
+
 test "a wrong name or size for an extra is refused at its field" with scenarios, test_tabs {
   play(() => {
     Shop { foreman, alder, .. } = open_shop()

@@ -48,11 +48,11 @@ view KitchenScreen(id: Text) at "/kitchens/{id}" in Shell {
           sets={@kitchen.sets}
           finish={@kitchen.finish}
         >
-          view overlay(faces) {
+          view overlay(fronts) {
             if @picked is some(picked) {
               <FrontPicker
                 kitchen={@kitchen}
-                faces={faces}
+                fronts={fronts}
                 picked={picked}
                 on.pick={@picked = value}
               />

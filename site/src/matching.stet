@@ -2,8 +2,7 @@
 import ../../share/parts { PartId }
 import ../../src/grain_sets
 import ../../src/kitchens { KitchenView }
-import ./drawing/elevation { Thread }
-import ./drawing/wall { Rect }
+import ./drawing/elevation { FrontPlace, Thread }
 import ./part_panel { front_label }
 
 pub view MatchingBar(picked: List<PartId>, kitchen: KitchenView, on.close) {
@@ -29,7 +28,7 @@ pub view MatchingBar(picked: List<PartId>, kitchen: KitchenView, on.close) {
 // Covers each front that isn't in a set yet with a checkbox.
 pub view FrontPicker(
   kitchen: KitchenView,
-  faces: Map<PartId, Rect>,
+  fronts: Map<PartId, FrontPlace>,
   picked: List<PartId>,
   on.pick: List<PartId>,
 ) {
@@ -38,7 +37,7 @@ pub view FrontPicker(
   }
 
   for front in kitchen.cabinets.flat_map(cabinet => cabinet.fronts) if not front.is_matched {
-    face = faces.get(front.id) else continue
+    face = fronts.get(front.id)?.face else continue
     <rect
       class="pick"
       x={face.x}
@@ -53,5 +52,5 @@ pub view FrontPicker(
       on.keydown.space.prevent={toggle(front.id)}
     />
   }
-  <Thread centers={picked.filter_map(id => faces.get(id)?.center())}/>
+  <Thread knots={picked.filter_map(id => fronts.get(id)?.knot)}/>
 }

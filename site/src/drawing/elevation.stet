@@ -8,17 +8,20 @@ import ./wall { Rect }
 const margin = 60
 const counter_thickness = 34
 
+// Where a front is drawn, and where a set's thread is tied to it.
+pub data FrontPlace { face: Rect, knot: (Int, Int) }
+
 // `overlay` is drawn on top, and is given the place of each front.
 pub view Elevation(
   label: Str,
   cabinets: [CabinetView],
   sets: [SetView],
   finish: Finish,
-  overlay: view(Map<PartId, Rect>) = view(_faces) {},
+  overlay: view(Map<PartId, FrontPlace>) = view(_fronts) {},
 ) {
   live places = wall.lay_out(cabinets.map(cabinet => cabinet.plan))
-  live faces = faces_of(cabinets, @places)
-  live frame = frame_of(@places, @faces.values())
+  live fronts = place_fronts(cabinets, @places)
+  live frame = frame_of(@places, @fronts.values().map(it => it.face))
 
   <svg
     class="elevation"
@@ -28,30 +31,41 @@ pub view Elevation(
     style.--least-width="{@frame.width / 12}px"
   >
     for i, cabinet in cabinets {
-      <CabinetFront cabinet={cabinet} place={@places[i]} faces={@faces} finish={finish}/>
+      <CabinetFront cabinet={cabinet} place={@places[i]} fronts={@fronts} finish={finish}/>
     }
     for set in sets {
-      <Thread centers={set.part_ids.filter_map(id => @faces.get(id)?.center())}/>
+      <Thread knots={set.part_ids.filter_map(id => @fronts.get(id)?.knot)}/>
     }
-    overlay(@faces)
+    overlay(@fronts)
+
+    // These come last, so that a thread that passes a number goes behind it.
+    for cabinet in cabinets {
+      for front in cabinet.fronts if front.part.is_extra() {
+        placed = @fronts.get(front.id) else continue
+        <ExtraNumber front={front} face={placed.face}/>
+      }
+    }
   </svg>
 }
 
-fn faces_of(cabinets: [CabinetView], places: [Rect]) -> Map<PartId, Rect> {
-  var faces = Map<PartId, Rect>()
+fn place_fronts(cabinets: [CabinetView], places: [Rect]) -> Map<PartId, FrontPlace> {
+  var fronts = Map<PartId, FrontPlace>()
   for i, cabinet in cabinets {
     var loose_count = 0
     for front in cabinet.fronts {
       if front.part.is_extra() {
-        faces[front.id] = wall.loose_face(loose_count, cabinet.plan.design.row, places[i])
+        // Its number is at the top, so its knot is at the foot.
+        face = wall.loose_face(loose_count, cabinet.plan.design.row, places[i])
+        fronts[front.id] = FrontPlace { face, knot: (face.center().0, face.bottom() - 40) }
         loose_count += 1
       } else {
-        faces[front.id] = wall.face_of(front.part.block, places[i])
+        face = wall.face_of(front.part.block, places[i])
+        fronts[front.id] = FrontPlace { face, knot: face.center() }
       }
     }
   }
 
-  faces
+  fronts
 }
 
 fn frame_of(places: [Rect], faces: [Rect]) -> Rect {
@@ -64,7 +78,12 @@ fn frame_of(places: [Rect], faces: [Rect]) -> Rect {
   Rect { x: -margin, y: top, width: right + margin, height: bottom - top }
 }
 
-view CabinetFront(cabinet: CabinetView, place: Rect, faces: Map<PartId, Rect>, finish: Finish) {
+view CabinetFront(
+  cabinet: CabinetView,
+  place: Rect,
+  fronts: Map<PartId, FrontPlace>,
+  finish: Finish,
+) {
   live row = cabinet.plan.design.row
   live label_y = place.bottom() + (if @row is :wall { 80 } else { wall.toe_kick + 85 })
 
@@ -95,8 +114,8 @@ view CabinetFront(cabinet: CabinetView, place: Rect, faces: Map<PartId, Rect>, f
         />
       }
       for front in cabinet.fronts {
-        face = faces.get(front.id) else continue
-        <Front front={front} face={face} finish={finish}/>
+        placed = fronts.get(front.id) else continue
+        <Front front={front} face={placed.face} finish={finish}/>
       }
       <rect class="outline" x={place.x} y={place.y} width={place.width} height={place.height}/>
       <text x={place.center().0} y={@label_y}>
@@ -125,14 +144,17 @@ view Front(front: PartView, face: Rect, finish: Finish) {
       />
     }
     <Strike face={face} condition={front.condition}/>
-    if front.part.is_extra() {
-      <text class="extra-number" x={face.center().0} y={face.y + 55}>"{front.id.number}"</text>
-    }
+  </g>
+}
+
+view ExtraNumber(front: PartView, face: Rect) {
+  <g class="piece {front.part.stock.material.name} {front.condition.name}" aria-hidden="true">
+    <text class="extra-number" x={face.center().0} y={face.y + 55}>"{front.id.number}"</text>
   </g>
 }
 
 // Ties a set's fronts together, in the order that they're cut.
-pub view Thread(centers: [(Int, Int)]) {
-  <polyline class="thread" points={centers.map(((x, y)) => "{x},{y}").join(" ")}/>
-  <path class="knot" d={centers.map(((x, y)) => "M{x} {y}h0").join("")}/>
+pub view Thread(knots: [(Int, Int)]) {
+  <polyline class="thread" points={knots.map(((x, y)) => "{x},{y}").join(" ")}/>
+  <path class="knot" d={knots.map(((x, y)) => "M{x} {y}h0").join("")}/>
 }
