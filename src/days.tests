@@ -2,6 +2,7 @@
 import calls { Seen }
 import random
 import server/scenarios { Reply, TestClient, kill, start, wait }
+import ../share/materials { Stock }
 import ../share/measures { Measures }
 import ../share/parts { Cut, PartId }
 import ./account { signed_in }
@@ -10,6 +11,7 @@ import ./corrections { sized }
 import ./entry { Status }
 import ./entry_view { EntryView }
 import ./extras
+import ./fronts { Sheet }
 import ./grain_sets
 import ./kitchens { Condition }
 import ./log
@@ -49,6 +51,15 @@ fn Spot.changed(self, change: Change) -> Measures {
     :thicker => Measures { ..@designed, thickness: 22 }
     :painted => Measures { ..@designed, material: :mdf }
   }
+}
+
+// What a cabinet's fronts are changed to.
+table Refit   | sheet: Sheet {
+  walnut      | Sheet { material: :walnut, thickness: none }
+  thin_walnut | Sheet { material: :walnut, thickness: 19 }
+  cherry      | Sheet { material: :cherry, thickness: none }
+  thick_oak   | Sheet { material: :white_oak, thickness: 22 }
+  mdf         | Sheet { material: :mdf, thickness: none }
 }
 
 pub fn Spot.id(self, shop: Shop) -> PartId {
@@ -154,6 +165,8 @@ type Step =
   | recut_at_old_sizes(missed: u8)
   | correct(Person?, Spot, Change)
   | correct_from_old_form(Spot, Change)
+  | change_fronts(person: Person?, beside: Spot, refit: Refit)
+  | change_fronts_from_old_form(beside: Spot, refit: Refit, missed: u8)
   | add_extra(Person?)
   | remove_extra(Person?, Spot)
   | make_set(Person?, Spot, Spot, Spot?)
@@ -195,6 +208,10 @@ fn take_step(edit shop: Shop, edit model: Model, step: Step) {
       correct(shop, edit model, model.who(person, :foreman), spot, change, 0)
     :correct_from_old_form(spot, change) =>
       correct(shop, edit model, model.who(none, :foreman), spot, change, 1)
+    :change_fronts(person, spot, refit) =>
+      change_fronts(shop, edit model, model.who(person, :foreman), spot.code, refit.sheet, 0)
+    :change_fronts_from_old_form(spot, refit, missed) =>
+      change_fronts(shop, edit model, model.who(none, :foreman), spot.code, refit.sheet, missed)
     :add_extra(person) => add_extra(shop, edit model, model.who(person, :foreman))
     :remove_extra(person, spot) => remove_extra(shop, edit model, model.who(person, :foreman), spot)
     :make_set(person, first, second, third) => {
@@ -301,6 +318,41 @@ fn correct(shop: Shop, edit model: Model, person: Person, spot: Spot, change: Ch
   if is_allowed and entered.cut() != model.cut(spot) {
     model.corrections.push((spot, entered.cut()))
   }
+}
+
+// `missed` is how many of the cabinet's corrections were saved after the form was opened.
+fn change_fronts(
+  shop: Shop,
+  edit model: Model,
+  person: Person,
+  code: Str,
+  sheet: Sheet,
+  missed: Int,
+) {
+  here = Spot.all.filter(spot => spot.code == code and spot.is_front and model.has(spot))
+  corrected = model.corrections.map(it => it.0).filter(spot => spot.code == code)
+  seen = max(corrected.size - missed, 0)
+  var after = copy model
+  for spot in here {
+    was = model.cut(spot)
+    stock = Stock { material: sheet.material, thickness: sheet.thickness else was.stock.thickness }
+    if stock != was.stock { after.corrections.push((spot, Cut { ..was, stock })) }
+  }
+
+  // B1's and B2's bottom fronts aren't spots. They're matched all day, in 19 mm walnut.
+  keeps_bottoms = code == "B3" or (sheet.material is :walnut and sheet.thickness != 22)
+  keeps_sets = after.sets.all(set => {
+    stock = after.cut(set[0]).stock
+    stock.material is not :mdf and set.all(spot => after.cut(spot).stock == stock)
+  })
+
+  is_allowed = model.role(person) is :foreman
+    and not corrected[seen..].any(spot => here.has(spot))
+    and keeps_bottoms
+    and keeps_sets
+  call = Server.fronts.change(cabinet_in(shop.harbor, code), seen, sheet)
+  expect is_taken(client(shop, person).post_call(call)) == is_allowed
+  if is_allowed { model = after }
 }
 
 fn add_extra(shop: Shop, edit model: Model, person: Person) {
@@ -483,7 +535,7 @@ test "every screen shows just the parts that an open report needs, once each" (s
 test "they still do after a long and busy day" (seed: u64) with scenarios {
   set_time_limit(5m)
   var rng = random.new(seed)
-  play_day(List.filled_by(130, _ => likely_step(edit rng)))
+  play_day(List.filled_by(150, _ => likely_step(edit rng)))
 }
 
 fn likely_step(edit rng: random.Rng) -> Step {
@@ -492,7 +544,8 @@ fn likely_step(edit rng: random.Rng) -> Step {
   spots = List.filled_by(3, _ => Spot.all[rng.below(Spot.all.size)])
   picks = List.filled_by(3, _ => u8(rng.below(4)))
   change = Change.all[rng.below(4)]
-  match rng.below(35) {
+  refit = Refit.all[rng.below(Refit.all.size)]
+  match rng.below(41) {
     0..=5 => :report(person, spots[0])
     6 => :report_old_piece(person, spots[0])
     7..=10 => :withdraw(actor, picks[0])
@@ -508,6 +561,12 @@ fn likely_step(edit rng: random.Rng) -> Step {
     30 => :recut_at_old_sizes(picks[0] + 1)
     31..=32 => :add_extra(actor)
     33 => :remove_extra(actor, if rng.below(4) == 0 { spots[0] } else { extra_spots[rng.below(3)] })
+    34..=36 => :change_fronts(actor, spots[0], refit)
+    37 => :change_fronts_from_old_form(spots[0], refit, picks[0] + 1)
+
+    // Few sets would otherwise be within one cabinet, and only those can change their sheet.
+    38 => :make_set(actor, :left_door, :right_door, none)
+    39 => :undo_set(actor, :top_3)
     else => :restart
   }
 }
