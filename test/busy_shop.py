@@ -1,6 +1,6 @@
 #!/usr/bin/env python3
 """Fills the built server with the largest kitchen and years of entries, corrects every part, reads
-each screen, and marks everything recut."""
+each screen, marks everything recut, and changes every cabinet's fronts."""
 import http.client
 import json
 import os
@@ -43,8 +43,8 @@ def timed(export, **arguments):
     return result
 
 
-def spoil(part_id):
-    return call("reports/add", piece={"part_id": part_id, "times_recut": 0}, cause="chipped", note="")
+def spoil(part_id, times_recut=0):
+    return call("reports/add", piece={"part_id": part_id, "times_recut": times_recut}, cause="chipped", note="")
 
 
 def walnut(side):
@@ -115,6 +115,24 @@ def mark_everything():
     assert call("saw/tally") == {"parts": 0, "fronts": 0}
 
 
+def change_all_fronts(cabinets):
+    """The one set crosses every cabinet, so it's undone, and each cabinet gets an owed one of its own."""
+    call("grain_sets/remove", id=call("kitchens/cabinet", id=cabinets[0])["kitchen"]["sets"][0]["id"])
+    for id in cabinets:
+        plate = call("kitchens/cabinet", id=id)
+        fronts = [front["id"] for front in plate["cabinet"]["fronts"]]
+        call("grain_sets/add", part_ids=fronts)
+        spoil(fronts[0], times_recut=1)
+        send = timed if id == cabinets[-1] else call
+        seen = len(plate["corrections"])
+        assert send("fronts/change", cabinet_id=id, corrections_seen=seen, chosen={"material": "cherry"})
+
+    assert len(timed("kitchens/cabinet", id=id)["corrections"]) == seen + FRONTS_EACH
+    [group] = timed("saw/recut_summary")["groups"]
+    assert group["stock"] == {"material": "cherry", "thickness": 19}
+    assert [len(entry["parts"]) for entry in group["entries"]] == [FRONTS_EACH] * CABINETS
+
+
 def wait_until_serving(server):
     for _ in range(300):
         assert server.poll() is None, "the server stopped"
@@ -133,9 +151,12 @@ with tempfile.TemporaryDirectory() as data, tempfile.NamedTemporaryFile() as log
     try:
         wait_until_serving(server)
         call("account/sign_in", **LOGIN)
-        check_screens(fill_shop())
+        cabinets = fill_shop()
+        check_screens(cabinets)
         become_sawyer(log)
         mark_everything()
+        call("account/sign_in", **LOGIN)
+        change_all_fronts(cabinets)
     finally:
         server.terminate()
         server.wait()
