@@ -2,7 +2,7 @@
 
 A cabinet shop's shared log of spoiled parts. Someone taps the ruined part on an exploded drawing and says what happened. If it's a front that was cut in sequence with others, the whole grain-matched set is called back. Every screen follows the others live.
 
-- **Kitchens** draws each kitchen, and each cabinet as a plate from a workshop manual. Parts are reported here, and the foreman adds cabinets, corrects sizes and sheets, adds extra parts such as fillers, and matches fronts.
+- **Kitchens** draws each kitchen, and each cabinet as a plate from a workshop manual. Parts are reported here, and the foreman adds cabinets, corrects sizes and sheets, changes all of a cabinet's fronts to another sheet, adds extra parts such as fillers, and matches fronts.
 - **Saw** lists what's owed by material and thickness, with the cabinets that are waiting. It prints.
 - **Booth** shows the finisher which fronts aren't worth spraying, and which are again.
 - **Log** keeps every entry, and counts the last month's causes.
@@ -44,13 +44,14 @@ The proofs are about the server, from its saved rows to its replies. They take S
 - Only an extra that's in no entry and no set is removed, and it never comes back.
 - Adding or renaming a kitchen never makes two share a name. Two that already did may go on doing so.
 
-**Proved to go through, and to do what was asked** (src/reports.stet, src/saw.stet, src/corrections.stet and src/extras.stet):
+**Proved to go through, and to do what was asked** (src/reports.stet, src/saw.stet, src/corrections.stet, src/fronts.stet and src/extras.stet):
 - A report on a real part is saved as it was told, and calls back the part's set and nothing else. It's only refused if the part has been recut since it was seen, or its note is too long, or missing from "Something else".
 - Its author or the foreman can withdraw any open report, and no other is withdrawn with it.
 - A mark says which later reports the sawyer was shown, which are those after an entry's first. It never closes any other later report, and changes nothing if it's refused.
 - A mark also says which sizes and sheets the sawyer was shown, and no part is marked recut at any other.
 - A sawyer who was shown all the open later reports, and the present sizes and sheets, can mark any entries that are owed, and just those are marked.
 - The foreman's correction of a real part is saved as it was entered. It's only refused if the part has had another since the form was opened, or it would change the sheet of a front in a set. It makes nothing owed, and changes no other part.
+- When the foreman changes a cabinet's fronts, every one ends up on the chosen sheet at the size that it had, and with its own thickness if none was given. No other part, set, report or kitchen changes. It's only refused if one of those fronts has been corrected since the form was opened, or if one that would change is matched with another cabinet's, or is matched and would have no grain. Then nothing changes. The reply says truly whether anything did.
 - The foreman can remove any extra that's in no entry and no set. One that's added is saved as it was entered, under the next unused number. Neither changes another part.
 
 **Proved of the foreman's sets** (src/grain_sets.stet): one that's accepted is saved with the fronts that were sent, in their order, and making or undoing one changes no other.
@@ -67,17 +68,17 @@ The proofs are about the server, from its saved rows to its replies. They take S
 **Only tested:**
 - That the foreman's setup goes through, that kitchens and cabinets are saved as they were entered, that visitors see nothing, and that only the foreman invites people, gives roles or learns an email address.
 - That an extra can be added just when its name is its own and the cabinet has fewer than 20, and the limits on sizes and names.
-- That the correction form sends the count of corrections that it was opened on, the list of a part's corrections, and the "Corrected from" line.
+- That the forms for a correction and for the fronts send the count of corrections that they were opened on, what their refusals say, the list of a part's corrections, and the "Corrected from" line.
 - That the sawyer's question really lists the reports, the sizes and the sheets that its mark names, and which entry or front a refusal names.
 - That saved twins still open, work and can be renamed apart.
 - That the cleared list has every front from the last week, under the last thing that happened to it, and which rows say to scrap the old fronts.
 - The designs' cut sizes, the order of each list, the other names and the times in it, the header's counts, the log and its search.
 - The drawings, and all that the page does with a reply.
 
-src/days.tests plays random days against a plain model of the brief. People report, withdraw, mark several entries at once or from a screen that's behind, correct parts, add and remove extras, make and undo sets and change roles, while time passes and the server restarts. After each step it compares the saw's, the booth's, the kitchen's and the log's replies with the model. src/entry.tests has people race each other, and the server crash. The races over corrections and extras are in those files' own tests.
+src/days.tests plays random days against a plain model of the brief. People report, withdraw, mark several entries at once or from a screen that's behind, correct parts, change a cabinet's fronts, add and remove extras, make and undo sets and change roles, while time passes and the server restarts. After each step it compares the saw's, the booth's, the kitchen's and the log's replies with the model. src/entry.tests has people race each other, and the server crash. The races over corrections, fronts and extras are in those files' own tests.
 
 ## Finding your way
-- src/ is the server. Start with entry.stet and state.stet, and then reports.stet and saw.stet. access.stet says who may do what, and sound.stet how the saved rows agree. proofs/found/ has the proofs that took a long search.
+- src/ is the server. Start with entry.stet and state.stet, and then reports.stet and saw.stet. access.stet says who may do what, and sound.stet how the saved rows agree. src/proofs/ has the lemmas, and proofs/found/ the proofs that took a long search.
 - share/ has the materials, causes and cabinet designs, which both sides use.
 - site/ is the page, which starts in site/src/app.stet. The drawings are worked out from each cabinet's real parts, in site/src/drawing/.
 
