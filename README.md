@@ -24,9 +24,11 @@ Open http://127.0.0.1:8081, sign in as that foreman, and press "Load the sample 
     stet release           # writes a release of the server, with the page in it, to out/
 
 ## What's proved, and what's only tested
-The proofs are about the server, from its saved rows to its replies. They take Stet's store and sign-in on trust, and say nothing of a call that panics. No mutation may skip them.
+The proofs are about the server, from its saved rows to its replies. They take Stet's store and sign-in on trust, and say nothing of a call that panics. No mutation, which is any call that saves, may skip them.
 
-**Proved of the saved rows, after every mutation** (src/sound.stet). A release that changes these rules or the tables also tests the rows that it starts on, and doesn't start if they're wrong (src/audit.stet). Other starts don't, so never let an unproved build, as from `stet run`, save to the shop's real data.
+An *entry* is one trip to the saw, for a part or a whole set. It's owed until the sawyer *marks* it recut, or until its last open report is withdrawn, which *releases* it. A *later report* is any but an entry's first.
+
+**Proved of the saved rows, after every mutation** (src/sound.stet). A new version that changes these rules or the tables also tests the rows that it starts on, and doesn't start if they're wrong (src/audit.stet). Other starts don't, so never let an unproved build, as from `stet run`, save to the shop's real data.
 - A part is owed only once, and a front is in one set at most. Unique indexes check both on every write too.
 - A part is owed just while an open report is on it or on another front of its set. So a set is owed whole, and a withdrawal releases only what no other open report needs.
 - Every report is on one of its entry's parts. Those parts exist and share a kitchen, and the entry has them on one kind of sheet.
@@ -41,18 +43,19 @@ The proofs are about the server, from its saved rows to its replies. They take S
 - An entry saves its parts' sizes and sheets as they are when it begins, and when it closes.
 - Only the foreman changes kitchens, cabinets, parts and sets. A set doesn't change while a front of it is owed, and a kitchen's materials never do. A cabinet in the log is kept, with its code, its design and its outside size.
 - A part's number never comes to mean another part. Only a part's size and sheet ever change, and each change is recorded, with who, when, and from what to what. Nothing is recorded for no change.
-- Only an extra that's in no entry and no set is removed, and it never comes back.
-- Adding or renaming a kitchen never makes two share a name. Two that already did may go on doing so.
+- A part is only removed from a cabinet if it's an extra that's in no entry and no set, and it never comes back.
+- Adding or renaming a kitchen never makes two share a name, ignoring capitals and spaces at either end. Two that already did may go on doing so.
 
-**Proved to go through, and to do what was asked** (src/reports.stet, src/saw.stet, src/corrections.stet, src/fronts.stet and src/extras.stet):
-- A report on a real part is saved as it was told, and calls back the part's set and nothing else. It's only refused if the part has been recut since it was seen, or its note is too long, or missing from "Something else".
+**Proved of reports, marks and the foreman's changes to parts** (src/reports.stet, src/saw.stet, src/corrections.stet, src/fronts.stet and src/extras.stet). A size, a thickness or a text that's outside its limits is refused before these rules apply. The server also takes the page's word for what someone was shown, and for when their form was opened.
+- A report on a real part is saved as it was told, and calls back the part's set and nothing else. It's only refused if the part has been recut since the form was opened, or if it's "Something else" with no note.
 - Its author or the foreman can withdraw any open report, and no other is withdrawn with it.
-- A mark says which later reports the sawyer was shown, which are those after an entry's first. It never closes any other later report, and changes nothing if it's refused.
-- A mark also says which sizes and sheets the sawyer was shown, and no part is marked recut at any other.
+- A mark never closes a later report that the sawyer wasn't shown, and changes nothing if it's refused.
+- A part is only marked recut at the size and sheet that the sawyer was shown when marking it. An earlier printout may have had others.
 - A sawyer who was shown all the open later reports, and the present sizes and sheets, can mark any entries that are owed, and just those are marked.
-- The foreman's correction of a real part is saved as it was entered. It's only refused if the part has had another since the form was opened, or it would change the sheet of a front in a set. It makes nothing owed, and changes no other part.
-- When the foreman changes a cabinet's fronts, every one ends up on the chosen sheet at the size that it had, and with its own thickness if none was given. No other part, set, report or kitchen changes. It's only refused if one of those fronts has been corrected since the form was opened, or if one that would change is matched with another cabinet's, or is matched and would have no grain. Then nothing changes. The reply says truly whether anything did.
-- The foreman can remove any extra that's in no entry and no set. One that's added is saved as it was entered, under the next unused number. Neither changes another part.
+- The foreman's correction of a real part is saved as it was entered. It makes nothing owed, and changes no other part. It's only refused if it would change the sheet of a front in a set, or if the part's count of corrections has changed since the form was opened. Counting them is only tested.
+- When the foreman changes a cabinet's fronts, every one ends up on the chosen sheet at the size that it had, and with its own thickness if none was given. No other part, set, report or kitchen changes, and the reply says truly whether any front did.
+- That change is only refused in three cases, and then nothing changes: one of the fronts has been corrected since the form was opened, one that would change is matched with another cabinet's, or a matched one would move to a sheet with no grain.
+- The foreman can remove any extra that's in no entry and no set. If a new one is accepted, it's saved as it was entered, under the next unused number. Neither changes another part.
 
 **Proved of the foreman's sets** (src/grain_sets.stet): one that's accepted is saved with the fronts that were sent, in their order, and making or undoing one changes no other.
 
@@ -67,12 +70,14 @@ The proofs are about the server, from its saved rows to its replies. They take S
 
 **Only tested:**
 - That the foreman's setup goes through, that kitchens and cabinets are saved as they were entered, that visitors see nothing, and that only the foreman invites people, gives roles or learns an email address.
-- That an extra can be added just when its name is its own and the cabinet has fewer than 20, and the limits on sizes and names.
-- That the forms for a correction and for the fronts send the count of corrections that they were opened on, what their refusals say, the list of a part's corrections, and the "Corrected from" line.
-- That the sawyer's question really lists the reports, the sizes and the sheets that its mark names, and which entry or front a refusal names.
-- That saved twins still open, work and can be renamed apart.
+- That an extra can be added just when its name is its own and the cabinet has fewer than 20, that a design's own parts never count as extras, and the limits on sizes and names.
+- That the page tells the server truly what each form was opened on, and what the sawyer's question listed.
+- What a refusal says, including its advice and which entry or front it names.
+- The list of a part's corrections, and the "Corrected from" line.
+- The sizes, sheets and states in a cabinet's key, and that its screen lists all of its entries.
+- That two kitchens that were saved with one name still work, and can be renamed apart.
 - That the cleared list has every front from the last week, under the last thing that happened to it, and which rows say to scrap the old fronts.
-- The designs' cut sizes, the order of each list, the other names and the times in it, the header's counts, the log and its search.
+- The designs' cut sizes, the order of each list, the people and times in it, which front is named beside a report, the header's counts, the log and its search.
 - The drawings, and all that the page does with a reply.
 
 src/days.tests plays random days against a plain model of the brief. People report, withdraw, mark several entries at once or from a screen that's behind, correct parts, change a cabinet's fronts, add and remove extras, make and undo sets and change roles, while time passes and the server restarts. After each step it compares the saw's, the booth's, the kitchen's and the log's replies with the model. src/entry.tests has people race each other, and the server crash. The races over corrections, fronts and extras are in those files' own tests.
