@@ -1,6 +1,7 @@
 import tasks
 import test_tabs { BrowserTab, css, wait }
 import server/scenarios { TestClient, kill, start }
+import ./booth
 import ./corrections { address_of, begin_correcting, correct, history, sized }
 import ./extras { add_extra }
 import ./grain_sets
@@ -156,6 +157,53 @@ test "matched fronts take any sheet that has grain, and the others once their se
     foreman.send(Server.grain_sets.remove(alder.sets[2].id))
     expect change_to(foreman, b2, :mdf)
     expect front_sheets(foreman, b2) == List.filled(3, Text("Paint-grade MDF, 22 mm"))
+  })
+}
+
+// ## A set that's owed
+
+fn advice(number: Int, fronts: Str) -> Text {
+  "Withdraw the reports in entry {number}, undo the set, and change the fronts. Then rematch any that still belong together, and after that report {fronts} again."
+}
+
+test "a foreman who follows the advice gets the spoiled front recut, and not the one in the way"
+    with scenarios {
+  play(() => {
+    Shop { foreman, bo, fay, sam, harbor, .. } = open_shop()
+    b3 = cabinet_in(harbor, "B3")
+    tops = ["B1 Top drawer front", "B2 Top drawer front"].map(label => part_in(harbor, label))
+    _ = spoil(bo, tops[0])
+    expect change_to(foreman, b3, :cherry) fails e
+      and e.message.ends_with(advice(1, "B1 top drawer front"))
+
+    _ = foreman.send(Server.reports.withdraw(1, 0))
+    foreman.send(Server.grain_sets.remove(harbor.sets[0].id))
+    expect change_to(foreman, b3, :cherry)
+    foreman.send(Server.grain_sets.add(tops))
+    _ = spoil(foreman, tops[0])
+
+    [group] = sam.send(Server.saw.recut_summary()).groups else panic("one sheet")
+    [entry] = group.entries else panic("one entry")
+    expect (entry.number, group.stock.label()) == (2, "Walnut veneer, 19 mm")
+    expect entry.parts.map(it => (it.id, it.is_spoiled)) == [(tops[0], true), (tops[1], false)]
+    list = fay.send(Server.booth.spray_list())
+    expect list.holds.flat_map(hold => hold.entry.parts.map(it => it.id)) == tops
+  })
+}
+
+test "the advice names each front that has an open report once, and no other" with scenarios {
+  play(() => {
+    Shop { foreman, bo, fay, alder, .. } = open_shop()
+    for place in ["Top", "Middle", "Bottom"] {
+      _ = spoil(bo, part_in(alder, "B2 {place} drawer front"))
+    }
+
+    _ = spoil(fay, part_in(alder, "B2 Bottom drawer front"))
+    _ = bo.send(Server.reports.withdraw(1, 0))
+    expect change_to(foreman, cabinet_in(alder, "B2"), :mdf) fails e
+      and e.message.ends_with(advice(1, "B2 middle drawer front and B2 bottom drawer front"))
+    entry = bo.send(Server.log.one(1))
+    expect entry.status is :owed and entry.stock.label() == "White oak veneer, 19 mm"
   })
 }
 
