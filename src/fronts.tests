@@ -5,7 +5,7 @@ import ./booth
 import ./corrections { address_of, begin_correcting, correct, history, sized }
 import ./extras { add_extra }
 import ./grain_sets
-import ./kitchens { CabinetPlate }
+import ./kitchens { CabinetPlate, KitchenView, PartView }
 import ./main { play }
 import ./people { invited }
 import ./reports { spoil }
@@ -204,6 +204,70 @@ test "the advice names each front that has an open report once, and no other" wi
       and e.message.ends_with(advice(1, "B2 middle drawer front and B2 bottom drawer front"))
     entry = bo.send(Server.log.one(1))
     expect entry.status is :owed and entry.stock.label() == "White oak veneer, 19 mm"
+  })
+}
+
+fn fronts_of(reader: TestClient, kitchen_id: Str) -> List<(Text, PartView)> {
+  reader.send(Server.kitchens.one(kitchen_id)).cabinets.flat_map(cabinet => {
+    cabinet.fronts.map(front => (parts.label(cabinet.code, front.part.name), copy front))
+  })
+}
+
+// Changes the fronts as a foreman would who knows only what each refusal says.
+fn follow_advice(foreman: TestClient, kitchen: KitchenView, cabinet_id: Str, material: Material) {
+  refusal = {
+    _ = change_to(foreman, cabinet_id, material)
+    return
+  } catch calls.CallError(e) {
+    copy e.message
+  }
+
+  (obstacle, some(steps)) = refusal.cut_text("nothing was saved.") else panic("no advice")
+  fronts = fronts_of(foreman, kitchen.id)
+  if steps.cut_text("entry ").1?.cut(',').0.words().list().first()?.to_int() is some(number) {
+    for report in foreman.send(Server.log.one(number)).reports {
+      if report.withdrawn is none {
+        _ = foreman.send(Server.reports.withdraw(number, report.position))
+      }
+    }
+  }
+
+  (_, in_the_way) = fronts.first_where(it => obstacle.starts_with(it.0)) else panic("no front")
+  set = kitchen.sets.first_where(it => it.part_ids.has(in_the_way.id)) else panic("no set")
+  foreman.send(Server.grain_sets.remove(set.id))
+  follow_advice(foreman, kitchen, cabinet_id, material)
+
+  unchanged = set.part_ids.filter(id => id.cabinet_id != cabinet_id)
+  if unchanged.size > 1 { foreman.send(Server.grain_sets.add(unchanged)) }
+  for (label, front) in fronts {
+    times_named = steps.split_text(label).list().size - 1
+    expect times_named <= 1
+    if times_named == 1 { _ = spoil(foreman, front.id) }
+  }
+}
+
+// A `u8` picks a front or a cabinet, and the Bool withdraws that report.
+test "whatever is reported, a foreman who follows the advice ends with the same fronts spoiled" (
+  reports: List<(u8, Bool)>,
+  cabinet: u8,
+  is_painted: Bool,
+) with scenarios {
+  set_time_limit(5m)
+  play(() => {
+    Shop { foreman, bo, alder, harbor, .. } = open_shop()
+    kitchen = each(copy harbor, copy alder)
+    matched = kitchen.sets.flat_map(set => copy set.part_ids)
+    for (pick, is_withdrawn) in reports {
+      number = spoil(bo, matched[Int(pick) % matched.size]).number
+      last = bo.send(Server.log.one(number)).reports.size - 1
+      if is_withdrawn { _ = bo.send(Server.reports.withdraw(number, last)) }
+    }
+
+    before = fronts_of(bo, kitchen.id).filter(it => it.1.condition is :spoiled).map(it => copy it.0)
+    cabinet_id = matched[Int(cabinet) % matched.size].cabinet_id
+    follow_advice(foreman, kitchen, cabinet_id, if is_painted { :mdf } else { :cherry })
+    expect fronts_of(bo, kitchen.id).filter(it => it.1.condition is :spoiled).map(it => copy it.0)
+      == before
   })
 }
 
