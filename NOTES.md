@@ -1,8 +1,5 @@
 # Notes
 
-## Open questions
-- **Should "Change the fronts" undo a set that it would break?** The ticket changes fronts "matched or not", but keeps sets and other parts as they are. A set that reaches another cabinet would end up on two sheets, and one in MDF or melamine would have no grain. Rule 11 forbids both, so today those changes are refused, and the foreman undoes the set first.
-
 ## Rules that must always hold
 
 | Who | May |
@@ -36,6 +33,7 @@
 21. Every change to a part's size or sheet is recorded, with who, when, and from what to what. It makes nothing owed, and correcting one part changes no other.
 22. Only an extra is ever removed from a cabinet, and only one that's in no entry and no set.
 23. When a cabinet's fronts are changed, either all of them end up on the chosen sheet, or the foreman is told why not and nothing changes. No other part changes, and nor does any size, set or report.
+24. Following a refusal's advice leaves every spoiled front owed.
 
 ## Other rules that you'd notice
 - An entry is one trip to the saw, for one part or one whole set. Later reports on those parts join it while it's owed.
@@ -49,7 +47,8 @@
 - Corrected by itself, a front in a set may be resized, but keeps its material and thickness.
 - "Change the fronts" puts every front that the cabinet has when it's saved on one material, whether it's owed or matched or not. A blank thickness leaves each its own. Each front that changes gets one ordinary correction. The form starts at the material of the cabinet's first front.
 - That change is refused if one of those fronts has been corrected since the form was opened. A correction of any other part, or of an extra that's since been removed, doesn't stop it.
-- It's also refused if a front that would change is matched with one in another cabinet, or is matched and would have no grain. The refusal names the first such front, and says to undo its set, after withdrawing its reports if it's owed.
+- It's also refused if a front that would change is matched with one in another cabinet, or is matched and would have no grain. It never undoes a set. The refusal names the first such front, and says to undo its set.
+- If that set is owed, the advice is to withdraw its entry's reports, undo the set, change the fronts, rematch any that still belong together, and then report again. As the fronts to report, it names each that has an open report in that entry, once, in the set's order. A second set that's in the way gets a refusal of its own.
 - Saving no change records nothing. A form that was opened before another correction of its part is refused until it's opened again, even if that one was undone or says the same.
 - An owed part has its present size and sheet on every screen. While they differ from when its entry began, the saw's summary, its printout and the question add "Corrected from" and the originals.
 - A cabinet holds 20 extras. A name has 1 to 40 characters, and is its own among the cabinet's parts, compared as codes are. A removed extra frees its name and its place among the 20, but not its number.

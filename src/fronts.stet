@@ -146,15 +146,26 @@ fn check_set_can_follow(db: State, id: PartId, material: Material) {
     return
   }
 
-  advice = if db.owed_entry(id) is some((number, _)) {
-    "Withdraw the reports in entry {number} and undo the set first, and then report it again."
+  advice = if db.owed_entry(id) is some((number, owed)) {
+    spoiled = owed.part_ids.filter(it => owed.has_spoiled(it)).map(it => label_of(db, it))
+    "Withdraw the reports in entry {number}, undo the set, and change the fronts. Then rematch any that still belong together, and after that report {in_words(spoiled)} again."
   } else {
     "Undo the set first."
   }
 
-  label = parts.label(access.cabinet(db, id.cabinet_id).code, access.part(db, id).name)
-  fail calls.invalid("{label} {obstacle}, so nothing was saved. {advice}")
+  fail calls.invalid("{label_of(db, id)} {obstacle}, so nothing was saved. {advice}")
 }
+
+fn label_of(db: State, id: PartId) -> Text {
+  parts.label(access.cabinet(db, id.cabinet_id).code, access.part(db, id).name)
+}
+
+fn in_words(labels: [Text]) -> Text {
+  if labels.size <= 2 { return labels.join(" and ") }
+  "{labels[..labels.size - 1].join(", ")}, and {labels[labels.size - 1]}"
+}
+
+expect in_words(["a", "b", "c"]) == "a, b, and c"
 
 // ## For the claims
 

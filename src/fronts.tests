@@ -113,8 +113,7 @@ test "a set that reaches another cabinet is never split between sheets" with sce
 
     _ = spoil(bo, part_in(harbor, "B1 Top drawer front"))
     expect change_to(foreman, b3, :cherry) fails e
-      and e.message
-        == "{refusal} Withdraw the reports in entry 1 and undo the set first, and then report it again."
+      and e.message == "{refusal} {advice(1, "B1 top drawer front")}"
     _ = foreman.send(Server.reports.withdraw(1, 0))
     foreman.send(Server.grain_sets.remove(harbor.sets[0].id))
     expect change_to(foreman, b3, :cherry)
