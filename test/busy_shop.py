@@ -1,39 +1,14 @@
 #!/usr/bin/env python3
 """Fills the built server with the largest kitchen and years of entries, corrects every part, reads
 each screen, marks everything recut, and changes every cabinet's fronts."""
-import http.client
-import json
-import os
 import re
-import socket
-import subprocess
-import tempfile
 import time
-import uuid
 from pathlib import Path
+
+from support.server import LOGIN, call, serving, spoil
 
 CABINETS, DESIGNED, EXTRAS, RELEASED = 60, 21, 20, 1_000
 PARTS_EACH, FRONTS_EACH = DESIGNED + EXTRAS, 3 + EXTRAS
-LOGIN = {"email": "foreman@example.com", "password": "a-password"}
-cookies = {}
-
-
-def call(export, **arguments):
-    connection = http.client.HTTPConnection("127.0.0.1", int(os.environ["PORT"]), timeout=30)
-    headers = {
-        "content-type": "application/json",
-        "idempotency-key": str(uuid.uuid4()),
-        "cookie": "; ".join(f"{name}={value}" for name, value in cookies.items()),
-    }
-    connection.request("POST", f"/_calls/{export}", json.dumps(arguments), headers)
-    reply = connection.getresponse()
-    body = reply.read()
-    connection.close()
-    assert reply.status == 200, (export, reply.status, body)
-    for cookie in reply.headers.get_all("set-cookie", []):
-        name, value = cookie.split(";")[0].split("=", 1)
-        cookies[name] = value
-    return json.loads(body)
 
 
 def timed(export, **arguments):
@@ -41,10 +16,6 @@ def timed(export, **arguments):
     result = call(export, **arguments)
     print(f"{export}: {(time.monotonic() - start) * 1000:.0f} ms")
     return result
-
-
-def spoil(part_id, times_recut=0):
-    return call("reports/add", piece={"part_id": part_id, "times_recut": times_recut}, cause="chipped", note="")
 
 
 def walnut(side):
@@ -133,30 +104,10 @@ def change_all_fronts(cabinets):
     assert [len(entry["parts"]) for entry in group["entries"]] == [FRONTS_EACH] * CABINETS
 
 
-def wait_until_serving(server):
-    for _ in range(300):
-        assert server.poll() is None, "the server stopped"
-        with socket.socket() as probe:
-            if probe.connect_ex(("127.0.0.1", int(os.environ["PORT"]))) == 0:
-                return
-        time.sleep(0.1)
-    raise TimeoutError("the server didn't start")
-
-
-with tempfile.TemporaryDirectory() as data, tempfile.NamedTemporaryFile() as log:
-    settings = {"DATA": data, "ADMIN_EMAIL": LOGIN["email"], "ADMIN_PASSWORD": LOGIN["password"]}
-    server = subprocess.Popen(
-        [os.environ["PROGRAM"]], env=os.environ | settings | {"SMTP": "log"}, stdout=log, stderr=log
-    )
-    try:
-        wait_until_serving(server)
-        call("account/sign_in", **LOGIN)
-        cabinets = fill_shop()
-        check_screens(cabinets)
-        become_sawyer(log)
-        mark_everything()
-        call("account/sign_in", **LOGIN)
-        change_all_fronts(cabinets)
-    finally:
-        server.terminate()
-        server.wait()
+with serving() as log:
+    cabinets = fill_shop()
+    check_screens(cabinets)
+    become_sawyer(log)
+    mark_everything()
+    call("account/sign_in", **LOGIN)
+    change_all_fronts(cabinets)
