@@ -79,6 +79,21 @@ test "the summary groups what's owed by material and thickness, and counts each 
   })
 }
 
+// test/printout.py reads real pages. This is for a browser that breaks them somewhere else.
+test "on paper, each entry names its own sheet" with scenarios, test_tabs {
+  play(() => {
+    Shop { bo, sam, alder, .. } = open_shop()
+    for label in ["W1 Door", "W1 Back", "W2 Door"] { _ = spoil(bo, part_in(alder, label)) }
+    tab = sam.open_tab("/saw")
+    tab.set_printing(true)
+    expect tab.texts(css(".job")) == [
+      "Alder Street · Entry 1 · White oak veneer, 19 mm",
+      "Alder Street · Entry 3 · White oak veneer, 19 mm",
+      "Alder Street · Entry 2 · Birch plywood, 6 mm",
+    ]
+  })
+}
+
 test "on a set's ticket, a note says which front it's about" with scenarios, test_tabs {
   play(() => {
     Shop { bo, sam, alder, .. } = open_shop()

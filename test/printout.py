@@ -1,5 +1,6 @@
 #!/usr/bin/env python3
 """Prints the saw's summary from the built server, and reads each page as if the others were lost."""
+import random
 import re
 
 from support.chromium import open_tab
@@ -32,7 +33,7 @@ def check_printout(tab, paper):
             where = f"page {page_number} on {paper} paper, at {line}"
             if re.fullmatch(r"\d+cabinets?waiting", line):
                 number = None
-            if named := SHEET.search(line):
+            if (named := SHEET.search(line)) and not line.startswith("Correctedfrom"):
                 sheet = named[0]
             if begun := re.search(r"·Entry(\d+)", line):
                 number = int(begun[1])
@@ -68,5 +69,29 @@ def print_the_samples(tab):
         assert check_printout(tab, paper) > 3
 
 
+def print_a_long_list(tab):
+    """Adds a set and a list of reports that each fill over a page, and parts on all sorts of sheet.
+    Each height of paper then puts the breaks somewhere else."""
+    rng = random.Random(1)
+    finish = {"fronts": "cherry", "grain": "across", "carcass": "melamine"}
+    kitchen = call("setup/add_kitchen", name="Hotel", finish=finish)
+    plan = {"design": "three_drawers", "width": 600, "height": 720, "depth": 560}
+    cabinets = [call("setup/add_cabinet", kitchen_id=kitchen, code=f"B{n}", plan=plan) for n in range(15)]
+    fronts = [{"cabinet_id": id, "number": number} for id in cabinets for number in [1, 2, 3]]
+    call("grain_sets/add", part_ids=fronts)
+    spoil(fronts[0])
+
+    for id in cabinets:
+        part = {"cabinet_id": id, "number": rng.randint(4, 21)}
+        for _ in range(12 if id == cabinets[0] else rng.randint(1, 2)):
+            spoil(part, note="It fell. " * (33 if id == cabinets[0] else rng.randint(0, 10)))
+        sheet = {"material": rng.choice(list(MATERIALS)), "thickness": rng.choice([12, 18, 22])}
+        call("corrections/add", id=part, times_corrected=0, entered={"length": 700, "width": 500} | sheet)
+
+    for paper in [A4, LETTER, A4[::-1], (5.83, 8.27)] + [(8.27, 9 + step / 8) for step in range(16)]:
+        check_printout(tab, paper)
+
+
 with serving(), open_tab() as tab:
     print_the_samples(tab)
+    print_a_long_list(tab)
