@@ -34,6 +34,7 @@
 22. Only an extra is ever removed from a cabinet, and only one that's in no entry and no set.
 23. When a cabinet's fronts are changed, either all of them end up on the chosen sheet, or the foreman is told why not and nothing changes. No other part changes, and nor does any size, set or report.
 24. Following a refusal's advice leaves every spoiled front owed.
+25. On paper, every entry has its material and thickness on the same page, and no page ends with a sheet's heading.
 
 ## Other rules that you'd notice
 - An entry is one trip to the saw, for one part or one whole set. Later reports on those parts join it while it's owed.
@@ -51,6 +52,7 @@
 - If that set is owed, the advice is to withdraw its entry's reports, undo the set, change the fronts, rematch any that still belong together, and then report again. As the fronts to report, it names each that has an open report in that entry, once, in the set's order. A second set that's in the way gets a refusal of its own.
 - Saving no change records nothing. A form that was opened before another correction of its part is refused until it's opened again, even if that one was undone or says the same.
 - An owed part has its present size and sheet on every screen. While they differ from when its entry began, the saw's summary, its printout and the question add "Corrected from" and the originals.
+- The printout repeats a sheet's heading on each page that its list runs over, and each entry there names its sheet too.
 - A cabinet holds 20 extras. A name has 1 to 40 characters, and is its own among the cabinet's parts, compared as codes are. A removed extra frees its name and its place among the 20, but not its number.
 - Extras are drawn as loose panels of one size, beside the exploded cabinet, or under it on a phone. The elevation has the sprayed ones, over a wall or tall cabinet and under a base.
 - If an extra is removed while its form is open, the form gives way to a notice that says so.

@@ -34,6 +34,16 @@
 @media screen and (min-width: 62rem) {
   .saw { grid-template-columns: minmax(0, 1fr) 17rem }
 }
+@media screen {
+  .paper-only { display: none }
+}
 @media print {
   .screen-only { display: none }
+  main:has(.saw) { padding-bottom: 0 }  /* It could take a page of its own. */
+  .saw, .stocks { display: block }  /* A grid loses its gaps where it's broken across pages. */
+
+  /* A table's header is repeated on each page, even in the middle of a long entry. Not every
+     browser does that, so each entry names its sheet too. */
+  .stock { display: table; table-layout: fixed; width: 100%; margin-bottom: 1.25rem }
+  .running-head { display: table-header-group; break-inside: avoid; break-after: avoid }
 }

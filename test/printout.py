@@ -28,6 +28,7 @@ def check_printout(tab, paper):
     tab.visit("/saw")
     pages, number, sizes = pages_of(tab.print(*paper)), None, []
     for page_number, lines in enumerate(pages, 1):
+        assert lines, f"page {page_number} on {paper} paper is blank"
         sheet, is_under_heading = None, False
         for line in lines:
             where = f"page {page_number} on {paper} paper, at {line}"

@@ -79,19 +79,23 @@ fn square_meters(entries: [EntryView]) -> Text {
 
 view StockCard(group: StockGroup, may_mark: Bool, on.mark: List<EntryView>) {
   <article class="stock">
-    <div class="row stock-heading">
-      <span class="swatch piece {group.stock.material.name}"></span>
-      <h2>{group.stock.label()}</h2>
-      <span class="muted amount">"{parts_in(group.entries)} · {square_meters(group.entries)}"</span>
-      if may_mark and group.entries.size > 1 {
-        <button
-          class="small end screen-only"
-          aria-label="Mark all {group.stock.label()} recut"
-          on.click={await on.mark(group.entries)}
-        >
-          "Mark all recut"
-        </button>
-      }
+    <div class="running-head">
+      <div class="row stock-heading">
+        <span class="swatch piece {group.stock.material.name}"></span>
+        <h2>{group.stock.label()}</h2>
+        <span class="muted amount">
+          "{parts_in(group.entries)} · {square_meters(group.entries)}"
+        </span>
+        if may_mark and group.entries.size > 1 {
+          <button
+            class="small end screen-only"
+            aria-label="Mark all {group.stock.label()} recut"
+            on.click={await on.mark(group.entries)}
+          >
+            "Mark all recut"
+          </button>
+        }
+      </div>
     </div>
     for entry in group.entries {
       <Ticket entry={entry} may_mark={may_mark} on.mark={await on.mark([entry])}/>
@@ -104,7 +108,11 @@ view Ticket(entry: EntryView, may_mark: Bool, on.mark) {
 
   <div class="ticket">
     <div>
-      <p class="job"><b>{entry.kitchen}</b> " · Entry {entry.number}"</p>
+      <p class="job">
+        <b>{entry.kitchen}</b>
+        " · Entry {entry.number}"
+        <b class="paper-only">" · {entry.stock.label()}"</b>
+      </p>
       <ol class="cuts" class.set={@is_set}>
         for part in entry.parts {
           <li>

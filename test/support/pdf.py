@@ -11,7 +11,8 @@ def pages_of(pdf):
         return objects[int(re.search(rb"/%s (\d+) 0 R" % key, body)[1])]
 
     def stream(body):
-        return zlib.decompress(body.split(b"stream\n", 1)[1]).decode("latin-1")
+        head, data = body.split(b"stream\n", 1)
+        return (zlib.decompress(data) if b"/FlateDecode" in head else data).decode("latin-1")
 
     pages = []
     for page in (body for body in objects.values() if body.startswith(b"<</Type /Page\n")):
