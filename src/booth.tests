@@ -1,8 +1,10 @@
-import test_tabs { becomes_true, css, wait }
+import test_tabs { BrowserTab, becomes_true, css, wait }
 import server/scenarios
+import ./corrections { correct, sized }
+import ./fronts { change_to }
 import ./main { play }
 import ./reports { spoil }
-import ./samples { open_shop, part_in, Shop }
+import ./samples { cabinet_in, open_shop, part_in, Shop }
 import ./saw { marking }
 import ./grain_sets
 
@@ -92,5 +94,92 @@ test "the finisher withdraws their own report from the booth" with scenarios, te
     tab.click("Withdraw it")
     expect tab.is_visible("Withdrawn. 1 part is off the saw's list.")
       and tab.is_visible("Spray away")
+  })
+}
+
+// ## Fronts that have changed since they were cut
+
+// Each front that's under "Check before spraying", with its two sizes and sheets.
+pub fn to_check(tab: BrowserTab) -> List<Text> { tab.texts(css(".to-check .changed-front")) }
+
+const oak_door = "716 × 446, White oak veneer, 19 mm"
+const walnut_door = "716 × 446, Walnut veneer, 19 mm"
+
+test "a door that was recut in oak isn't cleared while it's meant to be walnut"
+    with scenarios, test_tabs {
+  play(() => {
+    Shop { foreman, bo, fay, sam, alder, .. } = open_shop()
+    (door, w3) = (part_in(alder, "W3 Left door"), cabinet_in(alder, "W3"))
+    sam.send(marking(sam, [spoil(bo, door).number]))
+    tab = fay.open_tab("/booth")
+    expect tab.texts(css(".cleared .badge")) == ["New from the saw"]
+
+    expect change_to(foreman, w3, :walnut)
+    wait(15s)
+    expect tab.texts(css("main section > h2")) == ["Check before spraying"]
+    expect to_check(tab) == ["Alder Street: W3 left door Recut at {oak_door} Now {walnut_door}"]
+    expect not tab.has_text(css("main"), "right door") and not tab.is_visible("Spray away")
+    expect tab.count(css(".hold, nav .count")) == 0 and fay.send(Server.saw.tally()).parts == 0
+
+    expect change_to(foreman, w3, :white_oak)
+    wait(15s)
+    expect tab.texts(css(".cleared .badge")) == ["New from the saw"] and to_check(tab).is_empty()
+
+    expect change_to(foreman, w3, :walnut)
+    _ = spoil(bo, door, times_recut: 1)
+    wait(15s)
+    expect tab.texts(css(".held-fronts b")) == ["W3 left door"]
+    expect tab.count(css(".to-check, .cleared")) == 0
+
+    sam.send(marking(sam, [2]))
+    wait(15s)
+    expect tab.texts(css(".cleared .badge")) == ["New from the saw"] and to_check(tab).is_empty()
+  })
+}
+
+test "just the changed front of a set is to be checked, and so is one that changed while owed"
+    with scenarios, test_tabs {
+  play(() => {
+    Shop { foreman, bo, fay, sam, alder, .. } = open_shop()
+    (top, door) = (part_in(alder, "B2 Top drawer front"), part_in(alder, "W3 Right door"))
+    sam.send(marking(sam, [spoil(bo, top).number]))
+    correct(foreman, top, sized(170, 596, :white_oak, 19))
+    _ = spoil(bo, door)
+    correct(foreman, door, sized(716, 446, :walnut, 19))
+    _ = bo.send(Server.reports.withdraw(2, 0))
+
+    tab = fay.open_tab("/booth")
+    expect tab.texts(css("main section > h2"))
+      == ["Check before spraying", "Cleared to spray in the last week"]
+    expect to_check(tab) == [
+      "Alder Street: W3 right door Reported at {oak_door} Now {walnut_door}",
+      "Alder Street: B2 top drawer front Recut at 176 × 596, White oak veneer, 19 mm Now 170 × 596, White oak veneer, 19 mm",
+    ]
+    expect tab.texts(css("main .badge")) == ["New from the saw"]
+    expect tab.has_text(css(".cleared li"), ": B2 middle drawer front and B2 bottom drawer front")
+    scrapping = tab.texts(css("main li", showing: "Scrap the old fronts"))
+    expect scrapping.size == 2 and scrapping.all(row => row.starts_with("Alder Street: B2"))
+    tab.close()
+
+    scenarios.wait(167h)
+    expect to_check(fay.open_tab("/booth")).size == 2
+    scenarios.wait(25h)
+    later = fay.open_tab("/booth")
+    expect later.is_visible("Spray away") and later.count(css("main li")) == 0
+  })
+}
+
+test "a report that's made and withdrawn doesn't clear a door that was recut in another wood"
+    with scenarios, test_tabs {
+  play(() => {
+    Shop { foreman, bo, fay, sam, alder, .. } = open_shop()
+    door = part_in(alder, "W3 Left door")
+    sam.send(marking(sam, [spoil(bo, door).number]))
+    expect change_to(foreman, door.cabinet_id, :walnut)
+    scenarios.wait(each(1h, 200h))
+    _ = bo.send(Server.reports.withdraw(spoil(bo, door, times_recut: 1).number, 0))
+    tab = fay.open_tab("/booth")
+    expect to_check(tab) == ["Alder Street: W3 left door Recut at {oak_door} Now {walnut_door}"]
+    expect tab.count(css(".cleared")) == 0
   })
 }

@@ -1,7 +1,7 @@
 import tasks
 import test_tabs { BrowserTab, css, wait }
 import server/scenarios { TestClient, kill, start }
-import ./booth
+import ./booth { to_check }
 import ./corrections { address_of, begin_correcting, correct, history, sized }
 import ./extras { add_extra }
 import ./grain_sets
@@ -19,7 +19,7 @@ fn plate_of(reader: TestClient, cabinet_id: Str) -> CabinetPlate {
 }
 
 // Changes the fronts from a form that's just been opened.
-fn change_to(
+pub fn change_to(
   foreman: TestClient,
   cabinet_id: Str,
   material: Material,
@@ -166,7 +166,7 @@ fn advice(number: Int, fronts: Str) -> Text {
 }
 
 test "a foreman who follows the advice gets the spoiled front recut, and not the one in the way"
-    with scenarios {
+    with scenarios, test_tabs {
   play(() => {
     Shop { foreman, bo, fay, sam, harbor, .. } = open_shop()
     b3 = cabinet_in(harbor, "B3")
@@ -185,8 +185,12 @@ test "a foreman who follows the advice gets the spoiled front recut, and not the
     [entry] = group.entries else panic("one entry")
     expect (entry.number, group.stock.label()) == (2, "Walnut veneer, 19 mm")
     expect entry.parts.map(it => (it.id, it.is_spoiled)) == [(tops[0], true), (tops[1], false)]
-    list = fay.send(Server.booth.spray_list())
-    expect list.holds.flat_map(hold => hold.entry.parts.map(it => it.id)) == tops
+    booth = fay.open_tab("/booth")
+    expect booth.texts(css(".held-fronts b")) == ["B1 top drawer front", "B2 top drawer front"]
+    expect booth.count(css(".cleared")) == 0
+    expect to_check(booth) == [
+      "Harbor Loft: B3 false front Reported at 796 × 176, Walnut veneer, 19 mm Now 796 × 176, Cherry veneer, 19 mm",
+    ]
   })
 }
 
