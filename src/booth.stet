@@ -42,6 +42,15 @@ export query spray_list(user: User, now: Now, db: State) -> SprayList {
     every entry in result.cleared { is_truly_cleared(db, entry) }
   }
 
+  // Nor is one whose size or sheet differs from what it was last recut at, whatever came after.
+  claim if succeeds and sound.is_sound(db) {
+    every entry in result.cleared {
+      every part in entry.parts {
+        is_as_last_recut(db, part.id) and is_as_its_entry_had_it(db, entry.number, part.id)
+      }
+    }
+  }
+
   owed = entry_view.all_owed(db, user).filter(entry => entry.is_front).reversed()
   SprayList {
     holds: owed.map(entry => hold(db, entry)),
@@ -93,4 +102,24 @@ spec fn is_truly_cleared(db: State, view: EntryView) -> Bool {
       entry.part_ids.has(part.id)
         and sound.part_at(db.cabinets.contents(), part.id)?.is_front() == true
     }
+}
+
+spec fn is_as_last_recut(db: State, id: PartId) -> Bool {
+  every number, _ in db.entries.contents() {
+    if db.was_last_recut_in(number, id) { is_as_its_entry_had_it(db, number, id) }
+  }
+}
+
+// It has the size and the sheet that it was recut at, or if it was released, that it began with.
+spec fn is_as_its_entry_had_it(db: State, number: Int, id: PartId) -> Bool {
+  cabinets = db.cabinets.contents()
+  db.entries.row(number) is some(entry) and every at, listed in entry.part_ids {
+    then = if entry.recut is none {
+      sound.began_as(cabinets, entry, at)
+    } else {
+      sound.cut_in(cabinets, entry, at)
+    }
+
+    listed != id or then == sound.part_at(cabinets, id)?.cut()
+  }
 }

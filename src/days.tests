@@ -100,6 +100,7 @@ data Model {
   corrections: List<(Spot, Cut)> = [],
   began_with: Map<Spot, Cut> = Map(),        // when each part last came to be owed
   closed_with: Map<Int, List<Cut>> = Map(),  // by the entry's number
+  recut_at: Map<Spot, Cut> = Map(),          // the last time
 }
 
 fn Model.has(self, spot: Spot) -> Bool {
@@ -115,6 +116,13 @@ fn Model.cut(self, spot: Spot, missed: Int = 0) -> Cut {
 fn Model.corrected_from(self, spot: Spot) -> Cut? {
   began = try @began_with.get(spot)
   if began == @cut(spot) { none } else { began }
+}
+
+// Why the finisher has to check a front that would be cleared.
+fn Model.changed_from(self, spot: Spot, status: Status) -> Cut? {
+  if status is :released and @corrected_from(spot) is some(began) { return began }
+  recut = try @recut_at.get(spot)
+  if recut == @cut(spot) { none } else { recut }
 }
 
 fn Model.role(self, person: Person) -> Role { @roles[Int(person)] }
@@ -144,7 +152,11 @@ fn Model.close(edit self, spot: Spot, number: Int, status: Status) {
   @closed_with[number] = @cut_with(spot).map(neighbor => @cut(neighbor))
   for neighbor in @cut_with(spot) {
     @last_closed[neighbor] = (@hour, status)
-    if status is :recut { @recuts.get_or_insert(neighbor, 0) += 1 }
+    if status is :recut {
+      @recuts.get_or_insert(neighbor, 0) += 1
+      @recut_at[neighbor] = @cut(neighbor)
+    }
+
     for edit told in @reports {
       if told.spot == neighbor { told.is_open = false }
     }
@@ -442,18 +454,15 @@ fn check_booth(shop: Shop, model: Model) {
     .filter(spot => spot.is_front)
     .map(spot => (spot.id(shop), model.is_spoiled(spot)))
 
-  cleared = fronts.filter_map(spot => {
+  lately = fronts.filter_map(spot => {
     (hour, status) = try model.last_closed.get(spot)
-    if model.is_owed(spot) or model.hour - hour > 168 {
-      none
-    } else {
-      some((spot.id(shop), status))
-    }
+    if model.is_owed(spot) or model.hour - hour > 168 { none } else { some((spot, status)) }
   })
 
+  cleared = lately.filter(((spot, status)) => model.changed_from(spot, status) is none)
   expect same_items(
     list.cleared.flat_map(entry => entry.parts.map(part => (part.id, entry.status))),
-    cleared,
+    cleared.map(((spot, status)) => (spot.id(shop), status)),
   )
 }
 

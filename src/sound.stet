@@ -47,6 +47,12 @@ pub spec fn cut_in(cabinets: SpecMap<Text, Cabinet>, entry: Entry, at: Int) -> C
   if at < entry.closed_with.size { entry.closed_with[at] } else { first_cut(cabinets, id) }
 }
 
+// What that part was when the entry began.
+pub spec fn began_as(cabinets: SpecMap<Text, Cabinet>, entry: Entry, at: Int) -> Cut? {
+  id = try entry.part_ids.get(at)
+  if at < entry.began_with.size { entry.began_with[at] } else { first_cut(cabinets, id) }
+}
+
 spec fn are_different(ids: [PartId]) -> Bool {
   every i in 0..ids.size {
     every j in 0..i { ids[i] != ids[j] }

@@ -261,6 +261,15 @@ pub fn State.times_recut(self, id: PartId) -> Int {
   @entries.count_by(it => it.recut_part, id.as_key())
 }
 
+pub spec fn State.was_last_recut_in(self, number: Int, id: PartId) -> Bool {
+  @entries.row(number) is some(entry)
+    and entry.recut is not none
+    and entry.part_ids.has(id)
+    and every other_number, other in @entries.contents() {
+      other_number <= number or other.recut is none or not other.part_ids.has(id)
+    }
+}
+
 pub fn State.is_in_log(self, cabinet_id: Str) -> Bool {
   claim result == any _, entry in @entries.contents() {
     any id in entry.part_ids { id.cabinet_id == cabinet_id }
