@@ -1,5 +1,8 @@
 # Notes
 
+## Open questions
+- **Should a withdrawn report clear a front that has changed since an earlier recut?** Recut a door in oak, change it to walnut, report it, and withdraw that. Its entry began in walnut, so comparing with that alone would say "Spray after all" of the oak door, which rule 26 forbids. So today a released front is compared with its last recut too, however long ago that was, and this door is under "Check before spraying".
+
 ## Rules that must always hold
 
 | Who | May |
@@ -35,6 +38,7 @@
 23. When a cabinet's fronts are changed, either all of them end up on the chosen sheet, or the foreman is told why not and nothing changes. No other part changes, and nor does any size, set or report.
 24. Following a refusal's advice leaves every spoiled front owed.
 25. On paper, every entry has its material and thickness on the same page, and no page ends with a sheet's heading.
+26. The booth never clears a front whose size or sheet differs from what it was last recut at.
 
 ## Other rules that you'd notice
 - An entry is one trip to the saw, for one part or one whole set. Later reports on those parts join it while it's owed.
@@ -57,6 +61,7 @@
 - Extras are drawn as loose panels of one size, beside the exploded cabinet, or under it on a phone. The elevation has the sprayed ones, over a wall or tall cabinet and under a base.
 - If an extra is removed while its form is open, the form gives way to a notice that says so.
 - A front stays on the finisher's "cleared to spray" list for a week after it's recut or released, unless it's owed again. A recut set's row says to scrap the old fronts, even if only one of them is still listed.
+- A front that would be cleared is under "Check before spraying" instead, above that list and for the same week, while its size or sheet differs from what it was recut at. If it was released, it's compared with when its entry began, and then with its last recut. Its row gives both sizes and sheets, and keeps a recut set's line about scrapping. It isn't owed or counted, and the booth doesn't say "Spray away" meanwhile.
 - The form for an owed part says to have its entry marked recut before reporting the new piece.
 - The question before a mark gives each part's size and sheet. It lists the open later reports, by entry and oldest first, and then warns the sawyer to cut a spoiled new piece again. The list stays as it was asked, though each report's age goes on counting. A long one scrolls from its top, with the buttons at its end.
 - A mark covers just the entries that the sawyer was asked about. If one of them has been released or recut meanwhile, it marks none, and says so. Otherwise, if any has an open report that the question missed, it marks none, and names the lowest such entry. Failing that, it does the same if any part's size or sheet differs from the question's. A withdrawal that leaves the entry owed stops nothing, and nor does a correction that was put back.

@@ -16,9 +16,14 @@
 .held-fronts li { display: grid; margin: 0; padding: .35rem .65rem; border-radius: var(--radius) }
 .held-fronts .spoiled { background: light-dark(#fbdcd7, #54201a) }
 .held-fronts .called_back { background: light-dark(#ffeaa6, #4d3c0e) }
-.cleared .scrap { margin: .15rem 0 0; font-size: .9rem; font-weight: 600 }
+.changed-front { margin-bottom: .35rem; padding: .35rem .65rem; background: light-dark(#ffeaa6, #4d3c0e); border-radius: var(--radius) }
+.changed-front dl { display: grid; grid-template-columns: minmax(0, 1fr); gap: 0 .75rem; margin: 0; font-size: .9rem }
+.changed-front :is(dt, dd) { margin: 0; color: inherit; font-size: inherit }
+.changed-front dt { font-style: italic }
+.scrap { margin: .15rem 0 0; font-size: .9rem; font-weight: 600 }
 
 @media (min-width: 38rem) {
+  .changed-front dl { grid-template-columns: 6rem minmax(0, 1fr) }
   .hold { grid-template-columns: minmax(0, 2fr) minmax(0, 3fr) }
   .hold .reports { grid-column: 1 / -1 }
 }

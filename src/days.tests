@@ -464,6 +464,15 @@ fn check_booth(shop: Shop, model: Model) {
     list.cleared.flat_map(entry => entry.parts.map(part => (part.id, entry.status))),
     cleared.map(((spot, status)) => (spot.id(shop), status)),
   )
+
+  to_check = lately.filter_map(((spot, status)) => {
+    some((spot.id(shop), try model.changed_from(spot, status), model.cut(spot)))
+  })
+
+  expect same_items(
+    list.to_check.flat_map(check => check.fronts.map(it => (it.id, it.was, it.now))),
+    to_check,
+  )
 }
 
 fn check_drawings(shop: Shop, model: Model) {

@@ -95,12 +95,7 @@ fn cut_in(db: State, entry: Entry, at: Int) -> Cut {
 
 fn corrected_from(db: State, entry: Entry, at: Int) -> Cut? {
   if not entry.is_owed() { return none }
-  began = if at < entry.began_with.size {
-    entry.began_with[at]
-  } else {
-    db.first_cut(entry.part_ids[at])
-  }
-
+  began = db.began_as(entry, at)
   if began == cut_in(db, entry, at) { none } else { began }
 }
 

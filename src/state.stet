@@ -192,6 +192,14 @@ pub fn State.cut_in(self, entry: Entry, at: Int) -> Cut? {
   if at < entry.closed_with.size { entry.closed_with[at] } else { @first_cut(entry.part_ids[at]) }
 }
 
+// What that part was when the entry began.
+pub fn State.began_as(self, entry: Entry, at: Int) -> Cut? {
+  require 0 <= at < entry.part_ids.size
+  claim result == sound.began_as(@cabinets.contents(), entry, at)
+
+  if at < entry.began_with.size { entry.began_with[at] } else { @first_cut(entry.part_ids[at]) }
+}
+
 // The rules and the mutations both use these lookups, so each claims what it finds in terms of the
 // rows themselves, with no index.
 
@@ -268,6 +276,13 @@ pub spec fn State.was_last_recut_in(self, number: Int, id: PartId) -> Bool {
     and every other_number, other in @entries.contents() {
       other_number <= number or other.recut is none or not other.part_ids.has(id)
     }
+}
+
+pub fn State.last_recut(self, id: PartId) -> (Int, Entry)? {
+  claim every number: Int { @was_last_recut_in(number, id) == (result?.0 == number) }
+  claim if result is some((number, entry)) { @entries.row(number) == entry }
+
+  @entries.all_with_key(it => it.recut_part, id.as_key()).reversed().limit(1).to_list().first()
 }
 
 pub fn State.is_in_log(self, cabinet_id: Str) -> Bool {

@@ -1,6 +1,6 @@
 #!/usr/bin/env python3
 """Fills the built server with the largest kitchen and years of entries, corrects every part, reads
-each screen, marks everything recut, and changes every cabinet's fronts."""
+each screen, marks everything recut, and then resizes and changes every cabinet's fronts."""
 import re
 import time
 from pathlib import Path
@@ -86,6 +86,15 @@ def mark_everything():
     assert call("saw/tally") == {"parts": 0, "fronts": 0}
 
 
+def resize_the_recut_fronts():
+    [entry] = timed("booth/spray_list")["cleared"]
+    for part in entry["parts"][1:]:
+        call("corrections/add", id=part["id"], times_corrected=1, entered=walnut(12))
+    booth = timed("booth/spray_list")
+    assert [len(check["fronts"]) for check in booth["to_check"]] == [CABINETS * FRONTS_EACH - 1]
+    assert [len(entry["parts"]) for entry in booth["cleared"]] == [1]
+
+
 def change_all_fronts(cabinets):
     """The one set crosses every cabinet, so it's undone, and each cabinet gets an owed one of its own."""
     call("grain_sets/remove", id=call("kitchens/cabinet", id=cabinets[0])["kitchen"]["sets"][0]["id"])
@@ -110,4 +119,5 @@ with serving() as log:
     become_sawyer(log)
     mark_everything()
     call("account/sign_in", **LOGIN)
+    resize_the_recut_fronts()
     change_all_fronts(cabinets)

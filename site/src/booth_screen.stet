@@ -1,7 +1,7 @@
 // The finisher's screen: the fronts that aren't worth spraying, and those that are again.
 import locale
 import widgets/relative_time { RelativeTime }
-import ../../src/booth { Hold }
+import ../../src/booth { Check, Hold }
 import ../../src/entry_view { EntryPart, EntryView }
 import ../../src/kitchens { SetView }
 import ./drawing/elevation { Elevation }
@@ -18,7 +18,7 @@ view BoothScreen() at "/booth" in Shell {
       <h1>"Spray booth"</h1><p class="dont-spray" role="status">{headline(@fronts)}</p>
     </hgroup>
   </header>
-  if @fronts.is_empty() {
+  if @fronts.is_empty() and @list.to_check.is_empty() {
     <Empty title="Spray away">
       <p>"No door, drawer front or sprayed extra is waiting to be recut."</p>
     </Empty>
@@ -26,6 +26,14 @@ view BoothScreen() at "/booth" in Shell {
   <div class="holds">
     for hold in @list.holds key hold.entry.number { <HoldCard hold={hold}/> }
   </div>
+  if not @list.to_check.is_empty() {
+    <section class="to-check">
+      <h2>"Check before spraying"</h2>
+      <ul class="list">
+        for check in @list.to_check key check.entry.number { <CheckRow check={check}/> }
+      </ul>
+    </section>
+  }
   if not @list.cleared.is_empty() {
     <section class="cleared">
       <h2>"Cleared to spray in the last week"</h2>
@@ -83,17 +91,32 @@ view HoldCard(hold: Hold) {
   </article>
 }
 
+view CheckRow(check: Check) {
+  <li>
+    <div>
+      for front in check.fronts {
+        <div class="changed-front">
+          <b>"{check.entry.kitchen}: {front.label}"</b>
+          <dl>
+            <dt>
+              if front.was_recut { "Recut at" } else { "Reported at" }
+            </dt>
+            <dd>{front.was.label()}</dd>
+            <dt>"Now"</dt>
+            <dd>{front.now.label()}</dd>
+          </dl>
+        </div>
+      }
+      <HowItClosed entry={check.entry}/>
+    </div>
+  </li>
+}
+
 view ClearedRow(entry: EntryView) {
   <li>
     <div>
       "{entry.kitchen}: {locale.list(entry.parts.map(label_of))}"
-      <small>
-        if entry.status is :recut { "Recut " } else { "Report withdrawn " }
-        if entry.closed_at is some(at) { <RelativeTime at={at} is_past={true}/> }
-      </small>
-      if entry.status is :recut and entry.is_set {
-        <p class="scrap">"Scrap the old fronts, even those that look fine."</p>
-      }
+      <HowItClosed entry={entry}/>
     </div>
     if entry.status is :recut {
       <span class="badge success">"New from the saw"</span>
@@ -101,4 +124,14 @@ view ClearedRow(entry: EntryView) {
       <span class="badge">"Spray after all"</span>
     }
   </li>
+}
+
+view HowItClosed(entry: EntryView) {
+  <small>
+    if entry.status is :recut { "Recut " } else { "Report withdrawn " }
+    if entry.closed_at is some(at) { <RelativeTime at={at} is_past={true}/> }
+  </small>
+  if entry.status is :recut and entry.is_set {
+    <p class="scrap">"Scrap the old fronts, even those that look fine."</p>
+  }
 }
