@@ -1,4 +1,4 @@
-import test_tabs { becomes_true, css, wait }
+import test_tabs { BrowserTab, becomes_true, css, wait }
 import server/scenarios { TestClient }
 import ./main { play }
 import ./samples { cabinet_in, open_shop, part_in, Shop }
@@ -362,5 +362,76 @@ test "a part that has been recut twice names the latest recut" with scenarios, t
     tab = bo.open_tab("/cabinets/{cabinet_in(alder, "W1")}?part=1")
     expect tab.has_text(css(".notice"), "Recut by Sam, 2 hours ago.")
       and tab.is_visible("Recut 2 times")
+  })
+}
+
+// ## A report that isn't saved
+
+// Whether these words are shown once, inside the window, with nothing over them or cutting them
+// off.
+fn is_in_sight(tab: BrowserTab, words: Str, width: Int, height: Int) -> Bool {
+  target = css("body :not(:has(*))", showing: words)
+  if tab.texts(target).size != 1 { return false }
+  box = tab.bounding_box(target)
+  if min(box.x, box.y) < 0.0 or box.x + box.width > F64(width) or box.y + box.height > F64(height) {
+    return false
+  }
+
+  for x in [2.0, box.width - 2.0] {
+    for y in [2.0, box.height / 2.0, box.height - 2.0] {
+      tab.point_at(target, x, y)
+      is_on_top = tab.count(css(":not(:has(*)):hover", showing: words)) == 1
+      if not is_on_top or tab.bounding_box(target) != box { return false }
+    }
+  }
+
+  true
+}
+
+const send_again = "Alder Street W3 left door may not have been reported, as the server couldn't be reached. Send it again."
+
+test "on a phone that's offline, the word to send a report again stays until it's dismissed"
+    with scenarios, test_tabs {
+  set_time_limit(2m)
+  play(() => {
+    Shop { bo, alder, .. } = open_shop()
+    (width, height) = each((390, 844), (360, 740))
+    tab = bo.open_tab("/cabinets/{cabinet_in(alder, "W3")}?part=1")
+    tab.resize(width, height)
+    tab.click("Chipped edge")
+    tab.set_network(:offline)
+    tab.click("Report it spoiled")
+    wait(1m)
+    expect is_in_sight(tab, send_again, width, height)
+
+    tab.click("Close")
+    expect is_in_sight(tab, send_again, width, height)
+    tab.set_network(:ok)
+    wait(5m)
+    expect is_in_sight(tab, send_again, width, height)
+    tab.click("Dismiss this warning")
+    expect not tab.is_visible(send_again) and bo.send(Server.saw.tally()).parts == 0
+
+    tab.click("1. Left door")
+    tab.click("Chipped edge")
+    tab.click("Report it spoiled")
+    expect tab.is_visible("Reported. It's on the saw's list as entry 1.")
+    expect bo.send(Server.log.one(1)).reports.size == 1
+  })
+}
+
+test "on a small phone, the reason why a note is refused is in sight" with scenarios, test_tabs {
+  set_time_limit(2m)
+  play(() => {
+    Shop { bo, alder, .. } = open_shop()
+    tab = bo.open_tab("/cabinets/{cabinet_in(alder, "B2")}?part=2")
+    tab.resize(390, 664)
+    tab.click("Something else")
+    tab.click("Report it spoiled")
+    expect is_in_sight(tab, "Say what happened.", 390, 664)
+    tab.type("Note", "Split ".repeat(58) + "up")
+    tab.click("Report it spoiled")
+    expect is_in_sight(tab, "Keep the note to 300 characters.", 390, 664)
+    expect bo.send(Server.saw.tally()).parts == 0
   })
 }
