@@ -1,5 +1,5 @@
 import test_tabs { BrowserTab, becomes_true, css, wait }
-import server/scenarios { TestClient }
+import server/scenarios { TestClient, kill }
 import ./main { play }
 import ./samples { cabinet_in, open_shop, part_in, Shop }
 import ./saw { marking }
@@ -433,5 +433,121 @@ test "on a small phone, the reason why a note is refused is in sight" with scena
     tab.click("Report it spoiled")
     expect is_in_sight(tab, "Keep the note to 300 characters.", 390, 664)
     expect bo.send(Server.saw.tally()).parts == 0
+  })
+}
+
+table Mishap   | reason: Str {
+  no_cause     | "This is required."
+  no_note      | "Say what happened."
+  long_note    | "Keep the note to 300 characters."
+  recut_before | "That wasn't saved, because this has changed since you opened it."
+  recut_on_way | "This part has just been recut."
+  offline      | send_again
+  silent_line  | send_again
+  server_down  | send_again
+}
+
+// The panel is as crowded as it gets: it lists long reports, and another report's toast is up.
+test "however a report fails, and on whatever screen, the reason is in sight"
+    with scenarios, test_tabs {
+  set_time_limit(5m)
+  mishap = Mishap.all[each(0..Mishap.all.size)]
+  (width, height) = each((320, 568), (390, 844), (844, 390), (1_024, 600), (1_280, 900))
+  play(() => {
+    Shop { bo, fay, sam, alder, .. } = open_shop()
+    for _ in 0..4 {
+      _ = spoil(fay, part_in(alder, "W3 Left door"), note: "Split ".repeat(50))
+    }
+
+    tab = bo.open_tab("/cabinets/{cabinet_in(alder, "W3")}?part=2")
+    tab.resize(width, height)
+    tab.click("Chipped edge")
+    tab.click("Report it spoiled")
+    tab.press_in("1. Left door", "enter")
+
+    if mishap is not :no_cause {
+      tab.press_in(if mishap is :no_note { "Something else" } else { "Chipped edge" }, "space")
+    }
+
+    match mishap {
+      :no_cause | :no_note => {}
+      :long_note => tab.paste("Note", "Split ".repeat(200))
+      :recut_before => {
+        sam.send(marking(sam, [1], shown: [1, 2, 3]))
+        wait(2s)
+      }
+      :recut_on_way => tab.set_network(:late_request(1s))
+      :offline => tab.set_network(:offline)
+      :silent_line => tab.set_network(:lost_request(1_000), only: "/_calls/")
+      :server_down => kill()
+    }
+
+    tab.press_in("Report it spoiled", "enter")
+    if mishap is :recut_on_way { sam.send(marking(sam, [1], shown: [1, 2, 3])) }
+    wait(if mishap.reason == send_again { 35s } else { 2s })
+    expect is_in_sight(tab, mishap.reason, width, height)
+    wait(20s)
+    expect is_in_sight(tab, mishap.reason, width, height)
+  })
+}
+
+// Where someone goes after pressing "Report it spoiled".
+type Errand = stays | closes | next_part | another_screen
+
+test "wherever they go, and whenever, someone whose report was lost is told so"
+    with scenarios, test_tabs {
+  set_time_limit(5m)
+  (errand, delay) = (Errand.all[each(0..Errand.all.size)], each(1s, 35s))
+  (width, height) = each((360, 640), (1_280, 720))
+  play(() => {
+    Shop { bo, alder, .. } = open_shop()
+    tab = bo.open_tab("/cabinets/{cabinet_in(alder, "W3")}?part=1")
+    tab.resize(width, height)
+    tab.click("Chipped edge")
+    tab.set_network(:offline)
+    tab.click("Report it spoiled")
+    wait(delay)
+    if errand is not :stays { tab.click("Close") }
+    match errand {
+      :stays => {}
+      :closes => tab.focus(css(".parts-key tr:last-child button"))
+      :next_part => tab.press_in("2. Right door", "enter")
+      :another_screen => tab.press_in("Log", "enter")
+    }
+
+    wait(1m)
+    expect is_in_sight(tab, send_again, width, height)
+    if errand is :next_part {
+      tab.click("Report it spoiled")
+      expect is_in_sight(tab, Mishap.no_cause.reason, width, height)
+    }
+
+    tab.set_network(:ok)
+    wait(20s)
+    tab.reload()
+    expect is_in_sight(tab, send_again, width, height) and bo.send(Server.saw.tally()).parts == 0
+  })
+}
+
+test "the warning names each part that wasn't sent, until that part's report is saved"
+    with scenarios, test_tabs {
+  play(() => {
+    Shop { bo, alder, .. } = open_shop()
+    tab = bo.open_tab("/cabinets/{cabinet_in(alder, "W3")}")
+    tab.set_network(:offline)
+    for balloon in ["1. Left door", "2. Right door", "1. Left door"] {
+      tab.click(balloon)
+      tab.click("Chipped edge")
+      tab.click("Report it spoiled")
+      wait(35s)
+    }
+
+    expect tab.is_visible(
+      "Alder Street W3 left door and Alder Street W3 right door may not have been reported, as the server couldn't be reached. Send them again."
+    )
+    tab.set_network(:ok)
+    tab.click("Report it spoiled")
+    expect tab.is_visible(send_again.replace("left", "right"))
+    expect bo.send(Server.log.one(1)).reports.size == 1 and bo.send(Server.saw.tally()).parts == 1
   })
 }
