@@ -39,6 +39,7 @@
 24. Following a refusal's advice leaves every spoiled front owed.
 25. On paper, every entry has its material and thickness on the same page, and no page ends with a sheet's heading.
 26. The booth never clears a front whose size or sheet differs from what it was last recut at.
+27. Someone whose report wasn't saved can see that. The reason is readable without scrolling, with nothing over it.
 
 ## Other rules that you'd notice
 - An entry is one trip to the saw, for one part or one whole set. Later reports on those parts join it while it's owed.
@@ -46,6 +47,8 @@
 - A report can't be withdrawn once its parts have been recut.
 - If a part is recut while someone is writing a report on it, that report is stopped once, so that a good replacement isn't called back by mistake. If they had left or reloaded the page, the form starts empty, and their note is quoted.
 - A report whose cause is "Something else" needs a note.
+- The reason why a report wasn't saved is at the foot of the part's panel. Toasts move to the top of the window while a panel is open.
+- If a report has had no answer for about 30 seconds, a warning names its kitchen and its part, and says that it may not have been reported and to send it again. Nothing is queued. The warning is in any open panel, or else at the top of every screen. It stays for that person in that browser, even through a reload, until they dismiss it or their report on that part is saved. One warning names all such parts.
 - Sizes are in millimeters, and a cut size gives the length along the grain first.
 - A front is a door, a drawer front or a sprayed extra. Only fronts are on the finisher's lists, and only they can be matched.
 - A correction or an extra is 10 to 3,000 whole millimeters each way and 3 to 60 thick, in any of the six materials.

@@ -21,6 +21,8 @@
 .hint { display: grid; gap: .25rem; padding: 1rem; border: 1px dashed var(--input); border-radius: var(--radius) }
 
 .part-panel { --gap: .75rem; padding: 1rem; margin: 0; outline: none }
+.part-panel.with-messages { display: flex; flex-direction: column; gap: 0; padding: 0 }
+.panel-body { --gap: .75rem; min-height: 0; margin: 0; padding: 1rem; overflow-y: auto }
 .part-panel .heading { display: flex; gap: .75rem; align-items: start }
 .part-panel hgroup { flex: 1 }
 .part-panel hgroup p { font-size: .875rem }
@@ -29,10 +31,23 @@
   font-weight: 700; color: var(--primary-foreground); background: var(--primary);
 }
 .part-panel form { gap: .75rem }
-.part-panel .primary { width: 100%; min-height: 3rem }
+.part-panel .primary { position: sticky; bottom: 0; width: 100%; min-height: 3rem; box-shadow: 0 .5rem 0 .75rem var(--card) }
 .notice, .hint, .reports p { margin: 0 }
 .notice { padding: .6rem .75rem; font-size: .9rem; background: var(--muted); border-radius: var(--radius) }
 .notice.matched { background: light-dark(#fff1c4, #433612) }
+
+/* Why a report wasn't saved. Nothing else floats at the foot of the window while a panel is open. */
+.messages { position: sticky; bottom: 0; flex: none; max-height: 50dvh; overflow-y: auto; border-radius: 0 0 var(--radius) var(--radius) }
+.message {
+  display: flex; gap: .75rem; align-items: center; justify-content: space-between; padding: .6rem 1rem;
+  font-size: .9rem; font-weight: 600; overflow-wrap: anywhere; background: color-mix(in srgb, var(--destructive) 18%, var(--card));
+}
+.message.minor { padding-block: .25rem; font-size: .8rem; font-weight: 400; background: var(--muted) }
+.message p { margin: 0 }
+.message button { flex: none; overflow-wrap: normal }
+.unsent:not(.messages *) { position: sticky; top: 0; z-index: 45 }
+.unsent:has(~ .shell .messages) { display: none }
+.toast-corner:has(~ .shell .messages) .toasts { --toasts-inset: .5rem 1rem auto auto }
 
 .corrections { display: grid; gap: .4rem; margin: 0; padding: 0; font-size: .875rem; list-style: none }
 .corrections li { margin: 0; padding-inline-start: .6rem; border-inline-start: 3px solid var(--border) }
@@ -49,16 +64,16 @@
   .bench { grid-template-columns: minmax(0, 1fr) 24rem; grid-template-rows: auto 1fr }
   .bench > * { grid-column: 1 }
   .bench > aside { grid-column: 2; grid-row: 1 / span 2 }
-  .bench > aside:has(.part-panel) { position: sticky; top: 4.25rem; max-height: calc(100dvh - 5rem); overflow-y: auto }
+  .bench > aside:has(.part-panel) { position: sticky; top: 4.25rem }
+  .part-panel { max-height: calc(100dvh - 5rem) }
 }
 
 /* With no room beside the drawing, the form rises over the bottom of the screen. */
 @media (width < 56rem) {
   .part-panel {
-    position: fixed; inset: auto 0 0; z-index: 50; max-height: 90dvh; overflow-y: auto;
+    position: fixed; inset: auto 0 0; z-index: 50; max-height: 90dvh;
     background: var(--card); border-radius: 1rem 1rem 0 0; box-shadow: 0 -6px 30px #0005;
   }
-  .part-panel .primary { position: sticky; bottom: 0; box-shadow: 0 .5rem 0 .75rem var(--card) }
   .neighbors { flex-wrap: nowrap; max-width: 100%; overflow-x: auto }
   .neighbors a { flex: none }
   .bench .plate { padding: .5rem }

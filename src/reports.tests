@@ -1,6 +1,8 @@
 import test_tabs { BrowserTab, becomes_true, css, wait }
 import server/scenarios { TestClient, kill }
+import ./account { sign_in_by_form }
 import ./main { play }
+import ./people { invited }
 import ./samples { cabinet_in, open_shop, part_in, Shop }
 import ./saw { marking }
 import ./grain_sets
@@ -223,7 +225,7 @@ test "a report that's overtaken by a recut doesn't call back the replacement"
     wait(3s)
     tab.set_network(:ok)
     wait(15s)
-    expect tab.has_text(css("form"), "This part has just been recut.")
+    expect tab.has_text(css(".messages"), "This part has just been recut.")
     expect tab.has_text(css(".notice"), "Recut by Sam")
     expect bo.send(Server.log.for_cabinet(cabinet_in(alder, "W1"))).size == 1
 
@@ -398,6 +400,7 @@ test "on a phone that's offline, the word to send a report again stays until it'
     (width, height) = each((390, 844), (360, 740))
     tab = bo.open_tab("/cabinets/{cabinet_in(alder, "W3")}?part=1")
     tab.resize(width, height)
+    tab.set_frame_rate(4)
     tab.click("Chipped edge")
     tab.set_network(:offline)
     tab.click("Report it spoiled")
@@ -437,7 +440,7 @@ test "on a small phone, the reason why a note is refused is in sight" with scena
 }
 
 table Mishap   | reason: Str {
-  no_cause     | "This is required."
+  no_cause     | "Choose what happened."
   no_note      | "Say what happened."
   long_note    | "Keep the note to 300 characters."
   recut_before | "That wasn't saved, because this has changed since you opened it."
@@ -461,6 +464,7 @@ test "however a report fails, and on whatever screen, the reason is in sight"
 
     tab = bo.open_tab("/cabinets/{cabinet_in(alder, "W3")}?part=2")
     tab.resize(width, height)
+    tab.set_frame_rate(4)
     tab.click("Chipped edge")
     tab.click("Report it spoiled")
     tab.press_in("1. Left door", "enter")
@@ -503,6 +507,7 @@ test "wherever they go, and whenever, someone whose report was lost is told so"
     Shop { bo, alder, .. } = open_shop()
     tab = bo.open_tab("/cabinets/{cabinet_in(alder, "W3")}?part=1")
     tab.resize(width, height)
+    tab.set_frame_rate(4)
     tab.click("Chipped edge")
     tab.set_network(:offline)
     tab.click("Report it spoiled")
@@ -549,5 +554,24 @@ test "the warning names each part that wasn't sent, until that part's report is 
     tab.click("Report it spoiled")
     expect tab.is_visible(send_again.replace("left", "right"))
     expect bo.send(Server.log.one(1)).reports.size == 1 and bo.send(Server.saw.tally()).parts == 1
+  })
+}
+
+test "a report that's refused as its session ends says so, before and after signing in again"
+    with scenarios, test_tabs {
+  set_time_limit(2m)
+  play(() => {
+    (Shop { foreman, alder, .. }, (cy, id)) = (open_shop(), invited("Cy"))
+    tab = cy.open_tab("/cabinets/{cabinet_in(alder, "B2")}?part=2")
+    tab.resize(360, 640)
+    tab.click("Chipped edge")
+    tab.set_network(:late_request(1s))
+    tab.click("Report it spoiled")
+    for is_disabled in [true, false] { foreman.send(Server.people.set_disabled(id, is_disabled)) }
+    wait(5s)
+    expect is_in_sight(tab, "Your session has ended.", 360, 640)
+    sign_in_by_form(tab, "Cy", "a-password")
+    expect is_in_sight(tab, "You're signed in now. Please try again.", 360, 640)
+    expect foreman.send(Server.saw.tally()).parts == 0
   })
 }

@@ -1,6 +1,7 @@
 // One cabinet, drawn as a plate in a workshop manual.
 import icons { Icon }
 import extra/zoomable { Zoomable }
+import ../../share/parts
 import ../../src/account
 import ../../src/kitchens { CabinetPlate }
 import ../../src/log
@@ -74,6 +75,7 @@ view CabinetScreen(id: Text, edit part: Int? = none) at "/cabinets/{id}" in Shel
         <PartPanel
           key={shown.id}
           shown={shown}
+          label={parts.label(@cabinet.code, shown.part.name)}
           kitchen={@plate.kitchen}
           entries={@entries}
           corrections={@plate.corrections.filter(it => it.number == shown.id.number)}

@@ -8,6 +8,7 @@ import widgets/toasts
 import ../../src/account { Me }
 import ../../src/saw
 import ./sign_in { SignInAgain }
+import ./unsent { UnsentWarning }
 
 // Goes around every screen, including those for visitors.
 pub view Layout(children: view()) {
@@ -15,7 +16,7 @@ pub view Layout(children: view()) {
   if Server.session_ended { <SignInAgain/> }
 
   // An invisible screen keeps its typing and its scroll position.
-  <div class.signed-out={Server.session_ended}>children()</div>
+  <div class.signed-out={Server.session_ended}><UnsentWarning/>children()</div>
 
   // The last title wins, and the screen's may be private.
   if Server.session_ended { <title>"Sign in again"</title> }
@@ -31,6 +32,7 @@ pub view Shell(children: view()) in Layout {
 
   task live { await Server.follow_changes() }
 
+  <div class="toast-corner"><toasts.ToastList/></div>
   <div class="shell">
     <header>
       <a class="brand" href="/"><Icon name={icons.pencil_ruler}/>"Remake Log"</a>
@@ -58,7 +60,6 @@ pub view Shell(children: view()) in Layout {
     <main class="flow">children()</main>
   </div>
   <dialog.ConfirmDialog/>
-  <toasts.ToastList/>
 }
 
 // A link's `aria-current`, given the first segments of the addresses that it stands for.

@@ -2,6 +2,7 @@
 import calls
 import icons { Icon }
 import locale
+import notices { Notice, Notices }
 import widgets/dialog
 import widgets/toasts
 import ../../share/causes { Cause }
@@ -10,14 +11,16 @@ import ../../share/parts { PartId }
 import ../../src/entry_view { EntryView }
 import ../../src/extras
 import ../../src/kitchens { CorrectionView, KitchenView, PartView }
-import ../../src/reports { Piece, Receipt }
+import ../../src/reports { Note, Piece, Receipt }
 import ./entry_card { ByWhom, ReportList }
 import ./part_forms { CorrectionDialog }
 import ./parts_key { ConditionBadge }
+import ./unsent { UnsentWarning }
 
 // `entries` are the cabinet's, with the newest first, and `corrections` are the part's.
 pub view PartPanel(
   shown: PartView,
+  label: Str,
   kitchen: KitchenView,
   entries: [EntryView],
   corrections: [CorrectionView],
@@ -41,50 +44,53 @@ pub view PartPanel(
   }
 
   <section
-    class="part-panel card stack"
+    class="part-panel with-messages card"
     tabindex="-1"
     autofocus
     aria-label={shown.part.name}
     on.keydown.escape={on.close()}
   >
-    <div class="heading">
-      <span class="balloon-number">"{shown.id.number}"</span>
-      <hgroup>
-        <h2>{shown.part.name} " " <ConditionBadge condition={shown.condition}/></h2>
-        <p>"{shown.part.size.label()} · {shown.part.stock.label()}"</p>
-      </hgroup>
-      <button class="ghost icon" aria-label="Close" on.click={on.close()}>
-        <Icon name={icons.x}/>
-      </button>
-    </div>
-    if may_change {
-      <div class="row">
-        <button class="small" on.click={@is_correcting = true}>"Correct size or sheet"</button>
-        if shown.part.is_extra() {
-          <button class="ghost small" on.click={await remove()}>"Remove this part"</button>
-        }
+    <div class="panel-body stack">
+      <div class="heading">
+        <span class="balloon-number">"{shown.id.number}"</span>
+        <hgroup>
+          <h2>{shown.part.name} " " <ConditionBadge condition={shown.condition}/></h2>
+          <p>"{shown.part.size.label()} · {shown.part.stock.label()}"</p>
+        </hgroup>
+        <button class="ghost icon" aria-label="Close" on.click={on.close()}>
+          <Icon name={icons.x}/>
+        </button>
       </div>
-    }
-    if not corrections.is_empty() { <CorrectionList corrections={corrections}/> }
-    if @own.first_where(entry => entry.status is :owed) is some(owed) {
-      <p class="notice">
-        "The saw already owes this part, in entry {owed.number}. Another report won't get it cut twice."
-        " If it's the new piece from the saw that's spoiled, have the sawyer mark entry {owed.number} recut first, and then report it."
-      </p>
-      <ReportList entry={owed}/>
-    } else {
-      if @own.filter_map(entry => entry.recut).first() is some(recut) {
+      if may_change {
+        <div class="row">
+          <button class="small" on.click={@is_correcting = true}>"Correct size or sheet"</button>
+          if shown.part.is_extra() {
+            <button class="ghost small" on.click={await remove()}>"Remove this part"</button>
+          }
+        </div>
+      }
+      if not corrections.is_empty() { <CorrectionList corrections={corrections}/> }
+      if @own.first_where(entry => entry.status is :owed) is some(owed) {
         <p class="notice">
-          "Recut by " <ByWhom act={recut}/> ". Only report it if the replacement is spoiled too."
+          "The saw already owes this part, in entry {owed.number}. Another report won't get it cut twice."
+          " If it's the new piece from the saw that's spoiled, have the sawyer mark entry {owed.number} recut first, and then report it."
         </p>
+        <ReportList entry={owed}/>
+      } else {
+        if @own.filter_map(entry => entry.recut).first() is some(recut) {
+          <p class="notice">
+            "Recut by " <ByWhom act={recut}/> ". Only report it if the replacement is spoiled too."
+          </p>
+        }
+        if not @neighbors.is_empty() {
+          <p class="notice matched">
+            <b>"Grain-matched."</b> " Reporting it also calls back {locale.list(@neighbors)}."
+          </p>
+        }
       }
-      if not @neighbors.is_empty() {
-        <p class="notice matched">
-          <b>"Grain-matched."</b> " Reporting it also calls back {locale.list(@neighbors)}."
-        </p>
-      }
-    }
-    <ReportForm shown={shown} on.sent={on.close()}/>
+      <ReportForm shown={shown} label="{kitchen.name} {label}" on.sent={on.close()}/>
+    </div>
+    <Messages/>
   </section>
   if @is_correcting {
     <CorrectionDialog
@@ -93,6 +99,29 @@ pub view PartPanel(
       on.close={@is_correcting = false}
     />
   }
+}
+
+// The panel's foot doesn't scroll with the rest. It takes in the notices that would otherwise float
+// over it, so that one message can't hide another.
+view Messages() {
+  <div class="messages">
+    <Notices show={Message}/>
+    <UnsentWarning/>
+    <Notices status show={Message}/>
+  </div>
+}
+
+view Message(notice: Notice) {
+  <div class="message" class.minor={notice.is_status}>
+    <p>{reason_in(notice)}</p>
+    <notices.Buttons notice={notice}/>
+  </div>
+}
+
+// A notice that's away from its field starts with the field's label, which these don't need.
+fn reason_in(notice: Notice) -> Text {
+  if notice.field == "cause" { return "Choose what happened." }
+  notice.text.strip_prefix("{notice.label}: ") else notice.text
 }
 
 // Takes the place of an extra's panel once it's removed, since someone may have been reporting it.
@@ -135,17 +164,36 @@ fn piece_of(shown: PartView) -> Piece {
   Piece { part_id: shown.id, times_recut: shown.times_recut }
 }
 
-view ReportForm(shown: PartView, on.sent) {
+// The page tries for 30 seconds. If a try may have arrived, it would then wait for the whole
+// outage.
+const patience = 32s
+
+view ReportForm(shown: PartView, label: Str, on.sent) {
   live decision = calls.deciding_on(piece_of(shown))
 
   // The decision stops a report if its part is recut while the form is open. After a reload or
   // Back it starts over, so the key keeps what was typed from going back in for a newer piece.
   var begun_on = piece_of(shown)
 
+  // Returns none if the server couldn't be reached.
+  fn send(cause: Cause, note: Note) -> Receipt? {
+    receipt = await calls.with_timeout(
+      patience,
+      () => await Server.reports.add(@decision.seen, cause, note),
+    ) catch error {
+      if error.kind is not :unreachable | :uncertain { fail error }
+      unsent.warn_of(label)
+      return none
+    }
+
+    unsent.stop_warning_of(label)
+    receipt
+  }
+
   <form
     key={@begun_on}
     on.submit={
-      receipt = await Server.reports.add(@decision.seen, form)
+      receipt = await send(form) else return
       form.reset()
       toasts.show(confirmation(receipt), kind: :success)
       on.sent()  // With `await`, a late answer would close the panel of the next part.
