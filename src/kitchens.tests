@@ -1,6 +1,7 @@
 import test_tabs { becomes_true, css }
 import server/scenarios
 import ./account { signed_in }
+import ./extras { add_extra }
 import ./main { play }
 import ./people { invited }
 import ./reports { spoil }
@@ -144,6 +145,35 @@ test "on a phone, the key has each part's size and sheet, and nothing under anot
     tab.resize(320, 800)
     tab.tap("Left side")
     expect tab.texts(css(".part-panel h2")) == ["Left side Spoiled"]
+  })
+}
+
+test "the key has all 41 parts, in whole words and with their states in view"
+    with scenarios, test_tabs {
+  set_time_limit(2m)
+  play(() => {
+    Shop { foreman, bo, alder, .. } = open_shop()
+    b2 = cabinet_in(alder, "B2")
+    _ = spoil(bo, part_in(alder, "B2 Middle drawer front"))
+    for number in 22..=41 { _ = add_extra(foreman, b2, "Filler {number}") }
+    tab = bo.open_tab("/cabinets/{b2}")
+    width = each(320, 896, 932, 1_024, 1_280)
+    tab.resize(width, 800)
+
+    // Each of its three words may have a line, and no more.
+    line = tab.bounding_box(css(".parts-key button", text: "Back")).height
+    expect tab.bounding_box(css(".parts-key button", text: "Middle drawer front")).height
+      < 3.5 * line
+    expect not tab.overflows_horizontally(css("html, .parts-key, .parts-key td"))
+    key = tab.bounding_box(css(".parts-key"))
+    expect tab.texts(css(".parts-key .badge")) == ["Called back", "Spoiled", "Called back"]
+    for state in tab.bounding_boxes(css(".parts-key .badge")) {
+      expect state.x + state.width <= min(key.x + key.width, F64(width))
+    }
+
+    expect tab.texts(css(".parts-key td:first-child")) == List.filled_by(41, i => "{i + 1}")
+    tab.click(css(".parts-key button", text: "Filler 41"))
+    expect tab.texts(css(".part-panel h2")) == ["Filler 41"] and tab.is_visible("Report it spoiled")
   })
 }
 
