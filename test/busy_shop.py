@@ -1,11 +1,9 @@
 #!/usr/bin/env python3
 """Fills the built server with the largest kitchen and years of entries, corrects every part, reads
 each screen, marks everything recut, and then resizes and changes every cabinet's fronts."""
-import re
 import time
-from pathlib import Path
 
-from support.server import LOGIN, call, serving, spoil
+from support.server import LOGIN, become_sawyer, call, serving, spoil
 
 CABINETS, DESIGNED, EXTRAS, RELEASED = 60, 21, 20, 1_000
 PARTS_EACH, FRONTS_EACH = DESIGNED + EXTRAS, 3 + EXTRAS
@@ -59,17 +57,6 @@ def check_screens(cabinets):
     assert timed("kitchens/cabinet", id=cabinets[0])["cabinet"]["owed_count"] == PARTS_EACH
     assert timed("log/page", query={})["total"] == RELEASED + owed_entries
     assert timed("log/page", query={"search": "hotel chipped"})["total"] == RELEASED + owed_entries
-
-
-def become_sawyer(log):
-    login = LOGIN | {"email": "sam@example.com"}
-    call("people/invite", name="Sam", email=login["email"], role="sawyer")
-    for _ in range(300):
-        if link := re.search(r"/reset#([\w.-]+)", Path(log.name).read_text()):
-            call("reset/set_password", code=link[1], password=login["password"])
-            return call("account/sign_in", **login)
-        time.sleep(0.1)
-    raise TimeoutError("the invitation wasn't printed")
 
 
 def mark_everything():

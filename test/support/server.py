@@ -3,11 +3,13 @@ import contextlib
 import http.client
 import json
 import os
+import re
 import socket
 import subprocess
 import tempfile
 import time
 import uuid
+from pathlib import Path
 
 LOGIN = {"email": "foreman@example.com", "password": "a-password"}
 cookies = {}
@@ -33,6 +35,17 @@ def call(export, **arguments):
 
 def spoil(part_id, times_recut=0, note=""):
     return call("reports/add", piece={"part_id": part_id, "times_recut": times_recut}, cause="chipped", note=note)
+
+
+def become_sawyer(log):
+    login = LOGIN | {"email": "sam@example.com"}
+    call("people/invite", name="Sam", email=login["email"], role="sawyer")
+    for _ in range(300):
+        if link := re.search(r"/reset#([\w.-]+)", Path(log.name).read_text()):
+            call("reset/set_password", code=link[1], password=login["password"])
+            return call("account/sign_in", **login)
+        time.sleep(0.1)
+    raise TimeoutError("the invitation wasn't printed")
 
 
 def wait_until_serving(server):
