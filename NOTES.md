@@ -61,6 +61,7 @@
 - An owed part has its present size and sheet on every screen. While they differ from when its entry began, the saw's summary, its printout and the question add "Corrected from" and the originals.
 - The printout repeats a sheet's heading on each page that its list runs over, and each entry there names its sheet too.
 - A cabinet holds 20 extras. A name has 1 to 40 characters, and is its own among the cabinet's parts, compared as codes are. A removed extra frees its name and its place among the 20, but not its number.
+- At every width from 320 pixels up, a cabinet's key lists every part, with its state in view. A name breaks only between words, unless one word is too long to fit. Its rows are cards on a phone, and beside the panel in a window under 1,200 pixels wide.
 - Extras are drawn as loose panels of one size, beside the exploded cabinet, or under it on a phone. The elevation has the sprayed ones, over a wall or tall cabinet and under a base.
 - If an extra is removed while its form is open, the form gives way to a notice that says so.
 - A front stays on the finisher's "cleared to spray" list for a week after it's recut or released, unless it's owed again. A recut set's row says to scrap the old fronts, even if only one of them is still listed.

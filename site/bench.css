@@ -11,8 +11,11 @@
 .bench { display: grid; gap: 1.5rem; align-items: start; grid-template-columns: minmax(0, 1fr) }
 .bench > aside { display: grid; gap: 1rem }
 .parts-key .row-link { white-space: normal; text-align: start }
-/* On a phone each row is a card. Its number, name and state go over its size and its sheet. */
-@media screen and (width <= 48rem) {
+/* On a phone, or beside the panel on a tablet, each row is a card. Its number, name and state go
+   over its size and its sheet. Elsewhere five columns fit, though `in-pane` would still make cards. */
+.parts-key { container-name: none }
+@media screen and (width <= 48rem), screen and (56rem <= width < 75rem) {
+  .parts-key { container-name: data-table }
   .parts-key td:nth-child(1) { flex: 0 0 1.5rem }
   .parts-key td:nth-child(2) { flex: 1 1 0; font-weight: 600 }
   .parts-key td:nth-child(3) { flex: 0 0 6rem }

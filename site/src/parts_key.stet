@@ -34,9 +34,10 @@ pub view PartsKey(shown: [PartView], chosen: Int?, on.choose: Int) {
     data_table.column("stock", "Material", sortable: false),
     data_table.column("condition", "State", sortable: false, cell_class: "card-top"),
   ]
-  live table = data_table.table(shown.map(key_row), row => "{row.number}", @columns)
+  live one_page = data_table.Query { page_size: shown.size }
+  live table = data_table.table(shown.map(key_row), row => "{row.number}", @columns, @one_page)
 
-  <data_table.Table table={@table} label="Key to the parts" class="parts-key">
+  <data_table.Table table={@table} label="Key to the parts" class="parts-key in-pane">
     view cell(row, field) {
       match field {
         "name" => <button
