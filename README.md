@@ -3,16 +3,17 @@
 A cabinet shop's shared log of spoiled parts. Someone taps the ruined part on an exploded drawing and says what happened. If it's a front that was cut in sequence with others, the whole grain-matched set is called back. Every screen follows the others live.
 
 - **Kitchens** draws each kitchen, and each cabinet as a plate from a workshop manual. Parts are reported here, and the foreman adds cabinets, corrects sizes and sheets, changes all of a cabinet's fronts to another sheet, adds extra parts such as fillers, and matches fronts.
-- **Saw** lists what's owed by material and thickness, with the cabinets that are waiting. It prints.
-- **Booth** shows the finisher which fronts aren't worth spraying, and which are again.
+- **Saw** lists what's owed by material and thickness, with the cabinets that are waiting. It prints, and each page names its own sheets.
+- **Booth** shows the finisher which fronts aren't worth spraying, which are again, and which to check first because their size or sheet has changed.
 - **Log** keeps every entry, and counts the last month's causes.
 
-NOTES.md has the rules, and who may do what. The log has two limits:
+NOTES.md has the rules, and who may do what. The log has three limits:
 - A piece only counts as a replacement once it's marked recut, so mark parts before handing them out.
 - Nothing checks that a set fits one sheet.
+- The log can't know what else has been cut, so "Check before spraying" only has fronts that were recut or released in the last week. If you change any other front after it's been cut, tell the finisher, or report it.
 
 ## Starting it
-It's written in Stet. Its tests and `stet run --watch` need Node 22.15 or later, and the tests also need Chromium and Python 3.
+It's written in Stet. Its tests and `stet run --watch` need Node 22.15 or later, and the tests also need Chromium and Python 3.10 or later.
 
     ADMIN_NAME=Flo ADMIN_EMAIL=flo@example.com ADMIN_PASSWORD=a-password stet run --watch
 
@@ -63,6 +64,8 @@ An *entry* is one trip to the saw, for a part or a whole set. It's owed until th
 - The saw's summary has every part that's owed and no other, once each, under its own material and thickness. Each has its present cut size, and says truly whether it's spoiled or only called back.
 - A cabinet is listed as waiting just while one of its parts is owed.
 - The don't-spray list has every front that's owed and nothing else, and a front that's owed is never on the cleared list. Whatever is cleared is a front that was recut or released, as its row says.
+- A front that's cleared has the size and the sheet that it was last recut at, if it ever was. If it was released, it also has those that its entry began with.
+- A front under "Check before spraying" isn't owed, does differ in one of those ways, and is given with its present size and sheet. The earlier ones that are given beside those are only tested.
 - On the summary and the don't-spray list, each part has its own name, cabinet code and kitchen, and each report has its saved cause and note.
 - An entry's own screen, and its card on a cabinet's, have its parts' present sizes and sheet while it's owed, and after that the ones that it closed with.
 
@@ -72,11 +75,13 @@ An *entry* is one trip to the saw, for a part or a whole set. It's owed until th
 - That the foreman's setup goes through, that kitchens and cabinets are saved as they were entered, that visitors see nothing, and that only the foreman invites people, gives roles or learns an email address.
 - That an extra can be added just when its name is its own and the cabinet has fewer than 20, that a design's own parts never count as extras, and the limits on sizes and names.
 - That the page tells the server truly what each form was opened on, and what the sawyer's question listed.
-- What a refusal says, including its advice and which entry or front it names.
+- What a refusal says, including its advice and which entry or front it names, and that following the advice keeps every spoiled front owed.
+- That the reason why a report wasn't saved is in sight, and that the warning of a lost one stays.
+- The printout's pages, which test/printout.py reads from Chromium's PDF. A browser that doesn't repeat a table's header still prints the sheet in each entry, but not again where one entry runs over a page.
 - The list of a part's corrections, and the "Corrected from" line.
-- The sizes, sheets and states in a cabinet's key, and that its screen lists all of its entries.
+- The sizes, sheets and states in a cabinet's key, that it lists every part and can be read at any width (test/parts_key.py), and that its screen lists all of its entries.
 - That two kitchens that were saved with one name still work, and can be renamed apart.
-- That the cleared list has every front from the last week, under the last thing that happened to it, and which rows say to scrap the old fronts.
+- That every front from the last week is either cleared or to be checked, under the last thing that happened to it, and which rows say to scrap the old fronts.
 - The designs' cut sizes, the order of each list, the people and times in it, which front is named beside a report, the header's counts, the log and its search.
 - The drawings, and all that the page does with a reply.
 
@@ -86,8 +91,9 @@ src/days.tests plays random days against a plain model of the brief. People repo
 - src/ is the server. Start with entry.stet and state.stet, and then reports.stet and saw.stet. access.stet says who may do what, and sound.stet how the saved rows agree. src/proofs/ has the lemmas, and proofs/found/ the proofs that took a long search.
 - share/ has the materials, causes and cabinet designs, which both sides use.
 - site/ is the page, which starts in site/src/app.stet. The drawings are worked out from each cabinet's real parts, in site/src/drawing/.
+- test/ has the scripts that run the built server, and test/support/ what they share.
 
-The page uses Stet's look, data table, zoomable frame, dialogs, menus and toasts, with three exceptions. The saw's tickets aren't a data table, since a set has to stay together as one block of several lines. The report form isn't a `dialog.Sheet`, which is modal, since you need to see the drawing and tap another part while it's open. The extras' loose panels are outside the zoomable frame, so that they stay a finger wide and don't shrink the cabinet.
+The page uses Stet's look, data table, zoomable frame, dialogs, menus and toasts, with four exceptions. The saw's tickets aren't a data table, since a set has to stay together as one block of several lines. The report form isn't a `dialog.Sheet`, which is modal, since you need to see the drawing and tap another part while it's open. The extras' loose panels are outside the zoomable frame, so that they stay a finger wide and don't shrink the cabinet. The warning that a report may not have been saved isn't a toast, which would cover the form on a phone and go at a reload.
 
 ## Putting it online
 Stet's pages are experimental.
