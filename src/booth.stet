@@ -50,7 +50,7 @@ export query spray_list(user: User, now: Now, db: State) -> SprayList {
     every entry in result.cleared { is_truly_cleared(db, entry) }
   }
 
-  // Nor is one whose size or sheet differs from what it was last recut at, whatever came after.
+  // No front is cleared that differs from what it was last recut at, whatever came after.
   claim if succeeds and sound.is_sound(db) {
     every entry in result.cleared {
       every part in entry.parts { is_unchanged(db, entry.number, part.id) }

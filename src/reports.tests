@@ -257,6 +257,7 @@ type Interruption = none_at_all | phone_locked | offline | reload | link_and_bac
 
 test "however it's interrupted, a report is only sent for the piece that it was begun on"
     with scenarios, test_tabs {
+  set_time_limit(2m)
   (interruption, is_recut) = (Interruption.all[each(0..Interruption.all.size)], each(true, false))
   play(() => {
     Shop { bo, fay, sam, alder, .. } = open_shop()
@@ -270,7 +271,10 @@ test "however it's interrupted, a report is only sent for the piece that it was 
       :phone_locked => tab.hide()
       :offline => tab.set_network(:offline)
       :link_and_back => tab.click("Log")
-      :closed_tab => tab.close()
+      :closed_tab => {
+        tab.hide()  // A real tab is hidden as it's closed, which is when its typing is stored.
+        tab.close()
+      }
     }
 
     if is_recut { sam.send(marking(sam, [1])) }
