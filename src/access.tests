@@ -3,15 +3,16 @@ import server/scenarios { anonymous }
 import server/two_worlds
 import ../share/designs { Plan }
 import ../share/parts { PartId }
-import ./account { joined, signed_in }
-import ./fronts { Sheet, cherry }
-import ./main { play }
-import ./people { invited }
-import ./reports { spoil }
-import ./samples
-import ./saw { marking }
-import ./setup { drawers, walnut }
+import ./fronts { Sheet }
 import ./grain_sets
+import ./main { play }
+import ./people
+import ./reports
+import ./samples
+import ./setup
+import ./testing/accounts { invited, signed_in }
+import ./testing/actions { marking, spoil }
+import ./testing/sample_shop { cherry, drawers, walnut }
 
 // This fails if a visitor or someone who has left can use an export, or if a role can use one that
 // isn't for it. It finds each export by itself. Everyone in the shop works on the same kitchens and
@@ -63,7 +64,8 @@ test "only the foreman can tell what someone's email address is" with scenarios 
 // This is called for each of two users, on one server. If the test can't make an export work, it
 // prints a line to add here, and a release waits for that.
 fn set_up_users(name: Str) -> Customer {
-  (user, signed_out, foreman) = (joined(name), joined("old-{name}"), signed_in("foreman"))
+  ((user, _), (signed_out, _), foreman) =
+    (invited(name), invited("old-{name}"), signed_in("foreman"))
   expect signed_out.post("/_calls/sign_out", "").status() == 204
   ((sawyer, _), (leaver, leaver_id)) =
     (invited("saw-{name}", :sawyer), invited("left-{name}", :foreman))

@@ -1,9 +1,9 @@
 // Each test spoils a sound shop in one way. The audit is proved to agree with sound.stet, so these
 // would also notice if that were weakened.
+import ../share/materials { Stock }
 import ./state {
   Cabinet, Kitchen, cuts, drawer_base, finish, owed, part, report_by, sample_state, signed, stack,
 }
-import ../share/materials { Stock }
 
 fn is_sound_after(make_edit: fn(edit State)) -> Bool {
   var db = sample_state()

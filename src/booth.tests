@@ -1,12 +1,12 @@
-import test_tabs { BrowserTab, becomes_true, css, wait }
+import test_tabs { becomes_true, css, wait }
 import server/scenarios
-import ./corrections { correct, sized }
-import ./fronts { change_to }
-import ./main { play }
-import ./reports { spoil }
-import ./samples { cabinet_in, open_shop, part_in, Shop }
-import ./saw { marking }
 import ./grain_sets
+import ./main { play }
+import ./reports
+import ./saw
+import ./testing/actions { change_to, correct, marking, spoil }
+import ./testing/pages { to_check }
+import ./testing/sample_shop { Shop, cabinet_in, open_shop, part_in, sized }
 
 test "the finisher sees at once that two good drawer fronts aren't worth spraying"
     with scenarios, test_tabs {
@@ -98,9 +98,6 @@ test "the finisher withdraws their own report from the booth" with scenarios, te
 }
 
 // ## Fronts that have changed since they were cut
-
-// Each front that's under "Check before spraying", with its two sizes and sheets.
-pub fn to_check(tab: BrowserTab) -> List<Text> { tab.texts(css(".to-check .changed-front")) }
 
 const oak_door = "716 × 446, White oak veneer, 19 mm"
 const walnut_door = "716 × 446, Walnut veneer, 19 mm"

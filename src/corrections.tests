@@ -1,42 +1,25 @@
 import tasks
-import test_tabs { BrowserTab, css, wait }
+import test_tabs { css, wait }
 import server/rules
 import server/saved_state
 import server/scenarios { TestClient, kill, start }
 import server/store
 import ../share/cut_list
-import ../share/materials { Material }
-import ../share/measures { Span, Thickness }
-import ./account { signed_in }
 import ./entry { Report }
-import ./kitchens
-import ./main { main_on_old_log, play, scene_settings }
-import ./people { invited }
-import ./reports { spoil }
-import ./samples { Shop, open_shop, part_in }
-import ./saw { corrected_in, cuts_in, marking }
-import ./setup { drawers, walnut }
-import ./state { Cabinet, Kitchen }
 import ./grain_sets
 import ./log
-
-pub fn sized(
-  length: Span,
-  width: Span,
-  material: Material = :birch_ply,
-  thickness: Thickness = 18,
-) -> Measures {
-  Measures { length, width, material, thickness }
-}
-
-// Corrects a part that has been corrected this many times.
-pub fn correct(foreman: TestClient, id: PartId, entered: Measures, times: Int = 0) {
-  _ = foreman.send(Server.corrections.add(id, times, entered))
-}
+import ./main { main_on_old_log, play, scene_settings }
+import ./reports
+import ./saw
+import ./state { Cabinet, Kitchen }
+import ./testing/accounts { invited, signed_in }
+import ./testing/actions { correct, corrected_in, cuts_in, marking, new_report_in, plate_of, spoil }
+import ./testing/pages { address_of, begin_correcting, check_wrong_sizes, history }
+import ./testing/sample_shop { Shop, drawers, open_shop, part_in, sized, walnut }
 
 // A part's size and sheet, as its cabinet's key is sent them.
 fn cut_of(reader: TestClient, id: PartId) -> Text {
-  all = reader.send(Server.kitchens.cabinet(id.cabinet_id)).parts
+  all = plate_of(reader, id.cabinet_id).parts
   (all.first_where(it => it.id == id) else panic("no such part")).part.cut().label()
 }
 
@@ -270,9 +253,7 @@ test "a part that's corrected while the sawyer is being asked stops the mark"
       :reported => {
         _ = spoil(fay, panels[2])
         tab.click("Yes, recut")
-        expect tab.is_visible(
-          "Entry 3 has a new report, so nothing was marked. Read it, and mark again."
-        )
+        expect tab.is_visible(new_report_in(3))
       }
       :put_back => {
         correct(foreman, panels[2], sized(554, 414), times: 1)
@@ -327,15 +308,6 @@ test "painted doors that are corrected to oak can be matched" with scenarios, te
 
 // ## On the part's form
 
-pub fn address_of(id: PartId) -> Text { "/cabinets/{id.cabinet_id}?part={id.number}" }
-
-pub fn begin_correcting(tab: BrowserTab, typed: [(Str, Str)]) {
-  tab.click("Correct size or sheet")
-  for (field, text) in typed { tab.type(field, text) }
-}
-
-pub const history = css(".corrections li")
-
 test "everyone sees each correction, and saving no change records nothing"
     with scenarios, test_tabs {
   play(() => {
@@ -365,20 +337,6 @@ test "everyone sees each correction, and saving no change records nothing"
     bench.click("Right side")
     expect bench.count(history) == 0
   })
-}
-
-// Types each wrong size in turn into a form that's otherwise right.
-pub fn check_wrong_sizes(tab: BrowserTab, verb: Str) {
-  wrong = [
-    ("Length", "9"), ("Length", "3001"), ("Width", "9"), ("Width", "3001"), ("Thickness", "2"),
-    ("Thickness", "61"), ("Thickness", "18.5"),
-  ]
-  for (field, text) in wrong {
-    tab.type(field, text)
-    tab.click(verb)
-    expect tab.count(css("label:has([aria-invalid]) + .field-error")) == 1 and tab.is_focused(field)
-    tab.type(field, "20")
-  }
 }
 
 test "a wrong size is refused at its field, and the limits themselves are taken"

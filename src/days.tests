@@ -1,13 +1,11 @@
 // Plays random days in the shop against the real server and against a plain model of the brief.
-import calls { Seen }
 import random
-import server/scenarios { Reply, TestClient, kill, start, wait }
+import server/scenarios { Reply, TestClient, wait }
 import ../share/materials { Stock }
 import ../share/measures { Measures }
 import ../share/parts { Cut, PartId }
-import ./account { signed_in }
 import ./booth
-import ./corrections { sized }
+import ./corrections
 import ./entry { Status }
 import ./entry_view { EntryView }
 import ./extras
@@ -15,12 +13,14 @@ import ./fronts { Sheet }
 import ./grain_sets
 import ./kitchens { Condition }
 import ./log
-import ./main { play }
+import ./main { play, restart }
 import ./people
-import ./reports { Piece, spoil }
+import ./reports
 import ./roles { Role }
-import ./samples { cabinet_in, open_shop, Shop }
 import ./saw { Mark }
+import ./testing/accounts { signed_in }
+import ./testing/actions { plate_of, spoil }
+import ./testing/sample_shop { Shop, cabinet_in, open_shop, sized }
 
 // Parts of Harbor Loft. The tops start as one set and the middles as another. The last three are
 // extras, which are added in this order.
@@ -242,10 +242,7 @@ fn take_step(edit shop: Shop, edit model: Model, step: Step) {
         ["Bo", "Fay", "Sam", "foreman"].map(signed_in) else panic("four people")
       shop = Shop { ..shop, bo, fay, sam, foreman }
     }
-    :restart => {
-      kill()
-      start([])
-    }
+    :restart => restart()
   }
 }
 
@@ -502,7 +499,7 @@ fn check_drawings(shop: Shop, model: Model) {
 
 // B3 has the extras.
 fn check_key(shop: Shop, model: Model) {
-  plate = shop.bo.send(Server.kitchens.cabinet(cabinet_in(shop.harbor, "B3")))
+  plate = plate_of(shop.bo, cabinet_in(shop.harbor, "B3"))
   expect plate.parts[9..].map(it => (it.id.number, it.part.name, it.part.cut()))
     == extra_spots
       .filter(spot => model.has(spot))

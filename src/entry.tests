@@ -1,15 +1,16 @@
 // Several people act at once, and the server crashes. days.tests has the random days.
 import calls { Seen }
 import tasks
-import server/scenarios { kill, start }
+import server/scenarios
 import ./days { Person, Spot, client }
 import ./grain_sets
-import ./main { play }
-import ./people { invited }
-import ./reports { Piece }
-import ./samples { open_shop, Shop }
-import ./saw { marking }
 import ./log
+import ./main { play, restart }
+import ./reports { Piece }
+import ./saw
+import ./testing/accounts { invited }
+import ./testing/actions { marking }
+import ./testing/sample_shop { Shop, open_shop }
 
 // Each part on the saw's list, and whether it's spoiled.
 fn owed_parts(shop: Shop) -> List<(PartId, Bool)> {
@@ -134,8 +135,7 @@ test "a report is saved once, even if the server crashes or its disk fails" with
     same_call = shop.bo.with_header("idempotency-key", "first-report")
     _ = simulate(() => same_call.post_call(report_on(shop, :top_2)))
     _ = same_call.send(report_on(shop, :top_2))
-    kill()
-    start([])
+    restart()
     expect shop.bo.send(Server.log.one(1)).reports.size == 1
     expect shop.fay.send(report_on(shop, :top_1)).was_owed and owed_parts(shop).size == 3
   })

@@ -1,35 +1,20 @@
 import calls { Seen }
 import tasks
 import test_tabs { BrowserTab, css, wait }
-import server/scenarios { TestClient, kill, start }
-import ./corrections { address_of, check_wrong_sizes, correct, sized }
+import server/scenarios { TestClient }
 import ./grain_sets
 import ./kitchens
-import ./main { play }
-import ./people { invited }
-import ./reports { Piece, spoil }
-import ./samples { Shop, cabinet_in, open_shop, part_in }
-import ./saw { marking }
+import ./main { play, restart }
+import ./reports { Piece }
+import ./saw
 import ./setup
-
-const oak_filler = sized(716, 60, :white_oak, 19)
-
-pub fn add_extra(
-  foreman: TestClient,
-  cabinet_id: Str,
-  name: Str,
-  entered: Measures = oak_filler,
-  is_sprayed: Bool = true,
-) -> PartId {
-  valid = ExtraName.of(name) else panic("not a name")
-  PartId {
-    cabinet_id,
-    number: foreman.send(Server.extras.add(cabinet_id, valid, entered, is_sprayed)),
-  }
-}
+import ./testing/accounts { invited }
+import ./testing/actions { add_extra, correct, marking, plate_of, spoil }
+import ./testing/pages { address_of, check_wrong_sizes, field_error }
+import ./testing/sample_shop { Shop, cabinet_in, oak_filler, open_shop, part_in, sized }
 
 fn extras_in(reader: TestClient, cabinet_id: Str) -> List<Text> {
-  all = reader.send(Server.kitchens.cabinet(cabinet_id)).parts
+  all = plate_of(reader, cabinet_id).parts
   all.filter(it => it.part.is_extra()).map(it => "{it.id.number}. {it.part.name}")
 }
 
@@ -63,8 +48,7 @@ test "a removed extra's number is never used again, and the others keep theirs" 
     expect fay.send(Server.saw.tally()).parts == 0
 
     foreman.send(Server.extras.remove(second))
-    kill()
-    start([])
+    restart()
     expect add_extra(foreman, w1, "Scribe").number == 12
   })
 }
@@ -277,8 +261,7 @@ test "a wrong name or size for an extra is refused at its field" with scenarios,
     for name in ["", " ", "W".repeat(41), " left SIDE "] {
       tab.type("Name", name)
       tab.click("Add part")
-      expect tab.count(css("label:has([aria-invalid]) + .field-error")) == 1
-        and tab.is_focused("Name")
+      expect tab.count(field_error) == 1 and tab.is_focused("Name")
     }
 
     expect extras_in(foreman, cabinet_in(alder, "T1")).is_empty()

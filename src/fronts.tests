@@ -1,33 +1,21 @@
 import tasks
 import test_tabs { BrowserTab, css, wait }
-import server/scenarios { TestClient, kill, start }
-import ./booth { to_check }
-import ./corrections { address_of, begin_correcting, correct, history, sized }
-import ./extras { add_extra }
+import server/scenarios { TestClient }
+import ./corrections
+import ./extras
 import ./grain_sets
-import ./kitchens { CabinetPlate, KitchenView, PartView }
-import ./main { play }
-import ./people { invited }
-import ./reports { spoil }
-import ./samples { Shop, cabinet_in, open_shop, part_in }
-import ./saw { cuts_in, marking }
-import ./setup { drawers }
+import ./kitchens { KitchenView, PartView }
 import ./log
-
-fn plate_of(reader: TestClient, cabinet_id: Str) -> CabinetPlate {
-  reader.send(Server.kitchens.cabinet(cabinet_id))
+import ./main { play, restart }
+import ./reports
+import ./saw
+import ./setup
+import ./testing/accounts { invited }
+import ./testing/actions {
+  add_extra, change_to, correct, corrected_in, cuts_in, marking, plate_of, spoil,
 }
-
-// Changes the fronts from a form that's just been opened.
-pub fn change_to(
-  foreman: TestClient,
-  cabinet_id: Str,
-  material: Material,
-  thickness: Thickness? = none,
-) -> Bool {
-  seen = plate_of(foreman, cabinet_id).corrections.size
-  foreman.send(Server.fronts.change(cabinet_id, seen, Sheet { material, thickness }))
-}
+import ./testing/pages { address_of, begin_correcting, field_error, history, to_check }
+import ./testing/sample_shop { Shop, cabinet_in, cherry, drawers, open_shop, part_in, sized }
 
 fn front_sheets(reader: TestClient, cabinet_id: Str) -> List<Text> {
   plate_of(reader, cabinet_id).cabinet.fronts.map(it => it.part.stock.label())
@@ -36,8 +24,6 @@ fn front_sheets(reader: TestClient, cabinet_id: Str) -> List<Text> {
 fn corrected_numbers(reader: TestClient, cabinet_id: Str) -> List<Int> {
   plate_of(reader, cabinet_id).corrections.map(it => it.number)
 }
-
-pub const cherry = Sheet { material: :cherry, thickness: none }
 
 test "only the foreman changes the fronts" with scenarios {
   play(() => {
@@ -333,9 +319,7 @@ test "an owed set moves to the new sheet whole, and its entry keeps the one that
     fill_in(office, :cherry, "22")
     office.click("Save")
     saw.click("Yes, recut")
-    expect saw.is_visible(
-      "Entry 1 has been corrected, so nothing was marked. Check its sizes, and mark again."
-    )
+    expect saw.is_visible(corrected_in(1))
     expect saw.texts(css(".stock :is(h2, .amount, .job)"))
       == ["Cherry veneer, 22 mm", "3 parts · 0.42 m²", "Alder Street · Entry 1"]
     expect saw.texts(css(".cuts .size")) == ["176 × 596", "248 × 596", "284 × 596"]
@@ -351,8 +335,7 @@ test "an owed set moves to the new sheet whole, and its entry keeps the one that
       expect cuts_in(bo, 1).map(cut => cut.stock.label())
         == List.filled(3, Text("Cherry veneer, 22 mm"))
       expect corrected_numbers(bo, b2) == [1, 2, 3, 1, 2, 3]
-      kill()
-      start([])
+      restart()
     }
   })
 }
@@ -375,8 +358,7 @@ test "a front that's on the sheet already gets no correction, and a wrong thickn
     for wrong in ["2", "61", "18.5"] {
       tab.type("Thickness", wrong)
       tab.click("Save")
-      expect tab.count(css("label:has([aria-invalid]) + .field-error")) == 1
-        and tab.is_focused("Thickness")
+      expect tab.count(field_error) == 1 and tab.is_focused("Thickness")
     }
 
     tab.click("Cancel")

@@ -1,13 +1,14 @@
 import test_tabs { css }
 import server/saved_state
 import server/scenarios
-import ./main { play }
-import ./reports { spoil }
-import ./roles { Role }
-import ./samples { cabinet_in, open_shop, part_in, Shop }
 import ./kitchens
-import ./setup
 import ./log
+import ./main { play }
+import ./reports
+import ./roles { Role }
+import ./setup
+import ./testing/actions { spoil }
+import ./testing/sample_shop { Shop, cabinet_in, open_shop, part_in }
 
 test "a set is of two or more fronts with grain, from one kitchen and from no other set"
     with scenarios {

@@ -1,13 +1,10 @@
 import test_tabs { becomes_true, css }
 import server/scenarios
-import ./account { signed_in }
-import ./extras { add_extra }
 import ./main { play }
-import ./people { invited }
-import ./reports { spoil }
-import ./samples { cabinet_in, open_shop, part_in, Shop }
-import ./setup { renaming }
-import ./saw { marking }
+import ./setup
+import ./testing/accounts { invited, signed_in }
+import ./testing/actions { add_extra, marking, renaming, spoil }
+import ./testing/sample_shop { Shop, cabinet_in, drawers, open_shop, part_in }
 
 test "the foreman loads the samples from the empty floor" with scenarios, test_tabs {
   play(() => {
@@ -200,7 +197,7 @@ test "every screen fits a phone or a tablet, with the longest words that people 
     _ = foreman.send(renaming(alder.id, alder.name, name))
     _ = foreman.send(renaming(mill.id, mill.name, other_name))
     foreman.send(Server.setup.set_delivered(mill.id, true))
-    cabinet_id = foreman.send(Server.setup.add_cabinet(alder.id, "WWWWWW", setup.drawers))
+    cabinet_id = foreman.send(Server.setup.add_cabinet(alder.id, "WWWWWW", drawers))
     (deputy, _) = invited(name, :foreman)
     for number in [1, 2] {
       _ = spoil(deputy, PartId { cabinet_id, number }, note: "W".repeat(300))

@@ -1,10 +1,10 @@
 import test_tabs { css, wait }
 import server/scenarios
-import ./account { signed_in }
 import ./main { play }
-import ./reports { spoil }
-import ./samples { open_shop, part_in, Shop }
-import ./saw { marking }
+import ./reports
+import ./testing/accounts { signed_in }
+import ./testing/actions { marking, spoil }
+import ./testing/sample_shop { Shop, open_shop, part_in }
 
 const entry_links = css("tbody .row-link")
 

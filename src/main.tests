@@ -1,15 +1,33 @@
-// Scenes run the real main on a simulated network, disk and clock.
-import server/scenarios
-import ./account { joined }                          // so that stet eval has it
-import ./reports { spoil }                           // so that stet eval has it
-import ./samples { cabinet_in, open_shop, part_in }  // so that stet eval has them
+// Scenes run the real main on a simulated network, disk and clock. `stet eval` looks here for how
+// to start one, and every other helper that tests share is in testing/.
+import server/scenarios { kill, start }
 import ./corrections
-import ./extras  // so that stet eval has it
 import ./entry { Status }
 import ./setup
+import ./testing/accounts { invited }                            // so that stet eval has it
+import ./testing/actions { spoil }                               // so that stet eval has it
+import ./testing/sample_shop { cabinet_in, open_shop, part_in }  // so that stet eval has them
 
 // Starts the server and runs a scene.
 pub fn play(scene: fn()) { scenarios.run(main, settings: scene_settings(), scene) }
+
+// Put any settings that the server needs here, as in "LIMIT=5".
+pub fn scene_settings() -> List<Text> {
+  [
+    "ADMIN_EMAIL=foreman@example.com",
+    "ADMIN_PASSWORD=a-password",
+    "ADMIN_NAME=Flo",
+    "SMTP={scenarios.mail_relay_address("smtp")}",
+    "MAIL_FROM=app@example.com",
+    "SITE_URL=https://app.example",
+  ]
+}
+
+// Kills the server, and starts it again on what it had saved.
+pub fn restart() {
+  kill()
+  start([])
+}
 
 // Stands in for main, to start on data that already has two kitchens of one name.
 pub fn main_on_twins() -> u8 {
@@ -25,16 +43,4 @@ pub fn main_on_old_log() -> u8 {
   }
 
   main()
-}
-
-// Put any settings that the server needs here, as in "LIMIT=5".
-pub fn scene_settings() -> List<Text> {
-  [
-    "ADMIN_EMAIL=foreman@example.com",
-    "ADMIN_PASSWORD=a-password",
-    "ADMIN_NAME=Flo",
-    "SMTP={scenarios.mail_relay_address("smtp")}",
-    "MAIL_FROM=app@example.com",
-    "SITE_URL=https://app.example",
-  ]
 }

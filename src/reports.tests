@@ -1,24 +1,15 @@
-import test_tabs { BrowserTab, becomes_true, css, wait }
-import server/scenarios { TestClient, kill }
-import ./account { sign_in_by_form }
-import ./main { play }
-import ./people { invited }
-import ./samples { cabinet_in, open_shop, part_in, Shop }
-import ./saw { marking }
+import test_tabs { becomes_true, css, wait }
+import server/scenarios { kill }
 import ./grain_sets
-import ./setup
 import ./log
-
-// Reports a part that has been recut this many times.
-pub fn spoil(
-  hand: TestClient,
-  part_id: PartId,
-  cause: Cause = :chipped,
-  note: Str = "",
-  times_recut: Int = 0,
-) -> Receipt {
-  hand.send(Server.reports.add(Seen.of(Piece { part_id, times_recut }), cause, note))
-}
+import ./main { play }
+import ./people
+import ./saw
+import ./setup
+import ./testing/accounts { invited }
+import ./testing/actions { marking, spoil }
+import ./testing/pages { is_in_sight, sign_in_by_form }
+import ./testing/sample_shop { Shop, cabinet_in, open_shop, part_in }
 
 test "reports on a part or its neighbors join one entry, for the whole set" with scenarios {
   play(() => {
@@ -372,27 +363,6 @@ test "a part that has been recut twice names the latest recut" with scenarios, t
 }
 
 // ## A report that isn't saved
-
-// Whether these words are shown once, inside the window, with nothing over them or cutting them
-// off.
-fn is_in_sight(tab: BrowserTab, words: Str, width: Int, height: Int) -> Bool {
-  target = css("body :not(:has(*))", showing: words)
-  if tab.texts(target).size != 1 { return false }
-  box = tab.bounding_box(target)
-  if min(box.x, box.y) < 0.0 or box.x + box.width > F64(width) or box.y + box.height > F64(height) {
-    return false
-  }
-
-  for x in [2.0, box.width - 2.0] {
-    for y in [2.0, box.height / 2.0, box.height - 2.0] {
-      tab.point_at(target, x, y)
-      is_on_top = tab.count(css(":not(:has(*)):hover", showing: words)) == 1
-      if not is_on_top or tab.bounding_box(target) != box { return false }
-    }
-  }
-
-  true
-}
 
 const send_again = "Alder Street W3 left door may not have been reported, as the server couldn't be reached. Send it again."
 

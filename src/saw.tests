@@ -1,28 +1,13 @@
 import test_tabs { BrowserTab, becomes_true, css, wait }
-import server/scenarios { TestClient }
+import server/scenarios
+import ./booth
 import ./entry { Status }
 import ./main { play }
-import ./people { invited }
-import ./reports { spoil }
-import ./samples { cabinet_in, open_shop, part_in, Shop }
-import ./setup { KitchenName, renaming }
-import ./booth
-import ./log
-
-// The sizes and the sheet that an entry shows.
-pub fn cuts_in(reader: TestClient, number: Int) -> List<Cut> {
-  entry = reader.send(Server.log.one(number))
-  entry.parts.map(part => Cut { size: part.size, stock: entry.stock })
-}
-
-// The call that marks these entries as they are now, after a question that listed these reports.
-pub fn marking(reader: TestClient, numbers: [Int], shown: [Int] = []) -> calls.ExportCall<()> {
-  Server.saw.mark_recut(numbers.map(number => Mark {
-    number,
-    shown,
-    cuts: cuts_in(reader, number),
-  }))
-}
+import ./reports
+import ./setup { KitchenName }
+import ./testing/accounts { invited }
+import ./testing/actions { corrected_in, cuts_in, marking, new_report_in, renaming, spoil }
+import ./testing/sample_shop { Shop, cabinet_in, open_shop, part_in }
 
 fn waiting(tab: BrowserTab) -> List<Text> {
   (names, counts) =
@@ -194,10 +179,6 @@ test "the question gives each part's size and sheet" with scenarios, test_tabs {
   })
 }
 
-pub fn corrected_in(number: Int) -> Text {
-  "Entry {number} has been corrected, so nothing was marked. Check its sizes, and mark again."
-}
-
 test "a mark has to give every part's size and sheet, in their order" with scenarios {
   play(() => {
     Shop { bo, sam, alder, .. } = open_shop()
@@ -232,10 +213,6 @@ const warning = "If one of these is about a piece you've just cut, cut it again 
 
 // These start as entries 1 to 3, on one kind of sheet.
 const panels: List<Text> = ["B1 Left side", "B1 Right side", "B1 Bottom"]
-
-fn new_report_in(number: Int) -> Text {
-  "Entry {number} has a new report, so nothing was marked. Read it, and mark again."
-}
 
 test "a replacement that's reported while the sawyer is being asked isn't cleared to spray"
     with scenarios, test_tabs {

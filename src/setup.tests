@@ -2,23 +2,15 @@ import tasks
 import test_tabs { css }
 import server/rules
 import server/saved_state
-import server/scenarios { TestClient }
+import server/scenarios
 import server/store
 import ../share/parts { PartId }
-import ./account { signed_in }
-import ./main { main_on_twins, play, scene_settings }
-import ./people { invited }
-import ./reports { spoil }
-import ./samples { open_shop, Shop }
-import ./saw { marking }
 import ./kitchens
-
-pub const walnut = Finish { fronts: :walnut, grain: :upright, carcass: :birch_ply }
-pub const drawers = Plan.usual(:three_drawers, 600)
-
-pub fn renaming(id: Str, was: KitchenName, name: KitchenName) -> calls.ExportCall<Naming> {
-  Server.setup.rename_kitchen(id, Edit.of(Naming { name: was }, Naming { name }))
-}
+import ./main { main_on_twins, play, scene_settings }
+import ./testing/accounts { invited, signed_in }
+import ./testing/actions { marking, rename, renaming, spoil }
+import ./testing/pages { field_error }
+import ./testing/sample_shop { Shop, drawers, open_shop, walnut }
 
 test "the foreman adds a kitchen, and the shop sees it" with scenarios, test_tabs {
   play(() => {
@@ -171,27 +163,21 @@ test "a name is taken while any other kitchen has it, however it's typed" with s
   })
 }
 
-fn rename(foreman: TestClient, id: Str, name: KitchenName) {
-  was = foreman.send(Server.kitchens.one(id)).name
-  _ = foreman.send(renaming(id, was, name))
-}
-
 test "both forms say at the name field that it's taken" with scenarios, test_tabs {
   play(() => {
     Shop { foreman, harbor, .. } = open_shop()
-    (tab, problem) =
-      (foreman.open_tab("/kitchens"), css("label:has([aria-invalid]) + .field-error"))
+    tab = foreman.open_tab("/kitchens")
     tab.click("Add a kitchen")
     tab.type("Name", "Alder Street")
     tab.click("Add kitchen")
-    expect tab.texts(problem) == [name_is_taken] and tab.is_focused("Name")
+    expect tab.texts(field_error) == [name_is_taken] and tab.is_focused("Name")
 
     tab.visit("/kitchens/{harbor.id}")
     tab.click("More")
     tab.click("Rename")
     tab.type("Name", "Alder Street")
     tab.click("Save")
-    expect tab.texts(problem) == [name_is_taken] and tab.is_focused("Name")
+    expect tab.texts(field_error) == [name_is_taken] and tab.is_focused("Name")
     tab.type("Name", "Harbor Annex")
     tab.click("Save")
     expect tab.texts(css("h1")) == ["Harbor Annex"]
