@@ -1,13 +1,13 @@
 // Each test spoils a sound shop in one way. The audit is proved to agree with sound.stet, so these
 // would also notice if that were weakened.
 import ../share/materials { Stock }
-import ./state {
-  Cabinet, Kitchen, cuts, drawer_base, finish, owed, part, report_by, sample_state, signed, stack,
-}
+import ./state { Cabinet, Kitchen }
+import ./testing/rows { cuts, drawer_base, owed, part, report_by, sample_state, signed, stack }
+import ./testing/sample_shop { walnut }
 
 fn is_sound_after(make_edit: fn(edit State)) -> Bool {
   var db = sample_state()
-  db.kitchens.insert("oak", Kitchen { name: "Oak Lane", finish })
+  db.kitchens.insert("oak", Kitchen { name: "Oak Lane", finish: walnut })
   db.cabinets.insert("b3", drawer_base("B3"))
   db.cabinets.insert("oak-b1", Cabinet { ..drawer_base("B1"), kitchen_id: "oak" })
   make_edit(edit db)

@@ -1,21 +1,16 @@
 import tasks
 import test_tabs { css, wait }
-import server/rules
-import server/saved_state
-import server/scenarios { TestClient, kill, start }
-import server/store
-import ../share/cut_list
-import ./entry { Report }
+import server/scenarios { TestClient }
 import ./grain_sets
 import ./log
-import ./main { main_on_old_log, play, scene_settings }
+import ./main { play, restart }
 import ./reports
 import ./saw
-import ./state { Cabinet, Kitchen }
 import ./testing/accounts { invited, signed_in }
 import ./testing/actions { correct, corrected_in, cuts_in, marking, new_report_in, plate_of, spoil }
+import ./testing/old_data { old_side, play_on_old_data }
 import ./testing/pages { address_of, begin_correcting, check_wrong_sizes, history }
-import ./testing/sample_shop { Shop, drawers, open_shop, part_in, sized, walnut }
+import ./testing/sample_shop { Shop, open_shop, part_in, sized }
 
 // A part's size and sheet, as its cabinet's key is sent them.
 fn cut_of(reader: TestClient, id: PartId) -> Text {
@@ -62,55 +57,16 @@ fn correct_around_entry_2(foreman: TestClient, side: PartId) {
     expect cut_of(foreman, side) == "690 × 554, White melamine, 16 mm"
     expect labels_in(foreman, 2) == ["700 × 554, White melamine, 16 mm"]
     expect labels_in(foreman, 1) == ["720 × 554, Birch plywood, 18 mm"]
-    kill()
-    start(["OLD_ENTRY="])
-  }
-}
-
-// The rows as they were saved before parts could be corrected.
-data OldEntry { part_ids: List<PartId>, reports: List<Report>, recut: Signature? = none }
-
-type OldState {
-  kitchens: store.Table<Text, Kitchen> = store.Table(),
-  cabinets: store.Table<Text, Cabinet> = store.Table(),
-  entries: store.Table<Int, OldEntry> = store.Table(),
-}
-
-OldState is store.Tables
-
-OldState is saved_state.Stored {
-  fn rules(_before: OldState, _after: OldState, edit _tx: saved_state.Tx) {}
-}
-
-const old_side = PartId { cabinet_id: "b1", number: 4 }
-
-// Saves one entry, for `old_side`.
-pub fn save_old_log(status: entry.Status) {
-  made = Signature { user_id: "gone", at: Moment.epoch() }
-  var report = Report { part_id: old_side, cause: :wrong_size, note: "", made }
-  if status is :released { report.withdrawn = made }
-  var saved = OldEntry { part_ids: [old_side], reports: [report] }
-  if status is :recut { saved.recut = made }
-
-  older = saved_state.Database<OldState>.new()
-  with saved_state.Store = older.open() {
-    older.change(rules.no_caller(), (db, _) => {
-      db.kitchens.insert("elm", Kitchen { name: "Elm Road", finish: walnut })
-      all = cut_list.parts_of(drawers, walnut)
-      db.cabinets.insert("b1", Cabinet { kitchen_id: "elm", code: "B1", plan: drawers, parts: all })
-      db.entries.insert(1, copy saved)
-    })
+    restart()
   }
 }
 
 test "so does one that was recut before parts could be corrected" with scenarios {
-  scenarios.run(main_on_old_log, settings: scene_settings() + ["OLD_ENTRY=recut"], () => {
-    correct_around_entry_2(signed_in("foreman"), old_side)
-  })
+  play_on_old_data(:recut_entry, () => { correct_around_entry_2(signed_in("foreman"), old_side) })
 }
 
 test "and so does one that was released" with scenarios {
-  scenarios.run(main_on_old_log, settings: scene_settings() + ["OLD_ENTRY=released"], () => {
+  play_on_old_data(:released_entry, () => {
     foreman = signed_in("foreman")
     for times in 0..2 {
       correct(
@@ -126,7 +82,7 @@ test "and so does one that was released" with scenarios {
 }
 
 test "one that was owed is corrected from the size that it had then" with scenarios {
-  scenarios.run(main_on_old_log, settings: scene_settings() + ["OLD_ENTRY=owed"], () => {
+  play_on_old_data(:owed_entry, () => {
     foreman = signed_in("foreman")
     for times, entered in [sized(700, 554), sized(690, 554)] {
       correct(foreman, old_side, entered, times: times)

@@ -8,6 +8,7 @@ import ./reports
 import ./roles { Role }
 import ./setup
 import ./testing/actions { spoil }
+import ./testing/rows { drawer_base, part, sample_state, stack }
 import ./testing/sample_shop { Shop, cabinet_in, open_shop, part_in }
 
 test "a set is of two or more fronts with grain, from one kitchen and from no other set"
@@ -80,13 +81,13 @@ test "the foreman makes a set by tapping its fronts in order, and undoes another
 }
 
 test "fronts that were saved with different thicknesses can't share a sheet" {
-  var db = state.sample_state(), thicker = state.drawer_base("B3")
+  var db = sample_state(), thicker = drawer_base("B3")
   thicker.parts[1].stock.thickness = 22
   db.cabinets.insert("b3", thicker)
   var tx = saved_state.fake_tx("flo", Moment.epoch(), Role.foreman.rank())
-  expect add(edit db, edit tx, state.stack("b3")) fails calls.CallError(e)
+  expect add(edit db, edit tx, stack("b3")) fails calls.CallError(e)
     and e.message == "B3 middle drawer front is cut from another kind of sheet."
-  expect add(edit db, edit tx, [state.part("b3", 1), state.part("b3", 3)]) succeeds
+  expect add(edit db, edit tx, [part("b3", 1), part("b3", 3)]) succeeds
 }
 
 // ## A set that was forgotten

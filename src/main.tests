@@ -1,9 +1,6 @@
 // Scenes run the real main on a simulated network, disk and clock. `stet eval` looks here for how
 // to start one, and every other helper that tests share is in testing/.
 import server/scenarios { kill, start }
-import ./corrections
-import ./entry { Status }
-import ./setup
 import ./testing/accounts { invited }                            // so that stet eval has it
 import ./testing/actions { spoil }                               // so that stet eval has it
 import ./testing/sample_shop { cabinet_in, open_shop, part_in }  // so that stet eval has them
@@ -27,20 +24,4 @@ pub fn scene_settings() -> List<Text> {
 pub fn restart() {
   kill()
   start([])
-}
-
-// Stands in for main, to start on data that already has two kitchens of one name.
-pub fn main_on_twins() -> u8 {
-  setup.save_twins() catch _ { panic("the twins weren't saved") }
-  main()
-}
-
-// Stands in for main, to start on an entry from before parts could be corrected. OLD_ENTRY is its
-// status, and is blank for a restart.
-pub fn main_on_old_log() -> u8 {
-  if Status.from_name(Env.get("OLD_ENTRY") else "") is some(status) {
-    corrections.save_old_log(status) catch _ { panic("the old log wasn't saved") }
-  }
-
-  main()
 }

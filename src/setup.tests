@@ -1,14 +1,12 @@
 import tasks
 import test_tabs { css }
-import server/rules
-import server/saved_state
 import server/scenarios
-import server/store
 import ../share/parts { PartId }
 import ./kitchens
-import ./main { main_on_twins, play, scene_settings }
+import ./main { play }
 import ./testing/accounts { invited, signed_in }
 import ./testing/actions { marking, rename, renaming, spoil }
+import ./testing/old_data { play_on_old_data, twin_ids }
 import ./testing/pages { field_error }
 import ./testing/sample_shop { Shop, drawers, open_shop, walnut }
 
@@ -197,35 +195,8 @@ test "of two kitchens that take one name at the same moment, just one gets it" w
   })
 }
 
-// The same tables with no rules, which can save twins as an older release did.
-type LaxState {
-  kitchens: store.Table<Text, Kitchen> = store.Table(),
-  cabinets: store.Table<Text, Cabinet> = store.Table(),
-}
-
-LaxState is store.Tables
-
-LaxState is saved_state.Stored {
-  fn rules(_before: LaxState, _after: LaxState, edit _tx: saved_state.Tx) {}
-}
-
-const twin_ids: List<Text> = ["front", "rear"]
-
-pub fn save_twins() {
-  lax = saved_state.Database<LaxState>.new()
-  with saved_state.Store = lax.open() {
-    lax.change(rules.no_caller(), (db, _) => {
-      for id in twin_ids {
-        db.kitchens.insert(id, Kitchen { name: "Alder Street", finish: walnut })
-        parts = cut_list.parts_of(drawers, walnut)
-        db.cabinets.insert(id, Cabinet { kitchen_id: id, code: "B1", plan: drawers, parts })
-      }
-    })
-  }
-}
-
 test "twins that were saved before still work, and can be renamed apart" with scenarios {
-  scenarios.run(main_on_twins, settings: scene_settings(), () => {
+  play_on_old_data(:twin_kitchens, () => {
     (foreman, (sam, _)) = (signed_in("foreman"), invited("Sam", :sawyer))
     for id in twin_ids {
       sam.send(marking(sam, [spoil(sam, PartId { cabinet_id: id, number: 1 }).number]))

@@ -1,50 +1,10 @@
 // These tests break each rule on purpose. The mutations never do, so nothing else would notice if a
-// rule were weakened or removed. Each person's id is their role's name.
-import ../share/cut_list
+// rule were weakened or removed.
 import ./entry { Report }
-
-pub const finish = Finish { fronts: :walnut, grain: :upright, carcass: :birch_ply }
-
-pub fn drawer_base(code: CabinetCode) -> Cabinet {
-  plan = Plan.usual(:three_drawers, 600)
-  Cabinet { kitchen_id: "elm", code, plan, parts: cut_list.parts_of(plan, finish) }
+import ./testing/rows {
+  begun, closing, cuts, drawer_base, owed, part, report_by, sample_state, signed, stack,
 }
-
-pub fn part(cabinet_id: Str, number: Int) -> PartId { PartId { cabinet_id, number } }
-
-pub fn stack(cabinet_id: Str) -> List<PartId> { [1, 2, 3].map(number => part(cabinet_id, number)) }
-
-pub fn signed(role: Role) -> Signature { Signature { user_id: role.name, at: Moment.epoch() } }
-
-pub fn report_by(role: Role, part_id: PartId) -> Report {
-  Report { part_id, cause: :chipped, note: "", made: signed(role) }
-}
-
-// Every cabinet here is a drawer base.
-pub fn cuts(ids: [PartId]) -> List<Cut> {
-  ids.map(id => drawer_base("B1").parts[id.number - 1].cut())
-}
-
-fn begun(part_ids: List<PartId>, reports: List<Report>) -> Entry {
-  Entry { part_ids, reports, began_with: cuts(part_ids) }
-}
-
-pub const owed = begun(stack("b1"), [report_by(:bench_hand, part("b1", 2))])
-const closing = Entry { ..owed, closed_with: cuts(stack("b1")) }
-
-// Both cabinets have a set of three fronts. B1's has been recut once, and is owed again.
-pub fn sample_state() -> State {
-  var sample = State {}
-  sample.kitchens.insert("elm", Kitchen { name: "Elm Road", finish })
-  for id in ["b1", "b2"] {
-    sample.cabinets.insert(id, drawer_base(id))
-    sample.sets.insert(id, GrainSet { kitchen_id: "elm", part_ids: stack(id) })
-  }
-
-  sample.entries.insert(1, Entry { ..closing, recut: signed(:sawyer) })
-  sample.entries.insert(2, owed)
-  sample
-}
+import ./testing/sample_shop { walnut }
 
 fn is_allowed(role: Role, make_edit: fn(edit State), before: State = sample_state()) -> Bool {
   var after = copy before, tx = saved_state.fake_tx(role.name, Moment.epoch(), role.rank())
@@ -63,24 +23,26 @@ test "only the foreman sets someone else's name" (role: Role) {
 }
 
 test "only the foreman sets up kitchens" (role: Role) {
-  renamed = Kitchen { name: "Oak Lane", finish }
+  renamed = Kitchen { name: "Oak Lane", finish: walnut }
   expect is_allowed(role, db => db.kitchens.put(each("elm", "oak"), renamed)) == (role is :foreman)
   expect is_allowed(role, db => db.cabinets.put("b9", drawer_base("B9"))) == (role is :foreman)
   expect is_allowed(role, db => db.sets.remove("b2")) == (role is :foreman)
 }
 
 test "a kitchen's materials don't change" {
-  cherry = Kitchen { name: "Oak Lane", finish: Finish { ..finish, fronts: :cherry } }
+  cherry = Kitchen { name: "Oak Lane", finish: Finish { ..walnut, fronts: :cherry } }
   expect is_allowed(:foreman, db => db.kitchens.put("oak", cherry))
   expect not is_allowed(:foreman, db => db.kitchens.put("elm", cherry))
 }
 
 test "no kitchen takes another's name" {
-  twin = Kitchen { name: each("Elm Road", " elm ROAD "), finish }
+  twin = Kitchen { name: each("Elm Road", " elm ROAD "), finish: walnut }
   expect is_allowed(:foreman, db => db.kitchens.put("elm", twin))
   expect not is_allowed(:foreman, db => db.kitchens.put("oak", twin))
   expect not is_allowed(:foreman, db => {
-    for id in ["elm", "oak"] { db.kitchens.put(id, Kitchen { name: "Oak Lane", finish }) }
+    for id in ["elm", "oak"] {
+      db.kitchens.put(id, Kitchen { name: "Oak Lane", finish: walnut })
+    }
   })
 }
 
