@@ -7,7 +7,9 @@ import ./main { play, restart }
 import ./reports
 import ./saw
 import ./testing/accounts { invited, signed_in }
-import ./testing/actions { correct, corrected_in, cuts_in, marking, new_report_in, plate_of, spoil }
+import ./testing/actions {
+  correct, corrected_in, cuts_in, marking, new_report_in, plate_of, race, spoil,
+}
 import ./testing/old_data { old_side, play_on_old_data }
 import ./testing/pages { address_of, begin_correcting, check_wrong_sizes, history }
 import ./testing/sample_shop { Shop, open_shop, part_in, sized }
@@ -344,15 +346,12 @@ test "of two corrections of one part, just one is saved" with scenarios {
   play(() => {
     (shop, (deputy, _)) = (open_shop(), invited("Dee", :foreman))
     (side, entered) = (part_in(shop.alder, "T1 Left side"), [sized(2_030, 554), sized(2_040, 550)])
-    simulate(only: [], () => {
-      racing = [
-        shop.foreman.new_call(Server.corrections.add(side, 0, entered[0])),
-        deputy.new_call(Server.corrections.add(side, 0, entered[1])),
-      ]
-      statuses = tasks.map_index(2, i => racing[i].send().status())
-      expect statuses.sorted() == [200, 400]
-      expect cut_of(shop.bo, side) == entered[if statuses[0] == 200 { 0 } else { 1 }].cut().label()
-    })
+    statuses = race([
+      shop.foreman.new_call(Server.corrections.add(side, 0, entered[0])),
+      deputy.new_call(Server.corrections.add(side, 0, entered[1])),
+    ])
+    expect statuses.sorted() == [200, 400]
+    expect cut_of(shop.bo, side) == entered[if statuses[0] == 200 { 0 } else { 1 }].cut().label()
   })
 }
 
@@ -362,17 +361,14 @@ test "a part that's corrected as it's marked is recut at the old size or owed at
     Shop { foreman, bo, sam, alder, .. } = open_shop()
     side = part_in(alder, "B3 Left side")
     _ = spoil(bo, side)
-    simulate(only: [], () => {
-      racing = [
-        sam.new_call(marking(sam, [1])),
-        foreman.new_call(Server.corrections.add(side, 0, sized(720, 534))),
-      ]
-      statuses = tasks.map_index(2, i => racing[i].send().status())
-      expect (statuses, bo.send(Server.saw.tally()).parts, cuts_in(bo, 1)[0].size.width) is (
-        [200, 200],
-        0,
-        554,
-      ) | ([400, 200], 1, 534)
-    })
+    statuses = race([
+      sam.new_call(marking(sam, [1])),
+      foreman.new_call(Server.corrections.add(side, 0, sized(720, 534))),
+    ])
+    expect (statuses, bo.send(Server.saw.tally()).parts, cuts_in(bo, 1)[0].size.width) is (
+      [200, 200],
+      0,
+      554,
+    ) | ([400, 200], 1, 534)
   })
 }

@@ -24,19 +24,19 @@ import ./testing/sample_shop { Shop, cabinet_in, open_shop, sized }
 
 // Parts of Harbor Loft. The tops start as one set and the middles as another. The last three are
 // extras, which are added in this order.
-pub table Spot | code: Str | number: Int | is_front: Bool | designed: Measures {
-  top_1        | "B1"      | 1           | true           | sized(746, 176, :walnut, 19)
-  top_2        | "B2"      | 1           | true           | sized(746, 176, :walnut, 19)
-  top_3        | "B3"      | 1           | true           | sized(796, 176, :walnut, 19)
-  middle_1     | "B1"      | 2           | true           | sized(746, 248, :walnut, 19)
-  middle_2     | "B2"      | 2           | true           | sized(746, 248, :walnut, 19)
-  left_door    | "B3"      | 2           | true           | sized(396, 536, :walnut, 19)
-  right_door   | "B3"      | 3           | true           | sized(396, 536, :walnut, 19)
-  side         | "B1"      | 4           | false          | sized(720, 554, :birch_ply, 18)
-  back         | "B2"      | 7           | false          | sized(750, 720, :birch_ply, 6)
-  filler       | "B3"      | 10          | true           | sized(60, 716, :walnut, 19)
-  toe_kick     | "B3"      | 11          | false          | sized(800, 100, :birch_ply, 18)
-  end_panel    | "B3"      | 12          | true           | sized(580, 720, :walnut, 19)
+table Spot   | code: Str | number: Int | is_front: Bool | designed: Measures {
+  top_1      | "B1"      | 1           | true           | sized(746, 176, :walnut, 19)
+  top_2      | "B2"      | 1           | true           | sized(746, 176, :walnut, 19)
+  top_3      | "B3"      | 1           | true           | sized(796, 176, :walnut, 19)
+  middle_1   | "B1"      | 2           | true           | sized(746, 248, :walnut, 19)
+  middle_2   | "B2"      | 2           | true           | sized(746, 248, :walnut, 19)
+  left_door  | "B3"      | 2           | true           | sized(396, 536, :walnut, 19)
+  right_door | "B3"      | 3           | true           | sized(396, 536, :walnut, 19)
+  side       | "B1"      | 4           | false          | sized(720, 554, :birch_ply, 18)
+  back       | "B2"      | 7           | false          | sized(750, 720, :birch_ply, 6)
+  filler     | "B3"      | 10          | true           | sized(60, 716, :walnut, 19)
+  toe_kick   | "B3"      | 11          | false          | sized(800, 100, :birch_ply, 18)
+  end_panel  | "B3"      | 12          | true           | sized(580, 720, :walnut, 19)
 }
 
 const extra_spots: List<Spot> = [:filler, :toe_kick, :end_panel]
@@ -62,18 +62,18 @@ table Refit   | sheet: Sheet {
   mdf         | Sheet { material: :mdf, thickness: none }
 }
 
-pub fn Spot.id(self, shop: Shop) -> PartId {
+fn Spot.id(self, shop: Shop) -> PartId {
   PartId { cabinet_id: cabinet_in(shop.harbor, @code), number: @number }
 }
 
-pub table Person | called: Str {
-  bo             | "Bo"
-  fay            | "Fay"
-  sam            | "Sam"
-  foreman        | "Flo"
+table Person | called: Str {
+  bo         | "Bo"
+  fay        | "Fay"
+  sam        | "Sam"
+  foreman    | "Flo"
 }
 
-pub fn client(shop: Shop, person: Person) -> TestClient {
+fn client(shop: Shop, person: Person) -> TestClient {
   match person {
     :bo => shop.bo
     :fay => shop.fay

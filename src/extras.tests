@@ -1,15 +1,14 @@
-import calls { Seen }
 import tasks
 import test_tabs { BrowserTab, css, wait }
 import server/scenarios { TestClient }
 import ./grain_sets
 import ./kitchens
 import ./main { play, restart }
-import ./reports { Piece }
+import ./reports
 import ./saw
 import ./setup
 import ./testing/accounts { invited }
-import ./testing/actions { add_extra, correct, marking, plate_of, spoil }
+import ./testing/actions { add_extra, correct, marking, plate_of, race, reporting, spoil }
 import ./testing/pages { address_of, check_wrong_sizes, field_error }
 import ./testing/sample_shop { Shop, cabinet_in, oak_filler, open_shop, part_in, sized }
 
@@ -136,7 +135,7 @@ expect ExtraName.of(each("", " ", "\u{a0}", "W".repeat(41))) is none
 
 // ## Through the page
 
-fn fill_in(tab: BrowserTab, typed: [Str]) {
+fn begin_adding(tab: BrowserTab, typed: [Str]) {
   tab.click("Add an extra part")
   for i, field in ["Name", "Length", "Width", "Material", "Thickness"] { tab.type(field, typed[i]) }
 }
@@ -148,13 +147,13 @@ test "an end panel and a toe kick are added, tapped on a phone and reported like
     Shop { foreman, bo, alder, .. } = open_shop()
     (w4, b4) = (cabinet_in(alder, "W4"), cabinet_in(alder, "B4"))
     office = foreman.open_tab("/cabinets/{w4}")
-    fill_in(office, ["End panel", "720", "340", "white_oak", "19"])
+    begin_adding(office, ["End panel", "720", "340", "white_oak", "19"])
     office.click("It's sprayed, like a front")
     office.click("Add part")
     expect office.texts(css(".parts-key tbody tr:last-child td"))[..4]
       == ["10", "End panel", "720 × 340", "White oak veneer, 19 mm"]
     office.visit("/cabinets/{b4}")
-    fill_in(office, ["Toe kick", "800", "100", "birch_ply", "18"])
+    begin_adding(office, ["Toe kick", "800", "100", "birch_ply", "18"])
     office.click("Add part")
 
     tab = bo.open_tab("/")
@@ -256,7 +255,7 @@ test "a wrong name or size for an extra is refused at its field" with scenarios,
   play(() => {
     Shop { foreman, alder, .. } = open_shop()
     tab = foreman.open_tab("/cabinets/{cabinet_in(alder, "T1")}")
-    fill_in(tab, ["Filler", "716", "60", "walnut", "19"])
+    begin_adding(tab, ["Filler", "716", "60", "walnut", "19"])
     check_wrong_sizes(tab, "Add part")
     for name in ["", " ", "W".repeat(41), " left SIDE "] {
       tab.type("Name", name)
@@ -337,15 +336,13 @@ test "two extras that are added together get a number each, unless they share a 
   play(() => {
     (shop, (deputy, _)) = (open_shop(), invited("Dee", :foreman))
     w1 = cabinet_in(shop.alder, "W1")
-    simulate(only: [], () => {
-      racing = [
-        shop.foreman.new_call(Server.extras.add(w1, "Filler", oak_filler, true)),
-        deputy.new_call(Server.extras.add(w1, "Filler", oak_filler, true)),
-        deputy.new_call(Server.extras.add(w1, "Valance", oak_filler, true)),
-      ]
-      expect tasks.map_index(3, i => racing[i].send().status()).sorted() == [200, 200, 400]
-      expect extras_in(shop.bo, w1) is ["9. Filler", "10. Valance"] | ["9. Valance", "10. Filler"]
-    })
+    statuses = race([
+      shop.foreman.new_call(Server.extras.add(w1, "Filler", oak_filler, true)),
+      deputy.new_call(Server.extras.add(w1, "Filler", oak_filler, true)),
+      deputy.new_call(Server.extras.add(w1, "Valance", oak_filler, true)),
+    ])
+    expect statuses.sorted() == [200, 200, 400]
+    expect extras_in(shop.bo, w1) is ["9. Filler", "10. Valance"] | ["9. Valance", "10. Filler"]
   })
 }
 
@@ -353,19 +350,12 @@ test "an extra that's reported as it's removed is either owed or gone" with scen
   play(() => {
     Shop { foreman, bo, alder, .. } = open_shop()
     filler = add_extra(foreman, cabinet_in(alder, "W1"), "Filler")
-    simulate(only: [], () => {
-      racing = [
-        bo.new_call(
-          Server.reports.add(Seen.of(Piece { part_id: filler, times_recut: 0 }), :chipped, "")
-        ),
-        foreman.new_call(Server.extras.remove(filler)),
-      ]
-      statuses = tasks.map_index(2, i => racing[i].send().status())
-      expect (
-        statuses,
-        bo.send(Server.saw.tally()).parts,
-        extras_in(bo, filler.cabinet_id).size,
-      ) is ([200, 400], 1, 1) | ([404, 200], 0, 0)
-    })
+    statuses =
+      race([bo.new_call(reporting(filler)), foreman.new_call(Server.extras.remove(filler))])
+    expect (statuses, bo.send(Server.saw.tally()).parts, extras_in(bo, filler.cabinet_id).size) is (
+      [200, 400],
+      1,
+      1,
+    ) | ([404, 200], 0, 0)
   })
 }

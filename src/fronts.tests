@@ -12,7 +12,7 @@ import ./saw
 import ./setup
 import ./testing/accounts { invited }
 import ./testing/actions {
-  add_extra, change_to, correct, corrected_in, cuts_in, marking, plate_of, spoil,
+  add_extra, change_to, correct, corrected_in, cuts_in, marking, plate_of, race, spoil,
 }
 import ./testing/pages { address_of, begin_correcting, field_error, history, to_check }
 import ./testing/sample_shop { Shop, cabinet_in, cherry, drawers, open_shop, part_in, sized }
@@ -262,7 +262,7 @@ test "whatever is reported, a foreman who follows the advice ends with the same 
 
 // ## Through the page
 
-fn fill_in(tab: BrowserTab, material: Material, thickness: Str = "") {
+fn begin_changing(tab: BrowserTab, material: Material, thickness: Str = "") {
   tab.click("Change the fronts")
   tab.type("Material", material.name)
   tab.type("Thickness", thickness)
@@ -283,7 +283,7 @@ test "one cabinet's fronts go to walnut, with a correction each, and nothing els
     }
 
     (office, bench) = (foreman.open_tab("/cabinets/{b3}"), bo.open_tab("/cabinets/{b3}"))
-    fill_in(office, :walnut)
+    begin_changing(office, :walnut)
     expect office.texts(css("dialog option")) == Material.all.map(it => Text(it.label))
     office.click("Save")
     expect office.is_visible("The fronts were changed.") and office.count(css("dialog")) == 0
@@ -316,7 +316,7 @@ test "an owed set moves to the new sheet whole, and its entry keeps the one that
     _ = spoil(bo, part_in(alder, "B2 Middle drawer front"))
     (saw, office) = (sam.open_tab("/saw"), foreman.open_tab("/cabinets/{b2}"))
     saw.click("Mark entry 1 recut")
-    fill_in(office, :cherry, "22")
+    begin_changing(office, :cherry, "22")
     office.click("Save")
     saw.click("Yes, recut")
     expect saw.is_visible(corrected_in(1))
@@ -348,7 +348,7 @@ test "a front that's on the sheet already gets no correction, and a wrong thickn
     correct(foreman, part_in(alder, "B3 Left door"), sized(536, 446, :walnut, 19))
     tab = foreman.open_tab("/cabinets/{b3}")
     for answer in ["The fronts were changed.", "Nothing was changed."] {
-      fill_in(tab, :walnut, "19")
+      begin_changing(tab, :walnut, "19")
       tab.click("Save")
       expect tab.is_visible(answer) and corrected_numbers(foreman, b3) == [2, 1, 3]
     }
@@ -364,7 +364,7 @@ test "a front that's on the sheet already gets no correction, and a wrong thickn
     tab.click("Cancel")
     expect corrected_numbers(foreman, b3).size == 3
     for limit in ["3", "60"] {
-      fill_in(tab, :walnut, limit)
+      begin_changing(tab, :walnut, limit)
       tab.click("Save")
       expect front_sheets(foreman, b3) == List.filled(3, "Walnut veneer, {limit} mm")
     }
@@ -377,7 +377,7 @@ test "a form that a front's correction has overtaken is refused until it's opene
     (Shop { foreman, alder, .. }, (deputy, _)) = (open_shop(), invited("Dee", :foreman))
     w3 = cabinet_in(alder, "W3")
     first = foreman.open_tab("/cabinets/{w3}")
-    fill_in(first, :cherry)
+    begin_changing(first, :cherry)
     correct(deputy, part_in(alder, "W3 Left door"), sized(716, 440, :white_oak, 19))
     second = deputy.open_tab(address_of(part_in(alder, "W3 Right door")))
     begin_correcting(second, [("Width", "440")])
@@ -392,7 +392,7 @@ test "a form that a front's correction has overtaken is refused until it's opene
 
     expect front_sheets(foreman, w3) == ["White oak veneer, 19 mm", "White oak veneer, 19 mm"]
     first.click("Cancel")
-    fill_in(first, :cherry)
+    begin_changing(first, :cherry)
     correct(deputy, part_in(alder, "W3 Left side"), sized(700, 314))
     first.click("Save")
     expect key_row(first, 1) == ["Left door", "716 × 440", "Cherry veneer, 19 mm"]
@@ -412,17 +412,14 @@ test "of a change of the fronts and a correction of one, just one is saved" with
   play(() => {
     (shop, (deputy, _)) = (open_shop(), invited("Dee", :foreman))
     door = part_in(shop.alder, "W3 Right door")
-    simulate(only: [], () => {
-      racing = [
-        shop.foreman.new_call(Server.fronts.change(door.cabinet_id, 0, cherry)),
-        deputy.new_call(Server.corrections.add(door, 0, sized(716, 440, :white_oak, 19))),
-      ]
-      statuses = tasks.map_index(2, i => racing[i].send().status())
-      sheet = if statuses[0] == 200 { "Cherry veneer, 19 mm" } else { "White oak veneer, 19 mm" }
-      expect front_sheets(shop.bo, door.cabinet_id) == [sheet, sheet]
-      expect (statuses, corrected_numbers(shop.bo, door.cabinet_id)) is ([200, 400], [1, 2])
-        | ([400, 200], [2])
-    })
+    statuses = race([
+      shop.foreman.new_call(Server.fronts.change(door.cabinet_id, 0, cherry)),
+      deputy.new_call(Server.corrections.add(door, 0, sized(716, 440, :white_oak, 19))),
+    ])
+    sheet = if statuses[0] == 200 { "Cherry veneer, 19 mm" } else { "White oak veneer, 19 mm" }
+    expect front_sheets(shop.bo, door.cabinet_id) == [sheet, sheet]
+    expect (statuses, corrected_numbers(shop.bo, door.cabinet_id)) is ([200, 400], [1, 2])
+      | ([400, 200], [2])
   })
 }
 
@@ -431,17 +428,14 @@ test "a set that's marked as its fronts change is recut on the old sheet or owed
   play(() => {
     Shop { foreman, bo, sam, alder, .. } = open_shop()
     _ = spoil(bo, part_in(alder, "B2 Middle drawer front"))
-    simulate(only: [], () => {
-      racing = [
-        sam.new_call(marking(sam, [1])),
-        foreman.new_call(Server.fronts.change(cabinet_in(alder, "B2"), 0, cherry)),
-      ]
-      statuses = tasks.map_index(2, i => racing[i].send().status())
-      expect (statuses, bo.send(Server.saw.tally()).parts, cuts_in(bo, 1)[0].stock.material) is (
-        [200, 200],
-        0,
-        :white_oak,
-      ) | ([400, 200], 3, :cherry)
-    })
+    statuses = race([
+      sam.new_call(marking(sam, [1])),
+      foreman.new_call(Server.fronts.change(cabinet_in(alder, "B2"), 0, cherry)),
+    ])
+    expect (statuses, bo.send(Server.saw.tally()).parts, cuts_in(bo, 1)[0].stock.material) is (
+      [200, 200],
+      0,
+      :white_oak,
+    ) | ([400, 200], 3, :cherry)
   })
 }

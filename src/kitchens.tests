@@ -4,6 +4,7 @@ import ./main { play }
 import ./setup
 import ./testing/accounts { invited, signed_in }
 import ./testing/actions { add_extra, marking, renaming, spoil }
+import ./testing/pages { address_of }
 import ./testing/sample_shop { Shop, cabinet_in, drawers, open_shop, part_in }
 
 test "the foreman loads the samples from the empty floor" with scenarios, test_tabs {
@@ -207,11 +208,10 @@ test "every screen fits a phone or a tablet, with the longest words that people 
 
     tab = deputy.open_tab("/")
     tab.resize(each(360, 800, 1_024), 800)
-    cabinet = "/cabinets/{cabinet_id}"
     screens = [
       "/kitchens/{alder.id}",
-      cabinet,
-      "{cabinet}?part=1",
+      "/cabinets/{cabinet_id}",
+      address_of(PartId { cabinet_id, number: 1 }),
       "/log",
       "/log/1",
       "/people",

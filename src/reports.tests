@@ -8,7 +8,7 @@ import ./saw
 import ./setup
 import ./testing/accounts { invited }
 import ./testing/actions { marking, spoil }
-import ./testing/pages { is_in_sight, sign_in_by_form }
+import ./testing/pages { address_of, is_in_sight, sign_in_by_form }
 import ./testing/sample_shop { Shop, cabinet_in, open_shop, part_in }
 
 test "reports on a part or its neighbors join one entry, for the whole set" with scenarios {
@@ -184,9 +184,9 @@ test "an owed part's form says how to report its replacement, and that starts a 
     })
 
     _ = spoil(bo, part_in(alder, "W1 Door"))
-    tab = fay.open_tab("/cabinets/{cabinet_in(alder, "W2")}?part=1")
+    tab = fay.open_tab(address_of(part_in(alder, "W2 Door")))
     expect not tab.has_text(css(".part-panel"), "the new piece")
-    address = "/cabinets/{cabinet_in(alder, "W1")}?part=1"
+    address = address_of(part_in(alder, "W1 Door"))
     tab.visit(address)
     expect tab.has_text(css(".part-panel"), advice[0])
 
@@ -207,7 +207,7 @@ test "a report that's overtaken by a recut doesn't call back the replacement"
   play(() => {
     Shop { bo, fay, sam, alder, .. } = open_shop()
     _ = spoil(fay, part_in(alder, "W1 Door"))
-    tab = bo.open_tab("/cabinets/{cabinet_in(alder, "W1")}?part=1")
+    tab = bo.open_tab(address_of(part_in(alder, "W1 Door")))
     expect tab.has_text(css(".notice"), "The saw already owes this part, in entry 1.")
     tab.click("Chipped edge")
     tab.set_network(:late_request(2s))
@@ -232,7 +232,7 @@ test "a report that was begun before a recut doesn't call back the new set after
   play(() => {
     Shop { bo, fay, sam, alder, .. } = open_shop()
     _ = spoil(fay, part_in(alder, "B2 Top drawer front"))
-    tab = bo.open_tab("/cabinets/{cabinet_in(alder, "B2")}?part=1")
+    tab = bo.open_tab(address_of(part_in(alder, "B2 Top drawer front")))
     tab.click("Chipped edge")
     tab.type("Note", "Bottom left corner")
     sam.send(marking(sam, [1]))
@@ -252,7 +252,8 @@ test "however it's interrupted, a report is only sent for the piece that it was 
   (interruption, is_recut) = (Interruption.all[each(0..Interruption.all.size)], each(true, false))
   play(() => {
     Shop { bo, fay, sam, alder, .. } = open_shop()
-    (door, address) = (part_in(alder, "W1 Door"), "/cabinets/{cabinet_in(alder, "W1")}?part=1")
+    door = part_in(alder, "W1 Door")
+    address = address_of(door)
     _ = spoil(fay, door)
     var tab = bo.open_tab(address)
     tab.click("Chipped edge")
@@ -295,7 +296,7 @@ test "however it's interrupted, a report is only sent for the piece that it was 
 test "a report is saved once, whatever the network does" with scenarios, test_tabs {
   play(() => {
     Shop { bo, alder, .. } = open_shop()
-    tab = bo.open_tab("/cabinets/{cabinet_in(alder, "W1")}?part=1")
+    tab = bo.open_tab(address_of(part_in(alder, "W1 Door")))
     tab.click("Chipped edge")
     tab.set_network(each(:lost_request(1), :lost_reply(1), :repeat(5s)))
     tab.click("Report it spoiled")
@@ -307,7 +308,7 @@ test "a report is saved once, whatever the network does" with scenarios, test_ta
 test "a slow report doesn't close the next part's form when it's saved" with scenarios, test_tabs {
   play(() => {
     Shop { bo, alder, .. } = open_shop()
-    tab = bo.open_tab("/cabinets/{cabinet_in(alder, "W1")}?part=1")
+    tab = bo.open_tab(address_of(part_in(alder, "W1 Door")))
     tab.click("Chipped edge")
     tab.set_network(:late_request(3s))
     tab.click("Report it spoiled")
@@ -325,8 +326,8 @@ test "whenever a report's answer comes, the next report is saved as it was told 
   set_time_limit(5m)
   play(() => {
     Shop { bo, alder, .. } = open_shop()
-    cabinet_id = cabinet_in(alder, "W1")
-    tab = bo.open_tab("/cabinets/{cabinet_id}?part=1")
+    door = part_in(alder, "W1 Door")
+    tab = bo.open_tab(address_of(door))
     tab.click("Chipped edge")
     tab.set_network(each(:ok, :late_request(5s), :late_reply(5s), :lost_request(2), :lost_reply(2)))
     tab.click("Report it spoiled")
@@ -340,7 +341,8 @@ test "whenever a report's answer comes, the next report is saved as it was told 
     tab.click("Report it spoiled")
     wait(30s)
 
-    saved = bo.send(Server.log.for_cabinet(cabinet_id)).reversed().flat_map(entry => entry.reports)
+    saved =
+      bo.send(Server.log.for_cabinet(door.cabinet_id)).reversed().flat_map(entry => entry.reports)
     expect saved.map(report => "{report.part_label}, {report.cause.name}: {report.note}")
       == ["W1 door, chipped: ", "{label}, wrong_size: 10 mm short"]
     expect tab.count(css(".part-panel")) == 0
@@ -356,7 +358,7 @@ test "a part that has been recut twice names the latest recut" with scenarios, t
       scenarios.wait(2h + 1m)
     }
 
-    tab = bo.open_tab("/cabinets/{cabinet_in(alder, "W1")}?part=1")
+    tab = bo.open_tab(address_of(part_in(alder, "W1 Door")))
     expect tab.has_text(css(".notice"), "Recut by Sam, 2 hours ago.")
       and tab.is_visible("Recut 2 times")
   })
@@ -372,7 +374,7 @@ test "on a phone that's offline, the word to send a report again stays until it'
   play(() => {
     Shop { bo, alder, .. } = open_shop()
     (width, height) = each((390, 844), (360, 740))
-    tab = bo.open_tab("/cabinets/{cabinet_in(alder, "W3")}?part=1")
+    tab = bo.open_tab(address_of(part_in(alder, "W3 Left door")))
     tab.resize(width, height)
     tab.set_frame_rate(4)
     tab.click("Chipped edge")
@@ -401,7 +403,7 @@ test "on a small phone, the reason why a note is refused is in sight" with scena
   set_time_limit(2m)
   play(() => {
     Shop { bo, alder, .. } = open_shop()
-    tab = bo.open_tab("/cabinets/{cabinet_in(alder, "B2")}?part=2")
+    tab = bo.open_tab(address_of(part_in(alder, "B2 Middle drawer front")))
     tab.resize(390, 664)
     tab.click("Something else")
     tab.click("Report it spoiled")
@@ -436,7 +438,7 @@ test "however a report fails, and on whatever screen, the reason is in sight"
       _ = spoil(fay, part_in(alder, "W3 Left door"), note: "Split ".repeat(50))
     }
 
-    tab = bo.open_tab("/cabinets/{cabinet_in(alder, "W3")}?part=2")
+    tab = bo.open_tab(address_of(part_in(alder, "W3 Right door")))
     tab.resize(width, height)
     tab.set_frame_rate(4)
     tab.click("Chipped edge")
@@ -479,7 +481,7 @@ test "wherever they go, and whenever, someone whose report was lost is told so"
   (width, height) = each((360, 640), (1_280, 720))
   play(() => {
     Shop { bo, alder, .. } = open_shop()
-    tab = bo.open_tab("/cabinets/{cabinet_in(alder, "W3")}?part=1")
+    tab = bo.open_tab(address_of(part_in(alder, "W3 Left door")))
     tab.resize(width, height)
     tab.set_frame_rate(4)
     tab.click("Chipped edge")
@@ -536,7 +538,7 @@ test "a report that's refused as its session ends says so, before and after sign
   set_time_limit(2m)
   play(() => {
     (Shop { foreman, alder, .. }, (cy, id)) = (open_shop(), invited("Cy"))
-    tab = cy.open_tab("/cabinets/{cabinet_in(alder, "B2")}?part=2")
+    tab = cy.open_tab(address_of(part_in(alder, "B2 Middle drawer front")))
     tab.resize(360, 640)
     tab.click("Chipped edge")
     tab.set_network(:late_request(1s))

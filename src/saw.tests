@@ -7,6 +7,7 @@ import ./reports
 import ./setup { KitchenName }
 import ./testing/accounts { invited }
 import ./testing/actions { corrected_in, cuts_in, marking, new_report_in, renaming, spoil }
+import ./testing/pages { address_of }
 import ./testing/sample_shop { Shop, cabinet_in, open_shop, part_in }
 
 fn waiting(tab: BrowserTab) -> List<Text> {
@@ -93,8 +94,9 @@ test "every screen that shows a set's reports puts each one with its own front"
     Shop { bo, sam, harbor, .. } = open_shop()
     fronts = ["W2 Right door", "W3 Door", "W1 Door", "W2 Left door"]
     for i, front in fronts { _ = spoil(bo, part_in(harbor, front), note: "note {i}") }
-    cabinet = "/cabinets/{cabinet_in(harbor, "W2")}"
-    tab = sam.open_tab(each("/saw", "/booth", "/log/1", cabinet, "{cabinet}?part=1"))
+    (cabinet, panel) =
+      ("/cabinets/{cabinet_in(harbor, "W2")}", address_of(part_in(harbor, "W2 Left door")))
+    tab = sam.open_tab(each("/saw", "/booth", "/log/1", cabinet, panel))
     lines = tab.texts(css(":is(.why, .reports) li")).map(line => line.lower_ascii())
     expect lines.size == fronts.size
     for i, line in lines {

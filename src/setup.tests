@@ -5,7 +5,7 @@ import ../share/parts { PartId }
 import ./kitchens
 import ./main { play }
 import ./testing/accounts { invited, signed_in }
-import ./testing/actions { marking, rename, renaming, spoil }
+import ./testing/actions { marking, race, rename, renaming, spoil }
 import ./testing/old_data { play_on_old_data, twin_ids }
 import ./testing/pages { field_error }
 import ./testing/sample_shop { Shop, drawers, open_shop, walnut }
@@ -185,13 +185,11 @@ test "both forms say at the name field that it's taken" with scenarios, test_tab
 test "of two kitchens that take one name at the same moment, just one gets it" with scenarios {
   play(() => {
     (shop, (deputy, _)) = (open_shop(), invited("Dee", :foreman))
-    simulate(only: [], () => {
-      racing = [
-        shop.foreman.new_call(Server.setup.add_kitchen("Elm Road", walnut)),
-        deputy.new_call(renaming(shop.mill.id, shop.mill.name, "elm road")),
-      ]
-      expect tasks.map_index(2, i => racing[i].send().status()).sorted() == [200, 400]
-    })
+    statuses = race([
+      shop.foreman.new_call(Server.setup.add_kitchen("Elm Road", walnut)),
+      deputy.new_call(renaming(shop.mill.id, shop.mill.name, "elm road")),
+    ])
+    expect statuses.sorted() == [200, 400]
   })
 }
 

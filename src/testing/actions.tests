@@ -1,7 +1,8 @@
 // What people do and read in a scene, by calling the server with no page. A helper whose name ends
 // in "ing" only makes the call, which a client can then send or race.
 import calls { Edit, Seen }
-import server/scenarios { TestClient }
+import tasks
+import server/scenarios { Call, TestClient }
 import ../../share/causes { Cause }
 import ../../share/materials { Material }
 import ../../share/measures { Measures, Thickness }
@@ -30,7 +31,16 @@ pub fn cuts_in(reader: TestClient, number: Int) -> List<Cut> {
 
 // ## Reporting and recutting
 
-// Reports a part that has been recut this many times.
+// The call that reports a part that has been recut this many times.
+pub fn reporting(
+  part_id: PartId,
+  cause: Cause = :chipped,
+  note: Str = "",
+  times_recut: Int = 0,
+) -> calls.ExportCall<Receipt> {
+  Server.reports.add(Seen.of(Piece { part_id, times_recut }), cause, note)
+}
+
 pub fn spoil(
   hand: TestClient,
   part_id: PartId,
@@ -38,7 +48,7 @@ pub fn spoil(
   note: Str = "",
   times_recut: Int = 0,
 ) -> Receipt {
-  hand.send(Server.reports.add(Seen.of(Piece { part_id, times_recut }), cause, note))
+  hand.send(reporting(part_id, cause, note, times_recut))
 }
 
 // The call that marks these entries as they are now, after a question that listed these reports.
@@ -98,4 +108,12 @@ pub fn renaming(id: Str, was: KitchenName, name: KitchenName) -> calls.ExportCal
 pub fn rename(foreman: TestClient, id: Str, name: KitchenName) {
   was = foreman.send(Server.kitchens.one(id)).name
   _ = foreman.send(renaming(id, was, name))
+}
+
+// ## At the same moment
+
+// Sends these calls at once, and returns each one's status. The test runs many times, with the
+// server's tasks in a different order each time.
+pub fn race(racing: [Call]) -> List<Int> {
+  simulate(only: [], () => tasks.map_index(racing.size, i => racing[i].send().status()))
 }
