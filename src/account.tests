@@ -1,8 +1,9 @@
-import test_tabs { open_tab }
+import test_tabs { css, open_tab }
 import server/scenarios { Reply, anonymous, checkpoint }
 import ./main { play }
-import ./testing/accounts { email_of, invited, mailed_code }
+import ./testing/accounts { email_of, invited, mailed_code, signed_in }
 import ./testing/pages { sign_in_by_form }
+import ./people
 
 fn post_join(name: Str, code: Text?) -> Reply {
   anonymous().post_call(Server.account.join(name, email_of(name), "a-password", code))
@@ -30,5 +31,22 @@ test "nobody joins without the code that was mailed to their address" with scena
     refusal = if anyone_may_join { "That code is wrong" } else { "You need an invitation" }
     expect post_join("bo", code).contains(refusal)
     expect anonymous().send(Server.account.sign_in("bo@example.com", "a-password")) fails _
+  })
+}
+
+test "a visitor is told to ask for an invitation, and can't join without one"
+    with scenarios, test_tabs {
+  play(() => {
+    foreman = signed_in("foreman")
+    (before, tab) = (foreman.send(Server.people.list()), open_tab("/saw"))
+    expect tab.is_visible("New to the shop? Ask the foreman to invite you.")
+    expect tab.texts(css("main :is(button, a)")) == ["Sign in", "Forgot your password?"]
+
+    joining = Server.account.join("Ann", email_of("ann"), "a-password", each(none, some("123456")))
+    expect anonymous().send(joining) fails e
+      and e.kind is :forbidden
+      and e.message == "You need an invitation to join."
+    expect anonymous().send(Server.account.sign_in(email_of("ann"), "a-password")) fails _
+    expect foreman.send(Server.people.list()) == before
   })
 }

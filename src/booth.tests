@@ -180,3 +180,47 @@ test "a report that's made and withdrawn doesn't clear a door that was recut in 
     expect tab.count(css(".cleared")) == 0
   })
 }
+
+test "a released front is compared with when it was reported, and then with its last recut"
+    with scenarios, test_tabs {
+  play(() => {
+    Shop { foreman, bo, fay, sam, alder, .. } = open_shop()
+    door = part_in(alder, "W3 Left door")
+    sam.send(marking(sam, [spoil(bo, door).number]))
+    expect change_to(foreman, door.cabinet_id, :walnut)
+    _ = spoil(bo, door, times_recut: 1)
+    expect change_to(foreman, door.cabinet_id, :cherry)
+    _ = bo.send(Server.reports.withdraw(2, 0))
+
+    tab = fay.open_tab("/booth")
+    cherry_door = "716 × 446, Cherry veneer, 19 mm"
+    expect to_check(tab)
+      == ["Alder Street: W3 left door Reported at {walnut_door} Now {cherry_door}"]
+    expect tab.has_text(css(".to-check li"), "Report withdrawn") and tab.count(css(".cleared")) == 0
+
+    expect change_to(foreman, door.cabinet_id, :walnut)
+    wait(15s)
+    expect to_check(tab) == ["Alder Street: W3 left door Recut at {oak_door} Now {walnut_door}"]
+    expect tab.has_text(css(".to-check li"), "Report withdrawn") and tab.count(css(".cleared")) == 0
+  })
+}
+
+test "a recut set that has all changed is one row to check, in its order"
+    with scenarios, test_tabs {
+  play(() => {
+    Shop { foreman, bo, fay, sam, alder, .. } = open_shop()
+    sam.send(marking(sam, [spoil(bo, part_in(alder, "B2 Middle drawer front")).number]))
+    expect change_to(foreman, cabinet_in(alder, "B2"), :cherry, 22)
+
+    tab = fay.open_tab("/booth")
+    expect to_check(tab)
+      == [("top", 176), ("middle", 248), ("bottom", 284)].map(((place, length)) => {
+        "Alder Street: B2 {place} drawer front Recut at {length} × 596, White oak veneer, 19 mm Now {length} × 596, Cherry veneer, 22 mm"
+      })
+
+    expect tab.count(css(".to-check li")) == 1
+    expect tab.texts(css(".scrap")) == ["Scrap the old fronts, even those that look fine."]
+    expect tab.count(css(".cleared")) == 0 and not tab.is_visible("Spray away")
+    expect fay.send(Server.saw.tally()).parts == 0
+  })
+}

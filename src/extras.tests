@@ -1,5 +1,6 @@
 import tasks
 import test_tabs { BrowserTab, css, wait }
+import extra/data_table { Query }
 import server/scenarios { TestClient }
 import ./grain_sets
 import ./kitchens
@@ -11,6 +12,7 @@ import ./testing/accounts { invited }
 import ./testing/actions { add_extra, correct, marking, plate_of, race, reporting, spoil }
 import ./testing/pages { address_of, check_wrong_sizes, field_error }
 import ./testing/sample_shop { Shop, cabinet_in, oak_filler, open_shop, part_in, sized }
+import ./log
 
 fn extras_in(reader: TestClient, cabinet_id: Str) -> List<Text> {
   all = plate_of(reader, cabinet_id).parts
@@ -216,6 +218,31 @@ test "a filler is matched with two doors on the kitchen's screen, and is recut w
     wait(15s)
     expect tab.has_text(css(".cleared li"), "W4 left door, W4 right door, and W4 filler")
       and tab.is_visible("Scrap the old fronts, even those that look fine.")
+  })
+}
+
+test "an extra is named in small letters everywhere but on its own panel"
+    with scenarios, test_tabs {
+  play(() => {
+    Shop { foreman, bo, fay, sam, alder, .. } = open_shop()
+    (extra, label) =
+      (add_extra(foreman, cabinet_in(alder, "W4"), "ÉTAGÈRE Front"), "W4 étagère front")
+    _ = spoil(bo, extra)
+    expect sam.open_tab("/saw").texts(css(".cuts li")) == ["716 × 60 {label}"]
+    tab = fay.open_tab("/booth")
+    expect tab.texts(css(".held-fronts b")) == [label]
+    expect bo.send(Server.log.page(Query {})).rows.map(row => row.parts) == [label]
+    expect foreman.send(Server.extras.remove(extra)) fails e
+      and e.message == "{label} is in the log, so it has to be kept."
+    expect foreman.send(Server.grain_sets.add([part_in(alder, "W4 Left door"), extra])) fails e
+      and e.message.starts_with("{label} is waiting to be recut alone")
+
+    sam.send(marking(sam, [1]))
+    correct(foreman, extra, sized(700, 60, :white_oak, 19))
+    wait(15s)
+    expect tab.texts(css(".to-check b")) == ["Alder Street: {label}"]
+    tab.visit(address_of(extra))
+    expect tab.texts(css(".part-panel h2")) == ["ÉTAGÈRE Front"]
   })
 }
 

@@ -196,6 +196,39 @@ test "the advice names each front that has an open report once, and no other" wi
   })
 }
 
+test "the advice names the spoiled fronts in the set's order" with scenarios {
+  play(() => {
+    Shop { foreman, bo, alder, .. } = open_shop()
+    for place in ["Bottom", "Top", "Middle"] {
+      _ = spoil(bo, part_in(alder, "B2 {place} drawer front"))
+    }
+
+    spoiled = "B2 top drawer front, B2 middle drawer front, and B2 bottom drawer front"
+    expect change_to(foreman, cabinet_in(alder, "B2"), :mdf) fails e
+      and e.message.ends_with(advice(1, spoiled))
+  })
+}
+
+test "each owed set that's in the way gets a refusal of its own" with scenarios {
+  play(() => {
+    Shop { foreman, bo, harbor, .. } = open_shop()
+    b1 = cabinet_in(harbor, "B1")
+    for label in ["B2 Middle drawer front", "B3 False front"] {
+      _ = spoil(bo, part_in(harbor, label))
+    }
+
+    expect change_to(foreman, b1, :cherry) fails e
+      and e.message.starts_with("B1 top drawer front")
+      and e.message.ends_with(advice(2, "B3 false front"))
+
+    _ = foreman.send(Server.reports.withdraw(2, 0))
+    foreman.send(Server.grain_sets.remove(harbor.sets[0].id))
+    expect change_to(foreman, b1, :cherry) fails e
+      and e.message.starts_with("B1 middle drawer front")
+      and e.message.ends_with(advice(1, "B2 middle drawer front"))
+  })
+}
+
 fn fronts_of(reader: TestClient, kitchen_id: Str) -> List<(Text, PartView)> {
   reader.send(Server.kitchens.one(kitchen_id)).cabinets.flat_map(cabinet => {
     cabinet.fronts.map(front => (parts.label(cabinet.code, front.part.name), copy front))

@@ -1,4 +1,4 @@
-import test_tabs { becomes_true, css, wait }
+import test_tabs { BrowserTab, becomes_true, css, open_tab, wait }
 import server/scenarios { kill }
 import ./grain_sets
 import ./log
@@ -530,6 +530,40 @@ test "the warning names each part that wasn't sent, until that part's report is 
     tab.click("Report it spoiled")
     expect tab.is_visible(send_again.replace("left", "right"))
     expect bo.send(Server.log.one(1)).reports.size == 1 and bo.send(Server.saw.tally()).parts == 1
+  })
+}
+
+fn sign_out(tab: BrowserTab) {
+  tab.click("Account")
+  tab.click("Sign out")
+}
+
+test "on a shared tablet, the warning is only for the person whose report was lost"
+    with scenarios, test_tabs {
+  set_time_limit(2m)
+  play(() => {
+    Shop { foreman, alder, .. } = open_shop()
+    tab = open_tab(address_of(part_in(alder, "W3 Left door")))
+    sign_in_by_form(tab, "Bo", "a-password")
+    tab.click("Chipped edge")
+    tab.set_network(:offline)
+    tab.click("Report it spoiled")
+    wait(35s)
+    tab.click("Close")
+    tab.set_network(:ok)
+    wait(15s)
+    expect tab.is_visible(send_again)
+    tab.set_printing(true)
+    expect not tab.is_visible(send_again)
+    tab.set_printing(false)
+
+    sign_out(tab)
+    expect tab.is_visible("Sign in") and not tab.is_visible(send_again)
+    sign_in_by_form(tab, "Fay", "a-password")
+    expect tab.is_visible("Spray away") and not tab.is_visible(send_again)
+    sign_out(tab)
+    sign_in_by_form(tab, "Bo", "a-password")
+    expect tab.is_visible(send_again) and foreman.send(Server.saw.tally()).parts == 0
   })
 }
 
