@@ -59,4 +59,3 @@ hgroup, .list li > div, .delivered a, .ticket .job, .hold h2, .entry .row small,
 .sign-in-again[open] { display: grid; gap: 1rem }
 .sign-in-again > .row { order: -1 }
 .sign-in-again::backdrop { background: var(--background) }
-fieldset[name=code] { display: contents }

@@ -1,13 +1,9 @@
 import test_tabs { css, open_tab }
-import server/scenarios { Reply, anonymous, checkpoint }
+import server/scenarios { anonymous }
 import ./main { play }
-import ./testing/accounts { email_of, invited, mailed_code, signed_in }
-import ./testing/pages { sign_in_by_form }
 import ./people
-
-fn post_join(name: Str, code: Text?) -> Reply {
-  anonymous().post_call(Server.account.join(name, email_of(name), "a-password", code))
-}
+import ./testing/accounts { email_of, invited, signed_in }
+import ./testing/pages { sign_in_by_form }
 
 test "signing in takes the right password, which its owner can change" with scenarios, test_tabs {
   play(() => {
@@ -23,17 +19,6 @@ test "signing in takes the right password, which its owner can change" with scen
   })
 }
 
-test "nobody joins without the code that was mailed to their address" with scenarios {
-  play(() => {
-    since = checkpoint()
-    _ = post_join("ann", none)
-    code = if anyone_may_join { mailed_code("ann", since) } else { "" }
-    refusal = if anyone_may_join { "That code is wrong" } else { "You need an invitation" }
-    expect post_join("bo", code).contains(refusal)
-    expect anonymous().send(Server.account.sign_in("bo@example.com", "a-password")) fails _
-  })
-}
-
 test "a visitor is told to ask for an invitation, and can't join without one"
     with scenarios, test_tabs {
   play(() => {
@@ -46,6 +31,8 @@ test "a visitor is told to ask for an invitation, and can't join without one"
     expect anonymous().send(joining) fails e
       and e.kind is :forbidden
       and e.message == "You need an invitation to join."
+    as_json = `{"name": "Ann", "email": "ann@example.com", "password": "a-password"}`
+    expect anonymous().post("/_calls/account/join", as_json).status() == 403
     expect anonymous().send(Server.account.sign_in(email_of("ann"), "a-password")) fails _
     expect foreman.send(Server.people.list()) == before
   })
