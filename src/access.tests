@@ -61,8 +61,7 @@ test "only the foreman can tell what someone's email address is" with scenarios 
   })
 }
 
-// This is called for each of two users, on one server. If the test can't make an export work, it
-// prints a line to add here, and a release waits for that.
+// This is called for each of two users, on one server.
 fn set_up_users(name: Str) -> Customer {
   ((user, _), (signed_out, _), foreman) =
     (invited(name), invited("old-{name}"), signed_in("foreman"))

@@ -8,7 +8,7 @@ import ./testing/sample_shop { cabinet_in, open_shop, part_in }  // so that stet
 // Starts the server and runs a scene.
 pub fn play(scene: fn()) { scenarios.run(main, settings: scene_settings(), scene) }
 
-// Put any settings that the server needs here, as in "LIMIT=5".
+// These add the foreman, Flo, and send mail to a fake relay.
 pub fn scene_settings() -> List<Text> {
   [
     "ADMIN_EMAIL=foreman@example.com",

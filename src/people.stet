@@ -1,8 +1,8 @@
 // What the foreman does to other people's accounts. Foremen can demote or disable each other, but
 // nobody can change their own account, so a foreman is always left.
 //
-// Nothing here sets a password or an address, since whoever can do that can sign in as anyone, and
-// read what's private to them. People choose their own passwords, by a link that's mailed to them.
+// Nothing here sets a password or an address, since whoever can do that can sign in as anyone.
+// People choose their own passwords, by a link that's mailed to them.
 import settings
 import server/backend { After, Staff, Tx }
 import server/members

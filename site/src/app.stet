@@ -1,5 +1,4 @@
-// The page. Each screen is a view with an address. To add one, write it in a file of its own and
-// import that file here.
+// The page. Each screen is a view with an address, and is only served if its file is imported here.
 import calls { CallError }
 import router
 import site
@@ -17,7 +16,6 @@ import ./reset_screens
 import ./saw_screen
 import ./sign_in { SignInForm }
 
-// The page's settings, which an ordinary app leaves as they are.
 const config = site.Config {}
 
 // Everyone starts at the screen that they work from.

@@ -9,7 +9,7 @@ import ../roles { Role }
 
 pub fn email_of(name: Str) -> Text { "{name.lower_ascii()}@example.com" }
 
-// The settings in `play` add a foreman, who is `signed_in("foreman")`.
+// The first foreman is `signed_in("foreman")`.
 pub fn signed_in(name: Str) -> TestClient {
   signing_in = Server.account.sign_in(email_of(name), "a-password")
   as_user(name).with_login(anonymous().post_call(signing_in))
