@@ -59,5 +59,18 @@ pub fn Part.is_front(self) -> Bool {
 
 pub fn Part.is_extra(self) -> Bool { @kind is :extra | :sprayed_extra }
 
-// What a part is called across the shop, as in "B2 top drawer front".
+// What a part is called across the shop, as in "B2 top drawer front". The server gets a saved
+// part's from `access.part_label`, and the page gets a kitchen's from part_labels.stet.
 pub fn label(cabinet_code: Str, name: Str) -> Text { "{cabinet_code} {unicode.lower(name)}" }
+
+// A part as an entry of the log shows it.
+pub data EntryPart {
+  key id: PartId,
+  cabinet_code: Text,
+  name: Text,
+  size: CutSize,
+  corrected_from: Cut?,  // what it was when the entry began, if it's owed at something else now
+  is_spoiled: Bool,      // If not, it's called back with its set.
+}
+
+pub fn EntryPart.label(self) -> Text { label(@cabinet_code, @name) }

@@ -48,6 +48,10 @@ pub fn part(db: State, id: PartId) -> Part {
   db.part(id) else fail calls.not_found("That cabinet has no such part.")
 }
 
+pub fn part_label(db: State, id: PartId) -> Text {
+  parts.label(cabinet(db, id.cabinet_id).code, part(db, id).name)
+}
+
 pub fn entry(db: State, number: Int) -> Entry {
   db.entries.get(number) else fail calls.not_found("There's no entry {number} in the log.")
 }

@@ -1,10 +1,10 @@
 // What the finisher needs to know before spraying a front.
 import server/backend { Now, User }
 import ../share/materials { Finish }
-import ../share/parts { Cut, PartId }
+import ../share/parts { Cut, EntryPart, PartId }
 import ./access
 import ./entry { Entry }
-import ./entry_view { EntryPart, EntryView }
+import ./entry_view { EntryView }
 import ./kitchens { CabinetView }
 import ./sound
 import ./state { State }
@@ -164,8 +164,7 @@ fn change_in(db: State, entry: Entry, part: EntryPart) -> ChangedFront? {
   }
 
   if was == now { return none }
-  label = parts.label(part.cabinet_code, part.name)
-  ChangedFront { id: part.id, label, was, was_recut, now }
+  ChangedFront { id: part.id, label: part.label(), was, was_recut, now }
 }
 
 fn cut_to_match(db: State, entry: Entry, id: PartId) -> Cut {

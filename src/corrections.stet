@@ -43,17 +43,16 @@ export mutation add(
   access.permit(tx.role, :set_up_kitchens)
   var cabinet = access.cabinet(db, id.cabinet_id)
   (part, cut) = (access.part(db, id), entered.cut())
-  label = parts.label(cabinet.code, part.name)
   if times_corrected != cabinet.times_corrected(id.number) {
     fail calls.invalid(
-      "{label} has been corrected since you opened this form, so nothing was saved. Cancel, check its size, and open the form again."
+      "{access.part_label(db, id)} has been corrected since you opened this form, so nothing was saved. Cancel, check its size, and open the form again."
     )
   }
 
   if cut == part.cut() { return false }
   if cut.stock != part.stock and db.set_of(id) is not none {
     fail calls.invalid(
-      "{label} is in a grain-matched set, so its sheet can't change. Undo the set first."
+      "{access.part_label(db, id)} is in a grain-matched set, so its sheet can't change. Undo the set first."
     )
   }
 

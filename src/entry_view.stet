@@ -4,7 +4,7 @@ part proofs/entry_view
 import server/backend { User }
 import ../share/causes { Cause }
 import ../share/materials { Stock }
-import ../share/parts { Cut, CutSize, PartId }
+import ../share/parts { Cut, EntryPart, PartId }
 import ./access
 import ./account
 import ./entry { Entry, Report, Signature, Status }
@@ -13,15 +13,6 @@ import ./state { State }
 
 // Who did something, and when.
 pub data Act { by: Text, at: Moment }
-
-pub data EntryPart {
-  key id: PartId,
-  cabinet_code: Text,
-  name: Text,
-  size: CutSize,
-  corrected_from: Cut?,  // what it was when the entry began, if it's owed at something else now
-  is_spoiled: Bool,      // If not, it's called back with its set.
-}
 
 pub data ReportView {
   key position: Int,
@@ -139,10 +130,9 @@ fn report_views(db: State, user: User, entry: Entry) -> List<ReportView> {
 
 fn report_view(db: State, user: User, entry: Entry, position: Int) -> ReportView {
   report = entry.reports[position]
-  (cabinet, part) = (access.cabinet(db, report.part_id.cabinet_id), access.part(db, report.part_id))
   ReportView {
     position,
-    part_label: parts.label(cabinet.code, part.name),
+    part_label: access.part_label(db, report.part_id),
     cause: report.cause,
     note: report.note,
     made: act(db, report.made),

@@ -91,18 +91,16 @@ export mutation remove(edit db: State, edit tx: Tx, id: PartId) {
 
   access.permit(tx.role, :set_up_kitchens)
   var cabinet = access.cabinet(db, id.cabinet_id)
-  part = access.part(db, id)
-  label = parts.label(cabinet.code, part.name)
-  if not part.is_extra() {
-    fail calls.invalid("{label} isn't an extra, so it can't be removed.")
+  if not access.part(db, id).is_extra() {
+    fail calls.invalid("{access.part_label(db, id)} isn't an extra, so it can't be removed.")
   }
 
   if db.is_in_an_entry(id) {
-    fail calls.invalid("{label} is in the log, so it has to be kept.")
+    fail calls.invalid("{access.part_label(db, id)} is in the log, so it has to be kept.")
   }
 
   if db.set_of(id) is not none {
-    fail calls.invalid("{label} is in a grain-matched set. Undo the set first.")
+    fail calls.invalid("{access.part_label(db, id)} is in a grain-matched set. Undo the set first.")
   }
 
   cabinet.removed.push(id.number)

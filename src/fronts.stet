@@ -70,7 +70,7 @@ export mutation change(
 
   access.permit(tx.role, :set_up_kitchens)
   was = access.cabinet(db, cabinet_id)
-  check_form_is_current(was, corrections_seen)
+  check_form_is_current(db, cabinet_id, was, corrections_seen)
 
   for number in 1..=was.parts.size {
     invariant every earlier in 1..number {
@@ -117,7 +117,7 @@ fn with_fronts_on(was: Cabinet, chosen: Sheet, made: Signature) -> Cabinet {
   cabinet
 }
 
-fn check_form_is_current(cabinet: Cabinet, corrections_seen: Int) {
+fn check_form_is_current(db: State, cabinet_id: Str, cabinet: Cabinet, corrections_seen: Int) {
   claim succeeds == is_current(cabinet, corrections_seen)
 
   if not 0 <= corrections_seen <= cabinet.corrections.size {
@@ -126,7 +126,7 @@ fn check_form_is_current(cabinet: Cabinet, corrections_seen: Int) {
 
   for missed in cabinet.corrections[corrections_seen..] {
     if not cabinet.has_front(missed.number) { continue }
-    label = parts.label(cabinet.code, cabinet.parts[missed.number - 1].name)
+    label = access.part_label(db, PartId { cabinet_id, number: missed.number })
     fail calls.invalid(
       "{label} has been corrected since you opened this form, so nothing was saved. Cancel, check the fronts, and open the form again."
     )
@@ -147,17 +147,13 @@ fn check_set_can_follow(db: State, id: PartId, material: Material) {
   }
 
   advice = if db.owed_entry(id) is some((number, owed)) {
-    spoiled = owed.part_ids.filter(it => owed.has_spoiled(it)).map(it => label_of(db, it))
+    spoiled = owed.part_ids.filter(it => owed.has_spoiled(it)).map(it => access.part_label(db, it))
     "Withdraw the reports in entry {number}, undo the set, and change the fronts. Then rematch any that still belong together, and after that report {in_words(spoiled)} again."
   } else {
     "Undo the set first."
   }
 
-  fail calls.invalid("{label_of(db, id)} {obstacle}, so nothing was saved. {advice}")
-}
-
-fn label_of(db: State, id: PartId) -> Text {
-  parts.label(access.cabinet(db, id.cabinet_id).code, access.part(db, id).name)
+  fail calls.invalid("{access.part_label(db, id)} {obstacle}, so nothing was saved. {advice}")
 }
 
 fn in_words(labels: [Text]) -> Text {

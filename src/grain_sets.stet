@@ -58,18 +58,21 @@ fn check_can_match(db: State, kitchen_id: Str, stock: Stock, id: PartId) {
       and db.set_of(id) is none)
 
   (cabinet, part) = (access.cabinet(db, id.cabinet_id), access.part(db, id))
-  label = parts.label(cabinet.code, part.name)
-  if cabinet.kitchen_id != kitchen_id { fail calls.invalid("{label} is in another kitchen.") }
-  if not part.is_front() {
-    fail calls.invalid("{label} isn't a door or a drawer front.")
+  obstacle = if cabinet.kitchen_id != kitchen_id {
+    "is in another kitchen"
+  } else if not part.is_front() {
+    "isn't a door or a drawer front"
+  } else if not part.stock.material.has_grain {
+    "has no grain to match"
+  } else if part.stock != stock {
+    "is cut from another kind of sheet"
+  } else if db.set_of(id) is not none {
+    "is already in a set"
+  } else {
+    return
   }
 
-  if not part.stock.material.has_grain { fail calls.invalid("{label} has no grain to match.") }
-  if part.stock != stock {
-    fail calls.invalid("{label} is cut from another kind of sheet.")
-  }
-
-  if db.set_of(id) is not none { fail calls.invalid("{label} is already in a set.") }
+  fail calls.invalid("{access.part_label(db, id)} {obstacle}.")
 }
 
 // Otherwise the sawyer would have an entry for something other than the whole set.
@@ -84,9 +87,8 @@ fn check_none_owed(db: State, part_ids: [PartId]) {
 
   for id in part_ids {
     (number, _) = db.owed_entry(id) else continue
-    label = parts.label(access.cabinet(db, id.cabinet_id).code, access.part(db, id).name)
     fail calls.invalid(
-      "{label} is waiting to be recut alone, in entry {number}. To recut these fronts together, withdraw its reports, make the set, and report it again."
+      "{access.part_label(db, id)} is waiting to be recut alone, in entry {number}. To recut these fronts together, withdraw its reports, make the set, and report it again."
     )
   }
 }

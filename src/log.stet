@@ -4,7 +4,6 @@ import text_search
 import extra/data_table { Query, ServerPage }
 import server/backend { Now, User }
 import ../share/causes { Cause }
-import ../share/parts
 import ./access
 import ./entry { Status }
 import ./entry_view { EntryView }
@@ -65,7 +64,7 @@ fn mentions(entry: EntryView, words: [Text]) -> Bool {
   row = row_of(entry)
   cells =
     "Entry {row.number} {row.status.label} {row.kitchen} {row.parts} {row.causes} {row.authors}"
-  labels = entry.parts.map(part => parts.label(part.cabinet_code, part.name))
+  labels = entry.parts.map(part => part.label())
   reports = entry.reports.map(report => "{report.cause.label} {report.note} {report.made.by}")
   text = "{cells} {labels.join(" ")} {reports.join(" ")}"
   words.all(word => text_search.contains(text, word))

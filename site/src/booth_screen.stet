@@ -1,11 +1,12 @@
 // The finisher's screen: the fronts that aren't worth spraying, and those that are again.
 import locale
 import widgets/relative_time { RelativeTime }
+import ../../share/parts { EntryPart }
 import ../../src/booth { Check, Hold }
-import ../../src/entry_view { EntryPart, EntryView }
+import ../../src/entry_view { EntryView }
 import ../../src/kitchens { SetView }
 import ./drawing/elevation { Elevation }
-import ./entry_card { ReportList, label_of }
+import ./entry_card { ReportList }
 import ./layout { Empty, Shell }
 
 view BoothScreen() at "/booth" in Shell {
@@ -79,7 +80,7 @@ view HoldCard(hold: Hold) {
       <ul class="held-fronts">
         for part in @entry.parts {
           <li class={if part.is_spoiled { "spoiled" } else { "called_back" }}>
-            <b>{label_of(part)}</b>
+            <b>{part.label()}</b>
             <small>
               "{part.size.label()} · {if part.is_spoiled { "Spoiled" } else { "Looks fine, but don't spray" }}"
             </small>
@@ -115,7 +116,7 @@ view CheckRow(check: Check) {
 view ClearedRow(entry: EntryView) {
   <li>
     <div>
-      "{entry.kitchen}: {locale.list(entry.parts.map(label_of))}"
+      "{entry.kitchen}: {locale.list(entry.parts.map(part => part.label()))}"
       <HowItClosed entry={entry}/>
     </div>
     if entry.status is :recut {

@@ -1,7 +1,6 @@
 // One cabinet, drawn as a plate in a workshop manual.
 import icons { Icon }
 import extra/zoomable { Zoomable }
-import ../../share/parts
 import ../../src/account
 import ../../src/kitchens { CabinetPlate }
 import ../../src/log
@@ -75,10 +74,8 @@ view CabinetScreen(id: Text, edit part: Int? = none) at "/cabinets/{id}" in Shel
         <PartPanel
           key={shown.id}
           shown={shown}
-          label={parts.label(@cabinet.code, shown.part.name)}
-          kitchen={@plate.kitchen}
+          plate={@plate}
           entries={@entries}
-          corrections={@plate.corrections.filter(it => it.number == shown.id.number)}
           may_change={@me.may_set_up}
           on.close={@part = none}
         />

@@ -2,12 +2,10 @@
 import widgets/dialog
 import widgets/relative_time { RelativeTime }
 import widgets/toasts
-import ../../share/parts { Cut }
+import ../../share/parts { Cut, EntryPart }
 import ../../src/entry { Status }
-import ../../src/entry_view { Act, EntryPart, EntryView, ReportView }
+import ../../src/entry_view { Act, EntryView, ReportView }
 import ../../src/reports
-
-pub fn label_of(part: EntryPart) -> Text { parts.label(part.cabinet_code, part.name) }
 
 pub fn cut_of(entry: EntryView, part: EntryPart) -> Cut {
   Cut { size: part.size, stock: entry.stock }
@@ -28,7 +26,7 @@ pub view EntryCard(entry: EntryView) {
       for part in entry.parts {
         <li>
           <div>
-            <a href="/cabinets/{part.id.cabinet_id}?part={part.id.number}">{label_of(part)}</a>
+            <a href="/cabinets/{part.id.cabinet_id}?part={part.id.number}">{part.label()}</a>
             <p class="cut muted">{cut_of(entry, part).label()}</p>
           </div>
           if entry.status is not :released {

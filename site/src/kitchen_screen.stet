@@ -13,7 +13,7 @@ import ./drawing/front_face { Legend }
 import ./kitchen_forms { NewCabinetDialog, RenameDialog }
 import ./layout { Empty, Shell }
 import ./matching { FrontPicker, MatchingBar }
-import ./part_panel { front_label }
+import ./part_labels { front_label }
 
 view KitchenScreen(id: Text) at "/kitchens/{id}" in Shell {
   live me = await Server.account.me()

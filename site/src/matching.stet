@@ -3,7 +3,7 @@ import ../../share/parts { PartId }
 import ../../src/grain_sets
 import ../../src/kitchens { KitchenView }
 import ./drawing/elevation { FrontPlace, Thread }
-import ./part_panel { front_label }
+import ./part_labels { front_label }
 
 pub view MatchingBar(picked: List<PartId>, kitchen: KitchenView, on.close) {
   <form

@@ -6,30 +6,29 @@ import notices { Notice, Notices }
 import widgets/dialog
 import widgets/toasts
 import ../../share/causes { Cause }
-import ../../share/parts
 import ../../share/parts { PartId }
 import ../../src/entry_view { EntryView }
 import ../../src/extras
-import ../../src/kitchens { CorrectionView, KitchenView, PartView }
+import ../../src/kitchens { CabinetPlate, CorrectionView, KitchenView, PartView }
 import ../../src/reports { Note, Piece, Receipt }
 import ./entry_card { ByWhom, ReportList }
 import ./part_forms { CorrectionDialog }
+import ./part_labels { front_label }
 import ./parts_key { ConditionBadge }
 import ./unsent { UnsentWarning }
 
-// `entries` are the cabinet's, with the newest first, and `corrections` are the part's.
+// `entries` are the cabinet's, with the newest first.
 pub view PartPanel(
   shown: PartView,
-  label: Str,
-  kitchen: KitchenView,
+  plate: CabinetPlate,
   entries: [EntryView],
-  corrections: [CorrectionView],
   may_change: Bool,
   on.close,
 ) {
   var is_correcting = false
   live own = entries.filter(entry => entry.parts.any(part => part.id == shown.id))
-  live neighbors = neighbors_of(shown.id, kitchen)
+  live neighbors = neighbors_of(shown.id, plate.kitchen)
+  live corrections = plate.corrections.filter(it => it.number == shown.id.number)
 
   fn remove() {
     id = shown.id
@@ -69,7 +68,7 @@ pub view PartPanel(
           }
         </div>
       }
-      if not corrections.is_empty() { <CorrectionList corrections={corrections}/> }
+      if not @corrections.is_empty() { <CorrectionList corrections={@corrections}/> }
       if @own.first_where(entry => entry.status is :owed) is some(owed) {
         <p class="notice">
           "The saw already owes this part, in entry {owed.number}. Another report won't get it cut twice."
@@ -88,14 +87,18 @@ pub view PartPanel(
           </p>
         }
       }
-      <ReportForm shown={shown} label="{kitchen.name} {label}" on.sent={on.close()}/>
+      <ReportForm
+        shown={shown}
+        full_label={part_labels.full_label(plate, shown)}
+        on.sent={on.close()}
+      />
     </div>
     <Messages/>
   </section>
   if @is_correcting {
     <CorrectionDialog
       shown={shown}
-      times_corrected={corrections.size}
+      times_corrected={@corrections.size}
       on.close={@is_correcting = false}
     />
   }
@@ -155,11 +158,6 @@ fn neighbors_of(id: PartId, kitchen: KitchenView) -> List<Text> {
   set.part_ids.filter(other => other != id).map(other => front_label(kitchen, other))
 }
 
-pub fn front_label(kitchen: KitchenView, id: PartId) -> Text {
-  cabinet = kitchen.cabinets.first_where(it => it.id == id.cabinet_id) else return ""
-  parts.label(cabinet.code, cabinet.fronts.first_where(it => it.id == id)?.part.name else "")
-}
-
 fn piece_of(shown: PartView) -> Piece {
   Piece { part_id: shown.id, times_recut: shown.times_recut }
 }
@@ -168,7 +166,7 @@ fn piece_of(shown: PartView) -> Piece {
 // outage.
 const patience = 32s
 
-view ReportForm(shown: PartView, label: Str, on.sent) {
+view ReportForm(shown: PartView, full_label: Str, on.sent) {
   live decision = calls.deciding_on(piece_of(shown))
 
   // The decision stops a report if its part is recut while the form is open. After a reload or
@@ -182,11 +180,11 @@ view ReportForm(shown: PartView, label: Str, on.sent) {
       () => await Server.reports.add(@decision.seen, cause, note),
     ) catch error {
       if error.kind is not :unreachable | :uncertain { fail error }
-      unsent.warn_of(label)
+      unsent.warn_of(full_label)
       return none
     }
 
-    unsent.stop_warning_of(label)
+    unsent.stop_warning_of(full_label)
     receipt
   }
 

@@ -3,7 +3,7 @@
 import widgets/dialog
 import ../../src/entry_view { EntryView, ReportView }
 import ../../src/saw { Mark }
-import ./entry_card { ByWhom, CorrectedFrom, cut_of, label_of }
+import ./entry_card { ByWhom, CorrectedFrom, cut_of }
 
 fn later_reports(entry: EntryView) -> List<ReportView> {
   entry.reports.filter(report => report.position > 0 and report.withdrawn is none)
@@ -35,7 +35,7 @@ pub view RecutQuestion(title: Str, entries: [EntryView], on.answer: Bool) {
         for entry in entries {
           for part in entry.parts {
             <li>
-              <p class="muted">"{entry.kitchen}: {label_of(part)}"</p>
+              <p class="muted">"{entry.kitchen}: {part.label()}"</p>
               <p><b>{cut_of(entry, part).label()}</b></p>
               <CorrectedFrom part={part}/>
             </li>

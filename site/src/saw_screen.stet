@@ -5,7 +5,7 @@ import widgets/toasts
 import ../../src/entry_view { EntryView }
 import ../../src/saw
 import ../../src/summary { StockGroup, WaitingCabinet }
-import ./entry_card { ByWhom, CorrectedFrom, label_of }
+import ./entry_card { ByWhom, CorrectedFrom }
 import ./layout { Empty, Shell }
 import ./recut_question { RecutQuestion, mark_for }
 
@@ -116,7 +116,7 @@ view Ticket(entry: EntryView, may_mark: Bool, on.mark) {
       <ol class="cuts" class.set={@is_set}>
         for part in entry.parts {
           <li>
-            <span class="size">{part.size.label()}</span> " " <span>{label_of(part)}</span>
+            <span class="size">{part.size.label()}</span> " " <span>{part.label()}</span>
             <CorrectedFrom part={part}/>
           </li>
         }

@@ -3,22 +3,22 @@ import json { Json }
 import locale
 import storage
 
-// Each part is named with its kitchen, as in "Alder Street W3 left door".
+// Each is a part's `full_label`, which includes its kitchen.
 data Unsent { labels: List<Text> = [] }
 
 Unsent is Json
 
 live unsent = storage.slot("unsent-reports", Unsent {}, area: :unsent)
 
-pub fn warn_of(label: Str) {
+pub fn warn_of(full_label: Str) {
   @unsent.change(it => {
-    if not it.labels.has(label) { it.labels.push(label) }
+    if not it.labels.has(full_label) { it.labels.push(full_label) }
   })
 }
 
-pub fn stop_warning_of(label: Str) {
-  if @unsent.value.labels.has(label) {
-    @unsent.change(it => it.labels.retain(other => other != label))
+pub fn stop_warning_of(full_label: Str) {
+  if @unsent.value.labels.has(full_label) {
+    @unsent.change(it => it.labels.retain(other => other != full_label))
   }
 }
 
