@@ -155,6 +155,7 @@ pub spec fn is_faithful(db: State, view: EntryView) -> Bool {
     and view.status == entry.status()
     and db.kitchens.row(view.kitchen_id)?.name == view.kitchen
     and repeats_reports(view.reports, entry.reports)
+    and view.is_set == (entry.part_ids.size > 1)
     and view.parts.size == entry.part_ids.size
     and (every id: PartId { lists(view, id) == entry.part_ids.has(id) })
     and every i, shown in view.parts {

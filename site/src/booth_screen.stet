@@ -58,7 +58,7 @@ fn headline(fronts: [EntryPart]) -> Text {
 
 view HoldCard(hold: Hold) {
   live entry = hold.entry
-  live sets = if @entry.parts.size > 1 {
+  live sets = if @entry.is_set {
     [SetView { id: "", part_ids: @entry.parts.map(part => part.id) }]
   } else {
     List<SetView>()

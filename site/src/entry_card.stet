@@ -91,7 +91,7 @@ view ReportRow(entry: EntryView, report: ReportView) {
     <div>
       <p class="what">
         <b>{report.cause.label}</b>
-        if entry.parts.size > 1 { " · {report.part_label}" }
+        if entry.is_set { " · {report.part_label}" }
       </p>
       if not report.note.is_blank() { <p>"“{report.note}”"</p> }
       <small><ByWhom act={report.made}/></small>

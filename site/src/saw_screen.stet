@@ -104,8 +104,6 @@ view StockCard(group: StockGroup, may_mark: Bool, on.mark: List<EntryView>) {
 }
 
 view Ticket(entry: EntryView, may_mark: Bool, on.mark) {
-  live is_set = entry.parts.size > 1
-
   <div class="ticket">
     <div>
       <p class="job">
@@ -113,7 +111,7 @@ view Ticket(entry: EntryView, may_mark: Bool, on.mark) {
         " · Entry {entry.number}"
         <b class="paper-only">" · {entry.stock.label()}"</b>
       </p>
-      <ol class="cuts" class.set={@is_set}>
+      <ol class="cuts" class.set={entry.is_set}>
         for part in entry.parts {
           <li>
             <span class="size">{part.size.label()}</span> " " <span>{part.label()}</span>
@@ -121,7 +119,7 @@ view Ticket(entry: EntryView, may_mark: Bool, on.mark) {
           </li>
         }
       </ol>
-      if @is_set {
+      if entry.is_set {
         <p class="in-sequence">"Grain-matched: cut in this order from one sheet."</p>
       }
     </div>
@@ -130,7 +128,7 @@ view Ticket(entry: EntryView, may_mark: Bool, on.mark) {
         <li>
           <span>
             {report.cause.label}
-            if @is_set { " · {report.part_label}" }
+            if entry.is_set { " · {report.part_label}" }
             if not report.note.is_blank() { ": “{report.note}”" }
           </span>
           <small><ByWhom act={report.made}/></small>
