@@ -49,6 +49,8 @@
 .message p { margin: 0 }
 .message button { flex: none; overflow-wrap: normal }
 .unsent:not(.messages *) { position: sticky; top: 0; z-index: 45 }
+/* While a panel is open, the warning is only in its foot, and toasts move to the top. These two rules
+   need .unsent and .toast-corner to be earlier siblings of .shell, as src/layout.stet draws them. */
 .unsent:has(~ .shell .messages) { display: none }
 .toast-corner:has(~ .shell .messages) .toasts { --toasts-inset: .5rem 1rem auto auto }
 

@@ -15,7 +15,8 @@ pub view Layout(children: view()) {
   <title>"Remake Log"</title>
   if Server.session_ended { <SignInAgain/> }
 
-  // An invisible screen keeps its typing and its scroll position.
+  // An invisible screen keeps its typing and its scroll position. The warning has to be an earlier
+  // sibling of Shell's `.shell`, or bench.css can't hide it while a part's panel shows it too.
   <div class.signed-out={Server.session_ended}><UnsentWarning/>children()</div>
 
   // The last title wins, and the screen's may be private.
@@ -32,6 +33,7 @@ pub view Shell(children: view()) in Layout {
 
   task live { await Server.follow_changes() }
 
+  // This has to be an earlier sibling of `.shell`, or bench.css can't move it off a part's panel.
   <div class="toast-corner"><toasts.ToastList/></div>
   <div class="shell">
     <header>

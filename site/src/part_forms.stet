@@ -1,4 +1,4 @@
-// The foreman's forms for a cabinet's parts.
+// The foreman's buttons and forms for a cabinet's parts.
 import widgets/dialog
 import widgets/toasts
 import ../../share/materials { Finish, Material, Stock }
@@ -9,6 +9,27 @@ import ../../src/fronts
 import ../../src/kitchens { CabinetPlate, CabinetView, PartView }
 import ./kitchen_forms { Buttons, MaterialField }
 import ./layout { Field }
+
+pub view PartTools(shown: PartView, on.correct) {
+  fn remove() {
+    id = shown.id
+    if await dialog.confirm(
+      "Remove part {id.number}, {shown.part.name}?",
+      "Its number won't be used again.",
+      accept: "Remove it",
+      is_destructive: true,
+    ) {
+      await Server.extras.remove(id)
+    }
+  }
+
+  <div class="row">
+    <button class="small" on.click={on.correct()}>"Correct size or sheet"</button>
+    if shown.part.is_extra() {
+      <button class="ghost small" on.click={await remove()}>"Remove this part"</button>
+    }
+  </div>
+}
 
 pub view CorrectionDialog(shown: PartView, times_corrected: Int, on.close) {
   // Copies, so that the server can refuse a form that another correction has overtaken. The form's
