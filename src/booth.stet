@@ -12,17 +12,20 @@ import ./state { State }
 // Fronts that are owed, with the cabinets that they're on, so that they can be drawn.
 pub data Hold { entry: EntryView, cabinets: List<CabinetView>, finish: Finish }
 
-// `was` is what the front was recut at, or else what it was when its entry began.
+// `was` is the size and the sheet that the front no longer has. For a released front, that's what
+// its entry began with, or if it still matches that, what it was last recut at. For any other, it's
+// what it was recut at. `was_recut` says which.
 pub data ChangedFront { key id: PartId, label: Text, was: Cut, was_recut: Bool, now: Cut }
 
 // The fronts of an entry that would be cleared, if their sizes or sheets hadn't changed.
 pub data Check { entry: EntryView, fronts: List<ChangedFront> }
 
-// A front that was lately recut or released is either `cleared` or `to_check`. Each list has the
-// newest first.
+// Every front that's owed is in `holds`. `listing_of` says where one goes that was lately recut or
+// released. Each list has the newest first.
 pub data SprayList { holds: List<Hold>, to_check: List<Check>, cleared: List<EntryView> }
 
-const cleared_for = 168h  // a week
+// How long a front that was recut or released stays on either of those lists.
+const listed_for = 168h  // a week
 
 export query spray_list(user: User, now: Now, db: State) -> SprayList {
   claim if sound.is_sound(db) { succeeds }
@@ -41,38 +44,26 @@ export query spray_list(user: User, now: Now, db: State) -> SprayList {
 
   // A front that's owed is never cleared.
   claim if succeeds {
-    every entry in result.cleared {
-      every part in entry.parts { not db.owes(part.id) }
-    }
+    every entry in result.cleared { none_is_owed(db, entry) }
   }
 
   claim if succeeds and sound.is_sound(db) {
-    every entry in result.cleared { is_truly_cleared(db, entry) }
+    every entry in result.cleared { has_closed_fronts(db, entry) }
   }
 
   // No front is cleared that differs from what it was last recut at, whatever came after.
   claim if succeeds and sound.is_sound(db) {
-    every entry in result.cleared {
-      every part in entry.parts { is_unchanged(db, entry.number, part.id) }
-    }
+    every entry in result.cleared { all_are_unchanged(db, entry) }
   }
 
   // A front that's to be checked isn't owed, has really changed, and is given as it is now.
   claim if succeeds and sound.is_sound(db) {
-    every check in result.to_check {
-      every front in check.fronts {
-        not db.owes(front.id) and has_changed(db, check.entry.number, front)
-      }
-    }
+    every check in result.to_check { all_have_changed(db, check) }
   }
 
   owed = entry_view.all_owed(db, user).filter(entry => entry.is_front).reversed()
-  lately = closed_since(db, user, now - cleared_for)
-  SprayList {
-    holds: owed.map(entry => hold(db, entry)),
-    to_check: changed(db, lately),
-    cleared: unchanged(db, lately),
-  }
+  (to_check, cleared) = closed_since(db, user, now - listed_for)
+  SprayList { holds: owed.map(entry => hold(db, entry)), to_check, cleared }
 }
 
 fn hold(db: State, entry: EntryView) -> Hold {
@@ -85,112 +76,139 @@ fn hold(db: State, entry: EntryView) -> Hold {
   Hold { entry, cabinets, finish: access.kitchen(db, entry.kitchen_id).finish }
 }
 
-// A front is only listed under the last thing that happened to it, and never while it's owed again.
-fn closed_since(db: State, user: User, since: Moment) -> List<EntryView> {
-  claim if sound.is_sound(db) { succeeds }
-  claim if succeeds { none_is_owed(db, result) }
-  claim if succeeds and sound.is_sound(db) {
-    every entry in result { is_truly_cleared(db, entry) }
-  }
+// ## Fronts that were lately recut or released
 
-  var closed = List<EntryView>(), listed = Set<PartId>()
-  for (number, entry) in db.entries.all_by(it => it.closed).from(since).reversed().to_list() {
-    var shown = entry_view.shown(db, user, number, entry)
-    shown.parts.retain(part => not listed.has(part.id) and db.owed_entry(part.id) is none)
-    for part in shown.parts { listed.add(part.id) }
-    if shown.is_front and not shown.parts.is_empty() { closed.push(shown) }
-  }
+type Listing = held | to_check(ChangedFront) | cleared
 
-  closed
-}
-
-fn changed(db: State, lately: [EntryView]) -> List<Check> {
-  claim if sound.is_sound(db) and none_is_owed(db, lately) {
-    every check in result {
-      every front in check.fronts {
-        not db.owes(front.id) and has_changed(db, check.entry.number, front)
-      }
-    }
-  }
-
-  var checks = List<Check>()
-  for view in lately {
-    entry = db.entries.get(view.number) else panic("a view is of an entry")
-    fronts = view.parts.filter_map(part => change_in(db, entry, part))
-    if not fronts.is_empty() { checks.push(Check { entry: view, fronts }) }
-  }
-
-  checks
-}
-
-fn unchanged(db: State, lately: [EntryView]) -> List<EntryView> {
-  claim if none_is_owed(db, lately) { none_is_owed(db, result) }
-  claim if every view in lately { is_truly_cleared(db, view) } {
-    every view in result { is_truly_cleared(db, view) }
-  }
-
-  claim if sound.is_sound(db) {
-    every view in result {
-      every part in view.parts { is_unchanged(db, view.number, part.id) }
-    }
-  }
-
-  var cleared = List<EntryView>()
-  for view in lately {
-    entry = db.entries.get(view.number) else panic("a view is of an entry")
-    same = view.parts.filter(part => change_in(db, entry, part) is none)
-    if not same.is_empty() { cleared.push(EntryView { ..view, parts: same }) }
-  }
-
-  cleared
-}
-
-// A withdrawn report brings no new piece, so a released front also has to match its last recut.
-fn change_in(db: State, entry: Entry, part: EntryPart) -> ChangedFront? {
+// Which list a front goes on, given the last entry that closed with it.
+fn listing_of(db: State, closed: Entry, part: EntryPart) -> Listing {
+  claim (result is :held) == db.owes(part.id)
   claim every number, saved in db.entries.contents() {
-    if sound.is_sound(db) and saved == entry {
-      if result is some(front) {
-        front.id == part.id and has_changed(db, number, front)
-      } else {
-        is_unchanged(db, number, part.id)
+    if sound.is_sound(db) and saved == closed {
+      match result {
+        :held => true
+        :to_check(front) => front.id == part.id and has_changed(db, number, front)
+        :cleared => is_unchanged(db, number, part.id)
       }
     }
   }
 
-  now = db.part(part.id)?.cut() else panic("an entry's parts exist")
-  var was = cut_to_match(db, entry, part.id), was_recut = entry.recut is not none
-  if was == now and db.last_recut(part.id) is some((_, recut)) {
-    (was, was_recut) = (cut_to_match(db, recut, part.id), true)
-  }
+  // It's owed again, so the don't-spray list has it under its new entry.
+  if db.owed_entry(part.id) is not none { return :held }
 
+  // Its size or sheet has changed since that entry, so the piece in the shop may be wrong.
+  now = db.part(part.id)?.cut() else panic("an entry's parts exist")
+  if change_since(db, closed, part, now) is some(front) { return :to_check(front) }
+
+  // A withdrawn report brings no new piece, so it also has to match its last recut, however old.
+  (_, last_recut) = db.last_recut(part.id) else return :cleared
+  if change_since(db, last_recut, part, now) is some(front) { :to_check(front) } else { :cleared }
+}
+
+// Compares a front with what this entry was recut at, or if it was released, with what it began as.
+fn change_since(db: State, closed: Entry, part: EntryPart, now: Cut) -> ChangedFront? {
+  at = closed.part_ids.find(part.id) else panic("the part is in the entry")
+  was_recut = closed.recut is not none
+  then = if was_recut { db.cut_in(closed, at) } else { db.began_as(closed, at) }
+  was = then else panic("an entry's parts exist")
   if was == now { return none }
   ChangedFront { id: part.id, label: part.label(), was, was_recut, now }
 }
 
-fn cut_to_match(db: State, entry: Entry, id: PartId) -> Cut {
-  at = entry.part_ids.find(id) else panic("the part is in the entry")
-  cut = if entry.recut is none { db.began_as(entry, at) } else { db.cut_in(entry, at) }
-  cut else panic("an entry's parts exist")
+// Returns the rows to check and the cleared ones. A front is only in the last entry that had it.
+fn closed_since(db: State, user: User, since: Moment) -> (List<Check>, List<EntryView>) {
+  claim if sound.is_sound(db) { succeeds }
+  claim if succeeds {
+    every view in result.1 { none_is_owed(db, view) }
+  }
+
+  claim if succeeds and sound.is_sound(db) {
+    (every check in result.0 { all_have_changed(db, check) })
+      and every view in result.1 { has_closed_fronts(db, view) and all_are_unchanged(db, view) }
+  }
+
+  var to_check = List<Check>(), cleared = List<EntryView>(), seen = Set<PartId>()
+  for (number, closed) in db.entries.all_by(it => it.closed).from(since).reversed().to_list() {
+    invariant if sound.is_sound(db) {
+      every row in cleared { has_closed_fronts(db, row) and all_are_unchanged(db, row) }
+    }
+
+    var view = entry_view.shown(db, user, number, closed)
+    if not view.is_front { continue }
+    view.parts.retain(part => not seen.has(part.id))
+    for part in view.parts { seen.add(part.id) }
+
+    prove if sound.is_sound(db) { view.number == number and has_own_fronts(db, view) }
+    (check_row, cleared_row) = rows_for(db, closed, view)
+    if check_row is some(row) { to_check.push(row) }
+    if cleared_row is some(row) { cleared.push(row) }
+  }
+
+  (to_check, cleared)
+}
+
+// A set's fronts may go different ways, so one entry can have a row on each list.
+fn rows_for(db: State, closed: Entry, view: EntryView) -> (Check?, EntryView?) {
+  spec is_saved = sound.is_sound(db) and db.entries.row(view.number) == closed
+
+  claim if result.0 is some(check) and is_saved { all_have_changed(db, check) }
+  claim if result.1 is some(cleared) {
+    none_is_owed(db, cleared)
+      and (not is_saved or all_are_unchanged(db, cleared))
+      and (not has_own_fronts(db, view) or has_closed_fronts(db, cleared))
+  }
+
+  var listed = List<EntryPart>(), changed = List<ChangedFront>(), unchanged = List<EntryPart>()
+  for part in view.parts {
+    match listing_of(db, closed, part) {
+      :held => continue
+      :to_check(front) => changed.push(front)
+      :cleared => unchanged.push(part)
+    }
+
+    listed.push(part)
+  }
+
+  (
+    if changed.is_empty() {
+      none
+    } else {
+      Check { entry: EntryView { ..view, parts: listed }, fronts: changed }
+    },
+    if unchanged.is_empty() { none } else { EntryView { ..view, parts: unchanged } },
+  )
 }
 
 // ## For the claims
 
-spec fn none_is_owed(db: State, views: [EntryView]) -> Bool {
-  every view in views {
-    every part in view.parts { not db.owes(part.id) }
-  }
+spec fn none_is_owed(db: State, view: EntryView) -> Bool {
+  every part in view.parts { not db.owes(part.id) }
 }
 
-// The finisher is only told that a front is new from the saw if it was recut, and to spray it after
-// all if it was released.
-spec fn is_truly_cleared(db: State, view: EntryView) -> Bool {
+// The view is of fronts that were recut or released, and says truly which. So the finisher is only
+// told that a front is new from the saw if it was recut, and to spray it after all if it was
+// released.
+spec fn has_closed_fronts(db: State, view: EntryView) -> Bool {
+  has_own_fronts(db, view) and db.entries.row(view.number)?.is_owed() == false
+}
+
+spec fn has_own_fronts(db: State, view: EntryView) -> Bool {
   db.entries.row(view.number) is some(entry)
     and view.status == entry.status()
-    and not entry.is_owed()
     and every part in view.parts {
       entry.part_ids.has(part.id)
         and sound.part_at(db.cabinets.contents(), part.id)?.is_front() == true
     }
+}
+
+spec fn all_have_changed(db: State, check: Check) -> Bool {
+  every front in check.fronts {
+    not db.owes(front.id) and has_changed(db, check.entry.number, front)
+  }
+}
+
+spec fn all_are_unchanged(db: State, view: EntryView) -> Bool {
+  every part in view.parts { is_unchanged(db, view.number, part.id) }
 }
 
 spec fn has_changed(db: State, listed_in: Int, front: ChangedFront) -> Bool {

@@ -1,4 +1,4 @@
-// The finisher's screen: the fronts that aren't worth spraying, and those that are again.
+// The finisher's screen: the fronts not to spray, those to check first, and those that are cleared.
 import locale
 import widgets/relative_time { RelativeTime }
 import ../../share/parts { EntryPart }
