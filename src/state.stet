@@ -1,5 +1,5 @@
-// What the server saves, and the rules that it follows. Rows are held in memory, and each change is
-// synced to a log on disk before the reply is sent.
+// What the server saves, and the rules that every change has to pass. The rows are held in memory,
+// and each change is synced to a log on disk before the reply is sent.
 part state/rows, state/indexes, state/lookups
 
 import unicode
@@ -12,7 +12,7 @@ import ../share/parts { Cut, Part, PartId }
 import ./audit
 import ./entry { Entry, Signature, Status }
 import ./roles { Role }
-import ./rules
+import ./rules { Change }
 import ./sound
 
 // Everyone in the shop may see all of these rows, so none is private.
@@ -46,106 +46,75 @@ pub State is saved_state.Stored {
   staff_role = Role.foreman.rank()  // The lowest rank for an export that takes `Staff`.
 
   // This runs after every change, whichever mutation made it. If a rule is broken, nothing is
-  // saved. Each `proved require` has `stet prove` show that no mutation breaks its rule.
+  // saved. rules.stet has each one's condition.
   fn rules(before: State, after: State, edit tx: saved_state.Tx) {
-    State { names, kitchens, cabinets, sets, entries } = after
-    (is_foreman, is_sawyer) = (tx.role == Role.foreman.rank(), tx.role == Role.sawyer.rank())
-    signature = Signature { user_id: tx.user_id, at: tx.now }
+    // A new table won't compile until it's listed here, so that its rules aren't forgotten.
+    State { names: _, kitchens: _, cabinets: _, sets: _, entries: _ } = after
+    change = Change {
+      before,
+      after,
+      rank: tx.role,
+      made: Signature { user_id: tx.user_id, at: tx.now },
+    }
 
-    only_own_name = names.all_changes(before.names, (member_id, _, _) => member_id == tx.user_id)
-    tx.guard_rule("only the foreman sets someone else's name", only_own_name or is_foreman)
+    tx.guard_rule("only the foreman sets someone else's name", change.may_set_names())
 
-    same_setup = kitchens.all_changes(before.kitchens, (_, _, _) => false)
-      and cabinets.all_changes(before.cabinets, (_, _, _) => false)
-      and sets.all_changes(before.sets, (_, _, _) => false)
-    kept_setup = tx.keeps_rule("only the foreman sets up kitchens", is_foreman or same_setup)
-    proved require kept_setup
+    // These are also proved of every mutation. Each has its own `proved require`, so that a failed
+    // proof says which rule is at fault.
+    var kept = tx.keeps_rule("only the foreman sets up kitchens", change.may_set_up())
+    proved require kept
 
-    same_materials = kitchens.all_changes(
-      before.kitchens,
-      (_, was, now) => was is none or now is none or now?.finish == was?.finish,
+    kept = tx.keeps_rule("a kitchen's materials don't change", change.keeps_materials())
+    proved require kept
+
+    kept = tx.keeps_rule("no kitchen takes another's name", change.takes_no_others_name())
+    proved require kept
+
+    kept = tx.keeps_rule("a set doesn't change while its fronts are owed", change.keeps_owed_sets())
+    proved require kept
+
+    kept = tx.keeps_rule(
+      "a cabinet in the log is kept, with its code and its plan",
+      change.keeps_cabinets_in_log(),
     )
-    kept_materials = tx.keeps_rule("a kitchen's materials don't change", same_materials)
-    proved require kept_materials
+    proved require kept
 
-    own_names = kitchens.all_changes(
-      before.kitchens,
-      (id, was, now) => rules.takes_no_others_name(after, id, was, now),
+    kept = tx.keeps_rule("a part's number never comes to mean another part", change.keeps_numbers())
+    proved require kept
+
+    kept = tx.keeps_rule(
+      "only an extra that's in no entry and no set is removed",
+      change.removes_only_idle_extras(),
     )
-    kept_names = tx.keeps_rule("no kitchen takes another's name", own_names)
-    proved require kept_names
+    proved require kept
 
-    idle_sets = sets.all_old_rows(before.sets, set => not before.owes_any(set.part_ids))
-      and sets.all_new_values(before.sets, set => set.part_ids, ids => not before.owes_any(ids))
-    kept_sets = tx.keeps_rule("a set doesn't change while its fronts are owed", idle_sets)
-    proved require kept_sets
-
-    same_cabinets = cabinets.all_changes(
-      before.cabinets,
-      (id, was, now) => rules.is_same_cabinet(was, now) or not after.is_in_log(id),
+    kept = tx.keeps_rule(
+      "a part's size and sheet only change by a correction",
+      change.records_each_correction(),
     )
-    kept_cabinets =
-      tx.keeps_rule("a cabinet in the log is kept, with its code and its plan", same_cabinets)
-    proved require kept_cabinets
+    proved require kept
 
-    same_numbers =
-      cabinets.all_changes(before.cabinets, (_, was, now) => rules.keeps_numbers(was, now))
-    kept_numbers = tx.keeps_rule("a part's number never comes to mean another part", same_numbers)
-    proved require kept_numbers
+    kept =
+      tx.keeps_rule("a new entry is for the spoiled part's whole set", change.starts_whole_sets())
+    proved require kept
 
-    only_idle_extras = cabinets.all_changes(
-      before.cabinets,
-      (id, was, now) => rules.removes_only_idle_extras(after, id, was, now),
+    kept = tx.keeps_rule("an old entry is kept as it was", change.keeps_history())
+    proved require kept
+
+    kept = tx.keeps_rule(
+      "an entry records the sizes that it begins and closes with",
+      change.records_cuts(),
     )
-    kept_parts =
-      tx.keeps_rule("only an extra that's in no entry and no set is removed", only_idle_extras)
-    proved require kept_parts
+    proved require kept
 
-    recorded = cabinets.all_changes(
-      before.cabinets,
-      (_, was, now) => rules.records_corrections(was, now, signature),
-    )
-    kept_corrections =
-      tx.keeps_rule("a part's size and sheet only change by a correction", recorded)
-    proved require kept_corrections
+    kept = tx.keeps_rule("nobody forges or rewrites a report", change.keeps_reports())
+    proved require kept
 
-    whole_sets = entries.all_changes(
-      before.entries,
-      (_, was, now) => rules.starts_with_whole_set(after, was, now),
-    )
-    kept_whole_sets = tx.keeps_rule("a new entry is for the spoiled part's whole set", whole_sets)
-    proved require kept_whole_sets
+    kept = tx.keeps_rule("only its author or the foreman withdraws a report", change.may_withdraw())
+    proved require kept
 
-    same_history =
-      entries.all_changes(before.entries, (_, was, now) => rules.keeps_history(was, now))
-    kept_history = tx.keeps_rule("an old entry is kept as it was", same_history)
-    proved require kept_history
-
-    true_cuts =
-      entries.all_changes(before.entries, (_, was, now) => rules.records_cuts(after, was, now))
-    kept_cuts =
-      tx.keeps_rule("an entry records the sizes that it begins and closes with", true_cuts)
-    proved require kept_cuts
-
-    honest =
-      entries.all_changes(before.entries, (_, was, now) => rules.keeps_reports(was, now, signature))
-    kept_reports = tx.keeps_rule("nobody forges or rewrites a report", honest)
-    proved require kept_reports
-
-    only_own = entries.all_changes(
-      before.entries,
-      (_, was, now) => rules.withdraws_only_own(was, now, tx.user_id),
-    )
-    kept_withdrawals =
-      tx.keeps_rule("only its author or the foreman withdraws a report", only_own or is_foreman)
-    proved require kept_withdrawals
-
-    by_sawyer = entries.all_changes(before.entries, (_, was, now) => {
-      now?.recut == was?.recut or (is_sawyer and was is not none and now?.recut == signature)
-    })
-
-    kept_recuts = tx.keeps_rule("only the sawyer marks parts recut", by_sawyer)
-    proved require kept_recuts
+    kept = tx.keeps_rule("only the sawyer marks parts recut", change.may_recut())
+    proved require kept
 
     // These rest on no test at run time. Only state.tests skips them, to break rules on purpose.
     if not tx.skips_proof {
