@@ -35,7 +35,7 @@ No question about the spec is open. README.md explains the words that these rule
 - If a report has had no answer for about 30 seconds, a warning names its kitchen and its part, and says to send it again. Nothing is queued, and one warning names all such parts. It's in any open panel, or else at the top of every screen, and isn't printed. It stays for that person in that browser, through a reload or a sign-out, until they dismiss it or their report on that part is saved.
 
 ### The saw
-- While an owed part's size or sheet differs from when its entry began, the summary, its printout and the question before a mark add "Corrected from" and the originals.
+- An owed part has its present size and sheet on every screen. While they differ from when its entry began, the summary, its printout and the question before a mark add "Corrected from" and the originals.
 - The printout repeats a sheet's heading on each page that its list runs over, and each entry there names its sheet too.
 - The question before a mark gives each part's size and sheet. It lists the open later reports, by entry and oldest first, and then warns the sawyer to cut a spoiled new piece again. It stays as it was asked, though each report's age goes on counting. A long one scrolls from its top, with the buttons at its end.
 - A mark covers just the entries that the sawyer was asked about. Its refusal names an entry that has closed, or else the lowest with a report that the question missed, or else the lowest that has been corrected.
@@ -60,7 +60,7 @@ No question about the spec is open. README.md explains the words that these rule
 - A cabinet holds 20 extras. Each has a name of 1 to 40 characters, which no other part of the cabinet has. A removed extra frees its name and its place among the 20.
 
 ### Kitchens, cabinets and sets
-- Kitchens' names, cabinets' codes and parts' names are compared ignoring capitals and spaces at either end. A delivered kitchen's name is still taken. Two kitchens that were saved with one name still work, may change their capitals, and can be renamed apart.
+- Kitchens' names, cabinets' codes and parts' names are compared ignoring capitals and spaces at either end. A delivered kitchen's name is still taken. A kitchen may change its own capitals, even if it was saved with another's name, and two such kitchens can be renamed apart.
 - A kitchen holds up to 60 cabinets, which are drawn along one wall in the order they were added. Only an empty kitchen can be removed.
 - To change a cabinet's code, design or outside size, it's removed and added again. Its fronts have to be out of their sets first, and its corrections and extras go with it.
 - A set's fronts are cut in the order they were tapped, and may cross cabinets. Paint-grade and melamine fronts have no grain to match.
