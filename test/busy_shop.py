@@ -3,7 +3,7 @@
 each screen, marks everything recut, and then resizes and changes every cabinet's fronts."""
 import time
 
-from support.server import LOGIN, become_sawyer, call, serving, spoil
+from support.server import LOGIN, become_sawyer, call, mark_for, serving, spoil
 
 CABINETS, DESIGNED, EXTRAS, RELEASED = 60, 21, 20, 1_000
 PARTS_EACH, FRONTS_EACH = DESIGNED + EXTRAS, 3 + EXTRAS
@@ -61,15 +61,7 @@ def check_screens(cabinets):
 
 def mark_everything():
     entries = [entry for group in call("saw/recut_summary")["groups"] for entry in group["entries"]]
-    marks = [
-        {
-            "number": entry["number"],
-            "shown": list(range(1, len(entry["reports"]))),
-            "cuts": [{"size": part["size"], "stock": entry["stock"]} for part in entry["parts"]],
-        }
-        for entry in entries
-    ]
-    timed("saw/mark_recut", marks=marks)
+    timed("saw/mark_recut", marks=[mark_for(entry) for entry in entries])
     assert call("saw/tally") == {"parts": 0, "fronts": 0}
 
 

@@ -1,7 +1,7 @@
 #!/usr/bin/env python3
 """Measures each word of a cabinet's key on the built server, at widths from 320 pixels up."""
 from support.chromium import open_tab
-from support.server import become_sawyer, call, serving, spoil
+from support.server import become_sawyer, call, mark_for, serving, spoil
 
 # Gives what can't be read. Any column should fit an ordinary word of 12 letters.
 FAULTS = r"""(() => {
@@ -35,12 +35,6 @@ FAULTS = r"""(() => {
 })()"""
 
 
-def mark_recut(number):
-    entry = call("log/one", number=number)
-    cuts = [{"size": part["size"], "stock": entry["stock"]} for part in entry["parts"]]
-    call("saw/mark_recut", marks=[{"number": number, "shown": [], "cuts": cuts}])
-
-
 with serving() as log, open_tab() as tab:
     call("samples/load")
     cabinets = {it["code"]: it["id"] for it in call("kitchens/floor")["in_progress"][0]["cabinets"]}
@@ -50,7 +44,8 @@ with serving() as log, open_tab() as tab:
 
     become_sawyer(log)
     for times in range(10):
-        mark_recut(spoil({"cabinet_id": cabinets["B2"], "number": 23}, times_recut=times)["number"])
+        number = spoil({"cabinet_id": cabinets["B2"], "number": 23}, times_recut=times)["number"]
+        call("saw/mark_recut", marks=[mark_for(call("log/one", number=number))])
 
     unreadable = {}
     for code in ["B2", "B4"]:

@@ -37,6 +37,12 @@ def spoil(part_id, times_recut=0, note=""):
     return call("reports/add", piece={"part_id": part_id, "times_recut": times_recut}, cause="chipped", note=note)
 
 
+def mark_for(entry):
+    """Marks an entry as it's shown, with all of its later reports."""
+    cuts = [{"size": part["size"], "stock": entry["stock"]} for part in entry["parts"]]
+    return {"number": entry["number"], "shown": list(range(1, len(entry["reports"]))), "cuts": cuts}
+
+
 def become_sawyer(log):
     login = LOGIN | {"email": "sam@example.com"}
     call("people/invite", name="Sam", email=login["email"], role="sawyer")
