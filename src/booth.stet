@@ -24,7 +24,7 @@ pub data Check { entry: EntryView, fronts: List<ChangedFront> }
 // released. Each list has the newest first.
 pub data SprayList { holds: List<Hold>, to_check: List<Check>, cleared: List<EntryView> }
 
-// How long a front that was recut or released stays on either of those lists.
+// How long a front that was recut or released stays under `to_check` or `cleared`.
 const listed_for = 168h  // a week
 
 export query spray_list(user: User, now: Now, db: State) -> SprayList {
